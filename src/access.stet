@@ -1,0 +1,71 @@
+// Who is calling, and which tables they may change. Everyone who's signed in may read the copper's
+// records. A statement takes each table from one of these functions, so a handler can't write to
+// one without a caller of the right role.
+
+import json { Json }
+import keys
+import sql { Row }
+import server/auth
+import server/http { SignedIn, Staff }
+import server/row_ids
+import server/tables
+import server/verbs
+
+// ## Callers
+
+// In order of rank, since the library knows a role by its number. Each may do all that those
+// before it may.
+pub type Role = crew | physicist | admin
+pub Role is Json
+pub Role is Row
+
+pub type Crew = SignedIn<Text>
+pub type Physicist = verbs.HasRole<Text, 1>
+pub type Admin = Staff<Text>
+
+expect Int(Role.physicist) == 1
+
+// The first migration adds this account.
+const admin_id: Str = "1"
+
+data TokenOwner is Row { id: Int, role: Role }
+
+// The admin's token is a setting. Every other is stored, as its hash.
+pub fn sign_in(request: http.SignInRequest, admin_token: keys.Key) -> auth.SignIn<Text> {
+  proof = auth.verify_key("ADMIN_TOKEN", request.bearer(), admin_token) catch e {
+    return auth.key_unavailable(e)
+  }
+
+  if proof is not none {
+    return auth.by_proof_lookup(proof, _ => :found(copy admin_id, Int(Role.admin)))
+  }
+
+  auth.by_hash(request.bearer(), hash => {
+    owner = Accounts.whole().find_by_token<TokenOwner>("token_hash", hash) else return :unknown
+    :found("{owner.id}", Int(owner.role))
+  })
+}
+
+// ## Tables
+
+pub type Accounts {}
+
+Accounts is tables.OfMember {
+  name = "account"
+  member_column = "id"
+}
+
+pub fn accounts_for(admin: Admin) -> sql.Writable<Accounts, sql.Everyone> {
+  Accounts.whole().for_staff(admin)
+}
+
+pub type Places {}
+Places is tables.Shared { name = "place" }
+
+pub Places is row_ids.Table {
+  Key = Int
+  fn column() -> row_ids.Column { Places.whole().ids_in("id") }
+}
+
+pub fn places() -> sql.Rows<Places> { Places.rows().read_only() }
+pub fn places_for(_: Physicist) -> sql.Writable<Places, sql.Everyone> { Places.rows() }

@@ -1,0 +1,7 @@
+// The quantities that the service deals in. Their ranges are far beyond any real copper's, and keep
+// every level that can be worked out from them within a Level.
+
+pub type Name = Text where 1 <= it.char_count() <= 100
+
+// How fast a place activates clean copper, in µBq/kg per day.
+pub type Rate = Decimal(9) where 0 <= it <= 100_000

@@ -5,3 +5,9 @@ pub type Name = Text where 1 <= it.char_count() <= 100
 
 // How fast a place activates clean copper, in µBq/kg per day.
 pub type Rate = Decimal(9) where 0 <= it <= 100_000
+
+// How radioactive copper is, in µBq/kg.
+pub type Level = Decimal(6)
+
+// In days.
+pub type HalfLife = Decimal(3) where 0 < it <= 1_000_000_000

@@ -1,0 +1,20 @@
+// Made-up physics for the tests of the calculations.
+import ./physics { Physics }
+import ./units { HalfLife, Rate }
+
+pub const cavern = 1
+pub const workshop = 2
+pub const road = 3
+pub const flight = 4
+
+pub fn example_physics(half_life: HalfLife = 1925.28) -> Physics {
+  var rates = Map<Int, Rate>()
+  rates[cavern] = 0
+  rates[workshop] = 0.25
+  rates[road] = 0.5
+  rates[flight] = 20
+  Physics.of(half_life, rates) else panic("places are listed")
+}
+
+// Returns the start of the nth day of 1970, counting from 0.
+pub fn day(n: Int) -> Moment { Moment.epoch() + 24h * n }

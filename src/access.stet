@@ -69,3 +69,9 @@ pub Places is row_ids.Table {
 
 pub fn places() -> sql.Rows<Places> { Places.rows().read_only() }
 pub fn places_for(_: Physicist) -> sql.Writable<Places, sql.Everyone> { Places.rows() }
+
+pub type HalfLives {}
+HalfLives is tables.Shared { name = "half_life" }
+
+pub fn half_life() -> sql.Rows<HalfLives> { HalfLives.rows().read_only() }
+pub fn half_life_for(_: Physicist) -> sql.Writable<HalfLives, sql.Everyone> { HalfLives.rows() }

@@ -32,5 +32,13 @@ pub Migrations is db.Schema {
           rate numeric(15, 9) not null check (rate between 0 and 100000))
         """,
     ),
+    db.step(
+      "create_half_life",
+      """
+        create table half_life (
+          is_only_row boolean primary key default true check (is_only_row),
+          days numeric(13, 3) not null check (days > 0 and days <= 1000000000))
+        """,
+    ),
   ]
 }

@@ -55,3 +55,30 @@ test "a physicist lists a place once, with a rate that isn't negative" {
     expect pia.post("/places", `{"name":"yard","rate":-1}`).status() == 400
   })
 }
+
+test "a physicist corrects a place's rate" {
+  with_server(() => {
+    (pia, carl) = (add_account("pia", "physicist"), add_account("carl", "crew"))
+    for place in [`{"name":"cavern","rate":0}`, `{"name":"yard","rate":1}`] {
+      expect pia.post("/places", place).status() == 201
+    }
+
+    expect carl.put("/places/2", `{"name":"yard","rate":0}`).status() == 403
+    expect pia.put("/places/2", `{"name":"yard","rate":2}`).status() == 200
+    expect is_refused(pia.put("/places/2", `{"name":"cavern","rate":3}`), 409, "name_taken")
+    expect pia.put("/places/3", `{"name":"roof","rate":3}`).status() == 404
+    expect carl.get("/places").json_at("items.1") == `{"id":2,"name":"yard","rate":2.000000000}`
+  })
+}
+
+test "there's no half-life until a physicist supplies one" {
+  with_server(() => {
+    (pia, carl) = (add_account("pia", "physicist"), add_account("carl", "crew"))
+    expect carl.get("/half-life").status() == 404
+    expect carl.put("/half-life", `{"days":1}`).status() == 403
+    expect pia.put("/half-life", `{"days":0}`).status() == 400
+    expect pia.put("/half-life", `{"days":1900}`).status() == 200
+    expect pia.put("/half-life", `{"days":1925.28}`).status() == 200
+    expect carl.get("/half-life").body == `{"days":1925.280}`
+  })
+}

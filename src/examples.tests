@@ -1,5 +1,6 @@
 // Made-up physics for the tests of the calculations.
 import ./physics { Physics }
+import ./timeline { Stay }
 import ./units { HalfLife, Rate }
 
 pub const cavern = 1
@@ -18,3 +19,15 @@ pub fn example_physics(half_life: HalfLife = 1925.28) -> Physics {
 
 // Returns the start of the nth day of 1970, counting from 0.
 pub fn day(n: Int) -> Moment { Moment.epoch() + 24h * n }
+
+pub fn example_stay(place_id: Int, from: Int, until: Int?, piece_id: Int = 1) -> Stay {
+  Stay {
+    id: from,
+    piece_id,
+    kind: :storage,
+    place_id,
+    starts_at: day(from),
+    ends_at: until.map(n => day(n)),
+    recorded_by: 1,
+  }
+}

@@ -1,7 +1,8 @@
 // Made-up physics for the tests of the calculations.
 import ./physics { Physics }
+import ./stock { Piece }
 import ./timeline { Stay }
-import ./units { HalfLife, Rate }
+import ./units { HalfLife, Rate, StatedLevel, Weight }
 
 pub const cavern = 1
 pub const workshop = 2
@@ -28,6 +29,17 @@ pub fn example_stay(place_id: Int, from: Int, until: Int?, piece_id: Int = 1) ->
     place_id,
     starts_at: day(from),
     ends_at: until.map(n => day(n)),
+    recorded_by: 1,
+  }
+}
+
+pub fn example_piece(id: Int, from: Int = 0, level: StatedLevel = 0, grams: Weight = 1000) -> Piece {
+  Piece {
+    id,
+    label: "piece {id}",
+    grams,
+    exists_from: day(from),
+    initial_level: level,
     recorded_by: 1,
   }
 }

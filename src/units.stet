@@ -11,3 +11,9 @@ pub type Level = Decimal(6)
 
 // In days.
 pub type HalfLife = Decimal(3) where 0 < it <= 1_000_000_000
+
+// A level that someone states, such as a measurement or a limit.
+pub type StatedLevel = Level where 0 <= it <= 1_000_000_000
+
+pub type Grams = Decimal(3) where 0 <= it <= 1_000_000_000
+pub type Weight = Grams where it > 0

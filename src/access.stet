@@ -46,6 +46,10 @@ pub fn sign_in(request: http.SignInRequest, admin_token: keys.Key) -> auth.SignI
   })
 }
 
+pub fn account_id(caller: SignedIn<Text>) -> Int {
+  caller.id.to_int() else panic("sign_in only gives ids that are numbers")
+}
+
 // ## Tables
 
 pub type Accounts {}
@@ -75,3 +79,18 @@ HalfLives is tables.Shared { name = "half_life" }
 
 pub fn half_life() -> sql.Rows<HalfLives> { HalfLives.rows().read_only() }
 pub fn half_life_for(_: Physicist) -> sql.Writable<HalfLives, sql.Everyone> { HalfLives.rows() }
+
+pub type Pieces {}
+
+Pieces is tables.Shared {
+  name = "piece"
+  fixed = ["grams", "exists_from", "initial_level"]
+}
+
+pub Pieces is row_ids.Table {
+  Key = Int
+  fn column() -> row_ids.Column { Pieces.whole().ids_in("id") }
+}
+
+pub fn pieces() -> sql.Rows<Pieces> { Pieces.rows().read_only() }
+pub fn pieces_for(_: Crew) -> sql.Writable<Pieces, sql.Everyone> { Pieces.rows() }

@@ -40,5 +40,17 @@ pub Migrations is db.Schema {
           days numeric(13, 3) not null check (days > 0 and days <= 1000000000))
         """,
     ),
+    db.step(
+      "create_piece",
+      """
+        create table piece (
+          id bigserial primary key,
+          label text not null unique,
+          grams numeric(13, 3) not null check (grams > 0),
+          exists_from timestamptz not null,
+          initial_level numeric(16, 6) not null check (initial_level >= 0),
+          recorded_by bigint not null references account)
+        """,
+    ),
   ]
 }

@@ -33,7 +33,12 @@ pub fn example_stay(place_id: Int, from: Int, until: Int?, piece_id: Int = 1) ->
   }
 }
 
-pub fn example_piece(id: Int, from: Int = 0, level: StatedLevel = 0, grams: Weight = 1000) -> Piece {
+pub fn example_piece(
+  id: Int,
+  from: Int = 0,
+  level: StatedLevel = 0,
+  grams: Weight = 1000,
+) -> Piece {
   Piece {
     id,
     label: "piece {id}",

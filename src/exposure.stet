@@ -10,6 +10,7 @@ import server/row
 import server/row_ids { Id }
 import server/verbs { Verbs }
 import ./access { Crew, Physicist, Places }
+import ./records
 import ./units { HalfLife, Name, Rate }
 
 pub fn add_routes(edit router: http.Router<Text>) {
@@ -22,12 +23,8 @@ pub fn add_routes(edit router: http.Router<Text>) {
 
 data Decay is Json { days: HalfLife }
 
-fn find_half_life(edit tx: Tx) -> HalfLife? {
-  tx.one<HalfLife>("select days from {access.half_life()}")
-}
-
 fn show_half_life(_: Crew, edit tx: Tx) -> Decay {
-  Decay { days: error.found(find_half_life(edit tx)) }
+  Decay { days: error.found(records.find_half_life(edit tx)) }
 }
 
 fn set_half_life(physicist: Physicist, edit tx: Tx, decay: Decay) -> Decay {

@@ -13,10 +13,12 @@ import ./access { Role }
 import ./accounts
 import ./database
 import ./exposure
+import ./pieces
 
 fn add_routes(edit router: http.Router<Text>) {
   accounts.add_routes(edit router)
   exposure.add_routes(edit router)
+  pieces.add_routes(edit router)
   router.health("/healthz", () => true)
 }
 

@@ -48,10 +48,10 @@ test "only an admin hands out tokens, and a new token ends the last one" {
 test "a physicist lists a place once, with a rate that isn't negative" {
   with_server(() => {
     (pia, carl) = (add_account("pia", "physicist"), add_account("carl", "crew"))
-    cavern = `{"name":"cavern","rate":0.000001}`
-    expect carl.post("/places", cavern).status() == 403
-    expect pia.post("/places", cavern).body == `{"id":1,"name":"cavern","rate":0.000001000}`
-    expect is_refused(pia.post("/places", cavern), 409, "name_taken")
+    place = `{"name":"cavern","rate":0.000001}`
+    expect carl.post("/places", place).status() == 403
+    expect pia.post("/places", place).body == `{"id":1,"name":"cavern","rate":0.000001000}`
+    expect is_refused(pia.post("/places", place), 409, "name_taken")
     expect pia.post("/places", `{"name":"yard","rate":-1}`).status() == 400
   })
 }
@@ -80,5 +80,121 @@ test "there's no half-life until a physicist supplies one" {
     expect pia.put("/half-life", `{"days":1900}`).status() == 200
     expect pia.put("/half-life", `{"days":1925.28}`).status() == 200
     expect carl.get("/half-life").body == `{"days":1925.280}`
+  })
+}
+
+// ## Pieces
+
+const cavern = 1
+const workshop = 2
+const road = 3
+const flight = 4
+
+data Lab { physicist: TestClient, crew: TestClient }
+
+// Runs a scene in a laboratory that has the four places above, and a half-life of ten days.
+fn in_lab(scene: fn(Lab)) {
+  with_server(() => {
+    lab = Lab { physicist: add_account("pia", "physicist"), crew: add_account("carl", "crew") }
+    expect lab.physicist.put("/half-life", `{"days":10}`).status() == 200
+    for (name, rate) in [("cavern", 0.0), ("workshop", 0.25), ("road", 0.5), ("flight", 20.0)] {
+      place = json.object().put("name", name).put("rate", rate).finish()
+      expect lab.physicist.post("/places", place).status() == 201
+    }
+
+    scene(lab)
+  })
+}
+
+// The start of a day in the month before the scene.
+fn february(day: Int) -> Text { "2027-02-{day.zero_pad(2)}T00:00:00Z" }
+
+fn new_piece(
+  label: Str,
+  grams: Int = 1000,
+  level: Int = 0,
+  from: Str = "2027-02-01T00:00:00Z",
+) -> Text {
+  json.object()
+    .put("label", label)
+    .put("grams", grams)
+    .put("initial_level", level)
+    .put("exists_from", from)
+    .finish()
+}
+
+fn Lab.register(self, label: Str, grams: Int = 1000, level: Int = 0) -> Int {
+  @crew.post("/pieces", new_piece(label, grams, level)).int_at("id")
+}
+
+fn Lab.level(self, piece: Int, at: Str) -> Text {
+  @crew.get("/pieces/{piece}?at={at}").json_at("level")
+}
+
+test "no piece is registered until there's physics to judge it by" {
+  with_server(() => {
+    expect admin().get("/pieces").int_at("items.size") == 0
+    expect is_refused(admin().post("/pieces", new_piece("bar")), 409, "no_physics")
+    _ = admin().put("/half-life", `{"days":10}`)
+    expect is_refused(admin().post("/pieces", new_piece("bar")), 409, "no_physics")
+    _ = admin().post("/places", `{"name":"yard","rate":1}`)
+    expect admin().post("/pieces", new_piece("bar")).status() == 201
+  })
+}
+
+test "a piece with no stays is at the worst rate, as the physicists now give it" {
+  in_lab(lab => {
+    bar = lab.register("bar", level: 8)
+    expect lab.level(bar, "2027-01-31T23:59:59Z") == "null"
+    expect lab.level(bar, february(1)) == "8.000000"
+    expect lab.level(bar, february(11)) == "148.269505"  // 8 / 2 + 20 * 10 / ln 2 / 2
+
+    _ = lab.physicist.post("/places", `{"name":"orbit","rate":40}`)
+    expect lab.level(bar, february(11)) == "292.539009"
+    _ = lab.physicist.put("/half-life", `{"days":5}`)
+    expect lab.level(bar, february(6)) == "148.269505"
+  })
+}
+
+test "a piece needs its own label, a weight, a level and a time that has come" {
+  in_lab(lab => {
+    _ = lab.register("bar")
+    expect is_refused(lab.crew.post("/pieces", new_piece("bar")), 409, "label_taken")
+    expect lab.crew.post("/pieces", new_piece("rod", grams: 0)).status() == 400
+    expect lab.crew.post("/pieces", new_piece("rod", level: -1)).status() == 400
+    expect lab.crew.post("/pieces", `{"label":"rod","grams":5}`).status() == 400
+    tomorrow = new_piece("rod", from: "2027-03-02T00:00:00Z")
+    expect is_refused(lab.crew.post("/pieces", tomorrow), 400, "in_the_future")
+    expect lab.crew.get("/pieces/2").status() == 404
+  })
+}
+
+test "times are kept exactly, from the first that can be written to the last" {
+  in_lab(lab => {
+    for from in ["0000-01-01T00:00:00.000Z", "2027-02-01T00:00:00.000001Z"] {
+      added = lab.crew.post("/pieces", new_piece(from, from: from))
+      expect added.text_at("exists_from") == from
+      expect lab.level(added.int_at("id"), "9999-12-31T23:59:59Z") == "288.539009"
+    }
+  })
+}
+
+test "pieces are listed a page at a time, or found by label" {
+  in_lab(lab => {
+    for label in ["a", "b", "c"] { _ = lab.register(label, level: 3) }
+    first = lab.crew.get("/pieces?limit=2&at={february(1)}")
+    expect first.int_at("items.size") == 2 and first.json_at("items.1.level") == "3.000000"
+    expect lab.crew.get("/pieces?after={first.text_at("next")}").text_at("items.0.label") == "c"
+    expect lab.crew.get("/pieces?label=b").int_at("items.0.id") == 2
+  })
+}
+
+// This runs many times, and loses a different reply each time.
+test "a retry doesn't register a piece twice, even if a reply is lost" {
+  in_lab(lab => {
+    crew = lab.crew.with_header("idempotency-key", "k")
+    _ = simulate(only: [:lost_reply], () => crew.post("/pieces", new_piece("bar")))
+    expect crew.post("/pieces", new_piece("bar")).status() == 201
+    expect crew.get("/pieces").int_at("items.size") == 1
   })
 }

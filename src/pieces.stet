@@ -1,0 +1,97 @@
+// Crews register copper as it arrives, and anyone can look up its level.
+import error
+import json { Json }
+import server/db { Page, Tx }
+import server/http { Created }
+import server/owned
+import server/row
+import server/row_ids { Id }
+import server/verbs { Verbs }
+import ./access { Crew, Pieces }
+import ./records
+import ./stock { Piece, Stock }
+import ./units { Level, Name, StatedLevel, Weight }
+
+pub fn add_routes(edit router: http.Router<Text>) {
+  router.change("POST /pieces", register_piece)
+  router.query("GET /pieces", list_pieces)
+  router.query("GET /pieces/:id", show_piece)
+}
+
+pub data PieceView {
+  id: Id<Pieces>,
+  label: Text,
+  grams: Weight,
+  exists_from: Moment,
+  recorded_by: Int,
+  level: Level?,
+  level_at: Moment,
+}
+
+pub PieceView is Json { writes_null = true }
+
+pub fn view(loaded: Stock, id: Int, at: Moment) -> PieceView {
+  piece = loaded.life(id).piece
+  PieceView {
+    id: Id<Pieces>(id),
+    label: piece.label,
+    grams: piece.grams,
+    exists_from: piece.exists_from,
+    recorded_by: piece.recorded_by,
+    level: loaded.level_at(id, at),
+    level_at: at,
+  }
+}
+
+// The level has no default, since taking unknown copper for clean would spoil a detector.
+data NewPiece is Json {
+  label: Name,
+  grams: Weight,
+  initial_level: StatedLevel,
+  exists_from: Moment?,
+}
+
+fn register_piece(crew: Crew, edit tx: Tx, new: NewPiece) -> Created<PieceView> {
+  exists_from = records.time_of_event(new.exists_from)
+  check_labels_are_free(edit tx, [new.label])
+  id = row.required(tx.execute_one<Int>("""
+    insert into {access.pieces_for(crew)} (label, grams, exists_from, initial_level, recorded_by)
+    values ({new.label}, {new.grams}, {exists_from}, {new.initial_level}, {access.account_id(crew)})
+    returning id
+    """))
+  Created(view(records.load_stock(edit tx, [id]), id, Clock.now()))
+}
+
+pub fn check_labels_are_free(edit tx: Tx, labels: [Text]) {
+  holder = tx.one<Int>("select id from {access.pieces()} where label = any({labels}) limit 1")
+  if holder is not none {
+    fail error.conflict("Another piece has that label.", code: "label_taken")
+  }
+}
+
+data When is http.Query { at: Moment? = none }
+data Filter is http.Query { label: Text? = none }
+
+fn show_piece(_: Crew, edit tx: Tx, id: Int, when: When) -> PieceView {
+  _ = records.load_piece(edit tx, id)
+  view(records.load_stock(edit tx, [id]), id, when.at else Clock.now())
+}
+
+fn list_pieces(
+  _: Crew,
+  edit tx: Tx,
+  filter: Filter,
+  when: When,
+  paging: owned.Wanted<100>,
+) -> Page<PieceView> {
+  var rows = access.pieces()
+  if filter.label is some(label) { rows = rows.where("label = {label}") }
+  page = tx.page<Piece>(rows, "id", paging.page())
+
+  // There may be no physics yet.
+  if page.items.is_empty() { return Page { items: [], next: none } }
+
+  loaded = records.load_stock(edit tx, page.items.map(piece => piece.id))
+  at = when.at else Clock.now()
+  Page { items: page.items.map(piece => view(loaded, piece.id, at)), next: page.next }
+}

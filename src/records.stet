@@ -1,0 +1,47 @@
+// Reads what the calculations need from the database, and checks what crews add to it.
+import error
+import sql { Row }
+import server/db { Tx }
+import ./access
+import ./physics { Physics }
+import ./stock { Piece, Stock }
+import ./units { HalfLife, Rate }
+
+data PlaceRate is Row { id: Int, rate: Rate }
+
+pub fn find_half_life(edit tx: Tx) -> HalfLife? {
+  tx.one<HalfLife>("select days from {access.half_life()}")
+}
+
+pub fn load_physics(edit tx: Tx) -> Physics {
+  half_life = find_half_life(edit tx)
+    else fail error.conflict("A physicist has to supply the half-life first.", code: "no_physics")
+  places = tx.all<PlaceRate>("select id, rate from {access.places()}")
+  Physics.of(half_life, Map.of(places, place => (place.id, place.rate)))
+    else fail error.conflict("A physicist has to list the places first.", code: "no_physics")
+}
+
+pub fn load_piece(edit tx: Tx, id: Int) -> Piece {
+  tx.find<Piece>(access.pieces(), id) else fail error.not_found("There's no such piece.")
+}
+
+pub fn load_stock(edit tx: Tx, ids: [Int]) -> Stock {
+  var loaded = Stock(load_physics(edit tx))
+  for piece in tx.all<Piece>("select * from {access.pieces()} where id = any({ids})") {
+    loaded.add(piece, [])
+  }
+
+  loaded
+}
+
+// Returns the time of something that a crew records, which is now unless they say. A record is of
+// what has happened, or a plan could pass for time spent safely underground.
+pub fn time_of_event(stated: Moment?) -> Moment {
+  now = Clock.now()
+  at = stated else return now
+  if at > now {
+    fail error.bad_request("That time hasn't come yet.", code: "in_the_future")
+  }
+
+  at
+}

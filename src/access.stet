@@ -94,3 +94,16 @@ pub Pieces is row_ids.Table {
 
 pub fn pieces() -> sql.Rows<Pieces> { Pieces.rows().read_only() }
 pub fn pieces_for(_: Crew) -> sql.Writable<Pieces, sql.Everyone> { Pieces.rows() }
+
+pub type Stays {}
+
+Stays is tables.Shared {
+  name = "stay"
+  fixed = ["piece_id", "place_id", "starts_at"]
+}
+
+// A stay that's been struck out is out of every statement's reach.
+fn standing_stays() -> sql.Writable<Stays, sql.Everyone> { Stays.rows().where("struck_by is null") }
+
+pub fn stays() -> sql.Rows<Stays> { standing_stays().read_only() }
+pub fn stays_for(_: Crew) -> sql.Writable<Stays, sql.Everyone> { standing_stays() }

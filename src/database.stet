@@ -52,5 +52,24 @@ pub Migrations is db.Schema {
           recorded_by bigint not null references account)
         """,
     ),
+    // The exclusion compares piece ids as ranges, which needs no extension.
+    db.step(
+      "create_stay",
+      """
+        create table stay (
+          id bigserial primary key,
+          piece_id bigint not null references piece,
+          kind text not null,
+          place_id bigint not null references place,
+          starts_at timestamptz not null,
+          ends_at timestamptz check (ends_at > starts_at),
+          recorded_by bigint not null references account,
+          struck_by bigint references account,
+          constraint one_place_at_a_time exclude using gist (
+            int8range(piece_id, piece_id, '[]') with &&,
+            tstzrange(starts_at, ends_at) with &&) where (struck_by is null));
+        create index stay_by_piece on stay (piece_id, starts_at)
+        """,
+    ),
   ]
 }

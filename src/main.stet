@@ -14,11 +14,13 @@ import ./accounts
 import ./database
 import ./exposure
 import ./pieces
+import ./stays
 
 fn add_routes(edit router: http.Router<Text>) {
   accounts.add_routes(edit router)
   exposure.add_routes(edit router)
   pieces.add_routes(edit router)
+  stays.add_routes(edit router)
   router.health("/healthz", () => true)
 }
 

@@ -2,6 +2,7 @@
 // clock starts on 2027-03-01, just after 09:00 UTC.
 import json
 import keys { FakeKeys }
+import tasks
 import server/db { Schema }
 import server/scenarios { Reply, TestClient, anonymous, as_user }
 import server/test_db
@@ -196,5 +197,93 @@ test "a retry doesn't register a piece twice, even if a reply is lost" {
     _ = simulate(only: [:lost_reply], () => crew.post("/pieces", new_piece("bar")))
     expect crew.post("/pieces", new_piece("bar")).status() == 201
     expect crew.get("/pieces").int_at("items.size") == 1
+  })
+}
+
+// ## Stays
+
+// The days are February's.
+fn Lab.record(self, piece: Int, place: Int, from: Int, until: Int? = none) -> Reply {
+  kind = if place == cavern { "storage" } else if place == workshop { "machining" } else { "trip" }
+  var stay = json.object().put("kind", kind).put("place_id", place).put("starts_at", february(from))
+  if until is some(day) { stay = stay.put("ends_at", february(day)) }
+  @crew.post("/pieces/{piece}/stays", stay.finish())
+}
+
+fn Lab.end(self, stay: Int, day: Int) -> Reply {
+  @crew.post("/stays/{stay}/end", json.object().put("at", february(day)).finish())
+}
+
+// Each entry of a history as its piece, its first day and its kind, as in "1@05 trip".
+fn Lab.outline(self, piece: Int) -> List<Text> {
+  history = @crew.get("/pieces/{piece}/history")
+  List.filled_by(Size(history.int_at("entries.size")), i => {
+    entry = "entries.{i}"
+    is_gap = history.json_at("{entry}.stay") == "null"
+    kind = if is_gap { "gap" } else { history.text_at("{entry}.stay.kind") }
+    "{history.int_at("{entry}.piece_id")}@{history.text_at("{entry}.from")[8..10]} {kind}"
+  })
+}
+
+test "a history shows each stay and gap, with its rate and the level that it left" {
+  in_lab(lab => {
+    bar = lab.register("bar", level: 8)
+    expect lab.record(bar, cavern, 13).status() == 201
+    expect lab.record(bar, workshop, 1, 11).status() == 201
+    expect lab.record(bar, road, 11, 12).status() == 201
+    expect lab.outline(bar) == ["1@01 machining", "1@11 trip", "1@12 gap", "1@13 storage"]
+
+    history = lab.crew.get("/pieces/{bar}/history")
+    expect history.json_at("entries.0.level") == "5.803369"
+    expect history.json_at("entries.2.rate") == "20.000000000"
+    expect history.json_at("entries.2.level") == lab.level(bar, february(13))
+    expect history.int_at("entries.0.stay.recorded_by") == 3
+  })
+}
+
+test "a piece has to leave one place before it's at the next" {
+  in_lab(lab => {
+    bar = lab.register("bar")
+    stored = lab.record(bar, cavern, 1).int_at("id")
+    expect is_refused(lab.record(bar, workshop, 9), 409, "overlap")
+    expect is_refused(lab.end(stored, 1), 400, "ends_too_soon")
+    expect lab.end(stored, 8).text_at("ends_at") == "2027-02-08T00:00:00.000Z"
+    expect is_refused(lab.end(stored, 9), 409, "already_ended")
+    expect is_refused(lab.record(bar, road, 7, 9), 409, "overlap")
+    expect lab.record(bar, workshop, 9).status() == 201
+    expect lab.outline(bar) == ["1@01 storage", "1@08 gap", "1@09 machining"]
+  })
+}
+
+test "a stay is at a listed place, in the piece's life, and not in the future" {
+  in_lab(lab => {
+    bar = lab.crew.post("/pieces", new_piece("bar", from: february(5))).int_at("id")
+    expect lab.record(99, cavern, 6).status() == 404
+    expect is_refused(lab.record(bar, 99, 6), 400, "unknown_place")
+    expect is_refused(lab.record(bar, cavern, 4), 409, "outside_life")
+    expect is_refused(lab.record(bar, cavern, 7, 6), 400, "ends_too_soon")
+    planned = `{"kind":"storage","place_id":1,"ends_at":"2027-04-01T00:00:00Z"}`
+    expect is_refused(lab.crew.post("/pieces/{bar}/stays", planned), 400, "in_the_future")
+  })
+}
+
+test "a stay that's struck out leaves a gap, until the right one is recorded" {
+  in_lab(lab => {
+    bar = lab.register("bar")
+    wrong = lab.record(bar, cavern, 1).int_at("id")
+    expect lab.level(bar, february(11)) == "0.000000"
+    expect lab.crew.delete("/stays/{wrong}").status() == 204
+    expect lab.crew.delete("/stays/{wrong}").status() == 404 and lab.end(wrong, 5).status() == 404
+    expect lab.level(bar, february(11)) == "144.269505"
+    expect lab.record(bar, workshop, 1).status() == 201
+    expect lab.level(bar, february(11)) == "1.803369"
+  })
+}
+
+test "when two crews put a piece in two places at once, only one record is kept" {
+  in_lab(lab => {
+    bar = lab.register("bar")
+    statuses = tasks.map_index(2, i => lab.record(bar, [cavern, road][i], 1).status())
+    expect statuses.sorted() == [201, 409]
   })
 }

@@ -5,6 +5,7 @@ import server/db { Tx }
 import ./access
 import ./physics { Physics }
 import ./stock { Piece, Stock }
+import ./timeline { Stay }
 import ./units { HalfLife, Rate }
 
 data PlaceRate is Row { id: Int, rate: Rate }
@@ -27,11 +28,19 @@ pub fn load_piece(edit tx: Tx, id: Int) -> Piece {
 
 pub fn load_stock(edit tx: Tx, ids: [Int]) -> Stock {
   var loaded = Stock(load_physics(edit tx))
+  var stays = tx.all<Stay>("select * from {access.stays()} where piece_id = any({ids})")
+    .group_by(stay => stay.piece_id)
   for piece in tx.all<Piece>("select * from {access.pieces()} where id = any({ids})") {
-    loaded.add(piece, [])
+    loaded.add(piece, stays.swap_remove(piece.id) else [])
   }
 
   loaded
+}
+
+pub fn check_place_is_listed(edit tx: Tx, id: Int) {
+  if tx.one<Int>("select id from {access.places()} where id = {id}") is none {
+    fail error.bad_request("Place {id} isn't listed.", code: "unknown_place")
+  }
 }
 
 // Returns the time of something that a crew records, which is now unless they say. A record is of

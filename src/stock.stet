@@ -1,8 +1,9 @@
 // Pieces of copper, with all that's needed to work out their levels.
+import json { Json }
 import sql { Row }
 import ./physics { Activity, Physics }
 import ./timeline { Stay }
-import ./units { Level, StatedLevel, Weight }
+import ./units { Level, Rate, StatedLevel, Weight }
 
 pub data Piece is Row {
   id: Int,
@@ -28,6 +29,9 @@ pub fn Life.activity_at(self, physics: Physics, at: Moment) -> Activity {
   activity
 }
 
+// Another copy of the server may have recorded the piece by a clock that's ahead of this one.
+pub fn Life.present(self, now: Moment) -> Moment { max(now, @piece.exists_from) }
+
 // The pieces that one request is about, by id.
 pub type Stock { pub readonly physics: Physics, lives: Map<Int, Life> }
 
@@ -48,4 +52,27 @@ pub fn Stock.level_at(self, id: Int, at: Moment) -> Level? {
   life = @life(id)
   if at < life.piece.exists_from { return none }
   life.activity_at(@physics, at).level()
+}
+
+// A line of a piece's history. It has no stay if it's a gap, and its level is the one at `until`.
+pub data Entry { piece_id: Int, from: Moment, until: Moment, stay: Stay?, rate: Rate, level: Level }
+pub Entry is Json { writes_null = true }
+
+// Returns all of a piece's time so far, oldest first.
+pub fn Stock.history(self, id: Int, now: Moment) -> List<Entry> {
+  life = @life(id)
+  var entries = List<Entry>(), activity = life.start
+  for span in timeline.spans(life.stays, life.piece.exists_from, life.present(now)) {
+    activity = @physics.after(activity, span.place_id(), span.until - span.from)
+    entries.push(Entry {
+      piece_id: life.piece.id,
+      from: span.from,
+      until: span.until,
+      stay: span.stay,
+      rate: @physics.rate_at(span.place_id()),
+      level: activity.level(),
+    })
+  }
+
+  entries
 }

@@ -17,6 +17,8 @@ pub data Stay is Row {
   recorded_by: Int,
 }
 
+pub Stay is Json { writes_null = true }
+
 // Part or all of a stay, or a gap if it has none.
 pub data Span { from: Moment, until: Moment, stay: Stay? }
 

@@ -1,0 +1,83 @@
+// Crews record where each piece has been: its trips, its storage and its machining.
+import error
+import json { Json }
+import server/db { Tx }
+import server/http { Created }
+import server/row
+import server/verbs { Verbs }
+import ./access { Crew }
+import ./records
+import ./stock { Entry }
+import ./timeline { Kind, Stay }
+
+pub fn add_routes(edit router: http.Router<Text>) {
+  router.change("POST /pieces/:id/stays", record_stay)
+  router.change("POST /stays/:id/end", end_stay)
+  router.change("DELETE /stays/:id", strike_stay)
+  router.query("GET /pieces/:id/history", show_history)
+}
+
+data NewStay is Json { kind: Kind, place_id: Int, starts_at: Moment?, ends_at: Moment? }
+
+// A new stay doesn't end the open one. If it did, a trip that nobody recorded would pass for more
+// time at the last place, and not for a gap.
+fn record_stay(crew: Crew, edit tx: Tx, id: Int, new: NewStay) -> Created<Stay> {
+  piece = records.load_piece(edit tx, id)
+  records.check_place_is_listed(edit tx, new.place_id)
+  starts_at = records.time_of_event(new.starts_at)
+  if new.ends_at is some(end) { check_order(starts_at, records.time_of_event(end)) }
+  if starts_at < piece.exists_from {
+    fail error.conflict("The piece didn't exist yet.", code: "outside_life")
+  }
+
+  clash = tx.one<Int>("""
+    select id from {access.stays()}
+    where piece_id = {id} and tstzrange(starts_at, ends_at) && tstzrange({starts_at}, {new.ends_at})
+    limit 1
+    """)
+  if clash is some(other) {
+    fail error.conflict("Stay {other} covers some of that time.", code: "overlap")
+  }
+
+  Created(row.required(tx.execute_one<Stay>("""
+    insert into {access.stays_for(crew)} (piece_id, kind, place_id, starts_at, ends_at, recorded_by)
+    values ({id}, {new.kind}, {new.place_id}, {starts_at}, {new.ends_at}, {access.account_id(crew)})
+    returning *
+    """)))
+}
+
+fn check_order(starts_at: Moment, ends_at: Moment) {
+  if ends_at <= starts_at {
+    fail error.bad_request("A stay has to end after it starts.", code: "ends_too_soon")
+  }
+}
+
+data Ending is Json { at: Moment? }
+
+fn end_stay(crew: Crew, edit tx: Tx, id: Int, ending: Ending) -> Stay {
+  stay = error.found(tx.find<Stay>(access.stays(), id))
+  if stay.ends_at is not none {
+    fail error.conflict("That stay has ended.", code: "already_ended")
+  }
+
+  ends_at = records.time_of_event(ending.at)
+  check_order(stay.starts_at, ends_at)
+  ended = Stay { ..stay, ends_at }
+  tx.save(access.stays_for(crew), stay, ended)
+  ended
+}
+
+// Its time becomes a gap. The row is kept, with who struck it out.
+pub fn strike_stay(crew: Crew, edit tx: Tx, id: Int) {
+  tx.must_change(
+    "update {access.stays_for(crew)} set struck_by = {access.account_id(crew)} where id = {id}"
+  )
+}
+
+data History is Json { entries: List<Entry> }
+
+fn show_history(_: Crew, edit tx: Tx, id: Int) -> History {
+  _ = records.load_piece(edit tx, id)
+  loaded = records.load_stock(edit tx, [id])
+  History { entries: loaded.history(id, Clock.now()) }
+}

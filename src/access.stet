@@ -84,7 +84,7 @@ pub type Pieces {}
 
 Pieces is tables.Shared {
   name = "piece"
-  fixed = ["grams", "exists_from", "initial_level"]
+  fixed = ["grams", "exists_from", "initial_level", "parent_id"]
 }
 
 pub Pieces is row_ids.Table {

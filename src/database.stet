@@ -71,5 +71,25 @@ pub Migrations is db.Schema {
         create index stay_by_piece on stay (piece_id, starts_at)
         """,
     ),
+    // A label is free again once its piece is cut, so what's left after machining can keep it.
+    db.step(
+      "add_cuts",
+      """
+        alter table piece
+          add parent_id bigint references piece,
+          add cut_at timestamptz,
+          add cut_by bigint references account,
+          add scrap_grams numeric(13, 3) check (scrap_grams >= 0),
+          alter initial_level drop not null,
+          drop constraint piece_label_key,
+          add constraint has_one_origin check (num_nonnulls(initial_level, parent_id) = 1),
+          add constraint parent_comes_first check (parent_id < id),
+          add constraint cut_is_whole check (num_nonnulls(cut_at, cut_by, scrap_grams) in (0, 3)),
+          add constraint cut_in_life check (cut_at >= exists_from);
+        create unique index label_in_use on piece (label) where cut_at is null;
+        create index piece_by_label on piece (label, id);
+        create index piece_by_parent on piece (parent_id)
+        """,
+    ),
   ]
 }

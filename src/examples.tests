@@ -45,6 +45,9 @@ pub fn example_piece(
     grams,
     exists_from: day(from),
     initial_level: level,
+    parent_id: none,
+    cut_at: none,
+    scrap_grams: none,
     recorded_by: 1,
   }
 }

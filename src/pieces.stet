@@ -10,7 +10,7 @@ import server/verbs { Verbs }
 import ./access { Crew, Pieces }
 import ./records
 import ./stock { Piece, Stock }
-import ./units { Level, Name, StatedLevel, Weight }
+import ./units { Grams, Level, Name, StatedLevel, Weight }
 
 pub fn add_routes(edit router: http.Router<Text>) {
   router.change("POST /pieces", register_piece)
@@ -23,6 +23,9 @@ pub data PieceView {
   label: Text,
   grams: Weight,
   exists_from: Moment,
+  parent_id: Int?,
+  cut_at: Moment?,
+  scrap_grams: Grams?,
   recorded_by: Int,
   level: Level?,
   level_at: Moment,
@@ -37,6 +40,9 @@ pub fn view(loaded: Stock, id: Int, at: Moment) -> PieceView {
     label: piece.label,
     grams: piece.grams,
     exists_from: piece.exists_from,
+    parent_id: piece.parent_id,
+    cut_at: piece.cut_at,
+    scrap_grams: piece.scrap_grams,
     recorded_by: piece.recorded_by,
     level: loaded.level_at(id, at),
     level_at: at,

@@ -26,14 +26,22 @@ pub fn load_piece(edit tx: Tx, id: Int) -> Piece {
   tx.find<Piece>(access.pieces(), id) else fail error.not_found("There's no such piece.")
 }
 
+// Loads these pieces and their ancestors. A parent's id is lower than its pieces', so it comes
+// first.
 pub fn load_stock(edit tx: Tx, ids: [Int]) -> Stock {
   var loaded = Stock(load_physics(edit tx))
-  var stays = tx.all<Stay>("select * from {access.stays()} where piece_id = any({ids})")
-    .group_by(stay => stay.piece_id)
-  for piece in tx.all<Piece>("select * from {access.pieces()} where id = any({ids})") {
-    loaded.add(piece, stays.swap_remove(piece.id) else [])
-  }
+  pieces = tx.all<Piece>("""
+    with recursive lineage as (
+      select piece.* from {access.pieces()} where id = any({ids})
+      union
+      select piece.* from {access.pieces()} join lineage on piece.id = lineage.parent_id)
+    select * from lineage order by id
+    """)
 
+  all_ids = pieces.map(piece => piece.id)
+  var stays = tx.all<Stay>("select * from {access.stays()} where piece_id = any({all_ids})")
+    .group_by(stay => stay.piece_id)
+  for piece in pieces { loaded.add(piece, stays.swap_remove(piece.id) else []) }
   loaded
 }
 

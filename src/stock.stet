@@ -3,14 +3,19 @@ import json { Json }
 import sql { Row }
 import ./physics { Activity, Physics }
 import ./timeline { Stay }
-import ./units { Level, Rate, StatedLevel, Weight }
+import ./units { Grams, Level, Rate, StatedLevel, Weight }
 
+// A piece was either registered, with an initial level, or cut from a parent. It exists until it's
+// cut itself.
 pub data Piece is Row {
   id: Int,
   label: Text,
   grams: Weight,
   exists_from: Moment,
-  initial_level: StatedLevel,
+  initial_level: StatedLevel?,
+  parent_id: Int?,
+  cut_at: Moment?,
+  scrap_grams: Grams?,
   recorded_by: Int,
 }
 
@@ -32,14 +37,31 @@ pub fn Life.activity_at(self, physics: Physics, at: Moment) -> Activity {
 // Another copy of the server may have recorded the piece by a clock that's ahead of this one.
 pub fn Life.present(self, now: Moment) -> Moment { max(now, @piece.exists_from) }
 
-// The pieces that one request is about, by id.
+// The pieces that one request is about and all of their ancestors, by id. A piece's start is worked
+// out from its parent each time that it's loaded, so a correction reaches every descendant.
 pub type Stock { pub readonly physics: Physics, lives: Map<Int, Life> }
+  // A cut piece starts exactly as active as its parent was at the cut.
+  claim every _, life in @lives {
+    if life.piece.parent_id is some(parent_id) {
+      @lives.get(parent_id) is some(parent)
+        and life.piece.exists_from >= parent.piece.exists_from
+        and identical(life.start, parent.activity_at(@physics, life.piece.exists_from))
+    }
+  }
 
 pub fn Stock.new(take physics: Physics) -> Stock { Stock { physics, lives: Map() } }
 
+// A parent has to be added before its pieces.
 pub fn Stock.add(edit self, take piece: Piece, take stays: List<Stay>) {
+  require not @lives.has(piece.id)
+
   id = piece.id
-  start = Activity.of(piece.initial_level)
+  start = if piece.parent_id is some(parent_id) {
+    @life(parent_id).activity_at(@physics, piece.exists_from)
+  } else {
+    Activity.of(piece.initial_level else panic("a piece with no parent has an initial level"))
+  }
+
   @lives[id] = Life { piece, stays, start }
 }
 
@@ -47,29 +69,40 @@ pub fn Stock.life(self, id: Int) -> read Life {
   @lives.get(id) else panic("a piece is loaded before it's asked about")
 }
 
-// Returns none for a time before the piece's history begins.
+// Before a piece was cut out, its level is its ancestor's. It has none before their history begins,
+// or after it's been cut itself.
 pub fn Stock.level_at(self, id: Int, at: Moment) -> Level? {
-  life = @life(id)
-  if at < life.piece.exists_from { return none }
-  life.activity_at(@physics, at).level()
+  if @life(id).piece.cut_at is some(cut_at) and at > cut_at { return none }
+
+  var then = id
+  while at < @life(then).piece.exists_from { then = try @life(then).piece.parent_id }
+  @life(then).activity_at(@physics, at).level()
 }
 
 // A line of a piece's history. It has no stay if it's a gap, and its level is the one at `until`.
 pub data Entry { piece_id: Int, from: Moment, until: Moment, stay: Stay?, rate: Rate, level: Level }
 pub Entry is Json { writes_null = true }
 
-// Returns all of a piece's time so far, oldest first.
+// Returns all of a piece's time so far, and its ancestors' before that, oldest first.
 pub fn Stock.history(self, id: Int, now: Moment) -> List<Entry> {
-  life = @life(id)
-  var entries = List<Entry>(), activity = life.start
-  for span in timeline.spans(life.stays, life.piece.exists_from, life.present(now)) {
-    activity = @physics.after(activity, span.place_id(), span.until - span.from)
+  var lineage: List<Int> = [id]
+  while @life(lineage[lineage.size - 1]).piece.parent_id is some(parent_id) {
+    lineage.push(parent_id)
+  }
+
+  lineage.reversed().flat_map(each_id => @life(each_id).entries(@physics, now))
+}
+
+fn Life.entries(self, physics: Physics, now: Moment) -> List<Entry> {
+  var entries = List<Entry>(), activity = @start
+  for span in timeline.spans(@stays, @piece.exists_from, @piece.cut_at else @present(now)) {
+    activity = physics.after(activity, span.place_id(), span.until - span.from)
     entries.push(Entry {
-      piece_id: life.piece.id,
+      piece_id: @piece.id,
       from: span.from,
       until: span.until,
       stay: span.stay,
-      rate: @physics.rate_at(span.place_id()),
+      rate: physics.rate_at(span.place_id()),
       level: activity.level(),
     })
   }

@@ -25,3 +25,40 @@ test "a gap costs what a flight would, in the past and in the future" {
   at = day(each(13, 15, 30))
   expect stock_of([first, second]).level_at(1, at) == flown.level_at(1, at)
 }
+
+// Piece 1 is cut on day 15 to make 2, and that on day 25 to make 3.
+fn three_generations() -> Stock {
+  var stock = Stock(example_physics(half_life: 10))
+  bar = Piece { ..example_piece(1, from: 10, level: 8), cut_at: day(15) }
+  rod = Piece { ..example_piece(2, from: 15), initial_level: none, parent_id: 1, cut_at: day(25) }
+  pin = Piece { ..example_piece(3, from: 25), initial_level: none, parent_id: 2 }
+  stock.add(bar, [example_stay(workshop, 10, 15)])
+  stock.add(rod, [example_stay(workshop, 15, 20, piece_id: 2)])
+  stock.add(pin, [example_stay(cavern, 26, none, piece_id: 3)])
+  stock
+}
+
+test "a cut piece has the levels of one that went through it all uncut" {
+  uncut = stock_of([example_stay(workshop, 10, 20), example_stay(cavern, 26, none)])
+  at = day(each(9..40))
+  expect three_generations().level_at(3, at) == uncut.level_at(1, at)
+}
+
+test "a piece has no level once it's been cut" {
+  expect three_generations().level_at(1, day(15)) is not none
+  expect three_generations().level_at(1, day(15) + 1us) is none
+}
+
+test "a history runs through every ancestor, gaps included" {
+  entries = three_generations().history(3, day(30))
+  expect entries.map(entry => (entry.piece_id, entry.until, entry.stay?.place_id)) == [
+    (1, day(15), workshop),
+    (2, day(20), workshop),
+    (2, day(25), none),
+    (3, day(26), none),
+    (3, day(30), cavern),
+  ]
+  for entry in entries {
+    expect three_generations().level_at(3, entry.until) == entry.level
+  }
+}

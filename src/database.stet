@@ -1,5 +1,6 @@
 // The tables, and the rules that the database keeps about them.
 import server/db
+import server/db_rules
 import server/idempotency_sql
 
 pub type Migrations {}
@@ -89,6 +90,24 @@ pub Migrations is db.Schema {
         create unique index label_in_use on piece (label) where cut_at is null;
         create index piece_by_label on piece (label, id);
         create index piece_by_parent on piece (parent_id)
+        """,
+    ),
+    db_rules.always(
+      "cut_adds_up",
+      "piece",
+      """
+        coalesce(scrap_grams, 0)
+          + (select coalesce(sum(child.grams), 0) from piece child where child.parent_id = piece.id)
+          = case when cut_at is null then 0 else grams end
+        """,
+    ),
+    db_rules.on_insert(
+      "piece_starts_at_cut",
+      "piece",
+      """
+        new.parent_id is null or exists (
+          select 1 from piece parent
+          where parent.id = new.parent_id and parent.cut_at = new.exists_from)
         """,
     ),
   ]

@@ -11,6 +11,7 @@ import server/db { Db }
 import server/http
 import ./access { Role }
 import ./accounts
+import ./cutting
 import ./database
 import ./exposure
 import ./pieces
@@ -21,6 +22,7 @@ fn add_routes(edit router: http.Router<Text>) {
   exposure.add_routes(edit router)
   pieces.add_routes(edit router)
   stays.add_routes(edit router)
+  cutting.add_routes(edit router)
   router.health("/healthz", () => true)
 }
 

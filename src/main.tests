@@ -2,6 +2,7 @@
 // clock starts on 2027-03-01, just after 09:00 UTC.
 import json
 import keys { FakeKeys }
+import sql
 import tasks
 import server/db { Schema }
 import server/scenarios { Reply, TestClient, anonymous, as_user }
@@ -285,5 +286,113 @@ test "when two crews put a piece in two places at once, only one record is kept"
     bar = lab.register("bar")
     statuses = tasks.map_index(2, i => lab.record(bar, [cavern, road][i], 1).status())
     expect statuses.sorted() == [201, 409]
+  })
+}
+
+// ## Cuts
+
+// Each piece is a label and its grams.
+fn Lab.cut(self, piece: Int, day: Int, into: [(Str, F64)], scrap: F64 = 0.0) -> Reply {
+  portions =
+    into.map(((label, grams)) => json.object().put("label", label).put("grams", grams).finish())
+  body = "\{\"pieces\":[{portions.join(",")}],\"scrap_grams\":{scrap},\"at\":\"{february(day)}\"}"
+  @crew.post("/pieces/{piece}/cut", body)
+}
+
+test "a cut has to account for every milligram, and happens once" {
+  in_lab(lab => {
+    bar = lab.register("bar")
+    for scrap in [0.0, 0.699, 0.701] {
+      expect is_refused(lab.cut(bar, 5, [("a", 999.1), ("b", 0.2)], scrap), 409, "weight_mismatch")
+    }
+
+    expect lab.cut(bar, 5, [("a", 1001.0)], -1.0).status() == 400
+    expect lab.cut(bar, 5, [("a", 1000.0), ("b", 0.0)]).status() == 400
+    expect lab.cut(bar, 5, [("a", 999.1), ("b", 0.2)], 0.7).int_at("pieces.1.parent_id") == bar
+    expect is_refused(lab.cut(bar, 6, [("c", 1000.0)]), 409, "already_cut")
+    expect lab.crew.get("/pieces/{bar}").json_at("scrap_grams") == "0.700"
+    expect lab.crew.get("/pieces?is_cut=false").int_at("items.size") == 2
+  })
+}
+
+test "cut pieces inherit the whole history, even what's added to it afterward" {
+  in_lab(lab => {
+    bar = lab.register("bar", level: 8)
+    _ = lab.record(bar, workshop, 6)
+    rod = lab.cut(bar, 8, [("rod", 600.0), ("block", 400.0)]).int_at("pieces.0.id")
+    pin = lab.cut(rod, 9, [("pin", 100.0)], 500.0).int_at("pieces.0.id")
+    expect lab.outline(pin) == ["1@01 gap", "1@06 machining", "2@08 machining", "4@09 machining"]
+
+    expect is_refused(lab.record(bar, road, 20, 21), 409, "outside_life")
+    expect is_refused(lab.record(bar, road, 20), 409, "outside_life")
+    expect lab.record(bar, workshop, 1, 6).status() == 201
+    expect lab.level(pin, february(1)) == "8.000000" and lab.level(pin, february(11)) == "5.803369"
+    expect lab.level(bar, february(11)) == "null"
+  })
+}
+
+test "a cut that's recorded late passes on the rest of the stay that it fell in" {
+  in_lab(lab => {
+    bar = lab.register("bar")
+    _ = lab.record(bar, cavern, 1, 3)
+    _ = lab.record(bar, workshop, 3, 9)
+    expect is_refused(lab.cut(bar, 2, [("rod", 1000.0)]), 409, "later_stay")
+    rod = lab.cut(bar, 3, [("rod", 1000.0)]).int_at("pieces.0.id")
+    expect lab.outline(rod) == ["1@01 storage", "{rod}@03 machining", "{rod}@09 gap"]
+    expect is_refused(lab.cut(rod, 2, [("pin", 1000.0)]), 409, "outside_life")
+  })
+}
+
+test "a machined piece may keep its label, and a scrapped one frees it" {
+  in_lab(lab => {
+    (bar, rod) = (lab.register("bar"), lab.register("rod"))
+    expect is_refused(lab.cut(bar, 2, [("rod", 1000.0)]), 409, "label_taken")
+    expect is_refused(lab.cut(bar, 2, [("a", 500.0), ("a", 500.0)]), 409, "label_taken")
+    expect lab.cut(bar, 2, [("bar", 990.0)], 10.0).status() == 201
+    expect lab.cut(rod, 2, [], 1000.0).int_at("pieces.size") == 0
+    expect lab.crew.post("/pieces", new_piece("rod")).status() == 201
+  })
+}
+
+test "when two crews cut one piece at once, its copper isn't doubled" {
+  in_lab(lab => {
+    bar = lab.register("bar")
+    statuses = tasks.map_index(2, i => lab.cut(bar, 2, [("rod {i}", 1000.0)]).status())
+    expect statuses.sorted() == [201, 409]
+    expect lab.crew.get("/pieces?is_cut=false").int_at("items.size") == 1
+  })
+}
+
+test "a cut is saved whole or not at all, whatever crashes" {
+  in_lab(lab => {
+    bar = lab.register("bar")
+    _ = lab.record(bar, cavern, 1)
+    _ = simulate(only: [:crash, :lost_reply], () => lab.cut(bar, 2, [("a", 600.0), ("b", 400.0)]))
+    expect lab.cut(bar, 2, [("a", 600.0), ("b", 400.0)]).status() is 201 | 409
+
+    in_stock = lab.crew.get("/pieces?is_cut=false")
+    expect in_stock.int_at("items.size") == 2
+    expect in_stock.json_at("items.1.level") == "0.000000"
+  })
+}
+
+// Sends a statement straight to the database, as another program might.
+fn is_saved(statement: sql.Statement) -> Bool {
+  with db.Pool = db.new_pool(), db.Db = test_db.of_scene() {
+    _ = db.execute(statement) catch _ { return false }
+  }
+
+  true
+}
+
+test "the database itself refuses lost copper, or a piece in two places" {
+  in_lab(lab => {
+    bar = lab.register("bar")
+    _ = lab.record(bar, cavern, 1)
+    _ = lab.cut(bar, 5, [("rod", 900.0)], 100.0)
+    expect is_saved("update piece set label = 'old bar' where id = 1")
+    expect not is_saved("update piece set scrap_grams = 99 where id = 1")
+    expect not is_saved("update piece set grams = 901 where id = 2")
+    expect not is_saved("update stay set piece_id = 2, ends_at = null where id = 1")
   })
 }

@@ -69,14 +69,16 @@ fn register_piece(crew: Crew, edit tx: Tx, new: NewPiece) -> Created<PieceView> 
 }
 
 pub fn check_labels_are_free(edit tx: Tx, labels: [Text]) {
-  holder = tx.one<Int>("select id from {access.pieces()} where label = any({labels}) limit 1")
-  if holder is not none {
+  holder = tx.one<Int>(
+    "select id from {access.pieces()} where label = any({labels}) and cut_at is null limit 1"
+  )
+  if holder is not none or Set.of(labels).size < labels.size {
     fail error.conflict("Another piece has that label.", code: "label_taken")
   }
 }
 
 data When is http.Query { at: Moment? = none }
-data Filter is http.Query { label: Text? = none }
+data Filter is http.Query { label: Text? = none, is_cut: Bool? = none }
 
 fn show_piece(_: Crew, edit tx: Tx, id: Int, when: When) -> PieceView {
   _ = records.load_piece(edit tx, id)
@@ -92,6 +94,7 @@ fn list_pieces(
 ) -> Page<PieceView> {
   var rows = access.pieces()
   if filter.label is some(label) { rows = rows.where("label = {label}") }
+  if filter.is_cut is some(is_cut) { rows = rows.where("(cut_at is not null) = {is_cut}") }
   page = tx.page<Piece>(rows, "id", paging.page())
 
   // There may be no physics yet.

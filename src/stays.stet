@@ -30,6 +30,10 @@ fn record_stay(crew: Crew, edit tx: Tx, id: Int, new: NewStay) -> Created<Stay> 
     fail error.conflict("The piece didn't exist yet.", code: "outside_life")
   }
 
+  if piece.cut_at is some(cut_at) and (new.ends_at is not some(end) or end > cut_at) {
+    fail error.conflict("The stay has to end by the time of the cut.", code: "outside_life")
+  }
+
   clash = tx.one<Int>("""
     select id from {access.stays()}
     where piece_id = {id} and tstzrange(starts_at, ends_at) && tstzrange({starts_at}, {new.ends_at})

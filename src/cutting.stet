@@ -1,0 +1,91 @@
+// Crews cut a piece into new ones, which take over where it left off.
+import error
+import json { Json }
+import server/db { Tx }
+import server/http { Created }
+import server/row
+import server/verbs { Verbs }
+import ./access { Crew }
+import ./cut { Cut, Portion }
+import ./pieces { PieceView }
+import ./records
+import ./stays
+import ./timeline { Stay }
+import ./units { Grams }
+
+pub fn add_routes(edit router: http.Router<Text>) {
+  router.change("POST /pieces/:id/cut", cut_piece)
+}
+
+data NewCut is Json { pieces: List<Portion>, scrap_grams: Grams, at: Moment? }
+data CutView { pieces: List<PieceView> }
+CutView is Json { writes_null = true }
+
+fn cut_piece(crew: Crew, edit tx: Tx, id: Int, new: NewCut) -> Created<CutView> {
+  parent = records.load_piece(edit tx, id)
+  at = records.time_of_event(new.at)
+  if parent.cut_at is not none {
+    fail error.conflict("That piece has been cut.", code: "already_cut")
+  }
+
+  if at < parent.exists_from {
+    fail error.conflict("The piece didn't exist yet.", code: "outside_life")
+  }
+
+  balanced = Cut.of(parent, new.pieces, new.scrap_grams) else fail error.conflict(
+    "The pieces and the scrap have to weigh exactly what the parent does.",
+    code: "weight_mismatch",
+  )
+  ids = save_cut(crew, edit tx, balanced, at)
+  hand_over_stay(crew, edit tx, id, ids, at)
+
+  loaded = records.load_stock(edit tx, ids)
+  now = Clock.now()
+  Created(CutView { pieces: ids.map(new_id => pieces.view(loaded, new_id, now)) })
+}
+
+// Returns the new pieces' ids.
+fn save_cut(crew: Crew, edit tx: Tx, balanced: Cut, at: Moment) -> List<Int> {
+  (rows, by) = (access.pieces_for(crew), access.account_id(crew))
+  tx.must_change("""
+    update {rows} set cut_at = {at}, cut_by = {by}, scrap_grams = {balanced.scrap_grams}
+    where id = {balanced.parent.id}
+    """)
+
+  pieces.check_labels_are_free(edit tx, balanced.portions.map(portion => portion.label))
+  var ids = List<Int>()
+  for portion in balanced.portions {
+    ids.push(row.required(tx.execute_one<Int>("""
+      insert into {rows} (label, grams, exists_from, parent_id, recorded_by)
+      values ({portion.label}, {portion.grams}, {at}, {balanced.parent.id}, {by})
+      returning id
+      """)))
+  }
+
+  ids
+}
+
+// The parent's stay ends at the cut, and each new piece gets the rest of it.
+fn hand_over_stay(crew: Crew, edit tx: Tx, parent_id: Int, ids: [Int], at: Moment) {
+  unfinished = tx.all<Stay>("""
+    select * from {access.stays()}
+    where piece_id = {parent_id} and (ends_at is null or ends_at > {at})
+    """)
+  if unfinished.first_where(stay => stay.starts_at > at) is some(later) {
+    fail error.conflict("Stay {later.id} has the piece still whole after that.", code: "later_stay")
+  }
+
+  stay = unfinished.first() else return
+  if stay.starts_at == at {
+    stays.strike_stay(crew, edit tx, stay.id)  // None of it is left for the parent.
+  } else {
+    tx.save(access.stays_for(crew), stay, Stay { ..stay, ends_at: at })
+  }
+
+  for id in ids {
+    tx.execute("""
+      insert into {access.stays_for(crew)} (piece_id, kind, place_id, starts_at, ends_at, recorded_by)
+      values ({id}, {stay.kind}, {stay.place_id}, {at}, {stay.ends_at}, {stay.recorded_by})
+      """)
+  }
+}

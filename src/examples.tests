@@ -1,4 +1,6 @@
 // Made-up physics for the tests of the calculations.
+import time
+import ./fit { Part }
 import ./physics { Physics }
 import ./stock { Piece }
 import ./timeline { Stay }
@@ -50,4 +52,8 @@ pub fn example_piece(
     scrap_grams: none,
     recorded_by: 1,
   }
+}
+
+pub fn example_part(on_day: Int, level_limit: StatedLevel, grams: Weight = 100) -> Part {
+  Part { id: 1, name: "shield", grams, level_limit, installs_on: time.date(day(on_day)) }
 }

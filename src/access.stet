@@ -107,3 +107,14 @@ fn standing_stays() -> sql.Writable<Stays, sql.Everyone> { Stays.rows().where("s
 
 pub fn stays() -> sql.Rows<Stays> { standing_stays().read_only() }
 pub fn stays_for(_: Crew) -> sql.Writable<Stays, sql.Everyone> { standing_stays() }
+
+pub type Parts {}
+Parts is tables.Shared { name = "part" }
+
+pub Parts is row_ids.Table {
+  Key = Int
+  fn column() -> row_ids.Column { Parts.whole().ids_in("id") }
+}
+
+pub fn parts() -> sql.Rows<Parts> { Parts.rows().read_only() }
+pub fn parts_for(_: Physicist) -> sql.Writable<Parts, sql.Everyone> { Parts.rows() }

@@ -110,5 +110,16 @@ pub Migrations is db.Schema {
           where parent.id = new.parent_id and parent.cut_at = new.exists_from)
         """,
     ),
+    db.step(
+      "create_part",
+      """
+        create table part (
+          id bigserial primary key,
+          name text not null,
+          grams numeric(13, 3) not null check (grams > 0),
+          level_limit numeric(16, 6) not null check (level_limit >= 0),
+          installs_on date not null)
+        """,
+    ),
   ]
 }

@@ -14,6 +14,7 @@ import ./accounts
 import ./cutting
 import ./database
 import ./exposure
+import ./parts
 import ./pieces
 import ./stays
 
@@ -23,6 +24,7 @@ fn add_routes(edit router: http.Router<Text>) {
   pieces.add_routes(edit router)
   stays.add_routes(edit router)
   cutting.add_routes(edit router)
+  parts.add_routes(edit router)
   router.health("/healthz", () => true)
 }
 

@@ -396,3 +396,41 @@ test "the database itself refuses lost copper, or a piece in two places" {
     expect not is_saved("update stay set piece_id = 2, ends_at = null where id = 1")
   })
 }
+
+// ## Parts
+
+fn new_part(limit: F64, grams: Int = 500, on: Str = "2027-03-13") -> Text {
+  json.object()
+    .put("name", "shield")
+    .put("grams", grams)
+    .put("level_limit", limit)
+    .put("installs_on", on)
+    .finish()
+}
+
+fn Lab.add_part(self, limit: F64, grams: Int = 500, on: Str = "2027-03-13") -> Int {
+  @physicist.post("/parts", new_part(limit, grams, on)).int_at("id")
+}
+
+test "only a physicist adds or changes a part" {
+  in_lab(lab => {
+    part = lab.add_part(0.1)
+    expect lab.crew.post("/parts", new_part(0.1)).status() == 403
+    expect lab.crew.put("/parts/{part}", new_part(9.0)).status() == 403
+    expect lab.physicist.put("/parts/{part}", new_part(0.1, on: "2027-02-30")).status() == 400
+    expect lab.physicist.put("/parts/{part}", new_part(0.2, on: "2028-01-01")).status() == 200
+    expect lab.physicist.put("/parts/9", new_part(0.2)).status() == 404
+    expect lab.crew.get("/parts/{part}").json_at("level_limit") == "0.200000"
+    expect lab.crew.get("/parts").text_at("items.0.installs_on") == "2028-01-01"
+  })
+}
+
+test "an installation day may be in any year from 1 to 9999" {
+  in_lab(lab => {
+    refused = lab.physicist.post("/parts", new_part(1.0, on: "0000-01-01"))
+    expect refused.status() == 400 and refused.text_at("field") == "installs_on"
+    for on in ["0001-01-01", "9999-12-31"] {
+      expect lab.crew.get("/parts/{lab.add_part(1.0, on: on)}").text_at("installs_on") == on
+    }
+  })
+}

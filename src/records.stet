@@ -3,6 +3,7 @@ import error
 import sql { Row }
 import server/db { Tx }
 import ./access
+import ./fit { Part }
 import ./physics { Physics }
 import ./stock { Piece, Stock }
 import ./timeline { Stay }
@@ -24,6 +25,10 @@ pub fn load_physics(edit tx: Tx) -> Physics {
 
 pub fn load_piece(edit tx: Tx, id: Int) -> Piece {
   tx.find<Piece>(access.pieces(), id) else fail error.not_found("There's no such piece.")
+}
+
+pub fn load_part(edit tx: Tx, id: Int) -> Part {
+  tx.find<Part>(access.parts(), id) else fail error.not_found("There's no such part.")
 }
 
 // Loads these pieces and their ancestors. A parent's id is lower than its pieces', so it comes

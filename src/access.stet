@@ -118,3 +118,16 @@ pub Parts is row_ids.Table {
 
 pub fn parts() -> sql.Rows<Parts> { Parts.rows().read_only() }
 pub fn parts_for(_: Physicist) -> sql.Writable<Parts, sql.Everyone> { Parts.rows() }
+
+pub type Assignments {}
+
+Assignments is tables.Shared {
+  name = "assignment"
+  fixed = ["part_id", "piece_id"]
+}
+
+pub fn assignments() -> sql.Rows<Assignments> { Assignments.rows().read_only() }
+
+pub fn assignments_for(_: Physicist) -> sql.Writable<Assignments, sql.Everyone> {
+  Assignments.rows()
+}

@@ -121,5 +121,20 @@ pub Migrations is db.Schema {
           installs_on date not null)
         """,
     ),
+    db.step(
+      "create_assignment",
+      """
+        create table assignment (
+          part_id bigint primary key references part,
+          piece_id bigint not null unique references piece,
+          assigned_by bigint not null references account)
+        """,
+    ),
+    db_rules.always(
+      "assigned_piece_is_whole",
+      "assignment",
+      "exists (select 1 from piece where piece.id = assignment.piece_id and piece.cut_at is null)",
+      message: "That piece is assigned to a part.",
+    ),
   ]
 }

@@ -434,3 +434,100 @@ test "an installation day may be in any year from 1 to 9999" {
     }
   })
 }
+
+// ## Assignments
+
+// Registers a piece that has been underground since February began.
+fn Lab.store(self, label: Str, grams: Int = 1000, level: Int = 0) -> Int {
+  piece = @register(label, grams, level)
+  expect @record(piece, cavern, 1).status() == 201
+  piece
+}
+
+fn Lab.assign(self, part: Int, piece: Int? = none) -> Reply {
+  body = if piece is some(id) { json.object().put("piece_id", id).finish() } else { "\{}" }
+  @physicist.post("/parts/{part}/assignment", body)
+}
+
+// By the parts' usual day, 40 days on, a stored piece is down to a sixteenth of its level.
+test "each part gets the cleanest free piece that's heavy enough, until none meets its limit" {
+  in_lab(lab => {
+    _ = lab.register("whereabouts unknown")
+    _ = lab.store("small", grams: 499)
+    (fair, clean) = (lab.store("fair", level: 8), lab.store("clean", level: 4))
+    _ = lab.store("dirty", level: 17)
+
+    first = lab.assign(lab.add_part(1.0))
+    expect first.int_at("piece_id") == clean and first.text_at("status") == "on_track"
+    expect first.json_at("projected_level") == lab.level(clean, "2027-03-13T00:00:00Z")
+    expect lab.assign(lab.add_part(1.0)).int_at("piece_id") == fair
+    expect is_refused(lab.assign(lab.add_part(1.0)), 409, "no_stock")
+    expect lab.crew.get("/parts").text_at("items.2.status") == "unassigned"
+  })
+}
+
+test "a piece that's named has to fit too" {
+  in_lab(lab => {
+    (bar, small, gone) = (lab.store("bar", level: 8), lab.store("small", 499), lab.store("gone"))
+    _ = lab.cut(gone, 2, [], 1000.0)
+    part = lab.add_part(0.4)
+    expect is_refused(lab.assign(part, bar), 409, "over_limit")
+    expect is_refused(lab.assign(part, small), 409, "too_light")
+    expect is_refused(lab.assign(part, gone), 409, "already_cut")
+    expect lab.assign(part, 99).status() == 404
+
+    missed = lab.add_part(9.0, on: "2027-02-28")
+    expect is_refused(lab.assign(missed, bar), 409, "too_late")
+    expect is_refused(lab.assign(missed), 409, "too_late")
+    expect lab.assign(lab.add_part(9.0, on: "2027-03-01"), bar).status() == 201
+  })
+}
+
+test "a piece serves one part until a physicist releases it" {
+  in_lab(lab => {
+    (bar, first, second) = (lab.store("bar"), lab.add_part(1.0), lab.add_part(1.0))
+    expect lab.crew.post("/parts/{first}/assignment", "\{}").status() == 403
+    expect lab.assign(first).status() == 201
+    expect is_refused(lab.assign(first), 409, "part_assigned")
+    expect is_refused(lab.assign(second, bar), 409, "piece_assigned")
+    expect not is_saved("insert into assignment values (2, 1, 1)")
+
+    expect lab.crew.delete("/parts/{first}/assignment").status() == 403
+    expect lab.physicist.delete("/parts/{first}/assignment").status() == 204
+    expect lab.physicist.delete("/parts/{first}/assignment").status() == 404
+    expect lab.assign(second, bar).status() == 201
+  })
+}
+
+test "when three parts ask for two pieces at once, no piece is given twice" {
+  in_lab(lab => {
+    stored = [lab.store("a"), lab.store("b")]
+    wanting = [lab.add_part(1.0), lab.add_part(1.0), lab.add_part(1.0)]
+    replies = tasks.map_index(3, i => lab.assign(wanting[i]))
+    given = replies.filter(reply => reply.status() == 201).map(reply => reply.int_at("piece_id"))
+    expect given.sorted() == stored
+    expect replies.any(reply => is_refused(reply, 409, "no_stock"))
+  })
+}
+
+test "a part is at risk while its piece is unaccounted for" {
+  in_lab(lab => {
+    (bar, part) = (lab.store("bar"), lab.add_part(1.0))
+    _ = lab.assign(part)
+    _ = lab.end(1, 20)
+    expect lab.crew.get("/parts/{part}").text_at("status") == "at_risk"
+    _ = lab.record(bar, cavern, 20)
+    expect lab.crew.get("/parts/{part}").text_at("status") == "on_track"
+  })
+}
+
+test "a part can't be changed so that its piece no longer fits" {
+  in_lab(lab => {
+    _ = lab.store("bar", level: 8)
+    path = "/parts/{lab.assign(lab.add_part(0.6)).int_at("id")}"
+    expect is_refused(lab.physicist.put(path, new_part(0.4)), 409, "over_limit")
+    expect is_refused(lab.physicist.put(path, new_part(0.6, on: "2027-03-03")), 409, "over_limit")
+    expect is_refused(lab.physicist.put(path, new_part(0.6, grams: 1001)), 409, "too_light")
+    expect lab.physicist.put(path, new_part(0.3, on: "2027-03-23")).text_at("status") == "on_track"
+  })
+}

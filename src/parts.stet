@@ -8,15 +8,18 @@ import server/row
 import server/row_ids { Id }
 import server/verbs { Verbs }
 import ./access { Crew, Parts, Physicist }
+import ./assignments
 import ./fit { Part }
 import ./records
-import ./units { Name, StatedLevel, Weight }
+import ./units { Level, Name, StatedLevel, Weight }
 
 pub fn add_routes(edit router: http.Router<Text>) {
   router.change("POST /parts", add_part)
   router.change("PUT /parts/:id", replace_part)
   router.query("GET /parts", list_parts)
   router.query("GET /parts/:id", show_part)
+  router.change("POST /parts/:id/assignment", assign_stock)
+  router.change("DELETE /parts/:id/assignment", release_stock)
 }
 
 data PartView {
@@ -25,17 +28,49 @@ data PartView {
   grams: Weight,
   level_limit: StatedLevel,
   installs_on: Date,
+  status: Status,
+  piece_id: Int?,
+  assigned_by: Int?,
+  projected_level: Level?,
 }
 
 PartView is Json { writes_null = true }
 
-fn view(part: Part) -> PartView {
+// An assignment is judged again whenever it's shown, since the piece has gone on living.
+type Status = unassigned | on_track | at_risk
+
+fn views(edit tx: Tx, shown: [Part]) -> List<PartView> {
+  found = assignments.of_parts(edit tx, shown.map(part => part.id))
+  if found.is_empty() { return shown.map(part => unassigned_view(part)) }
+
+  loaded = records.load_stock(edit tx, found.map(assignment => assignment.piece_id))
+  shown.map(part => {
+    assignment =
+      found.first_where(each => each.part_id == part.id) else return unassigned_view(part)
+    level = fit.projected_level(loaded.physics, loaded.life(assignment.piece_id), part)
+    PartView {
+      ..unassigned_view(part),
+      status: if level <= part.level_limit { :on_track } else { :at_risk },
+      piece_id: assignment.piece_id,
+      assigned_by: assignment.assigned_by,
+      projected_level: level,
+    }
+  })
+}
+
+fn view(edit tx: Tx, part: Part) -> PartView { views(edit tx, [part])[0] }
+
+fn unassigned_view(part: Part) -> PartView {
   PartView {
     id: Id<Parts>(part.id),
     name: part.name,
     grams: part.grams,
     level_limit: part.level_limit,
     installs_on: part.installs_on,
+    status: :unassigned,
+    piece_id: none,
+    assigned_by: none,
+    projected_level: none,
   }
 }
 
@@ -43,7 +78,7 @@ type Day = Date where it.year >= 1  // Postgres has no year 0.
 data NewPart is Json { name: Name, grams: Weight, level_limit: StatedLevel, installs_on: Day }
 
 fn add_part(physicist: Physicist, edit tx: Tx, new: NewPart) -> Created<PartView> {
-  Created(view(row.required(tx.execute_one<Part>("""
+  Created(unassigned_view(row.required(tx.execute_one<Part>("""
     insert into {access.parts_for(physicist)} (name, grams, level_limit, installs_on)
     values ({new.name}, {new.grams}, {new.level_limit}, {new.installs_on})
     returning *
@@ -60,13 +95,34 @@ fn replace_part(physicist: Physicist, edit tx: Tx, id: Int, new: NewPart) -> Par
     installs_on: new.installs_on,
   }
 
+  // Otherwise a piece could be assigned under an easy limit, and kept under a strict one.
+  is_only_renamed = after == Part { ..before, name: after.name }
+  if not is_only_renamed and assignments.of_parts(edit tx, [id]).first() is some(assignment) {
+    _ = assignments.check_fit(edit tx, assignment.piece_id, after)
+  }
+
   tx.save(access.parts_for(physicist), before, after)
-  view(after)
+  view(edit tx, after)
 }
 
-fn show_part(_: Crew, edit tx: Tx, id: Int) -> PartView { view(records.load_part(edit tx, id)) }
+fn show_part(_: Crew, edit tx: Tx, id: Int) -> PartView {
+  part = records.load_part(edit tx, id)
+  view(edit tx, part)
+}
 
 fn list_parts(_: Crew, edit tx: Tx, paging: owned.Wanted<100>) -> Page<PartView> {
   page = tx.page<Part>(access.parts(), "id", paging.page())
-  Page { items: page.items.map(part => view(part)), next: page.next }
+  Page { items: views(edit tx, page.items), next: page.next }
+}
+
+data Choice is Json { piece_id: Int? }
+
+fn assign_stock(physicist: Physicist, edit tx: Tx, id: Int, choice: Choice) -> Created<PartView> {
+  part = records.load_part(edit tx, id)
+  assignments.assign(physicist, edit tx, part, choice.piece_id)
+  Created(view(edit tx, part))
+}
+
+fn release_stock(physicist: Physicist, edit tx: Tx, id: Int) {
+  assignments.release(physicist, edit tx, id)
 }

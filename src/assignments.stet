@@ -1,0 +1,83 @@
+// Which piece is set aside for which part. No other module can write an assignment.
+import error
+import sql { Row }
+import server/db { Tx }
+import ./access { Physicist }
+import ./fit { Fit, Part }
+import ./records
+
+pub data Assignment is Row { part_id: Int, piece_id: Int, assigned_by: Int }
+
+pub fn of_parts(edit tx: Tx, part_ids: [Int]) -> List<Assignment> {
+  tx.all<Assignment>("select * from {access.assignments()} where part_id = any({part_ids})")
+}
+
+pub fn of_pieces(edit tx: Tx, piece_ids: [Int]) -> List<Assignment> {
+  tx.all<Assignment>("select * from {access.assignments()} where piece_id = any({piece_ids})")
+}
+
+// Fails with the reason if the piece doesn't fit the part.
+pub fn check_fit(edit tx: Tx, piece_id: Int, part: Part) -> Fit {
+  loaded = records.load_stock(edit tx, [piece_id])
+  match fit.judge(loaded.physics, loaded.life(piece_id), part, Clock.now()) {
+    :fits(found) => found
+    :too_late => fail too_late()
+    :already_cut => fail error.conflict("That piece has been cut.", code: "already_cut")
+    :too_light => fail error.conflict("The piece is lighter than the part.", code: "too_light")
+    :over_limit => fail error.conflict("The piece would miss the limit.", code: "over_limit")
+  }
+}
+
+fn too_late() -> error.Error {
+  error.conflict("Installation day is over.", code: "too_late")
+}
+
+// Assigns the piece that's named, or else the cleanest that's free.
+pub fn assign(physicist: Physicist, edit tx: Tx, part: Part, piece_id: Int?) {
+  if not of_parts(edit tx, [part.id]).is_empty() {
+    fail error.conflict("That part already has a piece.", code: "part_assigned")
+  }
+
+  chosen = if piece_id is some(id) {
+    named(edit tx, id, part)
+  } else {
+    cleanest_free(edit tx, part)
+  }
+
+  save(edit tx, access.assignments_for(physicist), chosen, access.account_id(physicist.caller))
+}
+
+fn named(edit tx: Tx, piece_id: Int, part: Part) -> Fit {
+  _ = records.load_piece(edit tx, piece_id)
+  if of_pieces(edit tx, [piece_id]).first() is some(other) {
+    fail error.conflict("That piece is assigned to part {other.part_id}.", code: "piece_assigned")
+  }
+
+  check_fit(edit tx, piece_id, part)
+}
+
+fn cleanest_free(edit tx: Tx, part: Part) -> Fit {
+  now = Clock.now()
+  if now >= part.day_ends() { fail too_late() }
+
+  free = tx.all<Int>("""
+    select id from {access.pieces()}
+    where cut_at is null
+      and not exists (select 1 from {access.assignments()} where assignment.piece_id = piece.id)
+    order by id
+    """)
+  fit.cleanest(records.load_stock(edit tx, free), free, part, now)
+    else fail error.conflict("No free piece is both heavy and clean enough.", code: "no_stock")
+}
+
+fn save(edit tx: Tx, rows: sql.Writable<access.Assignments, sql.Everyone>, chosen: Fit, by: Int) {
+  tx.insert(rows, Assignment {
+    part_id: chosen.part.id,
+    piece_id: chosen.piece.id,
+    assigned_by: by,
+  })
+}
+
+pub fn release(physicist: Physicist, edit tx: Tx, part_id: Int) {
+  tx.must_change("delete from {access.assignments_for(physicist)} where part_id = {part_id}")
+}

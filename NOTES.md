@@ -6,6 +6,9 @@ The spec is silent on these. Each says what the service does until the owner dec
 - **What if an assigned piece later stops meeting its limit,** after a trip or a new rate? It stays
   assigned, and its part shows `at_risk`. Releasing it would undo every assignment whose piece is
   only visiting a workshop, and refusing the crew's record would hide what happened.
+- **What if an assigned piece is cut?** The part gets the lightest of the new pieces that fits it,
+  or else is unassigned, and the cut's reply says which. So a cut in a surface workshop often
+  leaves the part to be assigned again once the copper is back underground.
 - **Where is a piece in the future?** It remains where it is now. If no stay says where that is,
   the future is a gap too, at the worst rate.
 - **Which moment of installation day counts?** All of it, in UTC. The day's highest level has to

@@ -131,3 +131,8 @@ pub fn assignments() -> sql.Rows<Assignments> { Assignments.rows().read_only() }
 pub fn assignments_for(_: Physicist) -> sql.Writable<Assignments, sql.Everyone> {
   Assignments.rows()
 }
+
+// A crew's cut moves an assignment on, but the crew has no say in where.
+pub fn assignments_after_cut(_: Crew) -> sql.Writable<Assignments, sql.Everyone> {
+  Assignments.rows()
+}

@@ -1,8 +1,9 @@
 // Which piece is set aside for which part. No other module can write an assignment.
 import error
+import json { Json }
 import sql { Row }
 import server/db { Tx }
-import ./access { Physicist }
+import ./access { Crew, Physicist }
 import ./fit { Fit, Part }
 import ./records
 
@@ -12,8 +13,8 @@ pub fn of_parts(edit tx: Tx, part_ids: [Int]) -> List<Assignment> {
   tx.all<Assignment>("select * from {access.assignments()} where part_id = any({part_ids})")
 }
 
-pub fn of_pieces(edit tx: Tx, piece_ids: [Int]) -> List<Assignment> {
-  tx.all<Assignment>("select * from {access.assignments()} where piece_id = any({piece_ids})")
+fn of_piece(edit tx: Tx, piece_id: Int) -> Assignment? {
+  tx.one<Assignment>("select * from {access.assignments()} where piece_id = {piece_id}")
 }
 
 // Fails with the reason if the piece doesn't fit the part.
@@ -49,7 +50,7 @@ pub fn assign(physicist: Physicist, edit tx: Tx, part: Part, piece_id: Int?) {
 
 fn named(edit tx: Tx, piece_id: Int, part: Part) -> Fit {
   _ = records.load_piece(edit tx, piece_id)
-  if of_pieces(edit tx, [piece_id]).first() is some(other) {
+  if of_piece(edit tx, piece_id) is some(other) {
     fail error.conflict("That piece is assigned to part {other.part_id}.", code: "piece_assigned")
   }
 
@@ -80,4 +81,20 @@ fn save(edit tx: Tx, rows: sql.Writable<access.Assignments, sql.Everyone>, chose
 
 pub fn release(physicist: Physicist, edit tx: Tx, part_id: Int) {
   tx.must_change("delete from {access.assignments_for(physicist)} where part_id = {part_id}")
+}
+
+// What became of a part when its piece was cut. With no piece, it's unassigned again.
+pub data Handover { part_id: Int, piece_id: Int? }
+pub Handover is Json { writes_null = true }
+
+// Moves a cut piece's assignment, if it has one, to the best of its new pieces that fits the part.
+pub fn hand_over(crew: Crew, edit tx: Tx, parent_id: Int, new_ids: [Int]) -> Handover? {
+  held = try of_piece(edit tx, parent_id)
+  part = records.load_part(edit tx, held.part_id)
+  chosen = fit.cleanest(records.load_stock(edit tx, new_ids), new_ids, part, Clock.now())
+
+  rows = access.assignments_after_cut(crew)
+  tx.must_change("delete from {rows} where part_id = {part.id}")
+  if chosen is some(heir) { save(edit tx, rows, heir, held.assigned_by) }
+  Handover { part_id: part.id, piece_id: chosen?.piece.id }
 }

@@ -6,6 +6,7 @@ import server/http { Created }
 import server/row
 import server/verbs { Verbs }
 import ./access { Crew }
+import ./assignments { Handover }
 import ./cut { Cut, Portion }
 import ./pieces { PieceView }
 import ./records
@@ -18,7 +19,7 @@ pub fn add_routes(edit router: http.Router<Text>) {
 }
 
 data NewCut is Json { pieces: List<Portion>, scrap_grams: Grams, at: Moment? }
-data CutView { pieces: List<PieceView> }
+data CutView { pieces: List<PieceView>, assignment: Handover? }
 CutView is Json { writes_null = true }
 
 fn cut_piece(crew: Crew, edit tx: Tx, id: Int, new: NewCut) -> Created<CutView> {
@@ -38,10 +39,11 @@ fn cut_piece(crew: Crew, edit tx: Tx, id: Int, new: NewCut) -> Created<CutView> 
   )
   ids = save_cut(crew, edit tx, balanced, at)
   hand_over_stay(crew, edit tx, id, ids, at)
+  assignment = assignments.hand_over(crew, edit tx, id, ids)
 
   loaded = records.load_stock(edit tx, ids)
   now = Clock.now()
-  Created(CutView { pieces: ids.map(new_id => pieces.view(loaded, new_id, now)) })
+  Created(CutView { pieces: ids.map(new_id => pieces.view(loaded, new_id, now)), assignment })
 }
 
 // Returns the new pieces' ids.

@@ -134,7 +134,6 @@ pub Migrations is db.Schema {
       "assigned_piece_is_whole",
       "assignment",
       "exists (select 1 from piece where piece.id = assignment.piece_id and piece.cut_at is null)",
-      message: "That piece is assigned to a part.",
     ),
   ]
 }

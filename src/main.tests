@@ -531,3 +531,39 @@ test "a part can't be changed so that its piece no longer fits" {
     expect lab.physicist.put(path, new_part(0.3, on: "2027-03-23")).text_at("status") == "on_track"
   })
 }
+
+test "when an assigned piece is cut, its part gets the lightest new piece that fits" {
+  in_lab(lab => {
+    bar = lab.store("bar", grams: 2000)
+    part = lab.assign(lab.add_part(1.0)).int_at("id")
+    made = lab.cut(bar, 5, [("chip", 400.0), ("rest", 1000.0), ("blank", 600.0)])
+    expect made.int_at("assignment.piece_id") == made.int_at("pieces.2.id")
+    expect lab.crew.get("/parts/{part}").int_at("piece_id") == made.int_at("pieces.2.id")
+    expect lab.cut(made.int_at("pieces.0.id"), 6, [], 400.0).json_at("assignment") == "null"
+  })
+}
+
+test "a cut is still recorded if no new piece fits, and the part is unassigned" {
+  in_lab(lab => {
+    bar = lab.store("bar")
+    part = lab.assign(lab.add_part(1.0)).int_at("id")
+    _ = lab.end(1, 5)
+    _ = lab.record(bar, workshop, 5)
+    made = lab.cut(bar, 6, [("blank", 900.0)], 100.0)
+    expect made.json_at("assignment") == `{"part_id":1,"piece_id":null}`
+    expect lab.crew.get("/parts/{part}").text_at("status") == "unassigned"
+    expect not is_saved("insert into assignment values (1, 1, 1)")
+  })
+}
+
+test "when a piece is scrapped and assigned at once, no part is left holding it" {
+  in_lab(lab => {
+    (bar, part) = (lab.store("bar"), lab.add_part(1.0))
+    statuses = simulate(only: [], () => tasks.map_index(2, i => {
+      if i == 0 { lab.cut(bar, 5, [], 1000.0).status() } else { lab.assign(part).status() }
+    }))
+
+    expect statuses[0] == 201 and statuses[1] is 201 | 409
+    expect lab.crew.get("/parts/{part}").text_at("status") == "unassigned"
+  })
+}

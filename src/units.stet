@@ -17,3 +17,5 @@ pub type StatedLevel = Level where 0 <= it <= 1_000_000_000
 
 pub type Grams = Decimal(3) where 0 <= it <= 1_000_000_000
 pub type Weight = Grams where it > 0
+
+pub type Minutes = Int where 0 <= it <= 1_000_000_000

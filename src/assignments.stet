@@ -13,7 +13,7 @@ pub fn of_parts(edit tx: Tx, part_ids: [Int]) -> List<Assignment> {
   tx.all<Assignment>("select * from {access.assignments()} where part_id = any({part_ids})")
 }
 
-fn of_piece(edit tx: Tx, piece_id: Int) -> Assignment? {
+pub fn of_piece(edit tx: Tx, piece_id: Int) -> Assignment? {
   tx.one<Assignment>("select * from {access.assignments()} where piece_id = {piece_id}")
 }
 

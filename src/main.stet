@@ -16,6 +16,7 @@ import ./database
 import ./exposure
 import ./parts
 import ./pieces
+import ./planning
 import ./stays
 
 fn add_routes(edit router: http.Router<Text>) {
@@ -25,6 +26,7 @@ fn add_routes(edit router: http.Router<Text>) {
   stays.add_routes(edit router)
   cutting.add_routes(edit router)
   parts.add_routes(edit router)
+  planning.add_routes(edit router)
   router.health("/healthz", () => true)
 }
 

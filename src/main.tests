@@ -4,8 +4,9 @@ import json
 import keys { FakeKeys }
 import sql
 import tasks
+import time
 import server/db { Schema }
-import server/scenarios { Reply, TestClient, anonymous, as_user }
+import server/scenarios { Reply, TestClient, anonymous, as_user, kill, start, wait }
 import server/test_db
 
 with scenarios
@@ -565,5 +566,91 @@ test "when a piece is scrapped and assigned at once, no part is left holding it"
 
     expect statuses[0] == 201 and statuses[1] is 201 | 409
     expect lab.crew.get("/parts/{part}").text_at("status") == "unassigned"
+  })
+}
+
+// ## Workshop visits
+
+const by_road: Str = "workshop_id=2&travel_id=3&outbound_minutes=60&return_minutes=90"
+
+fn moment(text: Str) -> Moment { time.parse(text) else panic("that's a time") }
+
+// Records a stay that has already ended, unless `until` is none.
+fn Lab.record_exactly(self, piece: Int, place: Int, from: Moment, until: Moment?) {
+  stay = json.object()
+    .put("kind", "trip")
+    .put("place_id", place)
+    .put("starts_at", from)
+    .put("ends_at", until)
+  expect @crew.post("/pieces/{piece}/stays", stay.finish()).status() == 201
+}
+
+test "a visit that takes its whole allowance is on track, and one minute more is at risk" {
+  minutes_late = each(0, 1)
+  in_lab(lab => {
+    bar = lab.store("bar", level: 2)
+    part = lab.assign(lab.add_part(0.5)).int_at("id")
+    leaves = moment("2027-03-02T08:00:00Z")
+    allowed = lab.crew.get("/pieces/{bar}/visit?{by_road}&leaves_at={leaves}")
+    expect allowed.text_at("limited_by") == "level_limit"
+    on_time = moment(allowed.text_at("leave_workshop_by"))
+    expect on_time == leaves + 1h + 1m * allowed.int_at("longest_minutes")
+
+    kill()
+    wait(24h * 10)
+    start([])
+    done = on_time + 1m * minutes_late
+    expect lab.crew.post("/stays/1/end", json.object().put("at", leaves).finish()).status() == 200
+    lab.record_exactly(bar, road, leaves, leaves + 1h)
+    lab.record_exactly(bar, workshop, leaves + 1h, done)
+    lab.record_exactly(bar, road, done, done + 90m)
+    lab.record_exactly(bar, cavern, done + 90m, none)
+
+    after = lab.crew.get("/parts/{part}")
+    expect after.text_at("status") == if minutes_late == 0 { "on_track" } else { "at_risk" }
+    if minutes_late == 0 {
+      expect after.json_at("projected_level") == allowed.json_at("projected_level")
+    }
+  })
+}
+
+test "an allowance says what ends it, or that there's none" {
+  in_lab(lab => {
+    path = "/pieces/{lab.store("bar")}/visit?{by_road}"
+    (loose, strict) = (lab.add_part(99.0), lab.add_part(0.001))
+    roomy = lab.crew.get("{path}&part_id={loose}&leaves_at=2027-03-12T00:00:00Z")
+    expect roomy.int_at("longest_minutes") == 24 * 60 - 150
+    expect roomy.text_at("limited_by") == "installation_day"
+
+    late = lab.crew.get("{path}&part_id={loose}&leaves_at=2027-03-12T23:00:00Z")
+    expect late.json_at("longest_minutes") == "null"
+      and late.text_at("limited_by") == "installation_day"
+    dirty = lab.crew.get("{path}&part_id={strict}")
+    expect dirty.json_at("longest_minutes") == "null"
+      and dirty.text_at("limited_by") == "level_limit"
+  })
+}
+
+test "a piece that's already in the workshop is allowed more once it has a home to go to" {
+  in_lab(lab => {
+    bar = lab.register("bar")
+    _ = lab.record(bar, workshop, 1)
+    path = "/pieces/{bar}/visit?workshop_id=2&outbound_minutes=0&return_minutes=0&part_id={lab.add_part(2.0)}"
+    expect lab.crew.get(path).json_at("longest_minutes") == "null"
+    expect lab.crew.get("{path}&home_id={cavern}").int_at("longest_minutes") > 0
+  })
+}
+
+test "a plan needs a whole piece, a part, listed places, its travel and a time to come" {
+  in_lab(lab => {
+    bar = lab.store("bar")
+    path = "/pieces/{bar}/visit"
+    expect is_refused(lab.crew.get("{path}?{by_road}"), 409, "no_part")
+    _ = lab.assign(lab.add_part(1.0))
+    expect is_refused(lab.crew.get("{path}?{by_road}&home_id=9"), 400, "unknown_place")
+    expect is_refused(lab.crew.get("{path}?{by_road}&leaves_at={february(9)}"), 400, "in_the_past")
+    expect lab.crew.get("{path}?workshop_id=2").status() == 400
+    _ = lab.cut(bar, 2, [], 1000.0)
+    expect is_refused(lab.crew.get("{path}?{by_road}&part_id=1"), 409, "already_cut")
   })
 }

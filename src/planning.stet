@@ -1,0 +1,94 @@
+// Answers how long a planned workshop visit can last. Nothing is saved.
+import error
+import json { Json }
+import server/db { Tx }
+import server/http
+import server/verbs { Verbs }
+import ./access { Crew }
+import ./assignments
+import ./physics { Physics }
+import ./records
+import ./timeline
+import ./units { Level, Minutes }
+import ./visit { Visit }
+
+pub fn add_routes(edit router: http.Router<Text>) {
+  router.query("GET /pieces/:id/visit", plan_visit)
+}
+
+// The travel times have no default, since leaving them out would make the answer too generous.
+data Plan is http.Query {
+  workshop_id: Int,
+  outbound_minutes: Minutes,
+  return_minutes: Minutes,
+  travel_id: Int? = none,
+  home_id: Int? = none,
+  leaves_at: Moment? = none,
+  part_id: Int? = none,
+}
+
+type Bound = level_limit | installation_day
+
+// `projected_level` is after the longest visit, or after the travel alone if that misses the limit.
+data Allowance {
+  part_id: Int,
+  limited_by: Bound,
+  longest_minutes: Int? = none,
+  leave_workshop_by: Moment? = none,
+  projected_level: Level? = none,
+}
+
+Allowance is Json { writes_null = true }
+
+fn plan_visit(_: Crew, edit tx: Tx, id: Int, plan: Plan) -> Allowance {
+  piece = records.load_piece(edit tx, id)
+  if piece.cut_at is not none {
+    fail error.conflict("That piece has been cut.", code: "already_cut")
+  }
+
+  part_id = plan.part_id
+    else assignments.of_piece(edit tx, id)?.part_id
+    else fail error.conflict("The piece isn't assigned, so name a part_id.", code: "no_part")
+  part = records.load_part(edit tx, part_id)
+  for stated in [some(plan.workshop_id), plan.travel_id, plan.home_id] {
+    if stated is some(place_id) { records.check_place_is_listed(edit tx, place_id) }
+  }
+
+  loaded = records.load_stock(edit tx, [id])
+  life = loaded.life(id)
+  now = life.present(Clock.now())
+  leaves_at = plan.leaves_at else now
+  if leaves_at < now {
+    fail error.bad_request("That time has passed.", code: "in_the_past")
+  }
+
+  planned = Visit {
+    part,
+    leaves_at,
+    leaves_with: life.activity_at(loaded.physics, leaves_at),
+    workshop_id: plan.workshop_id,
+    travel_id: plan.travel_id,
+    home_id: plan.home_id else timeline.stay_at(life.stays, now)?.place_id,
+    outbound_minutes: plan.outbound_minutes,
+    return_minutes: plan.return_minutes,
+  }
+
+  allowance(loaded.physics, planned)
+}
+
+fn allowance(physics: Physics, planned: Visit) -> Allowance {
+  part_id = planned.part.id
+  spare = planned.spare_minutes()
+  if spare < 0 { return Allowance { part_id, limited_by: :installation_day } }
+
+  longest = planned.longest_minutes(physics)
+  Allowance {
+    part_id,
+    limited_by: if longest == spare { :installation_day } else { :level_limit },
+    longest_minutes: longest,
+    leave_workshop_by: longest.map(
+      minutes => planned.leaves_at + 1m * (planned.outbound_minutes + minutes)
+    ),
+    projected_level: planned.level_after(physics, longest else 0),
+  }
+}

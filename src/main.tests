@@ -5,7 +5,9 @@ import keys { FakeKeys }
 import sql
 import tasks
 import time
+import server/access_test { Customer }
 import server/db { Schema }
+import server/request_search
 import server/scenarios { Reply, TestClient, anonymous, as_user, kill, start, wait }
 import server/test_db
 
@@ -99,14 +101,17 @@ data Lab { physicist: TestClient, crew: TestClient }
 fn in_lab(scene: fn(Lab)) {
   with_server(() => {
     lab = Lab { physicist: add_account("pia", "physicist"), crew: add_account("carl", "crew") }
-    expect lab.physicist.put("/half-life", `{"days":10}`).status() == 200
-    for (name, rate) in [("cavern", 0.0), ("workshop", 0.25), ("road", 0.5), ("flight", 20.0)] {
-      place = json.object().put("name", name).put("rate", rate).finish()
-      expect lab.physicist.post("/places", place).status() == 201
-    }
-
+    supply_physics(lab.physicist)
     scene(lab)
   })
+}
+
+fn supply_physics(physicist: TestClient) {
+  expect physicist.put("/half-life", `{"days":10}`).status() == 200
+  for (name, rate) in [("cavern", 0.0), ("workshop", 0.25), ("road", 0.5), ("flight", 20.0)] {
+    place = json.object().put("name", name).put("rate", rate).finish()
+    expect physicist.post("/places", place).status() == 201
+  }
 }
 
 // The start of a day in the month before the scene.
@@ -653,4 +658,46 @@ test "a plan needs a whole piece, a part, listed places, its travel and a time t
     _ = lab.cut(bar, 2, [], 1000.0)
     expect is_refused(lab.crew.get("{path}?{by_road}&part_id=1"), 409, "already_cut")
   })
+}
+
+// ## Every route
+
+fn with_physics(scene: fn()) {
+  with_server(() => {
+    supply_physics(admin())
+    scene()
+  })
+}
+
+fn set_up_team(name: Str) -> Customer {
+  lab = Lab {
+    physicist: add_account("{name} physicist", "physicist"),
+    crew: add_account(name, "crew"),
+  }
+
+  bar = lab.register("{name} bar")
+  _ = lab.end(lab.record(bar, road, 1).int_at("id"), 2)
+  _ = lab.record(bar, cavern, 2)
+  rod = lab.cut(bar, 3, [("{name} rod", 500.0), ("{name} block", 500.0)]).int_at("pieces.0.id")
+  _ = lab.assign(lab.add_part(1.0), rod)
+  _ = lab.add_part(1.0)
+  _ = lab.crew.get("/pieces/{rod}/visit?{by_road}")
+
+  Customer {
+    people: [lab.physicist, lab.crew],
+    staff: [admin()],
+    staff_only: ["/accounts/*"],
+    refused: [(lab.crew, "POST PUT PATCH DELETE /* except /pieces/* /stays/*")],
+  }
+}
+
+// This finds each route by itself, including any that's added later.
+test "each route refuses strangers, and crews can only write their own kinds of record" {
+  set_time_limit(5m)
+  access_test.run(with_physics, set_up_team, [:shared("/*")])
+}
+
+test "no request breaks one of the database's rules, or panics" (seed: request_search.Seed) {
+  set_time_limit(5m)
+  request_search.run(with_physics, seed, set_up_team)
 }

@@ -701,3 +701,170 @@ test "no request breaks one of the database's rules, or panics" (seed: request_s
   set_time_limit(5m)
   request_search.run(with_physics, seed, set_up_team)
 }
+
+// ## A plain model
+// It's written from the spec, and calls none of the service's code. It keeps a place for each day
+// of each piece, and steps through the decay an hour at a time. Day 1 is February 1st.
+
+const last_day = 41  // The parts' usual installation day.
+
+data ModelPiece {
+  grams: Int,
+  level: Int = 0,
+  parent: Int? = none,
+  first_day: Int = 1,
+  cut_day: Int? = none,
+  stays: List<ModelStay> = [],
+  is_assigned: Bool = false,
+}
+
+data ModelStay { place: Int, from: Int, until: Int }
+data Model { rates: List<F64>, pieces: List<ModelPiece> }
+
+fn Model.rate_on(self, index: Int, day: Int) -> F64 {
+  piece = @pieces[index]
+  if piece.parent is some(parent) and day < piece.first_day { return @rate_on(parent, day) }
+  stay = piece.stays.first_where(one => one.from <= day < one.until)
+    else return @rates.sorted_by(rate => -rate)[0]
+  @rates[stay.place - 1]
+}
+
+// The level as `day` begins, by the Runge-Kutta method.
+fn Model.level_on(self, index: Int, day: Int) -> F64 {
+  (decay, hour) = (0.06931471805599453, 1.0 / 24.0)
+  var level = F64(@pieces[index].level)
+  for past in 1..day {
+    rate = @rate_on(index, past)
+    for _ in 0..24 {
+      a = rate - decay * level
+      b = rate - decay * (level + a * hour / 2.0)
+      c = rate - decay * (level + b * hour / 2.0)
+      d = rate - decay * (level + c * hour)
+      level += (a + 2.0 * b + 2.0 * c + d) * hour / 6.0
+    }
+  }
+
+  level
+}
+
+fn Model.at_installation(self, index: Int) -> F64 {
+  max(@level_on(index, last_day), @level_on(index, last_day + 1))
+}
+
+// The service rounds up to a millionth, and the model's own error is far smaller.
+fn agrees(shown: Str, exact: F64) -> Bool {
+  shown.to_float() is some(level) and -1e-8 <= level - exact <= 1e-6 + 1e-8
+}
+
+type Pick = Int where 0 <= it <= 5
+type Day = Int where 1 <= it <= 8
+type PlaceId = Int where 1 <= it <= 4
+
+type Action =
+  | record(piece: Pick, place: PlaceId, from: Day, days: Day?)
+  | halve(piece: Pick, on: Day)
+  | set_rate(place: PlaceId, rate: Pick)
+  | assign(limit: Pick, is_heavy: Bool)
+
+type Actions = List<Action> where it.size <= 12
+
+fn Model.record(edit self, lab: Lab, index: Int, place: Int, from: Int, until: Int?) {
+  new = ModelStay { place, from, until: until else 999 }
+  edit piece = @pieces[index]
+  is_allowed = piece.first_day <= from
+    and new.until <= (piece.cut_day else 999)
+    and piece.stays.all(stay => stay.until <= from or new.until <= stay.from)
+  expect lab.record(index + 1, place, from, until).status() == if is_allowed { 201 } else { 409 }
+  if is_allowed { piece.stays.push(new) }
+}
+
+fn Model.halve(edit self, lab: Lab, index: Int, day: Int) {
+  parent = copy @pieces[index]
+  (first, half) = (@pieces.size, parent.grams / 2)
+  is_allowed = parent.cut_day is none
+    and parent.first_day <= day
+    and parent.stays.all(stay => stay.from <= day)
+  reply = lab.cut(index + 1, day, [("p{first}", F64(half)), ("p{first + 1}", F64(half))])
+  expect reply.status() == if is_allowed { 201 } else { 409 }
+  if not is_allowed { return }
+
+  @pieces[index].cut_day = day
+  for edit stay in @pieces[index].stays { stay.until = min(stay.until, day) }
+  @pieces[index].stays.retain(stay => stay.from < stay.until)
+  rest = parent.stays.filter(stay => stay.until > day).map(stay => ModelStay { ..stay, from: day })
+  for _ in 0..2 {
+    @pieces.push(ModelPiece {
+      grams: half,
+      level: parent.level,
+      parent: index,
+      first_day: day,
+      stays: rest,
+    })
+  }
+
+  if not parent.is_assigned { return }
+  part = lab.crew.get("/parts/{reply.int_at("assignment.part_id")}")
+  fits = F64(half) >= (part.json_at("grams").to_float() else panic("that's a number"))
+    and @at_installation(first) <= (part.json_at("level_limit").to_float() else panic("so is that"))
+  expect part.json_at("piece_id") == if fits { "{first + 1}" } else { "null" }
+  @pieces[first].is_assigned = fits
+}
+
+fn Model.assign(edit self, lab: Lab, limit: F64, grams: Int) {
+  fitting = List.filled_by(@pieces.size, i => i).filter(i => {
+    piece = @pieces[i]
+    piece.cut_day is none
+      and not piece.is_assigned
+      and piece.grams >= grams
+      and @at_installation(i) <= limit
+  })
+
+  reply = lab.assign(lab.add_part(limit, grams))
+  if fitting.is_empty() {
+    expect is_refused(reply, 409, "no_stock")
+    return
+  }
+
+  chosen = reply.int_at("piece_id") - 1
+  expect fitting.has(chosen) and agrees(reply.json_at("projected_level"), @at_installation(chosen))
+  expect fitting.all(other => @at_installation(chosen) <= @at_installation(other) + 1e-6)
+  @pieces[chosen].is_assigned = true
+}
+
+test "the service agrees with a plain model" (actions: Actions) {
+  set_time_limit(2m)
+  in_lab(lab => {
+    var model = Model { rates: [0.0, 0.25, 0.5, 20.0], pieces: [] }
+    for level in [3, 0, 9] {
+      _ = lab.register("p{model.pieces.size}", 4096, level)
+      model.pieces.push(ModelPiece { grams: 4096, level })
+    }
+
+    model.record(lab, 0, cavern, 1, none)
+    model.record(lab, 1, cavern, 4, none)
+    for action in actions {
+      match action {
+        :record(piece, place, from, days) =>
+          model.record(lab, piece % model.pieces.size, place, from, days.map(n => from + n))
+        :halve(piece, on) => model.halve(lab, piece % model.pieces.size, on)
+        :set_rate(place, rate) => {
+          body = json.object().put("name", "place {place}").put("rate", rate).finish()
+          expect lab.physicist.put("/places/{place}", body).status() == 200
+          model.rates[place - 1] = F64(rate)
+        }
+        :assign(limit, is_heavy) =>
+          model.assign(lab, F64(limit.pow(3)) + 0.3, if is_heavy { 3000 } else { 1 })
+      }
+    }
+
+    for day in [5, 20] {
+      shown = lab.crew.get("/pieces?at={february(day)}")
+      expect shown.int_at("items.size") == model.pieces.size
+      for i, piece in model.pieces {
+        level = shown.json_at("items.{i}.level")
+        is_gone = piece.cut_day is some(cut_day) and cut_day < day
+        expect if is_gone { level == "null" } else { agrees(level, model.level_on(i, day)) }
+      }
+    }
+  })
+}

@@ -709,6 +709,7 @@ test "no request breaks one of the database's rules, or panics" (seed: request_s
 const last_day = 41  // The parts' usual installation day.
 
 data ModelPiece {
+  id: Int,
   grams: Int,
   level: Int = 0,
   parent: Int? = none,
@@ -774,7 +775,7 @@ fn Model.record(edit self, lab: Lab, index: Int, place: Int, from: Int, until: I
   is_allowed = piece.first_day <= from
     and new.until <= (piece.cut_day else 999)
     and piece.stays.all(stay => stay.until <= from or new.until <= stay.from)
-  expect lab.record(index + 1, place, from, until).status() == if is_allowed { 201 } else { 409 }
+  expect lab.record(piece.id, place, from, until).status() == if is_allowed { 201 } else { 409 }
   if is_allowed { piece.stays.push(new) }
 }
 
@@ -784,7 +785,7 @@ fn Model.halve(edit self, lab: Lab, index: Int, day: Int) {
   is_allowed = parent.cut_day is none
     and parent.first_day <= day
     and parent.stays.all(stay => stay.from <= day)
-  reply = lab.cut(index + 1, day, [("p{first}", F64(half)), ("p{first + 1}", F64(half))])
+  reply = lab.cut(parent.id, day, [("p{first}", F64(half)), ("p{first + 1}", F64(half))])
   expect reply.status() == if is_allowed { 201 } else { 409 }
   if not is_allowed { return }
 
@@ -792,8 +793,9 @@ fn Model.halve(edit self, lab: Lab, index: Int, day: Int) {
   for edit stay in @pieces[index].stays { stay.until = min(stay.until, day) }
   @pieces[index].stays.retain(stay => stay.from < stay.until)
   rest = parent.stays.filter(stay => stay.until > day).map(stay => ModelStay { ..stay, from: day })
-  for _ in 0..2 {
+  for i in 0..2 {
     @pieces.push(ModelPiece {
+      id: reply.int_at("pieces.{i}.id"),
       grams: half,
       level: parent.level,
       parent: index,
@@ -806,7 +808,7 @@ fn Model.halve(edit self, lab: Lab, index: Int, day: Int) {
   part = lab.crew.get("/parts/{reply.int_at("assignment.part_id")}")
   fits = F64(half) >= (part.json_at("grams").to_float() else panic("that's a number"))
     and @at_installation(first) <= (part.json_at("level_limit").to_float() else panic("so is that"))
-  expect part.json_at("piece_id") == if fits { "{first + 1}" } else { "null" }
+  expect part.json_at("piece_id") == if fits { "{@pieces[first].id}" } else { "null" }
   @pieces[first].is_assigned = fits
 }
 
@@ -825,7 +827,8 @@ fn Model.assign(edit self, lab: Lab, limit: F64, grams: Int) {
     return
   }
 
-  chosen = reply.int_at("piece_id") - 1
+  chosen =
+    @pieces.find_where(piece => piece.id == reply.int_at("piece_id")) else panic("it was made")
   expect fitting.has(chosen) and agrees(reply.json_at("projected_level"), @at_installation(chosen))
   expect fitting.all(other => @at_installation(chosen) <= @at_installation(other) + 1e-6)
   @pieces[chosen].is_assigned = true
@@ -836,8 +839,8 @@ test "the service agrees with a plain model" (actions: Actions) {
   in_lab(lab => {
     var model = Model { rates: [0.0, 0.25, 0.5, 20.0], pieces: [] }
     for level in [3, 0, 9] {
-      _ = lab.register("p{model.pieces.size}", 4096, level)
-      model.pieces.push(ModelPiece { grams: 4096, level })
+      id = lab.register("p{model.pieces.size}", 4096, level)
+      model.pieces.push(ModelPiece { id, grams: 4096, level })
     }
 
     model.record(lab, 0, cavern, 1, none)

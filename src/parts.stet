@@ -18,8 +18,12 @@ pub fn add_routes(edit router: http.Router<Text>) {
   router.change("PUT /parts/:id", replace_part)
   router.query("GET /parts", list_parts)
   router.query("GET /parts/:id", show_part)
-  router.change("POST /parts/:id/assignment", assign_stock)
   router.change("DELETE /parts/:id/assignment", release_stock)
+
+  // Finding the cleanest piece goes through the history of all the free stock.
+  router.with(http.Options { cpu: 10s, memory: 1 << 30 }, group => {
+    group.change("POST /parts/:id/assignment", assign_stock)
+  })
 }
 
 data PartView {

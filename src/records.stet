@@ -35,15 +35,17 @@ pub fn load_part(edit tx: Tx, id: Int) -> Part {
 // first.
 pub fn load_stock(edit tx: Tx, ids: [Int]) -> Stock {
   var loaded = Stock(load_physics(edit tx))
-  pieces = tx.all<Piece>("""
-    with recursive lineage as (
-      select piece.* from {access.pieces()} where id = any({ids})
+
+  // As a join, Postgres would scan the whole table for each generation.
+  all_ids = tx.all<Int>("""
+    with recursive lineage (id) as (
+      select id from {access.pieces()} where id = any({ids})
       union
-      select piece.* from {access.pieces()} join lineage on piece.id = lineage.parent_id)
-    select * from lineage order by id
+      select (select parent_id from {access.pieces()} where piece.id = lineage.id) from lineage)
+    select id from lineage where id is not null
     """)
 
-  all_ids = pieces.map(piece => piece.id)
+  pieces = tx.all<Piece>("select * from {access.pieces()} where id = any({all_ids}) order by id")
   var stays = tx.all<Stay>("select * from {access.stays()} where piece_id = any({all_ids})")
     .group_by(stay => stay.piece_id)
   for piece in pieces { loaded.add(piece, stays.swap_remove(piece.id) else []) }

@@ -1,0 +1,138 @@
+#!/usr/bin/env python3
+"""Runs the built service on a large stock: a long line of cuts, the widest cuts that a request can
+hold and a piece with years of stays. Then it restarts the service, and races two copies of it."""
+import datetime
+import http.client
+import json
+import os
+import subprocess
+import time
+from concurrent.futures import ThreadPoolExecutor
+
+GENERATIONS = int(os.environ.get("GENERATIONS", 300))
+WIDE_CUTS = int(os.environ.get("WIDE_CUTS", 3))
+STAYS = int(os.environ.get("STAYS", 2000))
+PIECES_PER_CUT = 2000
+TOKEN = "a token for this script alone"
+PORT = int(os.environ["PORT"])
+CAVERN, WORKSHOP = 1, 2
+
+servers = []
+slowest = {}
+
+
+def call(method, path, body=None, port=PORT, statuses=(200, 201)):
+    began = time.monotonic()
+    connection = http.client.HTTPConnection("127.0.0.1", port, timeout=60)
+    sent = None if body is None else json.dumps(body, separators=(",", ":"))
+    headers = {"authorization": f"Bearer {TOKEN}", "content-type": "application/json"}
+    connection.request(method, path, sent, headers)
+    reply = connection.getresponse()
+    text = reply.read()
+    connection.close()
+    assert reply.status in statuses, (method, path, reply.status, text)
+
+    route = method + " " + "/".join(p for p in path.split("?")[0].split("/") if not p.isdigit())
+    slowest[route] = max(slowest.get(route, 0), time.monotonic() - began)
+    return json.loads(text) if text.startswith(b"{") else None
+
+
+def start(port):
+    settings = {**os.environ, "PORT": str(port), "ADMIN_TOKEN": TOKEN}
+    with open(f"server-{port}.log", "a") as log:
+        servers.append(subprocess.Popen([os.environ["PROGRAM"]], env=settings, stderr=log))
+    for _ in range(600):
+        try:
+            return call("GET", "/healthz", port=port)
+        except ConnectionError:
+            time.sleep(0.1)
+    raise AssertionError("the service didn't start")
+
+
+def hour(n):
+    return (datetime.datetime(2000, 1, 1) + datetime.timedelta(hours=n)).isoformat() + "Z"
+
+
+def register(label, grams, level):
+    piece = {"label": label, "grams": grams, "initial_level": level, "exists_from": hour(0)}
+    return call("POST", "/pieces", piece)["id"]
+
+
+def store(piece, since):
+    stay = {"kind": "storage", "place_id": CAVERN, "starts_at": hour(since)}
+    call("POST", f"/pieces/{piece}/stays", stay)
+
+
+def cut(piece, at, portions):
+    pieces = [{"label": label, "grams": grams} for label, grams in portions]
+    made = call("POST", f"/pieces/{piece}/cut", {"pieces": pieces, "scrap_grams": 0, "at": hour(at)})
+    return [new["id"] for new in made["pieces"]]
+
+
+def add_part(grams):
+    day = datetime.date.today() + datetime.timedelta(days=3650)
+    part = {"name": "shield", "grams": grams, "level_limit": 50, "installs_on": str(day)}
+    return call("POST", "/parts", part)["id"]
+
+
+def fill_stock():
+    """Returns the last piece of the long line, and the piece with the most stays."""
+    rest = register("bar", 1_000_000, 0)
+    store(rest, 0)
+    for n in range(1, GENERATIONS + 1):
+        rest = cut(rest, n, [("bar", 1_000_000 - n), (f"slice {n}", 1)])[0]
+
+    for n in range(WIDE_CUTS):
+        plate = register("plate", PIECES_PER_CUT, 5)
+        store(plate, 0)
+        cut(plate, 1, [(f"{n}.{i}", 1) for i in range(PIECES_PER_CUT)])
+
+    traveler = register("traveler", 5000, 0)
+    for n in range(STAYS):
+        stay = {"kind": "machining", "place_id": WORKSHOP}
+        stay.update(starts_at=hour(2 * n), ends_at=hour(2 * n + 1))
+        call("POST", f"/pieces/{traveler}/stays", stay)
+    store(traveler, 2 * STAYS - 1)
+    return rest, traveler
+
+
+def main():
+    start(PORT)
+    call("PUT", "/half-life", {"days": 1925.28})
+    call("POST", "/places", {"name": "cavern", "rate": 0})
+    call("POST", "/places", {"name": "workshop", "rate": 0.25})
+    rest, traveler = fill_stock()
+
+    crashed = servers.pop()
+    crashed.kill()
+    crashed.wait()
+    start(PORT)
+    start(PORT + 1)
+
+    assert len(call("GET", f"/pieces/{rest}/history")["entries"]) == GENERATIONS + 1
+    assert len(call("GET", f"/pieces/{traveler}/history")["entries"]) == 2 * STAYS
+    assert len(call("GET", "/pieces")["items"]) == 100
+    assert call("POST", f"/parts/{add_part(5000)}/assignment", {})["piece_id"] == rest
+    assert call("POST", f"/parts/{add_part(5000)}/assignment", {})["piece_id"] == traveler
+    plan = f"workshop_id={WORKSHOP}&outbound_minutes=60&return_minutes=60"
+    assert call("GET", f"/pieces/{traveler}/visit?{plan}")["limited_by"] == "level_limit"
+
+    def assign(part):
+        return call("POST", f"/parts/{part}/assignment", {}, port=PORT + part % 2)
+
+    with ThreadPoolExecutor(4) as pool:
+        given = list(pool.map(assign, [add_part(1) for _ in range(8)]))
+    assert len({part["piece_id"] for part in given}) == 8
+    assert all(part["projected_level"] == 0 for part in given)
+    assert all(part["status"] == "on_track" for part in call("GET", "/parts")["items"])
+
+    for route, seconds in sorted(slowest.items()):
+        print(f"{seconds:6.3f} s  {route}")
+
+
+try:
+    main()
+finally:
+    for server in servers:
+        server.kill()
+        server.wait()

@@ -26,3 +26,20 @@ The spec is silent on these. Each says what the service does until the owner dec
 5. A workshop visit that keeps to its allowance doesn't take a piece over its limit.
 6. A piece is never in two places at once, or promised to two parts.
 7. Only physicists set rates, the half-life and limits, and choose the stock.
+
+## Other rules
+- No piece can be registered until there's a half-life and at least one place.
+- A record is of what has happened, so its times can't be in the future. One that's left out is now.
+- A new stay doesn't end the open one. The crew has to end that, so an unrecorded trip is a gap.
+- A stay that's struck out is kept in the database, with who struck it, but isn't shown.
+- Weights are exact to the milligram. Copper lost in machining is a cut into one piece and scrap.
+- A label belongs to one uncut piece at a time, so a piece's remainder may keep it.
+- A cut ends the parent's stay, and each new piece gets the rest of it. A cut is refused if the
+  parent has a stay that starts after it.
+- A cut can't be undone, and a piece's weight and initial level can't be changed. A piece that was
+  registered wrongly is cut wholly to scrap, and registered again.
+- A piece's `level` is null before its first ancestor's history begins, and after it's been cut.
+- A piece has to weigh at least what its part does. Of equally clean pieces, the lightest is chosen,
+  and then the first recorded.
+- While a part has a piece, a change to its weight, limit or day is refused unless the piece fits.
+- A workshop visit has to end with the piece home before installation day begins.

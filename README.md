@@ -89,7 +89,7 @@ Proved, of the calculations whenever they give an answer:
 Checked by the database on every write: a cut's weights add up, a piece's stays never overlap, and
 a piece serves at most one part, and none once it's cut.
 
-Only tested: the decay arithmetic behind every level above, which is compared with a separate
-step-by-step model; reading histories from the database; who may do what; and races, retries and
-crashes. In a trial by hand, choosing among 20,000 pieces with 500,000 stays took about a second
-and 200 MB.
+Only tested: the decay arithmetic behind every level and projection above, which is compared with
+a separate step-by-step model; reading histories from the database; who may do what; and races,
+retries and crashes. In a trial by hand, choosing among 20,000 pieces with 500,000 stays took about
+a second and 200 MB.

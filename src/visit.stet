@@ -33,8 +33,15 @@ pub fn Visit.level_after(self, physics: Physics, minutes: Int) -> Level {
   max(morning.level(), physics.after(morning, @home_id, 24h).level())
 }
 
-pub fn Visit.meets_limit(self, physics: Physics, minutes: Int) -> Bool {
+fn Visit.meets_limit(self, physics: Physics, minutes: Int) -> Bool {
   @level_after(physics, minutes) <= @part.level_limit
+}
+
+// The piece is home before installation day, and clean enough.
+spec fn Visit.is_safe(self, physics: Physics, minutes: Int) -> Bool {
+  away = (@outbound_minutes + minutes + @return_minutes) * 60_000_000
+  @leaves_at.micros() + away <= @part.installs_on.start_of_day().micros()
+    and @level_after(physics, minutes) <= @part.level_limit
 }
 
 // Returns the most whole minutes that the piece can stay, or none if the travel alone is too much.
@@ -42,20 +49,11 @@ pub fn Visit.meets_limit(self, physics: Physics, minutes: Int) -> Bool {
 // Whether one more minute raises or lowers the level depends on the rates, and not on how long the
 // visit already is. So if no time and some time both meet the limit, so does any time in between.
 pub fn Visit.longest_minutes(self, physics: Physics) -> Int? {
-  claim (result is none) == (@spare_minutes() < 0 or not @meets_limit(physics, 0))
-
-  // The piece is home before installation day, and clean enough.
-  claim if result is some(minutes) {
-    minutes >= 0
-      and (@outbound_minutes + minutes + @return_minutes) * 60_000_000
-        <= @part.day_starts().micros() - @leaves_at.micros()
-      and @level_after(physics, minutes) <= @part.level_limit
-  }
+  claim (result is none) == not @is_safe(physics, 0)
+  claim if result is some(minutes) { minutes >= 0 and @is_safe(physics, minutes) }
 
   // The workshop couldn't have had a minute more.
-  claim if result is some(minutes) {
-    minutes == @spare_minutes() or not @meets_limit(physics, minutes + 1)
-  }
+  claim if result is some(minutes) { not @is_safe(physics, minutes + 1) }
 
   spare = @spare_minutes()
   if spare < 0 or not @meets_limit(physics, 0) { return none }

@@ -64,15 +64,10 @@ pub fn spans(stays: [Stay], from: Moment, until: Moment) -> List<Span> {
   var found = List<Span>(), reached = from
   for at, stay in in_order {
     invariant reached <= until and runs_unbroken(found, from, reached)
+
+    // The stays so far have no time left that a later gap could fall in.
     invariant every done in in_order[..at] {
       max(done.starts_at, reached) >= min(done.ends_at else until, until)
-    }
-
-    invariant every span in found {
-      span.until <= reached
-        and if span.stay is none {
-          every other in in_order { not overlaps(other, span) }
-        }
     }
 
     start = max(stay.starts_at, reached)

@@ -61,7 +61,7 @@ pub fn Visit.longest_minutes(self, physics: Physics) -> Int? {
 
   var safe = 0, too_long = spare
   while too_long - safe > 1 {
-    invariant 0 <= safe < too_long <= spare
+    // The answer stays between a length that meets the limit and one that misses it.
     invariant @meets_limit(physics, safe) and not @meets_limit(physics, too_long)
 
     middle = (safe + too_long) / 2

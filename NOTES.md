@@ -38,6 +38,7 @@ The spec is silent on these. Each says what the service does until the owner dec
   parent has a stay that starts after it.
 - A cut can't be undone, and a piece's weight and initial level can't be changed. A piece that was
   registered wrongly is cut wholly to scrap, and registered again.
+- Rounding a level up ignores an excess of under one part in 10^12, which is the arithmetic's noise.
 - A piece's `level` is null before its first ancestor's history begins, and after it's been cut.
 - A piece has to weigh at least what its part does. Of equally clean pieces, the lightest is chosen,
   and then the first recorded.

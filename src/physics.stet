@@ -36,9 +36,11 @@ pub type Activity { units: F64 }
 
 pub fn Activity.of(level: Level) -> Activity { Activity { units: F64(level.units) } }
 
-// Rounds up, so that rounding never brings a piece under a limit.
+// Rounds up, so that a real excess over a limit always shows. The floats' own noise is taken off
+// first, or a level that's exactly at a limit would pass or fail by how its stays were divided.
 pub fn Activity.level(self) -> Level {
-  Level.units(@units.ceil().to_int() else panic("the ranges in units.stet keep a level in range"))
+  noise = min(@units * 1e-12, 0.001)
+  Level.units((@units - noise).ceil().to_int() else panic("the ranges in units.stet keep a level in range"))
 }
 
 const level_units_per_rate_unit = 0.001

@@ -9,6 +9,17 @@ test "underground, a level halves with each half-life" {
   expect after_days(100.000001, cavern, 30, half_life: 10) == 12.500001
 }
 
+test "a level that comes out exact isn't rounded up, however its time is divided" {
+  physics = example_physics(half_life: 10)
+  first = 1m * each(0..600)
+  early = physics.after(Activity.of(0.02), cavern, first)
+  expect physics.after(early, cavern, 24h * 50 - first).level() == 0.000625
+}
+
+test "the highest level that can be stated is kept exactly" {
+  expect Activity.of(1_000_000_000).level() == 1_000_000_000
+}
+
 test "above ground, a level grows by the rate at first, and then saturates" {
   expect after_days(0, workshop, 1) == 0.249956
   expect after_days(0, workshop, 100_000, half_life: 10) == 3.606738  // 0.25 * 10 / ln 2

@@ -40,7 +40,9 @@ pub fn Activity.of(level: Level) -> Activity { Activity { units: F64(level.units
 // first, or a level that's exactly at a limit would pass or fail by how its stays were divided.
 pub fn Activity.level(self) -> Level {
   noise = min(@units * 1e-12, 0.001)
-  Level.units((@units - noise).ceil().to_int() else panic("the ranges in units.stet keep a level in range"))
+  Level.units(
+    (@units - noise).ceil().to_int() else panic("the ranges in units.stet keep a level in range")
+  )
 }
 
 const level_units_per_rate_unit = 0.001

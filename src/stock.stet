@@ -2,7 +2,7 @@
 import json { Json }
 import sql { Row }
 import ./physics { Activity, Physics }
-import ./timeline { Stay }
+import ./timeline { Span, Stay }
 import ./units { Grams, Level, Rate, StatedLevel, Weight }
 
 // A piece was either registered, with an initial level, or cut from a parent. It exists until it's
@@ -22,12 +22,27 @@ pub data Piece is Row {
 // A piece, its stays and its activity when they began.
 pub type Life { pub readonly piece: Piece, pub readonly stays: List<Stay>, start: Activity }
 
+// What `start` becomes when each span in turn counts for its whole length, at its rate.
+pub spec fn lived_through(physics: Physics, start: Activity, spans: [Span]) -> Activity {
+  last = spans.last() else return start
+  lived_through(physics, start, spans[..spans.size - 1])
+    .exposed(physics.counted_rate(last.stay?.place_id), physics.half_life, last.until - last.from)
+}
+
 // For a time to come, the piece remains on its open stay, or else in a gap.
 pub fn Life.activity_at(self, physics: Physics, at: Moment) -> Activity {
   require at >= @piece.exists_from
 
+  claim identical(
+    result,
+    lived_through(physics, @start, timeline.spans(@stays, @piece.exists_from, at)),
+  )
+
   var activity = @start
-  for span in timeline.spans(@stays, @piece.exists_from, at) {
+  spans = timeline.spans(@stays, @piece.exists_from, at)
+  for done, span in spans {
+    invariant identical(activity, lived_through(physics, @start, spans[..done]))
+
     activity = physics.after(activity, span.place_id(), span.until - span.from)
   }
 
@@ -40,20 +55,39 @@ pub fn Life.present(self, now: Moment) -> Moment { max(now, @piece.exists_from) 
 // The pieces that one request is about and all of their ancestors, by id. A piece's start is worked
 // out from its parent each time that it's loaded, so a correction reaches every descendant.
 pub type Stock { pub readonly physics: Physics, lives: Map<Int, Life> }
+  claim every id, life in @lives { life.piece.id == id }
+  // A registered piece starts at the level that was stated for it.
+  claim every _, life in @lives {
+    if life.piece.parent_id is none {
+      life.piece.initial_level is some(stated) and identical(life.start, Activity.of(stated))
+    }
+  }
   // A cut piece starts exactly as active as its parent was at the cut.
   claim every _, life in @lives {
     if life.piece.parent_id is some(parent_id) {
-      @lives.get(parent_id) is some(parent)
+      parent_id < life.piece.id
+        and @lives.get(parent_id) is some(parent)
         and life.piece.exists_from >= parent.piece.exists_from
         and identical(life.start, parent.activity_at(@physics, life.piece.exists_from))
     }
   }
 
-pub fn Stock.new(take physics: Physics) -> Stock { Stock { physics, lives: Map() } }
+pub fn Stock.new(take physics: Physics) -> Stock {
+  claim identical(result.physics, physics)
 
-// A parent has to be added before its pieces.
+  Stock { physics, lives: Map() }
+}
+
+// A parent has to be added before its pieces, and to have a lower id.
 pub fn Stock.add(edit self, take piece: Piece, take stays: List<Stay>) {
   require not @lives.has(piece.id)
+  require piece.parent_id is not some(parent_id) or parent_id < piece.id
+
+  claim @lives.get(piece.id) is some(life) and life.piece == piece and life.stays == stays
+  claim identical(@physics, old @physics)
+  claim every other: Int {
+    if other != piece.id { identical(@lives.get(other), (old @lives).get(other)) }
+  }
 
   id = piece.id
   start = if piece.parent_id is some(parent_id) {
@@ -66,16 +100,41 @@ pub fn Stock.add(edit self, take piece: Piece, take stays: List<Stay>) {
 }
 
 pub fn Stock.life(self, id: Int) -> read Life {
+  claim @lives.get(id) is some(life) and identical(result, life)
+
   @lives.get(id) else panic("a piece is loaded before it's asked about")
+}
+
+// The piece that held this one's copper at a moment: itself, or before it was cut out, an ancestor.
+// There's none before their history begins.
+pub spec fn Stock.holder(self, id: Int, at: Moment) -> Life? {
+  decreases id - Int.min_value()
+
+  life = try @lives.get(id)
+  if at >= life.piece.exists_from { return life }
+  parent_id = try life.piece.parent_id
+  @holder(parent_id, at)
 }
 
 // Before a piece was cut out, its level is its ancestor's. It has none before their history begins,
 // or after it's been cut itself.
 pub fn Stock.level_at(self, id: Int, at: Moment) -> Level? {
+  spec is_gone = @life(id).piece.cut_at is some(cut_at) and at > cut_at
+  claim if not is_gone and @holder(id, at) is some(life) {
+    result == some(life.activity_at(@physics, at).level())
+  } else {
+    result is none
+  }
+
   if @life(id).piece.cut_at is some(cut_at) and at > cut_at { return none }
 
   var then = id
-  while at < @life(then).piece.exists_from { then = try @life(then).piece.parent_id }
+  while at < @life(then).piece.exists_from {
+    invariant identical(@holder(then, at), @holder(id, at))
+
+    then = try @life(then).piece.parent_id
+  }
+
   @life(then).activity_at(@physics, at).level()
 }
 
@@ -93,9 +152,30 @@ pub fn Stock.history(self, id: Int, now: Moment) -> List<Entry> {
   lineage.reversed().flat_map(each_id => @life(each_id).entries(@physics, now))
 }
 
+spec fn Life.is_last_line(self, physics: Physics, entry: Entry, spans: [Span]) -> Bool {
+  spans.last() is some(span)
+    and entry.piece_id == @piece.id
+    and entry.from == span.from
+    and entry.until == span.until
+    and entry.stay == span.stay
+    and entry.rate == physics.counted_rate(span.stay?.place_id)
+    and entry.level == lived_through(physics, @start, spans).level()
+}
+
 fn Life.entries(self, physics: Physics, now: Moment) -> List<Entry> {
+  // There's a line for each span, with the rate that it counted at and the level that it left.
+  spec lived =
+    timeline.spans(@stays, @piece.exists_from, @piece.cut_at else max(now, @piece.exists_from))
+  claim result.size == lived.size
+  claim every i, entry in result { @is_last_line(physics, entry, lived[..i + 1]) }
+
   var entries = List<Entry>(), activity = @start
-  for span in timeline.spans(@stays, @piece.exists_from, @piece.cut_at else @present(now)) {
+  spans = timeline.spans(@stays, @piece.exists_from, @piece.cut_at else @present(now))
+  for done, span in spans {
+    invariant identical(activity, lived_through(physics, @start, spans[..done]))
+    invariant entries.size == done
+    invariant every i, entry in entries { @is_last_line(physics, entry, spans[..i + 1]) }
+
     activity = physics.after(activity, span.place_id(), span.until - span.from)
     entries.push(Entry {
       piece_id: @piece.id,

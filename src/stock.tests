@@ -62,3 +62,24 @@ test "a history runs through every ancestor, gaps included" {
     expect three_generations().level_at(3, entry.until) == entry.level
   }
 }
+
+type PlaceId = Int where 1 <= it <= 4
+data Leg { place_id: PlaceId, gap_before: u8, days: u8 }
+
+test "losing the record of a stay never makes a piece look cleaner" (
+  first: Leg,
+  rest: List<Leg>,
+  lost: u8,
+  days: u8,
+) {
+  var stays = List<Stay>(), reached = 10
+  for leg in [first] + rest {
+    from = reached + leg.gap_before % 3
+    reached = from + 1 + leg.days % 9
+    stays.push(example_stay(leg.place_id, from, reached))
+  }
+
+  whole = stock_of(stays).level_at(1, day(10 + days)) else panic("it exists")
+  _ = stays.remove(lost % stays.size)
+  expect stock_of(stays).level_at(1, day(10 + days)) is some(level) and level >= whole
+}

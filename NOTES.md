@@ -12,7 +12,7 @@ The spec is silent on these. Each says what the service does until the owner dec
 - **Where is a piece in the future?** It remains where it is now. If no stay says where that is,
   the future is a gap too, at the worst rate.
 - **Which moment of installation day counts?** All of it, in UTC. The day's highest level has to
-  be at or under the limit.
+  be at or under the limit. For a piece that's cut that day, that includes its parent's morning.
 - **Does a new rate or half-life apply to the past?** Yes, it's taken as a better measurement. If a
   place really changes, as with new shielding, list it as a new place.
 - **Should the cleanest piece be saved for a stricter part?** It isn't. Parts are served in the

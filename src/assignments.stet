@@ -19,8 +19,7 @@ pub fn of_piece(edit tx: Tx, piece_id: Int) -> Assignment? {
 
 // Fails with the reason if the piece doesn't fit the part.
 pub fn check_fit(edit tx: Tx, piece_id: Int, part: Part) -> Fit {
-  loaded = records.load_stock(edit tx, [piece_id])
-  match fit.judge(loaded.physics, loaded.life(piece_id), part, Clock.now()) {
+  match fit.judge(records.load_stock(edit tx, [piece_id]), piece_id, part, Clock.now()) {
     :fits(found) => found
     :too_late => fail too_late()
     :already_cut => fail error.conflict("That piece has been cut.", code: "already_cut")

@@ -10,7 +10,7 @@ fn alone(piece: Piece, stays: [Stay]) -> Stock {
 }
 
 fn verdict(loaded: Stock, part: Part, now: Moment = day(0)) -> Verdict {
-  judge(loaded.physics, loaded.life(1), part, now)
+  judge(loaded, 1, part, now)
 }
 
 test "a cooling piece is judged as the day begins, and may be exactly at the limit" {
@@ -32,8 +32,57 @@ test "a peak in the middle of the day counts" {
     Stay { ..example_stay(cavern, 6, none), starts_at: noon },
   ]
   flown = alone(example_piece(1, from: 5), stays)
-  expect projected_level(flown.physics, flown.life(1), example_part(5, 0))
-    == flown.level_at(1, noon)
+  expect projected_level(flown, 1, example_part(5, 0)) == flown.level_at(1, noon)
+}
+
+type PlaceId = Int where 1 <= it <= 4
+type Hours = Int where 1 <= it <= 12
+
+// Time at a place, or in a gap. The piece may be cut as it ends.
+data Leg { place_id: PlaceId?, hours: Hours, is_then_cut: Bool }
+
+// Takes piece 1 through the legs from the start of day 0, and returns the last piece cut from it.
+fn follow(edit loaded: Stock, level: StatedLevel, legs: [Leg]) -> Int {
+  var piece = example_piece(1, level: level), stays = List<Stay>(), at = day(0)
+  for leg in legs {
+    until = at + 1h * leg.hours
+    if leg.place_id is some(id) {
+      stays.push(Stay { ..example_stay(id, 0, none, piece.id), starts_at: at, ends_at: until })
+    }
+
+    at = until
+    if leg.is_then_cut and at <= day(2) {
+      loaded.add(Piece { ..piece, cut_at: at }, replace(edit stays, []))
+      piece = Piece {
+        ..piece,
+        id: piece.id + 1,
+        parent_id: piece.id,
+        initial_level: none,
+        exists_from: at,
+      }
+    }
+  }
+
+  stays.push(Stay { ..example_stay(cavern, 0, none, piece.id), starts_at: at })
+  loaded.add(piece, stays)
+  piece.id
+}
+
+// This looks between the turning points too, which the proof doesn't.
+test "a projection is the highest of the day's levels, whatever the stays and the cuts" (
+  level: u8,
+  legs: List<Leg>,
+) {
+  var loaded = Stock(example_physics(each(0.5, 10, 1925.28)))
+  id = follow(edit loaded, StatedLevel(Level.units(Int(level) * 100_000)), legs)
+  for on_day in 0..3 {
+    if loaded.life(id).piece.exists_from > day(on_day + 1) { continue }
+    levels = List.filled_by(24 * 3 + 1, n => {
+      loaded.level_at(id, day(on_day) + 20m * n) else panic("it exists all day")
+    })
+
+    expect projected_level(loaded, id, example_part(on_day, 0)) == levels.max()
+  }
 }
 
 test "a piece has to be whole and heavy enough, and the day mustn't be over" {

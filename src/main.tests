@@ -489,6 +489,21 @@ test "a piece that's named has to fit too" {
   })
 }
 
+// The bar is down to 1.148699 as the day begins, and to 1.122463 when it's cut at 08:00.
+test "a cut on installation day doesn't hide the level that the copper had that morning" {
+  in_lab(lab => {
+    (bar, part) = (lab.store("bar", level: 8), lab.add_part(1.13, on: "2027-03-01"))
+    expect is_refused(lab.assign(part, bar), 409, "over_limit")
+
+    cut = `{"pieces":[{"label":"rod","grams":1000}],"scrap_grams":0,"at":"2027-03-01T08:00:00Z"}`
+    rod = lab.crew.post("/pieces/{bar}/cut", cut).int_at("pieces.0.id")
+    expect lab.level(rod, "2027-03-01T00:00:00Z") == "1.148699"
+    expect is_refused(lab.assign(part, rod), 409, "over_limit")
+    expect is_refused(lab.assign(part), 409, "no_stock")
+    expect lab.assign(lab.add_part(1.15, on: "2027-03-01")).json_at("projected_level") == "1.148699"
+  })
+}
+
 test "a piece serves one part until a physicist releases it" {
   in_lab(lab => {
     (bar, first, second) = (lab.store("bar"), lab.add_part(1.0), lab.add_part(1.0))

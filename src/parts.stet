@@ -51,7 +51,7 @@ fn views(edit tx: Tx, shown: [Part]) -> List<PartView> {
   shown.map(part => {
     assignment =
       found.first_where(each => each.part_id == part.id) else return unassigned_view(part)
-    level = fit.projected_level(loaded.physics, loaded.life(assignment.piece_id), part)
+    level = fit.projected_level(loaded, assignment.piece_id, part)
     PartView {
       ..unassigned_view(part),
       status: if level <= part.level_limit { :on_track } else { :at_risk },

@@ -49,6 +49,32 @@ pub fn Life.activity_at(self, physics: Physics, at: Moment) -> Activity {
   activity
 }
 
+// Whether the rate can change at this moment. In between two such, a level only rises or only
+// falls.
+pub spec fn Life.turns_at(self, at: Moment) -> Bool {
+  at == @piece.exists_from
+    or any stay in @stays { stay.starts_at == at or stay.ends_at == some(at) }
+}
+
+// Returns `from`, and each later moment at which the rate can change, if they're before `until`.
+fn Life.turning_points(self, from: Moment, until: Moment) -> List<Moment> {
+  claim every at in result { from <= at < until }
+  claim if from < until { result.has(from) }
+  claim every stay in @stays {
+    (if from <= stay.starts_at < until { result.has(stay.starts_at) })
+      and if stay.ends_at is some(end) and from <= end < until { result.has(end) }
+  }
+
+  var found = List<Moment>()
+  if from < until { found.push(from) }
+  for stay in @stays {
+    if from <= stay.starts_at < until { _ = found.push_unique(stay.starts_at) }
+    if stay.ends_at is some(end) and from <= end < until { _ = found.push_unique(end) }
+  }
+
+  found
+}
+
 // Another copy of the server may have recorded the piece by a clock that's ahead of this one.
 pub fn Life.present(self, now: Moment) -> Moment { max(now, @piece.exists_from) }
 
@@ -110,6 +136,8 @@ pub fn Stock.life(self, id: Int) -> read Life {
 pub spec fn Stock.holder(self, id: Int, at: Moment) -> Life? {
   decreases id - Int.min_value()
 
+  claim if result is some(life) { life.piece.exists_from <= at }
+
   life = try @lives.get(id)
   if at >= life.piece.exists_from { return life }
   parent_id = try life.piece.parent_id
@@ -136,6 +164,96 @@ pub fn Stock.level_at(self, id: Int, at: Moment) -> Level? {
   }
 
   @life(then).activity_at(@physics, at).level()
+}
+
+// Whether a piece's copper has this level at a moment, whichever piece it's part of then.
+pub spec fn Stock.has_level(self, id: Int, at: Moment, level: Level) -> Bool {
+  @holder(id, at) is some(life) and life.activity_at(@physics, at).level() == level
+}
+
+// Returns the highest level that a piece's copper has from `from` to `until`, in it or an ancestor.
+pub fn Stock.peak_level(self, id: Int, from: Moment, until: Moment) -> Level {
+  require from <= until and @life(id).piece.exists_from <= until
+
+  claim result >= @life(id).activity_at(@physics, until).level()
+  claim every at: Moment {
+    if from <= at < until and @holder(id, at) is some(life) and (at == from or life.turns_at(at)) {
+      result >= life.activity_at(@physics, at).level()
+    }
+  }
+
+  claim any at: Moment { from <= at <= until and @has_level(id, at, result) }
+
+  var highest = @life(id).activity_at(@physics, until).level()
+  var then = id, end = until
+  spec var peak_at = until
+  loop {
+    invariant from <= peak_at <= until and @has_level(id, peak_at, highest)
+    invariant highest >= @life(id).activity_at(@physics, until).level()
+    invariant @lives.get(then) is some(held) and held.piece.exists_from <= end <= until
+
+    // The time from `end` on has been looked at, and `then` or its ancestors held the copper
+    // before.
+    invariant every at: Moment {
+      if at < end { identical(@holder(id, at), @holder(then, at)) }
+    }
+
+    invariant every at: Moment {
+      if from <= at
+          and end <= at < until
+          and @holder(id, at) is some(held)
+          and (at == from or held.turns_at(at)) {
+        highest >= held.activity_at(@physics, at).level()
+      }
+    }
+
+    life = @life(then)
+    prove every at: Moment {
+      if life.piece.exists_from <= at < end { identical(@holder(id, at), some(life)) }
+    }
+
+    points = life.turning_points(life.present(from), end)
+    spec before = highest
+    for done, at in points {
+      invariant from <= peak_at <= until and @has_level(id, peak_at, highest)
+      invariant highest >= before
+      invariant every seen in points[..done] { highest >= life.activity_at(@physics, seen).level() }
+
+      level = life.activity_at(@physics, at).level()
+      if level > highest {
+        highest = level
+        spec peak_at = at
+      }
+    }
+
+    prove every at: Moment {
+      if from <= at and life.piece.exists_from <= at < end and (at == from or life.turns_at(at)) {
+        points.has(at)
+      }
+    }
+
+    prove every at: Moment {
+      if from <= at and life.piece.exists_from <= at < end and (at == from or life.turns_at(at)) {
+        highest >= life.activity_at(@physics, at).level()
+      }
+    }
+
+    prove every at: Moment {
+      if at < life.piece.exists_from {
+        if life.piece.parent_id is some(parent_id) {
+          identical(@holder(then, at), @holder(parent_id, at))
+        } else {
+          @holder(then, at) is none
+        }
+      }
+    }
+
+    end = life.piece.exists_from
+    if end <= from { break }
+    then = life.piece.parent_id else break
+  }
+
+  highest
 }
 
 // A line of a piece's history. It has no stay if it's a gap, and its level is the one at `until`.

@@ -64,7 +64,6 @@ fn cleanest_free(edit tx: Tx, part: Part) -> Fit {
     select id from {access.pieces()}
     where cut_at is null
       and not exists (select 1 from {access.assignments()} where assignment.piece_id = piece.id)
-    order by id
     """)
   fit.cleanest(records.load_stock(edit tx, free), free, part, now)
     else fail error.conflict("No free piece is both heavy and clean enough.", code: "no_stock")

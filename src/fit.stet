@@ -67,7 +67,7 @@ pub fn judge(stock: Stock, id: Int, part: Part, now: Moment) -> Verdict {
 }
 
 // Of pieces that are equally clean, the lightest wastes the least. After that it's the first
-// listed.
+// recorded.
 pub fn cleanest(stock: Stock, ids: [Int], part: Part, now: Moment) -> Fit? {
   claim if result is some(chosen) {
     any id in ids { judge(stock, id, part, now) == :fits(chosen) }
@@ -77,6 +77,16 @@ pub fn cleanest(stock: Stock, ids: [Int], part: Part, now: Moment) -> Fit? {
   claim every id in ids {
     if judge(stock, id, part, now) is :fits(other) {
       result is some(chosen) and chosen.level <= other.level
+    }
+  }
+
+  // No equally clean piece is lighter, or as light and recorded earlier.
+  claim every id in ids {
+    if judge(stock, id, part, now) is :fits(other)
+        and result is some(chosen)
+        and chosen.level == other.level {
+      chosen.piece.grams <= other.piece.grams
+        and if chosen.piece.grams == other.piece.grams { chosen.piece.id <= id }
     }
   }
 
@@ -90,5 +100,5 @@ pub fn cleanest(stock: Stock, ids: [Int], part: Part, now: Moment) -> Fit? {
 }
 
 fn Fit.beats(self, other: Fit) -> Bool {
-  @level < other.level or (@level == other.level and @piece.grams < other.piece.grams)
+  (@level, @piece.grams, @piece.id) < (other.level, other.piece.grams, other.piece.id)
 }

@@ -106,6 +106,7 @@ test "the cleanest is the cleanest on the day, then the lightest, then the first
 
   expect cleanest(loaded, [1, 2, 3, 4], example_part(0, 9), day(0))?.piece.id == 1
   expect cleanest(loaded, [1, 2, 3, 4], example_part(20, 9), day(0))?.piece.id == 3
+  expect cleanest(loaded, [4, 3, 2, 1], example_part(20, 9), day(0))?.piece.id == 3
   expect cleanest(loaded, [1, 2, 3, 4], example_part(20, 0.4), day(0)) is none
   expect cleanest(loaded, [], example_part(20, 9), day(0)) is none
 }

@@ -77,6 +77,20 @@ fn plan_visit(_: Crew, edit tx: Tx, id: Int, plan: Plan) -> Allowance {
 }
 
 fn allowance(physics: Physics, planned: Visit) -> Allowance {
+  claim (result.longest_minutes is none) == not planned.is_safe(physics, 0)
+  claim if result.longest_minutes is some(minutes) {
+    minutes >= 0
+      and planned.is_safe(physics, minutes)
+      and not planned.is_safe(physics, minutes + 1)
+      and result.leave_workshop_by == some(planned.departs_at(minutes))
+  } else {
+    result.leave_workshop_by is none
+  }
+
+  // It names the day exactly when the shortest visit that's refused would be home too late.
+  claim (result.limited_by is :installation_day)
+    == not planned.is_in_time(if result.longest_minutes is some(minutes) { minutes + 1 } else { 0 })
+
   part_id = planned.part.id
   spare = planned.spare_minutes()
   if spare < 0 { return Allowance { part_id, limited_by: :installation_day } }

@@ -84,5 +84,12 @@ pub fn spans(stays: [Stay], from: Moment, until: Moment) -> List<Span> {
 
 // Returns the stay that a piece is on at a moment, or none in a gap.
 pub fn stay_at(stays: [Stay], at: Moment) -> Stay? {
+  spec instant = Span { from: at, until: at + 1us, stay: none }
+  claim if result is some(stay) {
+    stays.has(stay) and covers(stay, instant)
+  } else {
+    every stay in stays { not overlaps(stay, instant) }
+  }
+
   stays.first_where(stay => stay.starts_at <= at and (stay.ends_at is not some(end) or at < end))
 }

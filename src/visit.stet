@@ -24,24 +24,60 @@ fn Visit.spare_time(self) -> Duration {
 // The longest that the piece could stay and be home in time. It's negative if it couldn't.
 pub fn Visit.spare_minutes(self) -> Int { @spare_time().micros().floor_div(60_000_000) }
 
+// When the piece leaves the workshop after `minutes` there, and when it's home again.
+pub spec fn Visit.departs_at(self, minutes: Int) -> Moment {
+  @leaves_at + 1m * @outbound_minutes + 1m * minutes
+}
+
+spec fn Visit.is_home_at(self, minutes: Int) -> Moment {
+  @departs_at(minutes) + 1m * @return_minutes
+}
+
+// The level at a moment when the piece is home again. It goes by the clock, each leg beginning when
+// the last one ended, and shares none of this module's code.
+spec fn Visit.level_at(self, physics: Physics, minutes: Int, at: Moment) -> Level {
+  arrives_at = @leaves_at + 1m * @outbound_minutes
+  (departs_at, is_home_at) = (@departs_at(minutes), @is_home_at(minutes))
+  @leaves_with
+    .exposed(physics.counted_rate(@travel_id), physics.half_life, arrives_at - @leaves_at)
+    .exposed(physics.counted_rate(@workshop_id), physics.half_life, departs_at - arrives_at)
+    .exposed(physics.counted_rate(@travel_id), physics.half_life, is_home_at - departs_at)
+    .exposed(physics.counted_rate(@home_id), physics.half_life, at - is_home_at)
+    .level()
+}
+
+// The piece is home before installation day, and clean enough as the day begins and as it ends.
+pub spec fn Visit.is_safe(self, physics: Physics, minutes: Int) -> Bool {
+  morning = @part.installs_on.start_of_day()
+  @is_in_time(minutes)
+    and @level_at(physics, minutes, morning) <= @part.level_limit
+    and @level_at(physics, minutes, morning + 24h) <= @part.level_limit
+}
+
+pub spec fn Visit.is_in_time(self, minutes: Int) -> Bool {
+  away = (@outbound_minutes + minutes + @return_minutes) * 60_000_000
+  @leaves_at.micros() + away <= @part.installs_on.start_of_day().micros()
+}
+
 // Returns the highest level on installation day, after `minutes` in the workshop.
 pub fn Visit.level_after(self, physics: Physics, minutes: Int) -> Level {
+  spec morning = @part.installs_on.start_of_day()
+  claim if minutes >= 0 and @is_in_time(minutes) {
+    result == max(@level_at(physics, minutes, morning), @level_at(physics, minutes, morning + 24h))
+  }
+
   arrived = physics.after(@leaves_with, @travel_id, 1m * @outbound_minutes)
   worked = physics.after(arrived, @workshop_id, 1m * minutes)
   returned = physics.after(worked, @travel_id, 1m * @return_minutes)
-  morning = physics.after(returned, @home_id, @spare_time() - 1m * minutes)
-  max(morning.level(), physics.after(morning, @home_id, 24h).level())
+  wait = @spare_time() - 1m * minutes
+  max(
+    physics.after(returned, @home_id, wait).level(),
+    physics.after(returned, @home_id, wait + 24h).level(),
+  )
 }
 
 fn Visit.meets_limit(self, physics: Physics, minutes: Int) -> Bool {
   @level_after(physics, minutes) <= @part.level_limit
-}
-
-// The piece is home before installation day, and clean enough.
-spec fn Visit.is_safe(self, physics: Physics, minutes: Int) -> Bool {
-  away = (@outbound_minutes + minutes + @return_minutes) * 60_000_000
-  @leaves_at.micros() + away <= @part.installs_on.start_of_day().micros()
-    and @level_after(physics, minutes) <= @part.level_limit
 }
 
 // Returns the most whole minutes that the piece can stay, or none if the travel alone is too much.

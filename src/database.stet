@@ -135,5 +135,37 @@ pub Migrations is db.Schema {
       "assignment",
       "exists (select 1 from piece where piece.id = assignment.piece_id and piece.cut_at is null)",
     ),
+    db_rules.always(
+      "assigned_piece_is_heavy_enough",
+      "assignment",
+      """
+        (select grams from piece where piece.id = assignment.piece_id)
+          >= (select grams from part where part.id = assignment.part_id)
+        """,
+    ),
+    // A stay outside its piece's life would be shown as recorded, and count for nothing.
+    db_rules.always(
+      "stay_in_life",
+      "stay",
+      """
+        struck_by is not null or exists (
+          select 1 from piece
+          where piece.id = stay.piece_id and piece.exists_from <= stay.starts_at
+            and (piece.cut_at is null or stay.ends_at <= piece.cut_at))
+        """,
+    ),
+    // `piece_starts_at_cut` only looks at a new piece. This keeps it joined to its parent's
+    // history.
+    db_rules.on_update(
+      "piece_is_final",
+      "piece",
+      """
+        new.grams = old.grams
+          and new.exists_from = old.exists_from
+          and new.initial_level is not distinct from old.initial_level
+          and new.parent_id is not distinct from old.parent_id
+          and (old.cut_at is null or new.cut_at = old.cut_at)
+        """,
+    ),
   ]
 }

@@ -382,27 +382,6 @@ test "a cut is saved whole or not at all, whatever crashes" {
   })
 }
 
-// Sends a statement straight to the database, as another program might.
-fn is_saved(statement: sql.Statement) -> Bool {
-  with db.Pool = db.new_pool(), db.Db = test_db.of_scene() {
-    _ = db.execute(statement) catch _ { return false }
-  }
-
-  true
-}
-
-test "the database itself refuses lost copper, or a piece in two places" {
-  in_lab(lab => {
-    bar = lab.register("bar")
-    _ = lab.record(bar, cavern, 1)
-    _ = lab.cut(bar, 5, [("rod", 900.0)], 100.0)
-    expect is_saved("update piece set label = 'old bar' where id = 1")
-    expect not is_saved("update piece set scrap_grams = 99 where id = 1")
-    expect not is_saved("update piece set grams = 901 where id = 2")
-    expect not is_saved("update stay set piece_id = 2, ends_at = null where id = 1")
-  })
-}
-
 // ## Parts
 
 fn new_part(limit: F64, grams: Int = 500, on: Str = "2027-03-13") -> Text {
@@ -511,7 +490,7 @@ test "a piece serves one part until a physicist releases it" {
     expect lab.assign(first).status() == 201
     expect is_refused(lab.assign(first), 409, "part_assigned")
     expect is_refused(lab.assign(second, bar), 409, "piece_assigned")
-    expect not is_saved("insert into assignment values (2, 1, 1)")
+    expect breaks("assignment_piece_id_key", "insert into assignment values (2, 1, 1)")
 
     expect lab.crew.delete("/parts/{first}/assignment").status() == 403
     expect lab.physicist.delete("/parts/{first}/assignment").status() == 204
@@ -573,7 +552,7 @@ test "a cut is still recorded if no new piece fits, and the part is unassigned" 
     made = lab.cut(bar, 6, [("blank", 900.0)], 100.0)
     expect made.json_at("assignment") == `{"part_id":1,"piece_id":null}`
     expect lab.crew.get("/parts/{part}").text_at("status") == "unassigned"
-    expect not is_saved("insert into assignment values (1, 1, 1)")
+    expect breaks("assigned_piece_is_whole", "insert into assignment values (1, 1, 1)")
   })
 }
 
@@ -672,6 +651,119 @@ test "a plan needs a whole piece, a part, listed places, its travel and a time t
     expect lab.crew.get("{path}?workshop_id=2").status() == 400
     _ = lab.cut(bar, 2, [], 1000.0)
     expect is_refused(lab.crew.get("{path}?{by_road}&part_id=1"), 409, "already_cut")
+  })
+}
+
+// ## The database's own rules
+
+// Sends a statement straight to the database, as another program might. Returns why it's refused.
+fn refusal_of(statement: sql.Statement) -> Text? {
+  with db.Pool = db.new_pool(), db.Db = test_db.of_scene() {
+    _ = db.execute(statement) catch e { return "{e.detail()}" }
+  }
+
+  none
+}
+
+fn is_saved(statement: sql.Statement) -> Bool { refusal_of(statement) is none }
+
+// Naming the rule shows that the statement isn't refused for a slip of its own.
+fn breaks(rule: Str, statement: sql.Statement) -> Bool {
+  refusal_of(statement) is some(reason) and reason.contains(rule)
+}
+
+// Piece 1 is stored by stay 1 from February 1st. On the 5th it's cut to make piece 2, of 900 g,
+// which gets stay 2. Piece 3 is whole, weighs 1000 g and has no stays.
+fn after_a_cut(scene: fn(Lab)) {
+  in_lab(lab => {
+    expect lab.cut(lab.store("bar"), 5, [("rod", 900.0)], 100.0).status() == 201
+    _ = lab.register("block")
+    scene(lab)
+  })
+}
+
+test "the database itself refuses lost copper, or a piece in two places" {
+  after_a_cut(_ => {
+    expect is_saved("update piece set label = 'old bar' where id = 1")
+    expect breaks("cut_adds_up", "update piece set scrap_grams = 99 where id = 1")
+    expect breaks("cut_adds_up", "update piece set grams = 901 where id = 2")
+    expect breaks(
+      "cut_adds_up",
+      """
+        insert into piece (label, grams, exists_from, parent_id, recorded_by)
+        values ('extra', 0.001, '2027-02-05Z', 1, 1)
+        """,
+    )
+    expect breaks(
+      "one_place_at_a_time",
+      "update stay set piece_id = 2, ends_at = null where id = 1",
+    )
+  })
+}
+
+test "the database itself keeps a piece joined to its parent's history" {
+  after_a_cut(_ => {
+    expect breaks(
+      "piece_starts_at_cut",
+      """
+        with cut as (update piece set cut_at = '2027-02-05Z', cut_by = 1, scrap_grams = 0 where id = 3)
+        insert into piece (label, grams, exists_from, parent_id, recorded_by)
+        values ('late', 1000, '2027-02-06Z', 3, 1)
+        """,
+    )
+    expect breaks("piece_is_final", "update piece set cut_at = '2027-02-06Z' where id = 1")
+    expect breaks("piece_is_final", "update piece set exists_from = '2027-02-04Z' where id = 2")
+    expect breaks("piece_is_final", "update piece set initial_level = 1 where id = 3")
+    expect breaks("piece_is_final", "update piece set grams = 1001 where id = 3")
+
+    expect is_saved(
+      "update piece set cut_at = '2027-02-05Z', cut_by = 1, scrap_grams = 1000 where id = 3"
+    )
+    expect breaks(
+      "piece_is_final",
+      "update piece set cut_at = null, cut_by = null, scrap_grams = null where id = 3",
+    )
+  })
+}
+
+test "the database itself keeps a stay within its piece's life" {
+  after_a_cut(_ => {
+    expect breaks(
+      "stay_in_life",
+      "update stay set starts_at = starts_at - interval '1 us' where id = 2",
+    )
+    expect breaks(
+      "stay_in_life",
+      "update stay set ends_at = ends_at + interval '1 us' where id = 1",
+    )
+    expect breaks("stay_in_life", "update stay set ends_at = null where id = 1")
+    expect breaks(
+      "stay_in_life",
+      "update piece set cut_at = '2027-02-09Z', cut_by = 1, scrap_grams = 900 where id = 2",
+    )
+
+    // What's been struck out doesn't count, and so can't be brought back.
+    expect is_saved("update stay set ends_at = null, struck_by = 1 where id = 1")
+    expect breaks("stay_in_life", "update stay set struck_by = null where id = 1")
+  })
+}
+
+test "the database itself keeps a part to one whole piece of its own, that's heavy enough" {
+  after_a_cut(lab => {
+    for grams in [900, 901, 1] { _ = lab.add_part(1.0, grams) }
+    expect breaks("assigned_piece_is_whole", "insert into assignment values (1, 1, 1)")
+    expect breaks("assigned_piece_is_heavy_enough", "insert into assignment values (2, 2, 1)")
+    expect is_saved("insert into assignment values (1, 2, 1)")
+
+    expect breaks("assignment_piece_id_key", "insert into assignment values (3, 2, 1)")
+    expect breaks("assignment_pkey", "insert into assignment values (1, 3, 1)")
+    expect breaks("assigned_piece_is_heavy_enough", "update part set grams = 900.001 where id = 1")
+
+    expect is_saved("insert into assignment values (2, 3, 1)")
+    expect breaks(
+      "assigned_piece_is_whole",
+      "update piece set cut_at = '2027-02-05Z', cut_by = 1, scrap_grams = 1000 where id = 3",
+    )
   })
 }
 

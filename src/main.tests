@@ -556,15 +556,121 @@ test "a cut is still recorded if no new piece fits, and the part is unassigned" 
   })
 }
 
+// ## Races
+
+// Piece 1 is 1000 g that stay 1 has underground. It'll be down to 0.5 for either part, whose limit
+// is 1. The rows are put in directly, since a race is run many times.
+const race_rows: Sql = """
+  insert into half_life (days) values (10);
+  insert into place (name, rate) values ('cavern', 0), ('workshop', 0.25);
+  insert into piece (label, grams, exists_from, initial_level, recorded_by)
+    values ('bar', 1000, '2027-02-01Z', 8, 1);
+  insert into stay (piece_id, kind, place_id, starts_at, recorded_by)
+    values (1, 'storage', 1, '2027-02-01Z', 1);
+  insert into part (name, grams, level_limit, installs_on)
+    values ('shield', 500, 1, '2027-03-13'), ('plate', 500, 1, '2027-03-13')
+  """
+
+fn on_race_rows(scene: fn(Lab)) {
+  test_db.run(main, database.Migrations.steps, inserts: [race_rows], () => {
+    scene(Lab { physicist: admin(), crew: admin() })
+  })
+}
+
+const longest_lead = 48
+
+// Sends two requests, and has the test run again for each head start that either could have. The
+// leads are about one simulated trip to the database apart.
+fn race(first: concurrent fn() -> Reply, second: concurrent fn() -> Reply) -> (Reply, Reply) {
+  lead = each(-longest_lead..=longest_lead)
+  timed = tasks.map_index(2, i => {
+    wait(5ms * max(if i == 0 { -lead } else { lead }, 0))
+    sent = Clock.monotonic()
+    (if i == 0 { first() } else { second() }, sent, Clock.monotonic())
+  })
+
+  // If a request outgrows the longest lead, part of it is never raced.
+  overlapped = timed[0].1 < timed[1].2 and timed[1].1 < timed[0].2
+  if lead.abs() == longest_lead { expect not overlapped }
+  (timed[0].0, timed[1].0)
+}
+
+fn expect_nothing_held(lab: Lab, scrapped: Reply, assigned: Reply) {
+  expect scrapped.status() == 201
+  if assigned.status() == 201 {
+    expect scrapped.json_at("assignment") == `{"part_id":1,"piece_id":null}`
+  } else {
+    expect is_refused(assigned, 409, "no_stock") and scrapped.json_at("assignment") == "null"
+  }
+
+  expect lab.crew.get("/parts/1").text_at("status") == "unassigned"
+}
+
 test "when a piece is scrapped and assigned at once, no part is left holding it" {
-  in_lab(lab => {
-    (bar, part) = (lab.store("bar"), lab.add_part(1.0))
-    statuses = simulate(only: [], () => tasks.map_index(2, i => {
-      if i == 0 { lab.cut(bar, 5, [], 1000.0).status() } else { lab.assign(part).status() }
+  on_race_rows(lab => {
+    (scrapped, assigned) = race(() => lab.cut(1, 5, [], 1000.0), () => lab.assign(1))
+    expect_nothing_held(lab, scrapped, assigned)
+  })
+}
+
+test "a scrapped piece isn't held, in any order of the server's tasks" {
+  on_race_rows(lab => {
+    lead = each(0ms, 60ms, 120ms, 180ms)
+    replies = simulate(only: [], () => tasks.map_index(2, i => {
+      wait(lead * i)
+      if i == 0 { lab.cut(1, 5, [], 1000.0) } else { lab.assign(1) }
     }))
 
-    expect statuses[0] == 201 and statuses[1] is 201 | 409
-    expect lab.crew.get("/parts/{part}").text_at("status") == "unassigned"
+    expect_nothing_held(lab, replies[0], replies[1])
+  })
+}
+
+// No rule of the database's could catch this one, so it rests on transactions being serializable.
+test "when a limit is tightened as a piece is assigned, one of the two is refused" {
+  on_race_rows(lab => {
+    (tightened, assigned) =
+      race(() => lab.physicist.put("/parts/1", new_part(0.4)), () => lab.assign(1, 1))
+    status = lab.crew.get("/parts/1").text_at("status")
+    if assigned.status() == 201 {
+      expect is_refused(tightened, 409, "over_limit") and status == "on_track"
+    } else {
+      expect is_refused(assigned, 409, "over_limit")
+      expect tightened.status() == 200 and status == "unassigned"
+    }
+  })
+}
+
+test "when two parts name one piece at once, just one gets it" {
+  on_race_rows(lab => {
+    (first, second) = race(() => lab.assign(1, 1), () => lab.assign(2, 1))
+    (won, lost) = if first.status() == 201 { (first, second) } else { (second, first) }
+    expect won.int_at("piece_id") == 1 and is_refused(lost, 409, "piece_assigned")
+  })
+}
+
+test "when a stay is ended as its piece is cut, the new piece only has it if it was still open" {
+  on_race_rows(lab => {
+    (made, ended) = race(() => lab.cut(1, 5, [("rod", 1000.0)]), () => lab.end(1, 3))
+    rod = made.int_at("pieces.0.id")
+    if ended.status() == 200 {
+      expect lab.outline(rod) == ["1@01 storage", "1@03 gap", "{rod}@05 gap"]
+    } else {
+      expect is_refused(ended, 409, "already_ended")
+      expect lab.outline(rod) == ["1@01 storage", "{rod}@05 storage"]
+    }
+  })
+}
+
+test "when a piece is cut as a later stay is recorded for it, one of the two is refused" {
+  on_race_rows(lab => {
+    expect lab.end(1, 3).status() == 200
+    (made, recorded) =
+      race(() => lab.cut(1, 5, [("rod", 1000.0)]), () => lab.record(1, workshop, 7))
+    if made.status() == 201 {
+      expect is_refused(recorded, 409, "outside_life")
+    } else {
+      expect is_refused(made, 409, "later_stay") and recorded.status() == 201
+    }
   })
 }
 

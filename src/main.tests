@@ -10,6 +10,7 @@ import server/db { Schema }
 import server/request_search
 import server/scenarios { Reply, TestClient, anonymous, as_user, kill, start, wait }
 import server/test_db
+import ./model { Model, broken, never_ends }
 
 with scenarios
 
@@ -299,9 +300,13 @@ test "when two crews put a piece in two places at once, only one record is kept"
 
 // Each piece is a label and its grams.
 fn Lab.cut(self, piece: Int, day: Int, into: [(Str, F64)], scrap: F64 = 0.0) -> Reply {
+  @cut_at(piece, february(day), into, scrap)
+}
+
+fn Lab.cut_at(self, piece: Int, at: Str, into: [(Str, F64)], scrap: F64 = 0.0) -> Reply {
   portions =
     into.map(((label, grams)) => json.object().put("label", label).put("grams", grams).finish())
-  body = "\{\"pieces\":[{portions.join(",")}],\"scrap_grams\":{scrap},\"at\":\"{february(day)}\"}"
+  body = "\{\"pieces\":[{portions.join(",")}],\"scrap_grams\":{scrap},\"at\":\"{at}\"}"
   @crew.post("/pieces/{piece}/cut", body)
 }
 
@@ -474,8 +479,7 @@ test "a cut on installation day doesn't hide the level that the copper had that 
     (bar, part) = (lab.store("bar", level: 8), lab.add_part(1.13, on: "2027-03-01"))
     expect is_refused(lab.assign(part, bar), 409, "over_limit")
 
-    cut = `{"pieces":[{"label":"rod","grams":1000}],"scrap_grams":0,"at":"2027-03-01T08:00:00Z"}`
-    rod = lab.crew.post("/pieces/{bar}/cut", cut).int_at("pieces.0.id")
+    rod = lab.cut_at(bar, "2027-03-01T08:00:00Z", [("rod", 1000.0)]).int_at("pieces.0.id")
     expect lab.level(rod, "2027-03-01T00:00:00Z") == "1.148699"
     expect is_refused(lab.assign(part, rod), 409, "over_limit")
     expect is_refused(lab.assign(part), 409, "no_stock")
@@ -916,171 +920,203 @@ test "no request breaks one of the database's rules, or panics" (seed: request_s
 }
 
 // ## A plain model
-// It's written from the spec, and calls none of the service's code. It keeps a place for each day
-// of each piece, and steps through the decay an hour at a time. Day 1 is February 1st.
+// Each action is taken in the service and in model.tests, and they have to agree on what's refused.
 
-const last_day = 41  // The parts' usual installation day.
+data Trial { lab: Lab, model: Model }
 
-data ModelPiece {
-  id: Int,
-  grams: Int,
-  level: Int = 0,
-  parent: Int? = none,
-  first_day: Int = 1,
-  cut_day: Int? = none,
-  stays: List<ModelStay> = [],
-  is_assigned: Bool = false,
-}
-
-data ModelStay { place: Int, from: Int, until: Int }
-data Model { rates: List<F64>, pieces: List<ModelPiece> }
-
-fn Model.rate_on(self, index: Int, day: Int) -> F64 {
-  piece = @pieces[index]
-  if piece.parent is some(parent) and day < piece.first_day { return @rate_on(parent, day) }
-  stay = piece.stays.first_where(one => one.from <= day < one.until)
-    else return @rates.sorted_by(rate => -rate)[0]
-  @rates[stay.place - 1]
-}
-
-// The level as `day` begins, by the Runge-Kutta method.
-fn Model.level_on(self, index: Int, day: Int) -> F64 {
-  (decay, hour) = (0.06931471805599453, 1.0 / 24.0)
-  var level = F64(@pieces[index].level)
-  for past in 1..day {
-    rate = @rate_on(index, past)
-    for _ in 0..24 {
-      a = rate - decay * level
-      b = rate - decay * (level + a * hour / 2.0)
-      c = rate - decay * (level + b * hour / 2.0)
-      d = rate - decay * (level + c * hour)
-      level += (a + 2.0 * b + 2.0 * c + d) * hour / 6.0
-    }
-  }
-
-  level
-}
-
-fn Model.at_installation(self, index: Int) -> F64 {
-  max(@level_on(index, last_day), @level_on(index, last_day + 1))
-}
+fn on_hour(hour: Int) -> Moment { moment(february(1)) + 1h * hour }
 
 // The service rounds up to a millionth, and the model's own error is far smaller.
-fn agrees(shown: Str, exact: F64) -> Bool {
-  shown.to_float() is some(level) and -1e-8 <= level - exact <= 1e-6 + 1e-8
+fn agrees(shown: Str, exact: F64?) -> Bool {
+  level = exact else return shown == "null"
+  shown.to_float() is some(rounded) and -1e-8 <= rounded - level <= 1e-6 + 1e-8
+}
+
+// Expects a request to succeed unless it breaks a rule, and returns whether it did.
+fn went_through(reply: Reply, broken_rules: [Text], status: Int = 201) -> Bool {
+  if broken_rules.is_empty() {
+    expect reply.status() == status
+    return true
+  }
+
+  code = reply.text_at("code")
+  expect broken_rules.has(code)
+  expect reply.status() == if code == "ends_too_soon" { 400 } else { 409 }
+  false
 }
 
 type Pick = Int where 0 <= it <= 5
-type Day = Int where 1 <= it <= 8
 type PlaceId = Int where 1 <= it <= 4
 
+data Needs { grams: Pick, limit: Pick, day: Pick }
+
 type Action =
-  | record(piece: Pick, place: PlaceId, from: Day, days: Day?)
-  | halve(piece: Pick, on: Day)
+  | register(level: Pick, when: Pick)
+  | record(piece: u8, place: PlaceId, when: Pick, length: Pick?)
+  | cut(piece: u8, when: Pick, fifths: Pick, fifths_of_rest: Pick, extra_scrap: Pick)
   | set_rate(place: PlaceId, rate: Pick)
-  | assign(limit: Pick, is_heavy: Bool)
+  | assign_new(needs: Needs)
 
-type Actions = List<Action> where it.size <= 12
+// Most times are in the last few hours, so that they fall within a part's installation day.
+fn Trial.hour(self, when: Pick) -> Int { @model.now - [0, 3, 6, 9, 30, 400][when] }
 
-fn Model.record(edit self, lab: Lab, index: Int, place: Int, from: Int, until: Int?) {
-  new = ModelStay { place, from, until: until else 999 }
-  edit piece = @pieces[index]
-  is_allowed = piece.first_day <= from
-    and new.until <= (piece.cut_day else 999)
-    and piece.stays.all(stay => stay.until <= from or new.until <= stay.from)
-  expect lab.record(piece.id, place, from, until).status() == if is_allowed { 201 } else { 409 }
-  if is_allowed { piece.stays.push(new) }
-}
+// Small numbers are generated most, so they stand for the newest pieces.
+fn Trial.piece(self, pick: u8) -> Int { @model.pieces.size - 1 - pick % @model.pieces.size }
 
-fn Model.halve(edit self, lab: Lab, index: Int, day: Int) {
-  parent = copy @pieces[index]
-  (first, half) = (@pieces.size, parent.grams / 2)
-  is_allowed = parent.cut_day is none
-    and parent.first_day <= day
-    and parent.stays.all(stay => stay.from <= day)
-  reply = lab.cut(parent.id, day, [("p{first}", F64(half)), ("p{first + 1}", F64(half))])
-  expect reply.status() == if is_allowed { 201 } else { 409 }
-  if not is_allowed { return }
-
-  @pieces[index].cut_day = day
-  for edit stay in @pieces[index].stays { stay.until = min(stay.until, day) }
-  @pieces[index].stays.retain(stay => stay.from < stay.until)
-  rest = parent.stays.filter(stay => stay.until > day).map(stay => ModelStay { ..stay, from: day })
-  for i in 0..2 {
-    @pieces.push(ModelPiece {
-      id: reply.int_at("pieces.{i}.id"),
-      grams: half,
-      level: parent.level,
-      parent: index,
-      first_day: day,
-      stays: rest,
-    })
+fn Trial.part_with(self, needs: Needs) -> model.Part {
+  model.Part {
+    grams: [1, 1, 500, 2000, 4096, 4097][needs.grams],
+    limit: [125.3, 27.3, 8.3, 1.3, 0.3, 0.0][needs.limit],
+    morning: 24 * (@model.now / 24 + [0, 12, 0, 1, 5, -1][needs.day]),
   }
-
-  if not parent.is_assigned { return }
-  part = lab.crew.get("/parts/{reply.int_at("assignment.part_id")}")
-  fits = F64(half) >= (part.json_at("grams").to_float() else panic("that's a number"))
-    and @at_installation(first) <= (part.json_at("level_limit").to_float() else panic("so is that"))
-  expect part.json_at("piece_id") == if fits { "{@pieces[first].id}" } else { "null" }
-  @pieces[first].is_assigned = fits
 }
 
-fn Model.assign(edit self, lab: Lab, limit: F64, grams: Int) {
-  fitting = List.filled_by(@pieces.size, i => i).filter(i => {
-    piece = @pieces[i]
-    piece.cut_day is none
-      and not piece.is_assigned
-      and piece.grams >= grams
-      and @at_installation(i) <= limit
-  })
+fn part_body(part: model.Part) -> Text {
+  new_part(part.limit, part.grams, "{time.date(on_hour(part.morning))}")
+}
 
-  reply = lab.assign(lab.add_part(limit, grams))
-  if fitting.is_empty() {
-    expect is_refused(reply, 409, "no_stock")
+fn Trial.register(edit self, level: Int, from: Int) {
+  body = new_piece("p{@model.pieces.size}", 4096, level, "{on_hour(from)}")
+  id = @lab.crew.post("/pieces", body).int_at("id")
+  @model.pieces.push(model.Piece { id, milligrams: 4_096_000, from, level })
+}
+
+fn Trial.record(edit self, index: Int, stay: model.Stay) {
+  body = json.object()
+    .put("kind", "trip")
+    .put("place_id", stay.place)
+    .put("starts_at", on_hour(stay.from))
+    .put("ends_at", if stay.until == never_ends { none } else { some(on_hour(stay.until)) })
+  reply = @lab.crew.post("/pieces/{@model.pieces[index].id}/stays", body.finish())
+  if went_through(reply, @model.stay_refusals(index, stay)) {
+    @model.pieces[index].stays.push(stay)
+  }
+}
+
+// The weights are in milligrams.
+fn Trial.cut(edit self, index: Int, at: Int, weights: [Int], scrap: Int) {
+  first = @model.pieces.size
+  labels = List.filled_by(weights.size, i => "p{first + i}")
+  into = List.filled_by(weights.size, i => (labels[i][..], F64(weights[i]) / 1000.0))
+  reply = @lab.cut_at(@model.pieces[index].id, "{on_hour(at)}", into, F64(scrap) / 1000.0)
+  if not went_through(reply, @model.cut_refusals(index, at, weights.sum() + scrap)) { return }
+
+  @model.cut(
+    index,
+    at,
+    List.filled_by(weights.size, i => (reply.int_at("pieces.{i}.id"), weights[i])),
+  )
+  part = @model.part_of(index) else {
+    expect reply.json_at("assignment") == "null"
     return
   }
 
-  chosen =
-    @pieces.find_where(piece => piece.id == reply.int_at("piece_id")) else panic("it was made")
-  expect fitting.has(chosen) and agrees(reply.json_at("projected_level"), @at_installation(chosen))
-  expect fitting.all(other => @at_installation(chosen) <= @at_installation(other) + 1e-6)
-  @pieces[chosen].is_assigned = true
+  expect reply.int_at("assignment.part_id") == part + 1
+  @give(part, reply.json_at("assignment.piece_id"), @model.best_for(@model.parts[part], first))
 }
 
-test "the service agrees with a plain model" (actions: Actions) {
-  set_time_limit(2m)
+// Expects the service to have chosen one of the best pieces, or none if there are none.
+fn Trial.give(edit self, part: Int, piece_id: Str, best: [Int]) {
+  chosen = best.first_where(index => "{@model.pieces[index].id}" == piece_id)
+  expect if best.is_empty() { piece_id == "null" } else { chosen is not none }
+  @model.parts[part].piece = chosen
+}
+
+fn Trial.assign(edit self, index: Int) {
+  part = copy @model.parts[index]
+  best = @model.best_for(part)
+  refusals = broken([
+    (part.piece is not none, "part_assigned"),
+    (@model.now >= part.morning + 24, "too_late"),
+    (best.is_empty(), "no_stock"),
+  ])
+  reply = @lab.assign(index + 1)
+  if went_through(reply, refusals) { @give(index, reply.json_at("piece_id"), best) }
+}
+
+fn Trial.add_part(edit self, part: model.Part) -> Int {
+  @model.parts.push(part)
+  expect @lab.physicist.post("/parts", part_body(part)).int_at("id") == @model.parts.size
+  @model.parts.size - 1
+}
+
+fn Trial.act(edit self, action: Action) {
+  match action {
+    :register(level, when) => @register(level, @hour(when))
+    :record(piece, place, when, length) => {
+      from = @hour(when)
+      until = length.map(n => min(from + [3, 1, 4, 9, 24, 300][n], @model.now)) else never_ends
+      @record(@piece(piece), model.Stay { place, from, until })
+    }
+    :cut(piece, when, fifths, fifths_of_rest, extra_scrap) => {
+      whole = @model.pieces[@piece(piece)].milligrams
+      first = whole * (5 - fifths) / 5
+      second = (whole - first) * (5 - fifths_of_rest) / 5
+      scrap = whole - first - second + if extra_scrap == 4 { 1 } else { 0 }
+      @cut(@piece(piece), @hour(when), [first, second].filter(weight => weight > 0), scrap)
+    }
+    :set_rate(place, rate) => {
+      body = json.object().put("name", "place {place}").put("rate", rate).finish()
+      expect @lab.physicist.put("/places/{place}", body).status() == 200
+      @model.rates[place - 1] = F64(rate)
+    }
+    :assign_new(needs) => {
+      part = @add_part(@part_with(needs))
+      @assign(part)
+    }
+  }
+}
+
+fn Trial.compare_parts(self) {
+  shown = @lab.crew.get("/parts")
+  expect shown.int_at("items.size") == @model.parts.size
+  for i, part in @model.parts {
+    level = part.piece.map(index => @model.projected(index, part))
+    status = match level {
+      none => "unassigned"
+      some(projected) => if projected <= part.limit { "on_track" } else { "at_risk" }
+    }
+
+    expect shown.text_at("items.{i}.status") == status
+    expect shown.json_at("items.{i}.piece_id").to_int()
+      == part.piece.map(index => @model.pieces[index].id)
+    expect agrees(shown.json_at("items.{i}.projected_level"), level)
+  }
+}
+
+fn Trial.compare_pieces(self) {
+  for hour in [100, @model.now - 6, @model.now - 4, @model.now + 200] {
+    shown = @lab.crew.get("/pieces?at={on_hour(hour)}")
+    expect shown.int_at("items.size") == @model.pieces.size
+    for i, piece in @model.pieces {
+      expect shown.json_at("items.{i}.grams").to_float() == F64(piece.milligrams) / 1000.0
+      expect agrees(shown.json_at("items.{i}.level"), @model.level(i, hour))
+    }
+  }
+}
+
+fn compare_with_model(actions: [Action]) {
   in_lab(lab => {
-    var model = Model { rates: [0.0, 0.25, 0.5, 20.0], pieces: [] }
-    for level in [3, 0, 9] {
-      id = lab.register("p{model.pieces.size}", 4096, level)
-      model.pieces.push(ModelPiece { id, grams: 4096, level })
+    var trial = Trial {
+      lab,
+      model: Model { now: 28 * 24 + 9, half_life: 10.0, rates: [0.0, 0.25, 0.5, 20.0] },
     }
 
-    model.record(lab, 0, cavern, 1, none)
-    model.record(lab, 1, cavern, 4, none)
+    for level in [9, 0, 3] { trial.register(level, 0) }
+    trial.record(1, model.Stay { place: cavern, from: 72, until: never_ends })
+    trial.record(2, model.Stay { place: cavern, from: 0, until: never_ends })
     for action in actions {
-      match action {
-        :record(piece, place, from, days) =>
-          model.record(lab, piece % model.pieces.size, place, from, days.map(n => from + n))
-        :halve(piece, on) => model.halve(lab, piece % model.pieces.size, on)
-        :set_rate(place, rate) => {
-          body = json.object().put("name", "place {place}").put("rate", rate).finish()
-          expect lab.physicist.put("/places/{place}", body).status() == 200
-          model.rates[place - 1] = F64(rate)
-        }
-        :assign(limit, is_heavy) =>
-          model.assign(lab, F64(limit.pow(3)) + 0.3, if is_heavy { 3000 } else { 1 })
-      }
+      trial.act(action)
+      trial.compare_parts()
     }
 
-    for day in [5, 20] {
-      shown = lab.crew.get("/pieces?at={february(day)}")
-      expect shown.int_at("items.size") == model.pieces.size
-      for i, piece in model.pieces {
-        level = shown.json_at("items.{i}.level")
-        is_gone = piece.cut_day is some(cut_day) and cut_day < day
-        expect if is_gone { level == "null" } else { agrees(level, model.level_on(i, day)) }
-      }
-    }
+    trial.compare_pieces()
   })
+}
+
+type Actions = List<Action> where it.size <= 30
+
+test "the service agrees with a plain model" (actions: Actions) {
+  set_time_limit(5m)
+  compare_with_model(actions)
 }

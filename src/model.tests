@@ -1,0 +1,147 @@
+// A plain model of the laboratory, which main.tests compares the service with. It's written from
+// SPEC.md and NOTES.md, and uses none of the service's code. It looks up where a piece is for each
+// hour, and steps through the decay. Hour 0 begins February 1st, and a piece is known by its index.
+
+pub const never_ends = 1_000_000
+
+pub data Stay { place: Int, from: Int, until: Int }
+
+pub data Piece {
+  id: Int,
+  milligrams: Int,
+  from: Int,
+  level: Int = 0,
+  parent: Int? = none,
+  cut_at: Int? = none,
+  stays: List<Stay> = [],
+}
+
+// `morning` is the hour that begins its installation day.
+pub data Part { grams: Int, limit: F64, morning: Int, piece: Int? = none }
+
+pub data Model {
+  now: Int,
+  half_life: F64,
+  rates: List<F64>,
+  pieces: List<Piece> = [],
+  parts: List<Part> = [],
+}
+
+// The codes of the rules that a request breaks. The service may name any one of them.
+pub fn broken(rules: [(Bool, Text)]) -> List<Text> {
+  rules.filter(rule => rule.0).map(rule => rule.1)
+}
+
+// ## Levels
+
+pub fn Model.place_at(self, index: Int, hour: Int) -> Int? {
+  piece = @pieces[index]
+  if piece.parent is some(parent) and hour < piece.from { return @place_at(parent, hour) }
+  piece.stays.first_where(stay => stay.from <= hour < stay.until)?.place
+}
+
+pub fn Model.rate(self, place: Int?) -> F64 {
+  if place is some(id) { return @rates[id - 1] }
+
+  var worst = 0.0
+  for rate in @rates { worst = max(worst, rate) }
+  worst
+}
+
+// One step of the Runge-Kutta method, of an hour at most.
+fn Model.step(self, level: F64, place: Int?, minutes: Int) -> F64 {
+  (rate, decay, days) = (@rate(place), 0.6931471805599453 / @half_life, F64(minutes) / 1440.0)
+  a = rate - decay * level
+  b = rate - decay * (level + a * days / 2.0)
+  c = rate - decay * (level + b * days / 2.0)
+  d = rate - decay * (level + c * days)
+  level + (a + 2.0 * b + 2.0 * c + d) * days / 6.0
+}
+
+pub fn Model.first_ancestor(self, index: Int) -> Piece {
+  if @pieces[index].parent is some(parent) { @first_ancestor(parent) } else { @pieces[index] }
+}
+
+// The highest level on any hour from `from` to `until`, or none if the copper has no history yet.
+pub fn Model.highest(self, index: Int, from: Int, until: Int) -> F64? {
+  origin = @first_ancestor(index)
+  var level = F64(origin.level), highest: F64? = none
+  for hour in origin.from..=until {
+    if hour >= from { highest = max(highest else level, level) }
+    level = @step(level, @place_at(index, hour), 60)
+  }
+
+  highest
+}
+
+pub fn Model.level(self, index: Int, hour: Int) -> F64? {
+  if hour > (@pieces[index].cut_at else never_ends) { none } else { @highest(index, hour, hour) }
+}
+
+// ## Parts
+
+pub fn Model.projected(self, index: Int, part: Part) -> F64 {
+  @highest(index, part.morning, part.morning + 24) else panic("the day wasn't over when it came")
+}
+
+pub fn Model.misfits(self, index: Int, part: Part) -> List<Text> {
+  if @now >= part.morning + 24 { return ["too_late"] }
+  broken([
+    (@pieces[index].cut_at is not none, "already_cut"),
+    (@pieces[index].milligrams < part.grams * 1000, "too_light"),
+    (@projected(index, part) > part.limit, "over_limit"),
+  ])
+}
+
+pub fn Model.part_of(self, index: Int) -> Int? { @parts.find_where(part => part.piece == index) }
+
+// The free pieces, from `first` on, that a part may be given. There's only more than one if their
+// levels differ by less than the service's rounding.
+pub fn Model.best_for(self, part: Part, first: Int = 0) -> List<Int> {
+  fitting = List
+    .filled_by(@pieces.size, i => i)
+    .filter(i => i >= first and @part_of(i) is none and @misfits(i, part).is_empty())
+    .map(i => (i, @projected(i, part), @pieces[i].milligrams))
+  fitting
+    .filter(((i, level, weight)) => fitting.all(((j, other_level, other_weight)) => {
+      if level == other_level {
+        (weight, i) <= (other_weight, j)
+      } else {
+        level < other_level + 1e-6
+      }
+    }))
+    .map(one => one.0)
+}
+
+// ## Stays and cuts
+
+pub fn Model.stay_refusals(self, index: Int, new: Stay) -> List<Text> {
+  piece = @pieces[index]
+  broken([
+    (new.until <= new.from, "ends_too_soon"),
+    (new.from < piece.from or new.until > (piece.cut_at else never_ends), "outside_life"),
+    (piece.stays.any(stay => stay.from < new.until and new.from < stay.until), "overlap"),
+  ])
+}
+
+pub fn Model.cut_refusals(self, index: Int, at: Int, milligrams: Int) -> List<Text> {
+  piece = @pieces[index]
+  broken([
+    (piece.cut_at is not none, "already_cut"),
+    (at < piece.from, "outside_life"),
+    (milligrams != piece.milligrams, "weight_mismatch"),
+    (piece.stays.any(stay => stay.from > at), "later_stay"),
+  ])
+}
+
+// Each new piece is its id and its milligrams.
+pub fn Model.cut(edit self, index: Int, at: Int, into: [(Int, Int)]) {
+  edit parent = @pieces[index]
+  rest = parent.stays.filter(stay => stay.until > at).map(stay => Stay { ..stay, from: at })
+  parent.cut_at = at
+  for edit stay in parent.stays { stay.until = min(stay.until, at) }
+  parent.stays.retain(stay => stay.from < stay.until)
+  for (id, milligrams) in into {
+    @pieces.push(Piece { id, milligrams, from: at, parent: index, stays: rest })
+  }
+}

@@ -8,7 +8,7 @@ import time
 import server/access_test { Customer }
 import server/db { Schema }
 import server/request_search
-import server/scenarios { Reply, TestClient, anonymous, as_user, kill, start, wait }
+import server/scenarios { Reply, TestClient, anonymous, as_user, kill, move_clock, start, wait }
 import server/test_db
 import ./model { Model, broken, never_ends }
 
@@ -954,14 +954,29 @@ type Action =
   | register(level: Pick, when: Pick)
   | record(piece: u8, place: PlaceId, when: Pick, length: Pick?)
   | cut(piece: u8, when: Pick, fifths: Pick, fifths_of_rest: Pick, extra_scrap: Pick)
+  | end_stay(piece: u8, stay: Pick, when: Pick)
+  | strike_stay(piece: u8, stay: Pick)
+  | move(piece: u8, place: PlaceId, when: Pick)
   | set_rate(place: PlaceId, rate: Pick)
-  | assign_new(needs: Needs)
+  | set_half_life(Pick)
+  | assign_new(needs: Needs, piece: u8?)
+  | assign(part: Pick, piece: u8?)
+  | change_part(part: Pick, needs: Needs?)
+  | release(part: Pick)
+  | pass_time(is_a_day: Bool)
 
 // Most times are in the last few hours, so that they fall within a part's installation day.
 fn Trial.hour(self, when: Pick) -> Int { @model.now - [0, 3, 6, 9, 30, 400][when] }
 
 // Small numbers are generated most, so they stand for the newest pieces.
 fn Trial.piece(self, pick: u8) -> Int { @model.pieces.size - 1 - pick % @model.pieces.size }
+
+fn Trial.stay(self, index: Int, pick: Pick) -> Int? {
+  count = @model.pieces[index].stays.size
+  if count == 0 { none } else { count - 1 - pick % count }
+}
+
+fn Trial.part(self, pick: Pick) -> Int { @model.parts.size - 1 - pick % @model.parts.size }
 
 fn Trial.part_with(self, needs: Needs) -> model.Part {
   model.Part {
@@ -991,6 +1006,26 @@ fn Trial.record(edit self, index: Int, stay: model.Stay) {
   if went_through(reply, @model.stay_refusals(index, stay)) {
     @model.pieces[index].stays.push(stay)
   }
+}
+
+// A cut doesn't say what ids it gave the new pieces' stays, so this looks in the history.
+fn Trial.stay_path(self, index: Int, stay: Int) -> Text {
+  piece = @model.pieces[index]
+  history = @lab.crew.get("/pieces/{piece.id}/history")
+  entry = List
+      .filled_by(Size(history.int_at("entries.size")), i => "entries.{i}")
+      .first_where(one => moment(history.text_at("{one}.from")) == on_hour(piece.stays[stay].from))
+    else panic("a history has each of the piece's stays")
+  "/stays/{history.int_at("{entry}.stay.id")}"
+}
+
+fn Trial.end_stay(edit self, index: Int, stay: Int, at: Int) {
+  body = json.object().put("at", on_hour(at)).finish()
+  reply = @lab.crew.post("{@stay_path(index, stay)}/end", body)
+  edit ending = @model.pieces[index].stays[stay]
+  refusals =
+    broken([(ending.until != never_ends, "already_ended"), (at <= ending.from, "ends_too_soon")])
+  if went_through(reply, refusals, 200) { ending.until = at }
 }
 
 // The weights are in milligrams.
@@ -1034,10 +1069,32 @@ fn Trial.assign(edit self, index: Int) {
   if went_through(reply, refusals) { @give(index, reply.json_at("piece_id"), best) }
 }
 
-fn Trial.add_part(edit self, part: model.Part) -> Int {
+fn Trial.assign_named(edit self, index: Int, piece: Int) {
+  part = copy @model.parts[index]
+  refusals = @model.misfits(piece, part) + broken([
+    (part.piece is not none, "part_assigned"),
+    (@model.part_of(piece) is not none, "piece_assigned"),
+  ])
+  reply = @lab.assign(index + 1, @model.pieces[piece].id)
+  if went_through(reply, refusals) { @give(index, reply.json_at("piece_id"), [piece]) }
+}
+
+// A part that's sent back as it was is accepted, even if it's at risk.
+fn Trial.change_part(edit self, index: Int, wanted: model.Part) {
+  changed = model.Part { ..wanted, piece: @model.parts[index].piece }
+  refusals = if changed != @model.parts[index] and changed.piece is some(piece) {
+    @model.misfits(piece, changed)
+  } else {
+    []
+  }
+
+  reply = @lab.physicist.put("/parts/{index + 1}", part_body(changed))
+  if went_through(reply, refusals, 200) { @model.parts[index] = changed }
+}
+
+fn Trial.add_part(edit self, part: model.Part) {
   @model.parts.push(part)
   expect @lab.physicist.post("/parts", part_body(part)).int_at("id") == @model.parts.size
-  @model.parts.size - 1
 }
 
 fn Trial.act(edit self, action: Action) {
@@ -1047,6 +1104,18 @@ fn Trial.act(edit self, action: Action) {
       from = @hour(when)
       until = length.map(n => min(from + [3, 1, 4, 9, 24, 300][n], @model.now)) else never_ends
       @record(@piece(piece), model.Stay { place, from, until })
+    }
+    :end_stay(piece, stay, when) => if @stay(@piece(piece), stay) is some(found) {
+      @end_stay(@piece(piece), found, @hour(when))
+    }
+    :strike_stay(piece, stay) => if @stay(@piece(piece), stay) is some(found) {
+      index = @piece(piece)
+      expect @lab.crew.delete(@stay_path(index, found)).status() == 204
+      _ = @model.pieces[index].stays.remove(found)
+    }
+    :move(piece, place, when) => {
+      @act(:end_stay(piece, 0, when))
+      @act(:record(piece, place, when, none))
     }
     :cut(piece, when, fifths, fifths_of_rest, extra_scrap) => {
       whole = @model.pieces[@piece(piece)].milligrams
@@ -1060,9 +1129,31 @@ fn Trial.act(edit self, action: Action) {
       expect @lab.physicist.put("/places/{place}", body).status() == 200
       @model.rates[place - 1] = F64(rate)
     }
-    :assign_new(needs) => {
-      part = @add_part(@part_with(needs))
-      @assign(part)
+    :set_half_life(pick) => {
+      @model.half_life = [4.0, 1925.28, 10.0][pick % 3]
+      body = json.object().put("days", @model.half_life).finish()
+      expect @lab.physicist.put("/half-life", body).status() == 200
+    }
+    :assign_new(needs, piece) => {
+      @add_part(@part_with(needs))
+      @act(:assign(0, piece))
+    }
+    :assign(part, none) => @assign(@part(part))
+    :assign(part, some(piece)) => @assign_named(@part(part), @piece(piece))
+    :change_part(part, needs) => {
+      wanted = needs.map(new => @part_with(new)) else @model.parts[@part(part)]
+      @change_part(@part(part), wanted)
+    }
+    :release(part) => {
+      index = @part(part)
+      status = @lab.physicist.delete("/parts/{index + 1}/assignment").status()
+      expect status == if @model.parts[index].piece is none { 404 } else { 204 }
+      @model.parts[index].piece = none
+    }
+    :pass_time(is_a_day) => {
+      hours = if is_a_day { 24 } else { 3 }
+      move_clock(1h * hours)
+      @model.now += hours
     }
   }
 }
@@ -1105,6 +1196,7 @@ fn compare_with_model(actions: [Action]) {
     for level in [9, 0, 3] { trial.register(level, 0) }
     trial.record(1, model.Stay { place: cavern, from: 72, until: never_ends })
     trial.record(2, model.Stay { place: cavern, from: 0, until: never_ends })
+    trial.add_part(trial.part_with(Needs { grams: 2, limit: 3, day: 1 }))
     for action in actions {
       trial.act(action)
       trial.compare_parts()

@@ -514,6 +514,15 @@ test "when three parts ask for two pieces at once, no piece is given twice" {
   })
 }
 
+test "a piece that's exactly at the limit is on track" {
+  in_lab(lab => {
+    _ = lab.store("bar", level: 8)
+    expect is_refused(lab.assign(lab.add_part(0.499999)), 409, "no_stock")
+    given = lab.assign(lab.add_part(0.5))
+    expect given.json_at("projected_level") == "0.500000" and given.text_at("status") == "on_track"
+  })
+}
+
 test "a part is at risk while its piece is unaccounted for" {
   in_lab(lab => {
     (bar, part) = (lab.store("bar"), lab.add_part(1.0))
@@ -750,6 +759,17 @@ test "a piece that's already in the workshop is allowed more once it has a home 
   })
 }
 
+test "a piece that has left the cavern isn't assumed to go back there" {
+  in_lab(lab => {
+    path = "/pieces/{lab.store("bar")}/visit?{by_road}&part_id={lab.add_part(10.0)}"
+    expect lab.crew.get(path).text_at("limited_by") == "installation_day"
+    left = json.object().put("at", "2027-03-01T08:00:00Z").finish()
+    expect lab.crew.post("/stays/1/end", left).status() == 200
+    expect lab.crew.get(path).json_at("longest_minutes") == "null"
+    expect lab.crew.get("{path}&home_id={cavern}").text_at("limited_by") == "installation_day"
+  })
+}
+
 test "a plan needs a whole piece, a part, listed places, its travel and a time to come" {
   in_lab(lab => {
     bar = lab.store("bar")
@@ -950,6 +970,15 @@ type PlaceId = Int where 1 <= it <= 4
 
 data Needs { grams: Pick, limit: Pick, day: Pick }
 
+data Outing {
+  workshop: PlaceId,
+  travel: PlaceId?,
+  home: PlaceId?,
+  leaves: Pick,
+  outbound: u8,
+  back: u8,
+}
+
 type Action =
   | register(level: Pick, when: Pick)
   | record(piece: u8, place: PlaceId, when: Pick, length: Pick?)
@@ -964,6 +993,7 @@ type Action =
   | change_part(part: Pick, needs: Needs?)
   | release(part: Pick)
   | pass_time(is_a_day: Bool)
+  | plan_visit(piece: u8, part: Pick?, outing: Outing)
 
 // Most times are in the last few hours, so that they fall within a part's installation day.
 fn Trial.hour(self, when: Pick) -> Int { @model.now - [0, 3, 6, 9, 30, 400][when] }
@@ -1097,6 +1127,55 @@ fn Trial.add_part(edit self, part: model.Part) {
   expect @lab.physicist.post("/parts", part_body(part)).int_at("id") == @model.parts.size
 }
 
+fn Trial.plan_visit(self, index: Int, named_part: Int?, outing: Outing) {
+  leaves = @model.now + [1, 3, 14, 15, 40, 200][outing.leaves]
+  var path = "/pieces/{@model.pieces[index].id}/visit?workshop_id={outing.workshop}"
+  path += "&outbound_minutes={outing.outbound}&return_minutes={outing.back}&leaves_at={on_hour(leaves)}"
+  if outing.travel is some(place) { path += "&travel_id={place}" }
+  if outing.home is some(place) { path += "&home_id={place}" }
+  if named_part is some(part) { path += "&part_id={part + 1}" }
+
+  reply = @lab.crew.get(path)
+  part = named_part else @model.part_of(index)
+  refusals =
+    broken([(@model.pieces[index].cut_at is not none, "already_cut"), (part is none, "no_part")])
+  if went_through(reply, refusals, 200) and part is some(judged_by) {
+    expect reply.int_at("part_id") == judged_by + 1
+    @compare_allowance(reply, model.Visit {
+      piece: index,
+      part: @model.parts[judged_by],
+      leaves,
+      workshop: outing.workshop,
+      travel: outing.travel,
+      home: outing.home else @model.place_at(index, @model.now),
+      outbound: outing.outbound,
+      back: outing.back,
+    })
+  }
+}
+
+fn Trial.compare_allowance(self, reply: Reply, visit: model.Visit) {
+  longest = reply.json_at("longest_minutes").to_int()
+  if longest is some(minutes) {
+    expect [0, minutes / 2, minutes].all(length => @model.is_safe(visit, length))
+    expect moment(reply.text_at("leave_workshop_by"))
+      == on_hour(visit.leaves) + 1m * (visit.outbound + minutes)
+  }
+
+  too_long = (longest else -1) + 1
+  expect not @model.is_safe(visit, too_long)
+  expect reply.text_at("limited_by")
+    == if visit.wait_after(too_long) < 0 { "installation_day" } else { "level_limit" }
+
+  level = if visit.wait_after(0) < 0 {
+    none
+  } else {
+    some(@model.after_visit(visit, longest else 0))
+  }
+
+  expect agrees(reply.json_at("projected_level"), level)
+}
+
 fn Trial.act(edit self, action: Action) {
   match action {
     :register(level, when) => @register(level, @hour(when))
@@ -1155,6 +1234,8 @@ fn Trial.act(edit self, action: Action) {
       move_clock(1h * hours)
       @model.now += hours
     }
+    :plan_visit(piece, part, outing) =>
+      @plan_visit(@piece(piece), part.map(pick => @part(pick)), outing)
   }
 }
 
@@ -1210,5 +1291,11 @@ type Actions = List<Action> where it.size <= 30
 
 test "the service agrees with a plain model" (actions: Actions) {
   set_time_limit(5m)
+  compare_with_model(actions)
+}
+
+// Generated lists are mostly short, and a piece needs many actions to get a tangled history.
+test "the service agrees with a plain model over a long run" (actions: [Action; 60]) {
+  set_time_limit(10m)
   compare_with_model(actions)
 }

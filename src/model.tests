@@ -145,3 +145,48 @@ pub fn Model.cut(edit self, index: Int, at: Int, into: [(Int, Int)]) {
     @pieces.push(Piece { id, milligrams, from: at, parent: index, stays: rest })
   }
 }
+
+// ## Visits
+
+// `leaves` is an hour, and the travel times are in minutes.
+pub data Visit {
+  piece: Int,
+  part: Part,
+  leaves: Int,
+  workshop: Int,
+  travel: Int?,
+  home: Int?,
+  outbound: Int,
+  back: Int,
+}
+
+// The minutes that the piece then waits at home for installation day. It's negative if it's late.
+pub fn Visit.wait_after(self, minutes: Int) -> Int {
+  (@part.morning - @leaves) * 60 - @outbound - minutes - @back
+}
+
+// The highest level on any hour of installation day, after `minutes` in the workshop.
+pub fn Model.after_visit(self, visit: Visit, minutes: Int) -> F64 {
+  var level = @level(visit.piece, visit.leaves) else panic("the piece is whole when it leaves")
+  legs: List<(Int?, Int)> = [
+    (visit.travel, visit.outbound),
+    (visit.workshop, minutes),
+    (visit.travel, visit.back),
+    (visit.home, visit.wait_after(minutes)),
+  ]
+  for (place, length) in legs {
+    for done in 0..length by 60 { level = @step(level, place, min(length - done, 60)) }
+  }
+
+  var highest = level
+  for _ in 0..24 {
+    level = @step(level, visit.home, 60)
+    highest = max(highest, level)
+  }
+
+  highest
+}
+
+pub fn Model.is_safe(self, visit: Visit, minutes: Int) -> Bool {
+  visit.wait_after(minutes) >= 0 and @after_visit(visit, minutes) <= visit.part.limit
+}

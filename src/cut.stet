@@ -20,6 +20,9 @@ pub type Cut {
 pub fn Cut.of(take parent: Piece, take portions: List<Portion>, scrap_grams: Grams) -> Cut? {
   claim (result is not none)
     == (portions.sum(portion => portion.grams.units) + scrap_grams.units == parent.grams.units)
+  claim if result is some(cut) {
+    cut.parent == parent and cut.portions == portions and cut.scrap_grams == scrap_grams
+  }
 
   milligrams = portions.sum(portion => portion.grams.units) + scrap_grams.units
   if milligrams != parent.grams.units { return none }

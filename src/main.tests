@@ -912,12 +912,16 @@ fn set_up_team(name: Str) -> Customer {
     crew: add_account(name, "crew"),
   }
 
+  // With no time, a copy of this request can end any open stay.
+  spare = lab.register("{name} spare")
+  _ = lab.crew.post("/stays/{lab.record(spare, road, 1).int_at("id")}/end", "\{}")
+
   bar = lab.register("{name} bar")
   _ = lab.end(lab.record(bar, road, 1).int_at("id"), 2)
   _ = lab.record(bar, cavern, 2)
   rod = lab.cut(bar, 3, [("{name} rod", 500.0), ("{name} block", 500.0)]).int_at("pieces.0.id")
   _ = lab.assign(lab.add_part(1.0), rod)
-  _ = lab.add_part(1.0)
+  waiting = lab.add_part(1.0)
   _ = lab.crew.get("/pieces/{rod}/visit?{by_road}")
 
   Customer {
@@ -925,13 +929,23 @@ fn set_up_team(name: Str) -> Customer {
     staff: [admin()],
     staff_only: ["/accounts/*"],
     refused: [(lab.crew, "POST PUT PATCH DELETE /* except /pieces/* /stays/*")],
+
+    // These cover the routes that crews may use too. A cut may move an assignment, but not make
+    // one.
+    never_changes: [
+      ([lab.crew], "select * from place"),
+      ([lab.crew], "select * from half_life"),
+      ([lab.crew], "select * from part"),
+      ([lab.crew], "select count(*) from assignment where part_id = {waiting}"),
+      ([lab.crew, lab.physicist], "select id, name, role from account"),
+    ],
   }
 }
 
 // This finds each route by itself, including any that's added later.
 test "each route refuses strangers, and crews can only write their own kinds of record" {
   set_time_limit(5m)
-  access_test.run(with_physics, set_up_team, [:shared("/*")])
+  access_test.run(with_physics, set_up_team, [:shared("/*")], read_rows: test_db.rows)
 }
 
 test "no request breaks one of the database's rules, or panics" (seed: request_search.Seed) {

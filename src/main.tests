@@ -950,7 +950,7 @@ test "each route refuses strangers, and crews can only write their own kinds of 
 
 test "no request breaks one of the database's rules, or panics" (seed: request_search.Seed) {
   set_time_limit(5m)
-  request_search.run(with_physics, seed, set_up_team, requests: 150)
+  request_search.run(with_physics, seed, set_up_team)
 }
 
 // ## A plain model

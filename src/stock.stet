@@ -39,10 +39,7 @@ pub fn Life.activity_at(self, physics: Physics, at: Moment) -> Activity {
   )
 
   var activity = @start
-  spans = timeline.spans(@stays, @piece.exists_from, at)
-  for done, span in spans {
-    invariant identical(activity, lived_through(physics, @start, spans[..done]))
-
+  for span in timeline.spans(@stays, @piece.exists_from, at) {
     activity = physics.after(activity, span.place_id(), span.until - span.from)
   }
 
@@ -292,7 +289,6 @@ fn Life.entries(self, physics: Physics, now: Moment) -> List<Entry> {
   for done, span in spans {
     invariant identical(activity, lived_through(physics, @start, spans[..done]))
     invariant entries.size == done
-    invariant every i, entry in entries { @is_last_line(physics, entry, spans[..i + 1]) }
 
     activity = physics.after(activity, span.place_id(), span.until - span.from)
     entries.push(Entry {

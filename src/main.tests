@@ -923,6 +923,12 @@ fn set_up_team(name: Str) -> Customer {
   _ = lab.assign(lab.add_part(1.0), rod)
   waiting = lab.add_part(1.0)
   _ = lab.crew.get("/pieces/{rod}/visit?{by_road}")
+  for path in ["/places", "/parts"] {
+    _ = lab.crew.get("{path}?after={lab.crew.get("{path}?limit=1").text_at("next")}")
+  }
+
+  // Without this, the access test's crew never ends a stay, and so can't be caught out there.
+  _ = lab.store("{name} stored")
 
   Customer {
     people: [lab.physicist, lab.crew],

@@ -75,21 +75,50 @@ else where it is now) and `part_id` (or else the part that it's assigned to). Th
 whether it's `limited_by` the `level_limit` or the `installation_day`.
 
 ## What's proved, and what isn't
-Proved, of the calculations whenever they give an answer:
-- A piece is judged to fit exactly when it's uncut and heavy enough, installation day isn't over,
-  and its projected level is within the limit. Of the pieces on offer, one that fits with the lowest
-  projected level is chosen. Finding the free pieces and saving the choice are only tested.
-- A piece's timeline leaves no moment out and counts none twice. It only puts the piece at a place
-  if a stay says so, and a gap's rate is the highest listed.
-- A cut piece starts at exactly the level that its parent had at the cut.
-- A cut passes the weight check exactly when its pieces and scrap add up to the parent.
-- A visit of the allowed length has the piece home before installation day, and projected to be
-  within the limit. One more minute wouldn't. That shorter visits are safe too is only tested.
+The proofs are of the calculations, whenever they give an answer. They say nothing of which rows are
+read or saved. They show what rate and time the decay formula is given, but not that the formula is
+right: that's only tested. The numbers below are those of the rules in NOTES.md.
 
-Checked by the database on every write: a cut's weights add up, a piece's stays never overlap, and
-a piece serves at most one part, and none once it's cut.
+### Proved
+- **Levels (2, 3).** A piece's timeline leaves no moment out and counts none twice. It puts the piece
+  at a place only if a stay says so, and in a gap only if none does. A level is the piece's starting
+  level, taken through every stretch of that timeline in turn, each for its whole length at its
+  place's rate. A gap's rate is the highest listed. Each line of a piece's own history has that
+  rate and level. Up to a million µBq/kg, rounding adds at most a millionth, and takes off at most
+  two billionths.
+- **Inheritance (3).** A registered piece starts at its stated level, and a cut piece at exactly its
+  parent's level at the cut. Before the cut, its level is that of the ancestor that held its copper.
+  Listing the ancestors' lines in a history is only tested.
+- **Projections (1).** If a piece exists by the end of installation day, its projected level is one
+  that its copper has on that day. It's at least the level at the day's start and end, at each cut,
+  and whenever a stay starts or ends, in the piece or an ancestor. That no level in between those
+  moments is higher is only tested.
+- **Choosing (1).** A piece is judged to fit exactly when it's uncut and heavy enough, installation
+  day isn't over, and its projected level is within the limit. If any piece on offer fits, the one
+  that's chosen is the cleanest that does, then the lightest, then the first recorded. Finding the
+  free pieces, saving the choice, checking a changed part and showing `at_risk` are only tested.
+- **Cuts (4).** A cut passes the weight check exactly when its pieces and scrap add up to the parent.
+- **Visits (5).** After the trip out, the allowed minutes, the trip back and the wait at home, each at
+  its own rate, the piece is home by the start of installation day, and within the limit as that day
+  starts and ends. With one more minute it wouldn't be. There's no allowance exactly when the travel
+  alone fails that test. `leave_workshop_by` and `limited_by` agree with this. That shorter visits
+  are safe too is only tested, and so is making the plan from the request and the piece's records.
 
-Only tested: the decay arithmetic behind every level and projection above, which is compared with
-a separate step-by-step model; reading histories from the database; who may do what; and races,
-retries and crashes. In a trial by hand, choosing among 20,000 pieces with 500,000 stays took about
-a second and 200 MB.
+### Checked by the database on every write
+- A cut's weights add up (4), and its pieces begin at the moment of the cut (3).
+- A piece's weight, origin and time of cutting never change once they're recorded (3, 4).
+- A piece's stays never overlap (6), and lie within its life.
+- A piece serves at most one part (6), and a part has at most one piece, which is uncut and at least
+  as heavy. The database doesn't know levels, so it doesn't check a part's limit.
+
+A test sends plain statements that break each of these.
+
+### Only tested
+- **The decay formula,** and the routes that record, cut, assign and plan, are compared with a
+  separate model in src/model.tests, which steps through the decay an hour at a time.
+- **Who may do what (7).** Every route is tried as each role. The compiler also refuses a write to a
+  table without a caller of the role that src/access.stet asks for.
+- **Races, retries and crashes.** Five pairs of requests are raced at 97 head starts each. Only
+  serializable transactions stop a limit from being tightened as its piece is assigned.
+- **Size.** In a trial by hand, choosing among 20,000 pieces with 500,000 stays took about a second
+  and 200 MB.

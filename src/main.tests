@@ -51,6 +51,13 @@ test "only an admin hands out tokens, and a new token ends the last one" {
   })
 }
 
+test "the first admin can't be given a token, since that wouldn't end ADMIN_TOKEN" {
+  with_server(() => {
+    expect is_refused(admin().post("/accounts/1/token", ""), 409, "token_is_a_setting")
+    expect add_account("ada", "admin").post("/accounts/2/token", "").status() == 201
+  })
+}
+
 test "a physicist lists a place once, with a rate that isn't negative" {
   with_server(() => {
     (pia, carl) = (add_account("pia", "physicist"), add_account("carl", "crew"))

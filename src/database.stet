@@ -167,5 +167,14 @@ pub Migrations is db.Schema {
           and (old.cut_at is null or new.cut_at = old.cut_at)
         """,
     ),
+    // The first admin signs in by ADMIN_TOKEN alone, so that changing it shuts out whoever had it.
+    db.step(
+      "first_admin_has_no_token",
+      """
+        update account set token_hash = null where id = 1;
+        alter table account
+          add constraint first_admin_has_no_token check (id <> 1 or token_hash is null)
+        """,
+    ),
   ]
 }

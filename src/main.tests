@@ -904,6 +904,18 @@ test "the database itself keeps a part to one whole piece of its own, that's hea
   })
 }
 
+test "the database itself keeps the first admin from having a stored token, and ends an old one" {
+  steps_before_the_rule = database.Migrations.steps[..16]
+  old_rows: Sql = """
+    update account set token_hash = 'old';
+    insert into account (name, role, token_hash) values ('ada', 'admin', 'kept')
+    """
+  test_db.run(main, steps_before_the_rule, inserts: [old_rows], () => {
+    expect test_db.rows("select name from account where token_hash is not null") == [["ada"]]
+    expect breaks("first_admin_has_no_token", "update account set token_hash = 'new' where id = 1")
+  })
+}
+
 // ## Every route
 
 fn with_physics(scene: fn()) {

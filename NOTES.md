@@ -28,6 +28,7 @@ The spec is silent on these. Each says what the service does until the owner dec
 7. Only physicists set rates, the half-life and limits, and choose the stock.
 
 ## Other rules
+- A token that's been replaced is refused from then on, but a request that had begun may still finish.
 - No piece can be registered until there's a half-life and at least one place.
 - A record is of what has happened, so its times can't be in the future. One that's left out is now.
 - A new stay doesn't end the open one. The crew has to end that, so an unrecorded trip is a gap.

@@ -50,7 +50,7 @@ happens once. A refusal has an `error`, and a `code` if it's for one of the serv
 | Route | Role | Takes | Does |
 |-|-|-|-|
 | `POST /accounts` | admin | `name`, `role` | Adds an account |
-| `POST /accounts/:id/token` | admin | | Gives it a new token, and ends the last |
+| `POST /accounts/:id/token` | admin | | Gives it a new token, and ends the last. Account 1 has no token but `ADMIN_TOKEN` |
 | `PUT /half-life` | physicist | `days` | Sets the half-life |
 | `POST /places`, `PUT /places/:id` | physicist | `name`, `rate` | Lists or corrects a place, or a way to travel |
 | `GET /half-life`, `GET /places` | crew | | Shows those |

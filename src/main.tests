@@ -195,6 +195,13 @@ test "times are kept exactly, from the first that can be written to the last" {
   })
 }
 
+test "a time that's before year 0 in UTC is refused" {
+  in_lab(lab => {
+    refused = lab.crew.post("/pieces", new_piece("bar", from: "0000-01-01T00:00:00+14:00"))
+    expect refused.status() == 400 and refused.text_at("field") == "exists_from"
+  })
+}
+
 test "pieces are listed a page at a time, or found by label" {
   in_lab(lab => {
     for label in ["a", "b", "c"] { _ = lab.register(label, level: 3) }

@@ -202,6 +202,22 @@ test "a time that's before year 0 in UTC is refused" {
   })
 }
 
+test "every time that's shown is one that can be read, whatever offset it was sent with" {
+  clock = each("0000-01-01T00:00:00", "2027-02-01T00:00:00", "9999-12-31T23:59:59.999999")
+  sent = clock + each("Z", "+00:01", "-00:01", "+23:59", "-23:59")
+  in_lab(lab => {
+    asked = lab.crew.get("/pieces/{lab.register("bar")}?at={sent.percent_encode()}")
+    added = lab.crew.post("/pieces", new_piece("rod", from: sent))
+    at = time.parse(sent) else {
+      expect asked.status() == 400 and added.status() == 400
+      return
+    }
+
+    expect moment(asked.text_at("level_at")) == at
+    if at < Clock.now() { expect moment(added.text_at("exists_from")) == at }
+  })
+}
+
 test "pieces are listed a page at a time, or found by label" {
   in_lab(lab => {
     for label in ["a", "b", "c"] { _ = lab.register(label, level: 3) }

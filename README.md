@@ -43,9 +43,10 @@ call GET  '/pieces/3/visit?workshop_id=2&travel_id=3&outbound_minutes=180&return
 
 ## Routes
 Send a bearer token. The roles are `crew`, `physicist` and `admin`, and each may do all that those
-before it may. Times are RFC 3339, and a field with a `?` may be left out. A list takes `limit`, and
-`after` with the last page's `next`. A write that's retried with the same `Idempotency-Key` header
-happens once. A refusal has an `error`, and a `code` if it's for one of the service's own rules.
+before it may. Times are RFC 3339, in the years 0 to 9999 once they're in UTC. A field with a `?` may
+be left out, though a JSON body is still needed. A list takes `limit`, and `after` with the last
+page's `next`. A write that's retried within a day with the same `Idempotency-Key` header happens
+once. A refusal has an `error`, and a `code` if it's for one of the service's own rules.
 
 | Route | Role | Takes | Does |
 |-|-|-|-|

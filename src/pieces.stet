@@ -10,7 +10,7 @@ import server/verbs { Verbs }
 import ./access { Crew, Pieces }
 import ./records
 import ./stock { Piece, Stock }
-import ./units { Grams, Level, Name, StatedLevel, Weight }
+import ./units { Grams, Level, Name, StatedLevel, StatedTime, Weight }
 
 pub fn add_routes(edit router: http.Router<Text>) {
   router.change("POST /pieces", register_piece)
@@ -54,7 +54,7 @@ data NewPiece is Json {
   label: Name,
   grams: Weight,
   initial_level: StatedLevel,
-  exists_from: Moment?,
+  exists_from: StatedTime?,
 }
 
 fn register_piece(crew: Crew, edit tx: Tx, new: NewPiece) -> Created<PieceView> {
@@ -77,7 +77,7 @@ pub fn check_labels_are_free(edit tx: Tx, labels: [Text]) {
   }
 }
 
-data When is http.Query { at: Moment? = none }
+data When is http.Query { at: StatedTime? = none }
 data Filter is http.Query { label: Text? = none, is_cut: Bool? = none }
 
 fn show_piece(_: Crew, edit tx: Tx, id: Int, when: When) -> PieceView {

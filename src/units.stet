@@ -18,4 +18,8 @@ pub type StatedLevel = Level where 0 <= it <= 1_000_000_000
 pub type Grams = Decimal(3) where 0 <= it <= 1_000_000_000
 pub type Weight = Grams where it > 0
 
+// A time that RFC 3339 can write in UTC. An offset can take one that's sent outside that range.
+pub type StatedTime = Moment
+  where -62_167_219_200 <= it.seconds() < 253_402_300_800, "must be in the years 0 to 9999, in UTC"
+
 pub type Minutes = Int where 0 <= it <= 1_000_000_000

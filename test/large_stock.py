@@ -1,6 +1,7 @@
 #!/usr/bin/env python3
 """Runs the built service on a large stock: a long line of cuts, the widest cuts that a request can
-hold and a piece with years of stays. Then it restarts the service, and races two copies of it."""
+hold and a piece with years of stays. Then it restarts the service, and races two copies of it.
+Last, a piece has thousands of stays on its installation day, and then the widest cut."""
 import datetime
 import http.client
 import json
@@ -12,6 +13,7 @@ from concurrent.futures import ThreadPoolExecutor
 GENERATIONS = int(os.environ.get("GENERATIONS", 300))
 WIDE_CUTS = int(os.environ.get("WIDE_CUTS", 3))
 STAYS = int(os.environ.get("STAYS", 2000))
+STAYS_IN_A_DAY = int(os.environ.get("STAYS_IN_A_DAY", 5000))
 PIECES_PER_CUT = 2000
 TOKEN = "a token for this script alone"
 PORT = int(os.environ["PORT"])
@@ -69,8 +71,7 @@ def cut(piece, at, portions):
     return [new["id"] for new in made["pieces"]]
 
 
-def add_part(grams):
-    day = datetime.date.today() + datetime.timedelta(days=3650)
+def add_part(grams, day=datetime.date.today() + datetime.timedelta(days=3650)):
     part = {"name": "shield", "grams": grams, "level_limit": 50, "installs_on": str(day)}
     return call("POST", "/parts", part)["id"]
 
@@ -94,6 +95,30 @@ def fill_stock():
         call("POST", f"/pieces/{traveler}/stays", stay)
     store(traveler, 2 * STAYS - 1)
     return rest, traveler
+
+
+def try_busy_day():
+    piece = register("busy", PIECES_PER_CUT, 0)
+    today = datetime.datetime.now(datetime.timezone.utc).date()
+    stored = {"kind": "storage", "place_id": CAVERN}
+    stored.update(starts_at=hour(0), ends_at=f"{today}T00:00:00Z")
+    call("POST", f"/pieces/{piece}/stays", stored)
+    part = add_part(1, today)
+    call("POST", f"/parts/{part}/assignment", {"piece_id": piece})
+
+    # They're a microsecond long, so that they've all ended whatever the time is.
+    for n in range(STAYS_IN_A_DAY):
+        stay = {"kind": "trip", "place_id": WORKSHOP}
+        stay.update(starts_at=f"{today}T00:00:00.{2 * n:06}Z")
+        stay.update(ends_at=f"{today}T00:00:00.{2 * n + 1:06}Z")
+        call("POST", f"/pieces/{piece}/stays", stay)
+
+    # All of the day is at the workshop's rate, for 0.25 less a day's decay.
+    assert call("GET", "/parts")["items"][-1]["projected_level"] == 0.249956
+
+    pieces = [{"label": f"b{i}", "grams": 1} for i in range(PIECES_PER_CUT)]
+    made = call("POST", f"/pieces/{piece}/cut", {"pieces": pieces, "scrap_grams": 0})
+    assert len(made["pieces"]) == PIECES_PER_CUT
 
 
 def main():
@@ -126,6 +151,7 @@ def main():
     assert all(part["projected_level"] == 0 for part in given)
     assert all(part["status"] == "on_track" for part in call("GET", "/parts")["items"])
 
+    try_busy_day()
     for route, seconds in sorted(slowest.items()):
         print(f"{seconds:6.3f} s  {route}")
 

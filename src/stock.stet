@@ -1,4 +1,5 @@
 // Pieces of copper, with all that's needed to work out their levels.
+import cost
 import json { Json }
 import sql { Row }
 import ./physics { Activity, Physics }
@@ -37,6 +38,10 @@ pub fn Life.activity_at(self, physics: Physics, at: Moment) -> Activity {
     result,
     lived_through(physics, @start, timeline.spans(@stays, @piece.exists_from, at)),
   )
+
+  // It's asked once for each piece of a cut, and for each of a day's stays, so it mustn't go
+  // through the history.
+  claim cost.steps() <= 100
 
   var activity = @start
   for span in timeline.spans(@stays, @piece.exists_from, at) {

@@ -83,10 +83,10 @@ right: that's only tested. The numbers below are those of the rules in NOTES.md.
 ### Proved
 - **Levels (2, 3).** A piece's timeline leaves no moment out and counts none twice. It puts the piece
   at a place only if a stay says so, and in a gap only if none does. A level is the piece's starting
-  level, taken through every stretch of that timeline in turn, each for its whole length at its
-  place's rate. A gap's rate is the highest listed. Each line of a piece's own history has that
-  rate and level. Up to a million µBq/kg, rounding adds at most a millionth, and takes off at most
-  two billionths.
+  level, taken through every stretch of that timeline so far in turn, each at its place's rate. A
+  gap's rate is the highest listed. Each line of a piece's own history has that rate and level. Up
+  to a million µBq/kg, rounding adds at most a millionth, and takes off at most two billionths. Once
+  a piece is loaded, finding its own level takes at most 100 steps, however long its history is.
 - **Inheritance (3).** A registered piece starts at its stated level, and a cut piece at exactly its
   parent's level at the cut. Before the cut, its level is that of the ancestor that held its copper.
   Listing the ancestors' lines in a history is only tested.

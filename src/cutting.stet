@@ -15,7 +15,10 @@ import ./timeline { Stay }
 import ./units { Grams }
 
 pub fn add_routes(edit router: http.Router<Text>) {
-  router.change("POST /pieces/:id/cut", cut_piece)
+  // If the piece is assigned, each new one is judged for its part, as in choosing from the stock.
+  router.with(http.Options { cpu: 10s }, group => {
+    group.change("POST /pieces/:id/cut", cut_piece)
+  })
 }
 
 data NewCut is Json { pieces: List<Portion>, scrap_grams: Grams, at: Moment? }

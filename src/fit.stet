@@ -25,9 +25,7 @@ pub fn projected_level(stock: Stock, id: Int, part: Part) -> Level {
     if morning <= at <= evening
         and stock.holder(id, at) is some(life)
         and (at == morning or at == evening or life.turns_at(at)) {
-      if stock.life(id).piece.exists_from <= evening {
-        result >= life.activity_at(stock.physics, at).level()
-      }
+      if stock.life(id).piece.exists_from <= evening { result >= life.activity_at(at).level() }
     }
   }
 

@@ -65,7 +65,7 @@ fn plan_visit(_: Crew, edit tx: Tx, id: Int, plan: Plan) -> Allowance {
   planned = Visit {
     part,
     leaves_at,
-    leaves_with: life.activity_at(loaded.physics, leaves_at),
+    leaves_with: life.activity_at(leaves_at),
     workshop_id: plan.workshop_id,
     travel_id: plan.travel_id,
     home_id: plan.home_id else timeline.stay_at(life.stays, now)?.place_id,

@@ -20,8 +20,29 @@ pub data Piece is Row {
   recorded_by: Int,
 }
 
-// A piece, its stays and its activity when they began.
-pub type Life { pub readonly piece: Piece, pub readonly stays: List<Stay>, start: Activity }
+// A piece, its stays and its activity when they began. Its timeline is gone through once, which
+// leaves a mark for each span.
+pub type Life {
+  pub readonly piece: Piece,
+  pub readonly stays: List<Stay>,
+  physics: Frozen<Physics>,
+  start: Activity,
+  marks: List<Mark>,
+}
+  claim @marks.size == @timeline().size
+  claim every i, mark in @marks {
+    mark.from == @timeline()[i].from
+      and mark.rate == @physics.counted_rate(@timeline()[i].stay?.place_id)
+      and identical(mark.activity, lived_through(@physics, @start, @timeline()[..i]))
+  }
+
+// When a span begins, its rate, and the piece's activity then.
+data Mark { from: Moment, rate: Rate, activity: Activity }
+
+const end_of_time = Moment.checked_from_micros(1 << 59) else panic("that is the last Moment")
+
+// For a time to come, the piece remains on its open stay, or else in a gap.
+fn Life.timeline(self) -> List<Span> { timeline.spans(@stays, @piece.exists_from, end_of_time) }
 
 // What `start` becomes when each span in turn counts for its whole length, at its rate.
 pub spec fn lived_through(physics: Physics, start: Activity, spans: [Span]) -> Activity {
@@ -30,25 +51,57 @@ pub spec fn lived_through(physics: Physics, start: Activity, spans: [Span]) -> A
     .exposed(physics.counted_rate(last.stay?.place_id), physics.half_life, last.until - last.from)
 }
 
-// For a time to come, the piece remains on its open stay, or else in a gap.
-pub fn Life.activity_at(self, physics: Physics, at: Moment) -> Activity {
+fn Life.new(
+  take piece: Piece,
+  take stays: List<Stay>,
+  take physics: Frozen<Physics>,
+  start: Activity,
+) -> Life {
+  claim result.piece == piece and result.stays == stays
+  claim identical(result.physics, physics) and identical(result.start, start)
+
+  var marks = List<Mark>(), activity = start
+  spans = timeline.spans(stays, piece.exists_from, end_of_time)
+  for done, span in spans {
+    invariant identical(activity, lived_through(physics, start, spans[..done]))
+    invariant marks.size == done
+
+    marks.push(Mark { from: span.from, rate: physics.rate_at(span.place_id()), activity })
+    activity = physics.after(activity, span.place_id(), span.until - span.from)
+  }
+
+  Life { piece, stays, physics, start, marks }
+}
+
+pub fn Life.activity_at(self, at: Moment) -> Activity {
   require at >= @piece.exists_from
 
-  claim identical(
-    result,
-    lived_through(physics, @start, timeline.spans(@stays, @piece.exists_from, at)),
-  )
+  // The spans that are over count for their whole length, and the one that it's in counts so far.
+  claim if at == @piece.exists_from {
+    identical(result, @start)
+  } else {
+    any i, span in @timeline() {
+      span.from < at <= span.until
+        and identical(
+          result,
+          lived_through(@physics, @start, @timeline()[..i]).exposed(
+            @physics.counted_rate(span.stay?.place_id),
+            @physics.half_life,
+            at - span.from,
+          ),
+        )
+    }
+  }
 
   // It's asked once for each piece of a cut, and for each of a day's stays, so it mustn't go
   // through the history.
   claim cost.steps() <= 100
 
-  var activity = @start
-  for span in timeline.spans(@stays, @piece.exists_from, at) {
-    activity = physics.after(activity, span.place_id(), span.until - span.from)
-  }
+  begun = @marks.partition_point(mark => mark.from < at)
+  if begun == 0 { return @start }
 
-  activity
+  mark = @marks[begun - 1]
+  mark.activity.exposed(mark.rate, @physics.half_life, at - mark.from)
 }
 
 // Whether the rate can change at this moment. In between two such, a level only rises or only
@@ -70,8 +123,8 @@ fn Life.turning_points(self, from: Moment, until: Moment) -> List<Moment> {
   var found = List<Moment>()
   if from < until { found.push(from) }
   for stay in @stays {
-    if from <= stay.starts_at < until { _ = found.push_unique(stay.starts_at) }
-    if stay.ends_at is some(end) and from <= end < until { _ = found.push_unique(end) }
+    if from <= stay.starts_at < until { found.push(stay.starts_at) }
+    if stay.ends_at is some(end) and from <= end < until { found.push(end) }
   }
 
   found
@@ -82,8 +135,8 @@ pub fn Life.present(self, now: Moment) -> Moment { max(now, @piece.exists_from) 
 
 // The pieces that one request is about and all of their ancestors, by id. A piece's start is worked
 // out from its parent each time that it's loaded, so a correction reaches every descendant.
-pub type Stock { pub readonly physics: Physics, lives: Map<Int, Life> }
-  claim every id, life in @lives { life.piece.id == id }
+pub type Stock { pub readonly physics: Frozen<Physics>, lives: Map<Int, Life> }
+  claim every id, life in @lives { life.piece.id == id and identical(life.physics, @physics) }
   // A registered piece starts at the level that was stated for it.
   claim every _, life in @lives {
     if life.piece.parent_id is none {
@@ -96,14 +149,14 @@ pub type Stock { pub readonly physics: Physics, lives: Map<Int, Life> }
       parent_id < life.piece.id
         and @lives.get(parent_id) is some(parent)
         and life.piece.exists_from >= parent.piece.exists_from
-        and identical(life.start, parent.activity_at(@physics, life.piece.exists_from))
+        and identical(life.start, parent.activity_at(life.piece.exists_from))
     }
   }
 
 pub fn Stock.new(take physics: Physics) -> Stock {
-  claim identical(result.physics, physics)
+  claim identical(result.physics.value, physics)
 
-  Stock { physics, lives: Map() }
+  Stock { physics: Frozen.of(physics), lives: Map() }
 }
 
 // A parent has to be added before its pieces, and to have a lower id.
@@ -119,12 +172,12 @@ pub fn Stock.add(edit self, take piece: Piece, take stays: List<Stay>) {
 
   id = piece.id
   start = if piece.parent_id is some(parent_id) {
-    @life(parent_id).activity_at(@physics, piece.exists_from)
+    @life(parent_id).activity_at(piece.exists_from)
   } else {
     Activity.of(piece.initial_level else panic("a piece with no parent has an initial level"))
   }
 
-  @lives[id] = Life { piece, stays, start }
+  @lives[id] = Life(piece, stays, @physics, start)
 }
 
 pub fn Stock.life(self, id: Int) -> read Life {
@@ -151,7 +204,7 @@ pub spec fn Stock.holder(self, id: Int, at: Moment) -> Life? {
 pub fn Stock.level_at(self, id: Int, at: Moment) -> Level? {
   spec is_gone = @life(id).piece.cut_at is some(cut_at) and at > cut_at
   claim if not is_gone and @holder(id, at) is some(life) {
-    result == some(life.activity_at(@physics, at).level())
+    result == some(life.activity_at(at).level())
   } else {
     result is none
   }
@@ -165,33 +218,33 @@ pub fn Stock.level_at(self, id: Int, at: Moment) -> Level? {
     then = try @life(then).piece.parent_id
   }
 
-  @life(then).activity_at(@physics, at).level()
+  @life(then).activity_at(at).level()
 }
 
 // Whether a piece's copper has this level at a moment, whichever piece it's part of then.
 pub spec fn Stock.has_level(self, id: Int, at: Moment, level: Level) -> Bool {
-  @holder(id, at) is some(life) and life.activity_at(@physics, at).level() == level
+  @holder(id, at) is some(life) and life.activity_at(at).level() == level
 }
 
 // Returns the highest level that a piece's copper has from `from` to `until`, in it or an ancestor.
 pub fn Stock.peak_level(self, id: Int, from: Moment, until: Moment) -> Level {
   require from <= until and @life(id).piece.exists_from <= until
 
-  claim result >= @life(id).activity_at(@physics, until).level()
+  claim result >= @life(id).activity_at(until).level()
   claim every at: Moment {
     if from <= at < until and @holder(id, at) is some(life) and (at == from or life.turns_at(at)) {
-      result >= life.activity_at(@physics, at).level()
+      result >= life.activity_at(at).level()
     }
   }
 
   claim any at: Moment { from <= at <= until and @has_level(id, at, result) }
 
-  var highest = @life(id).activity_at(@physics, until).level()
+  var highest = @life(id).activity_at(until).level()
   var then = id, end = until
   spec var peak_at = until
   loop {
     invariant from <= peak_at <= until and @has_level(id, peak_at, highest)
-    invariant highest >= @life(id).activity_at(@physics, until).level()
+    invariant highest >= @life(id).activity_at(until).level()
     invariant @lives.get(then) is some(held) and held.piece.exists_from <= end <= until
 
     // The time from `end` on has been looked at, and `then` or its ancestors held the copper
@@ -205,7 +258,7 @@ pub fn Stock.peak_level(self, id: Int, from: Moment, until: Moment) -> Level {
           and end <= at < until
           and @holder(id, at) is some(held)
           and (at == from or held.turns_at(at)) {
-        highest >= held.activity_at(@physics, at).level()
+        highest >= held.activity_at(at).level()
       }
     }
 
@@ -219,9 +272,9 @@ pub fn Stock.peak_level(self, id: Int, from: Moment, until: Moment) -> Level {
     for done, at in points {
       invariant from <= peak_at <= until and @has_level(id, peak_at, highest)
       invariant highest >= before
-      invariant every seen in points[..done] { highest >= life.activity_at(@physics, seen).level() }
+      invariant every seen in points[..done] { highest >= life.activity_at(seen).level() }
 
-      level = life.activity_at(@physics, at).level()
+      level = life.activity_at(at).level()
       if level > highest {
         highest = level
         spec peak_at = at
@@ -236,7 +289,7 @@ pub fn Stock.peak_level(self, id: Int, from: Moment, until: Moment) -> Level {
 
     prove every at: Moment {
       if from <= at and life.piece.exists_from <= at < end and (at == from or life.turns_at(at)) {
-        highest >= life.activity_at(@physics, at).level()
+        highest >= life.activity_at(at).level()
       }
     }
 
@@ -269,39 +322,39 @@ pub fn Stock.history(self, id: Int, now: Moment) -> List<Entry> {
     lineage.push(parent_id)
   }
 
-  lineage.reversed().flat_map(each_id => @life(each_id).entries(@physics, now))
+  lineage.reversed().flat_map(each_id => @life(each_id).entries(now))
 }
 
-spec fn Life.is_last_line(self, physics: Physics, entry: Entry, spans: [Span]) -> Bool {
+spec fn Life.is_last_line(self, entry: Entry, spans: [Span]) -> Bool {
   spans.last() is some(span)
     and entry.piece_id == @piece.id
     and entry.from == span.from
     and entry.until == span.until
     and entry.stay == span.stay
-    and entry.rate == physics.counted_rate(span.stay?.place_id)
-    and entry.level == lived_through(physics, @start, spans).level()
+    and entry.rate == @physics.counted_rate(span.stay?.place_id)
+    and entry.level == lived_through(@physics, @start, spans).level()
 }
 
-fn Life.entries(self, physics: Physics, now: Moment) -> List<Entry> {
+fn Life.entries(self, now: Moment) -> List<Entry> {
   // There's a line for each span, with the rate that it counted at and the level that it left.
   spec lived =
     timeline.spans(@stays, @piece.exists_from, @piece.cut_at else max(now, @piece.exists_from))
   claim result.size == lived.size
-  claim every i, entry in result { @is_last_line(physics, entry, lived[..i + 1]) }
+  claim every i, entry in result { @is_last_line(entry, lived[..i + 1]) }
 
   var entries = List<Entry>(), activity = @start
   spans = timeline.spans(@stays, @piece.exists_from, @piece.cut_at else @present(now))
   for done, span in spans {
-    invariant identical(activity, lived_through(physics, @start, spans[..done]))
+    invariant identical(activity, lived_through(@physics, @start, spans[..done]))
     invariant entries.size == done
 
-    activity = physics.after(activity, span.place_id(), span.until - span.from)
+    activity = @physics.after(activity, span.place_id(), span.until - span.from)
     entries.push(Entry {
       piece_id: @piece.id,
       from: span.from,
       until: span.until,
       stay: span.stay,
-      rate: physics.rate_at(span.place_id()),
+      rate: @physics.rate_at(span.place_id()),
       level: activity.level(),
     })
   }

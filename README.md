@@ -84,12 +84,13 @@ right: that's only tested. The numbers below are those of the rules in NOTES.md.
 - **Levels (2, 3).** A piece's timeline leaves no moment out and counts none twice. It puts the piece
   at a place only if a stay says so, and in a gap only if none does. A level is the piece's starting
   level, taken through every stretch of that timeline so far in turn, each at its place's rate. A
-  gap's rate is the highest listed. Each line of a piece's own history has that rate and level. Up
-  to a million µBq/kg, rounding adds at most a millionth, and takes off at most two billionths. Once
-  a piece is loaded, finding its own level takes at most 100 steps, however long its history is.
+  gap's rate is the highest listed. Each line of a piece's own history is worked out by that rule.
+  Up to a million µBq/kg, rounding adds at most a millionth, and takes off at most two billionths.
+  Once a piece is loaded, finding its own level takes at most 100 steps, however long its history.
 - **Inheritance (3).** A registered piece starts at its stated level, and a cut piece at exactly its
-  parent's level at the cut. Before the cut, its level is that of the ancestor that held its copper.
-  Listing the ancestors' lines in a history is only tested.
+  parent's level at the moment that it begins. The database checks that this is the moment of the
+  cut. Before then, its level is that of the ancestor that held its copper. Listing the ancestors'
+  lines in a history is only tested.
 - **Projections (1).** If a piece exists by the end of installation day, its projected level is one
   that its copper has on that day. It's at least the level at the day's start and end, at each cut,
   and whenever a stay starts or ends, in the piece or an ancestor. That no level in between those
@@ -103,7 +104,8 @@ right: that's only tested. The numbers below are those of the rules in NOTES.md.
   its own rate, the piece is home by the start of installation day, and within the limit as that day
   starts and ends. With one more minute it wouldn't be. There's no allowance exactly when the travel
   alone fails that test. `leave_workshop_by` and `limited_by` agree with this. That shorter visits
-  are safe too is only tested, and so is making the plan from the request and the piece's records.
+  are safe too is only tested. So are the reply's `projected_level`, and making the plan from the
+  request and the piece's records.
 
 ### Checked by the database on every write
 - A cut's weights add up (4), and its pieces begin at the moment of the cut (3).
@@ -111,6 +113,7 @@ right: that's only tested. The numbers below are those of the rules in NOTES.md.
 - A piece's stays never overlap (6), and lie within its life.
 - A piece serves at most one part (6), and a part has at most one piece, which is uncut and at least
   as heavy. The database doesn't know levels, so it doesn't check a part's limit.
+- Account 1 has no stored token, so changing `ADMIN_TOKEN` ends every way to sign in as it.
 
 A test sends plain statements that break each of these.
 
@@ -122,4 +125,5 @@ A test sends plain statements that break each of these.
 - **Races, retries and crashes.** Five pairs of requests are raced at 97 head starts each. Only
   serializable transactions stop a limit from being tightened as its piece is assigned.
 - **Size.** In a trial by hand, choosing among 20,000 pieces with 500,000 stays took about a second
-  and 200 MB.
+  and 220 MB. Sixteen such choices at once took 11 s and 1.6 GB. A page of a list loads all of its
+  pieces' stays, and with about 800,000 it fails for lack of CPU time, so ask for a smaller `limit`.

@@ -86,7 +86,6 @@ right: that's only tested. The numbers below are those of the rules in NOTES.md.
   level, taken through every stretch of that timeline so far in turn, each at its place's rate. A
   gap's rate is the highest listed. Each line of a piece's own history is worked out by that rule.
   Up to a million µBq/kg, rounding adds at most a millionth, and takes off at most two billionths.
-  Once a piece is loaded, finding its own level takes at most 100 steps, however long its history.
 - **Inheritance (3).** A registered piece starts at its stated level, and a cut piece at exactly its
   parent's level at the moment that it begins. The database checks that this is the moment of the
   cut. Before then, its level is that of the ancestor that held its copper. Listing the ancestors'
@@ -124,6 +123,7 @@ A test sends plain statements that break each of these.
   table without a caller of the role that src/access.stet asks for.
 - **Races, retries and crashes.** Five pairs of requests are raced at 97 head starts each. Only
   serializable transactions stop a limit from being tightened as its piece is assigned.
-- **Size.** In a trial by hand, choosing among 20,000 pieces with 500,000 stays took about a second
-  and 220 MB. Sixteen such choices at once took 11 s and 1.6 GB. A page of a list loads all of its
+- **Size.** A piece's history is gone through once as it's loaded, however many levels are needed.
+  In a trial by hand, choosing among 20,000 pieces with 500,000 stays took about a second and
+  220 MB. Sixteen such choices at once took 11 s and 1.6 GB. A page of a list loads all of its
   pieces' stays, and with about 800,000 it fails for lack of CPU time, so ask for a smaller `limit`.

@@ -1,5 +1,4 @@
 // Pieces of copper, with all that's needed to work out their levels.
-import cost
 import json { Json }
 import sql { Row }
 import ./physics { Activity, Physics }
@@ -73,6 +72,8 @@ fn Life.new(
   Life { piece, stays, physics, start, marks }
 }
 
+// It's asked once for each piece of a cut, and for each of a day's stays, so it mustn't go through
+// the history.
 pub fn Life.activity_at(self, at: Moment) -> Activity {
   require at >= @piece.exists_from
 
@@ -92,10 +93,6 @@ pub fn Life.activity_at(self, at: Moment) -> Activity {
         )
     }
   }
-
-  // It's asked once for each piece of a cut, and for each of a day's stays, so it mustn't go
-  // through the history.
-  claim cost.steps() <= 100
 
   begun = @marks.partition_point(mark => mark.from < at)
   if begun == 0 { return @start }

@@ -83,3 +83,21 @@ test "losing the record of a stay never makes a piece look cleaner" (
   _ = stays.remove(lost % stays.size)
   expect stock_of(stays).level_at(1, day(10 + days)) is some(level) and level >= whole
 }
+
+// Going through the history for each level would take billions of steps, and run out of time.
+test "a level is as quick to find in a long history, whoever asks for it" {
+  count = 100_000
+  stays = List.filled_by(count, i => Stay {
+    ..example_stay(workshop, 10, none),
+    starts_at: day(10) + 1ms * i,
+    ends_at: day(10) + 1ms * (i + 1),
+  })
+
+  var stock = stock_of(stays)
+  for id in 2..count {
+    stock.add(Piece { ..example_piece(id, from: 11), initial_level: none, parent_id: 1 }, [])
+  }
+
+  expect stays.all(stay => stock.level_at(1, stay.starts_at) is not none)
+  expect stock.peak_level(2, day(10), day(11)) == stock.level_at(1, day(11))
+}

@@ -13,22 +13,8 @@ The spec is silent on these. Each says what the service does until the owner dec
   so it can allow far longer than the piece's own part would. It could give the shorter of the two.
 - **Who may say how clean new copper is?** Any crew member, with `initial_level`, and nobody checks
   it. Scrapping a piece and registering it again also wipes its history. It could need a physicist.
-- **What if an assigned piece later stops meeting its limit,** after a trip or a new rate? It stays
-  assigned, and its part shows `at_risk`. Releasing it would undo every assignment whose piece is
-  only visiting a workshop, and refusing the crew's record would hide what happened.
-- **What if an assigned piece is cut?** The part gets the lightest of the new pieces that fits it,
-  or else is unassigned, and the cut's reply says which. So a cut in a surface workshop often
-  leaves the part to be assigned again once the copper is back underground. Nothing fits once
-  installation day is over, so a cut that's recorded after it leaves the part with no piece, even if
-  the cut was made before. It could be judged as of the time of the cut instead.
-- **Where is a piece in the future?** It remains where it is now. If no stay says where that is,
-  the future is a gap too, at the worst rate.
-- **Which moment of installation day counts?** All of it, in UTC. The day's highest level has to
-  be at or under the limit. For a piece that's cut that day, that includes its parent's morning.
-- **Does a new rate or half-life apply to the past?** Yes, it's taken as a better measurement. If a
-  place really changes, as with new shielding, list it as a new place.
-- **Should the cleanest piece be saved for a stricter part?** It isn't. Parts are served in the
-  order that they're asked for, so assign the strictest first, or name the piece.
+- **What if an assigned piece's cut is recorded after installation day?** The part is left with no
+  piece, even if the cut was made before. It could be judged as of the time of the cut instead.
 
 ## Rules that must always hold
 1. No piece is given to a part unless it's projected to meet the limit on installation day.
@@ -55,6 +41,16 @@ The spec is silent on these. Each says what the service does until the owner dec
   registered wrongly is cut wholly to scrap, and registered again.
 - Rounding a level up ignores an excess of under one part in 10^12, which is the arithmetic's noise.
 - A piece's `level` is null before its first ancestor's history begins, and after it's been cut.
+- A new rate or half-life applies to the past too, as a better measurement. A place that really
+  changes, as with new shielding, is listed as a new place.
+- In the future, a piece remains where it is now. If no stay says where that is, the future is a gap.
+- All of installation day counts, in UTC: its highest level has to be at or under the limit. For a
+  piece that's cut that day, that includes its parent's morning.
+- Parts are served in the order that they're asked for. The cleanest piece isn't saved for a
+  stricter part, so assign the strictest first, or name the piece.
+- An assigned piece that stops meeting its limit stays assigned, and its part shows `at_risk`.
+- When an assigned piece is cut, its part gets the lightest of the new pieces that fits, or else is
+  unassigned. The cut's reply says which.
 - A piece has to weigh at least what its part does. Of equally clean pieces, the lightest is chosen,
   and then the first recorded.
 - While a part has a piece, a change to its weight, limit or day is refused unless the piece fits.

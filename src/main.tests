@@ -599,6 +599,114 @@ test "a cut is still recorded if no new piece fits, and the part is unassigned" 
   })
 }
 
+// ## Records that are corrected or late
+// These have the physics of cobalt-60, and dates in the summer before the scene.
+
+fn in_cobalt_lab(scene: fn(Lab)) {
+  with_server(() => {
+    lab = Lab { physicist: add_account("pia", "physicist"), crew: add_account("carl", "crew") }
+    expect lab.physicist.put("/half-life", `{"days":1925.28}`).status() == 200
+    for (name, rate) in [("cavern", 0.0), ("workshop", 0.25), ("road", 0.6)] {
+      place = json.object().put("name", name).put("rate", rate).finish()
+      expect lab.physicist.post("/places", place).status() == 201
+    }
+
+    scene(lab)
+  })
+}
+
+fn june(day: Int) -> Text { "2026-06-{day.zero_pad(2)}T00:00:00Z" }
+fn july(day: Int) -> Text { "2026-07-{day.zero_pad(2)}T00:00:00Z" }
+
+fn Lab.register_in_june(self, label: Str, grams: Int) -> Int {
+  piece = json.object()
+    .put("label", label)
+    .put("grams", grams)
+    .put("initial_level", 0.2)
+    .put("exists_from", june(1))
+  @physicist.post("/pieces", piece.finish()).int_at("id")
+}
+
+// Returns the id of the stay, which is open.
+fn Lab.put_in_cavern(self, piece: Int, from: Str) -> Int {
+  stay = json.object().put("kind", "storage").put("place_id", cavern).put("starts_at", from)
+  @crew.post("/pieces/{piece}/stays", stay.finish()).int_at("id")
+}
+
+fn Lab.store_in_june(self, label: Str, grams: Int) -> Int {
+  piece = @register_in_june(label, grams)
+  _ = @put_in_cavern(piece, june(1))
+  piece
+}
+
+fn Lab.july_levels(self, pieces: [Int]) -> List<Text> { pieces.map(id => @level(id, july(1))) }
+
+// Returns the pieces that lost a stay.
+fn Lab.strike(self, stay: Int) -> List<Int> {
+  reply = @crew.delete("/stays/{stay}")
+  expect reply.status() == 200
+  json.decode<List<Int>>(reply.json_at("piece_ids"))
+}
+
+// Piece 1 is a bar in the cavern. It's cut into 2 and 3, and the next day 2 is cut into 4 and 5.
+// Each piece's stay has the same id as it does.
+fn after_two_cuts(scene: fn(Lab)) {
+  in_cobalt_lab(lab => {
+    bar = lab.store_in_june("bar", 5000)
+    expect lab.cut_at(bar, june(2), [("A", 3000.0), ("B", 2000.0)]).status() == 201
+    expect lab.cut_at(2, june(3), [("C", 1000.0), ("D", 2000.0)]).status() == 201
+    scene(lab)
+  })
+}
+
+test "striking out a stay strikes out what cuts passed on from it, in every generation" {
+  after_two_cuts(lab => {
+    part = lab.assign(lab.add_part(1.0, 1800, "2032-01-15"), 3).int_at("id")
+    struck = lab.crew.delete("/stays/1")
+    expect lab.july_levels([3, 4, 5]) == ["18.100994", "18.100994", "18.100994"]
+    expect struck.status() == 200 and struck.body == `{"piece_ids":[1,2,3,4,5]}`
+
+    shown = lab.crew.get("/parts/{part}")
+    expect shown.int_at("piece_id") == 3 and shown.text_at("status") == "at_risk"
+    expect is_refused(lab.assign(lab.add_part(1.0, 1800, "2032-01-15"), 5), 409, "over_limit")
+    for stay in 1..=6 { expect lab.crew.delete("/stays/{stay}").status() == 404 }
+  })
+}
+
+test "striking out a new piece's share reaches its descendants, and not its parent or siblings" {
+  after_two_cuts(lab => {
+    expect lab.strike(2) == [2, 4, 5]
+    expect lab.july_levels([3, 4, 5]) == ["0.197852", "17.507333", "17.507333"]
+    expect lab.strike(1) == [1, 3]
+  })
+}
+
+test "a share is struck out even if it has ended, and a stay that was recorded separately isn't" {
+  after_two_cuts(lab => {
+    expect lab.crew.post("/stays/3/end", json.object().put("at", june(11)).finish()).status() == 200
+    _ = lab.put_in_cavern(3, june(11))
+    expect lab.strike(4) == [4]
+    _ = lab.put_in_cavern(4, june(3))  // It's just like the share that it replaces.
+
+    expect lab.strike(1) == [1, 2, 3, 5]
+    expect lab.outline(3) == ["1@01 gap", "3@02 gap", "3@11 storage"]
+    expect lab.level(3, july(1)) == "6.144094"
+    expect lab.outline(4) == ["1@01 gap", "2@02 gap", "4@03 storage"]
+  })
+}
+
+test "a stay can be struck out even if a cut came at its first moment" {
+  in_cobalt_lab(lab => {
+    bar = lab.register_in_june("bar", 5000)
+    stay = lab.put_in_cavern(bar, june(1))
+    expect lab.cut_at(bar, june(1), [("A", 3000.0), ("B", 2000.0)]).status() == 201
+    expect lab.end(stay, 5).status() == 404
+    expect lab.strike(stay) == [2, 3]
+    expect lab.july_levels([2, 3]) == ["18.100994", "18.100994"]
+    expect lab.crew.delete("/stays/{stay}").status() == 404
+  })
+}
+
 // ## Races
 
 // Piece 1 is 1000 g that stay 1 has underground. It'll be down to 0.5 for either part, whose limit

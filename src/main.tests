@@ -1204,28 +1204,40 @@ fn Trial.record(edit self, index: Int, stay: model.Stay) {
     .put("ends_at", if stay.until == never_ends { none } else { some(on_hour(stay.until)) })
   reply = @lab.crew.post("/pieces/{@model.pieces[index].id}/stays", body.finish())
   if went_through(reply, @model.stay_refusals(index, stay)) {
-    @model.pieces[index].stays.push(stay)
+    id = reply.int_at("id")
+    @model.pieces[index].stays.push(model.Stay { ..stay, id, record: id })
   }
 }
 
-// A cut doesn't say what ids it gave the new pieces' stays, so this looks in the history.
-fn Trial.stay_path(self, index: Int, stay: Int) -> Text {
-  piece = @model.pieces[index]
-  history = @lab.crew.get("/pieces/{piece.id}/history")
+// A cut doesn't say what id it gave a new piece's stay, so this looks in the history.
+fn Lab.share_id(self, piece: Int) -> Int {
+  history = @crew.get("/pieces/{piece}/history")
   entry = List
       .filled_by(Size(history.int_at("entries.size")), i => "entries.{i}")
-      .first_where(one => moment(history.text_at("{one}.from")) == on_hour(piece.stays[stay].from))
-    else panic("a history has each of the piece's stays")
-  "/stays/{history.int_at("{entry}.stay.id")}"
+      .first_where(one => history.int_at("{one}.piece_id") == piece)
+    else panic("a history ends with the piece's own time")
+  history.int_at("{entry}.stay.id")
 }
 
 fn Trial.end_stay(edit self, index: Int, stay: Int, at: Int) {
-  body = json.object().put("at", on_hour(at)).finish()
-  reply = @lab.crew.post("{@stay_path(index, stay)}/end", body)
   edit ending = @model.pieces[index].stays[stay]
+  reply = @lab.crew.post("/stays/{ending.id}/end", json.object().put("at", on_hour(at)).finish())
+  if ending.is_empty() {
+    expect reply.status() == 404
+    return
+  }
+
   refusals =
     broken([(ending.until != never_ends, "already_ended"), (at <= ending.from, "ends_too_soon")])
   if went_through(reply, refusals, 200) { ending.until = at }
+}
+
+fn Trial.strike_stay(edit self, index: Int, stay: Int) {
+  struck = @model.pieces[index].stays[stay]
+  reply = @lab.crew.delete("/stays/{struck.id}")
+  losers = @model.strike(index, struck.record)
+  @compare_pieces()
+  expect reply.status() == 200 and reply.json_at("piece_ids") == json.encode(losers)
 }
 
 // The weights are in milligrams.
@@ -1241,6 +1253,10 @@ fn Trial.cut(edit self, index: Int, at: Int, weights: [Int], scrap: Int) {
     at,
     List.filled_by(weights.size, i => (reply.int_at("pieces.{i}.id"), weights[i])),
   )
+  for edit piece in @model.pieces[first..] {
+    for edit share in piece.stays { share.id = @lab.share_id(piece.id) }
+  }
+
   part = @model.part_of(index) else {
     expect reply.json_at("assignment") == "null"
     return
@@ -1358,9 +1374,7 @@ fn Trial.act(edit self, action: Action) {
       @end_stay(@piece(piece), found, @hour(when))
     }
     :strike_stay(piece, stay) => if @stay(@piece(piece), stay) is some(found) {
-      index = @piece(piece)
-      expect @lab.crew.delete(@stay_path(index, found)).status() == 204
-      _ = @model.pieces[index].stays.remove(found)
+      @strike_stay(@piece(piece), found)
     }
     :move(piece, place, when) => {
       @act(:end_stay(piece, 0, when))
@@ -1468,4 +1482,24 @@ test "the service agrees with a plain model" (actions: Actions) {
 test "the service agrees with a plain model over a long run" (actions: [Action; 60]) {
   set_time_limit(10m)
   compare_with_model(actions)
+}
+
+// A cut into two, after which the crew may move one of the newest pieces.
+data Generation { piece: Pick, when: Pick, moved: (Pick, PlaceId)? }
+
+// Actions of every kind seldom cut one stay again and again, and then strike it out.
+test "no piece has credit for a struck stay, however often its copper was cut" (
+  generations: [Generation; 6],
+  strikes: [(u8, Pick); 4],
+) {
+  set_time_limit(5m)
+  var actions = List<Action>()
+  for step in generations.sorted_by(one => -one.when) {
+    actions.push(:cut(u8(step.piece % 3), step.when, 2, 0, 0))
+    if step.moved is some((piece, place)) {
+      actions.push(:move(u8(piece), place, max(step.when - 1, 0)))
+    }
+  }
+
+  compare_with_model(actions + strikes.map(((piece, stay)) => Action.strike_stay(piece, stay)))
 }

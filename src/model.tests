@@ -4,7 +4,12 @@
 
 pub const never_ends = 1_000_000
 
-pub data Stay { place: Int, from: Int, until: Int }
+// `id` is the service's. `record` is the id of the stay that a crew recorded, which is another if
+// this is what a cut passed on.
+pub data Stay { place: Int, from: Int, until: Int, id: Int = 0, record: Int = 0 }
+
+// It has no time left if its piece was cut at its first moment.
+pub fn Stay.is_empty(self) -> Bool { @from == @until }
 
 pub data Piece {
   id: Int,
@@ -120,7 +125,7 @@ pub fn Model.stay_refusals(self, index: Int, new: Stay) -> List<Text> {
   broken([
     (new.until <= new.from, "ends_too_soon"),
     (new.from < piece.from or new.until > (piece.cut_at else never_ends), "outside_life"),
-    (piece.stays.any(stay => stay.from < new.until and new.from < stay.until), "overlap"),
+    (piece.stays.any(stay => max(stay.from, new.from) < min(stay.until, new.until)), "overlap"),
   ])
 }
 
@@ -140,10 +145,29 @@ pub fn Model.cut(edit self, index: Int, at: Int, into: [(Int, Int)]) {
   rest = parent.stays.filter(stay => stay.until > at).map(stay => Stay { ..stay, from: at })
   parent.cut_at = at
   for edit stay in parent.stays { stay.until = min(stay.until, at) }
-  parent.stays.retain(stay => stay.from < stay.until)
   for (id, milligrams) in into {
     @pieces.push(Piece { id, milligrams, from: at, parent: index, stays: rest })
   }
+}
+
+fn Model.is_from(self, index: Int, ancestor: Int) -> Bool {
+  index == ancestor or (@pieces[index].parent is some(parent) and @is_from(parent, ancestor))
+}
+
+// None of a piece's copper keeps any of the record. Returns the ids of the pieces that lost time.
+pub fn Model.strike(edit self, index: Int, record: Int) -> List<Int> {
+  var losers = List<Int>()
+  for i in 0..@pieces.size {
+    if not @is_from(i, index) { continue }
+    edit piece = @pieces[i]
+    if piece.stays.any(stay => stay.record == record and not stay.is_empty()) {
+      losers.push(piece.id)
+    }
+
+    piece.stays.retain(stay => stay.record != record)
+  }
+
+  losers
 }
 
 // ## Visits

@@ -3,11 +3,6 @@
 ## Open questions
 The spec is silent on these. Each says what the service does until the owner decides.
 
-- **Should striking out a stay also strike out what a cut passed on from it?** It doesn't. Say a bar
-  is wrongly recorded as underground, and then cut. Once that record is struck out, the new pieces
-  still count as underground from the cut on, and can be assigned as clean, until each one's own
-  stay is struck out. Striking them all at once would be safer, but a crew that only meant to
-  correct when the parent arrived would have to record each piece again.
 - **Should a visit that names a part also keep to the part that the piece is assigned to?** It
   doesn't. With `part_id` the answer is for that part alone, even if the piece is too light for it,
   so it can allow far longer than the piece's own part would. It could give the shorter of the two.
@@ -25,6 +20,8 @@ The spec is silent on these. Each says what the service does until the owner dec
    it was planned for.
 6. A piece is never in two places at once, or promised to two parts.
 7. Only physicists set rates, the half-life and limits, and choose the stock.
+8. No piece gets credit for a stay that's been struck out, however often its copper was cut during
+   that stay.
 
 ## Other rules
 - A token that's been replaced is refused from then on, but a request that had begun may finish.
@@ -33,6 +30,11 @@ The spec is silent on these. Each says what the service does until the owner dec
 - A record is of what has happened, so its times can't be in the future. One that's left out is now.
 - A new stay doesn't end the open one. The crew has to end that, so an unrecorded trip is a gap.
 - A stay that's struck out is kept in the database, with who struck it, but isn't shown.
+- Striking out a stay strikes out each share that cuts passed on from it, even one that has since
+  been ended. Striking out a share reaches its piece's descendants, but not its parent or siblings.
+  Stays that a crew recorded separately remain.
+- A stay that was cut at its first moment isn't shown and can't be ended, but can be struck out,
+  once. Its own piece loses no time by that, and so isn't in `piece_ids`, which may be empty.
 - Weights are exact to the milligram. Copper lost in machining is a cut into one piece and scrap.
 - A label belongs to one uncut piece at a time, so a piece's remainder may keep it.
 - A cut ends the parent's stay, and each new piece gets the rest of it. A cut is refused if the

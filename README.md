@@ -60,7 +60,7 @@ once. A refusal has an `error`, and a `code` if it's for one of the service's ow
 | `GET /pieces` | crew | `at?`, `label?`, `is_cut?` | Lists pieces, likewise |
 | `POST /pieces/:id/stays` | crew | `kind`, `place_id`, `starts_at?`, `ends_at?` | Records a `trip`, `storage` or `machining`. With no end, it's open |
 | `POST /stays/:id/end` | crew | `at?` | Ends an open stay |
-| `DELETE /stays/:id` | crew | | Strikes out a mistake, which leaves a gap |
+| `DELETE /stays/:id` | crew | | Strikes out a mistake, and all that cuts passed on from it, which leaves gaps. The reply's `piece_ids` are the pieces that lost a stay of their own, lowest first |
 | `POST /pieces/:id/cut` | crew | `pieces` (each `label`, `grams`), `scrap_grams`, `at?` | Cuts a piece into new ones |
 | `GET /pieces/:id/history` | crew | | Shows each stay and gap, from the first ancestor on |
 | `POST /parts`, `PUT /parts/:id` | physicist | `name`, `grams`, `level_limit`, `installs_on` | Lists or changes a part |
@@ -121,7 +121,7 @@ A test sends plain statements that break each of these.
   separate model in src/model.tests, which steps through the decay an hour at a time.
 - **Who may do what (7).** Every route is tried as each role. The compiler also refuses a write to a
   table without a caller of the role that src/access.stet asks for.
-- **Races, retries and crashes.** Five pairs of requests are raced at 97 head starts each. Only
+- **Races, retries and crashes.** Six pairs of requests are raced at 97 head starts each. Only
   serializable transactions stop a limit from being tightened as its piece is assigned.
 - **Size.** A piece's history is gone through once as it's loaded, however many levels are needed.
   In a trial by hand, choosing among 20,000 pieces with 500,000 stays took about a second and

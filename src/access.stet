@@ -99,14 +99,21 @@ pub type Stays {}
 
 Stays is tables.Shared {
   name = "stay"
-  fixed = ["piece_id", "place_id", "starts_at"]
+  fixed = ["piece_id", "place_id", "starts_at", "passed_from"]
 }
 
 // A stay that's been struck out is out of every statement's reach.
 fn standing_stays() -> sql.Writable<Stays, sql.Everyone> { Stays.rows().where("struck_by is null") }
 
-pub fn stays() -> sql.Rows<Stays> { standing_stays().read_only() }
-pub fn stays_for(_: Crew) -> sql.Writable<Stays, sql.Everyone> { standing_stays() }
+// A cut at a stay's first moment leaves the stay empty. All that's left to do with it then is to
+// strike it out, with what the cut passed on.
+fn stays_with_time() -> sql.Writable<Stays, sql.Everyone> {
+  standing_stays().where("ends_at is distinct from starts_at")
+}
+
+pub fn stays() -> sql.Rows<Stays> { stays_with_time().read_only() }
+pub fn stays_for(_: Crew) -> sql.Writable<Stays, sql.Everyone> { stays_with_time() }
+pub fn stays_to_strike(_: Crew) -> sql.Writable<Stays, sql.Everyone> { standing_stays() }
 
 pub type Parts {}
 Parts is tables.Shared { name = "part" }

@@ -10,7 +10,6 @@ import ./assignments { Handover }
 import ./cut { Cut, Portion }
 import ./pieces { PieceView }
 import ./records
-import ./stays
 import ./timeline { Stay }
 import ./units { Grams }
 
@@ -81,16 +80,12 @@ fn hand_over_stay(crew: Crew, edit tx: Tx, parent_id: Int, ids: [Int], at: Momen
   }
 
   stay = unfinished.first() else return
-  if stay.starts_at == at {
-    stays.strike_stay(crew, edit tx, stay.id)  // None of it is left for the parent.
-  } else {
-    tx.save(access.stays_for(crew), stay, Stay { ..stay, ends_at: at })
-  }
-
+  tx.save(access.stays_for(crew), stay, Stay { ..stay, ends_at: at })
   for id in ids {
     tx.execute("""
-      insert into {access.stays_for(crew)} (piece_id, kind, place_id, starts_at, ends_at, recorded_by)
-      values ({id}, {stay.kind}, {stay.place_id}, {at}, {stay.ends_at}, {stay.recorded_by})
+      insert into {access.stays_for(crew)}
+        (piece_id, kind, place_id, starts_at, ends_at, recorded_by, passed_from)
+      values ({id}, {stay.kind}, {stay.place_id}, {at}, {stay.ends_at}, {stay.recorded_by}, {stay.id})
       """)
   }
 }

@@ -176,5 +176,25 @@ pub Migrations is db.Schema {
           add constraint first_admin_has_no_token check (id <> 1 or token_hash is null)
         """,
     ),
+    // A new piece's share of a stay says which stay the cut passed it on from. An older build would
+    // leave that out, so it mustn't start.
+    db.step(
+      "add_shares",
+      """
+        alter table stay
+          add passed_from bigint references stay,
+          drop constraint stay_check,
+          add constraint stay_check check (ends_at >= starts_at);
+        create index stay_by_source on stay (passed_from)
+        """,
+    ).block_rollback(),
+    db_rules.always(
+      "only_a_cut_empties_a_stay",
+      "stay",
+      """
+        ends_at is distinct from starts_at
+          or exists (select 1 from piece where piece.id = stay.piece_id and piece.cut_at = stay.ends_at)
+        """,
+    ),
   ]
 }

@@ -310,7 +310,7 @@ test "a stay that's struck out leaves a gap, until the right one is recorded" {
     bar = lab.register("bar")
     wrong = lab.record(bar, cavern, 1).int_at("id")
     expect lab.level(bar, february(11)) == "0.000000"
-    expect lab.crew.delete("/stays/{wrong}").status() == 204
+    expect lab.strike(wrong) == [bar]
     expect lab.crew.delete("/stays/{wrong}").status() == 404 and lab.end(wrong, 5).status() == 404
     expect lab.level(bar, february(11)) == "144.269505"
     expect lab.record(bar, workshop, 1).status() == 201
@@ -812,6 +812,18 @@ test "when a stay is ended as its piece is cut, the new piece only has it if it 
   })
 }
 
+test "when a stay is struck out as its piece is cut, the new piece doesn't keep it" {
+  on_race_rows(lab => {
+    (made, struck) = race(() => lab.cut(1, 5, [("rod", 1000.0)]), () => lab.crew.delete("/stays/1"))
+    rod = made.int_at("pieces.0.id")
+    expect lab.outline(rod) == ["1@01 gap", "{rod}@05 gap"]
+
+    // The cut's reply has the rod at about 1.1 if it was still underground, and else at about 4.2.
+    was_passed_on = made.json_at("pieces.0.level").to_float() is some(level) and level < 2.0
+    expect struck.json_at("piece_ids") == if was_passed_on { "[1,{rod}]" } else { "[1]" }
+  })
+}
+
 test "when a piece is cut as a later stay is recorded for it, one of the two is refused" {
   on_race_rows(lab => {
     expect lab.end(1, 3).status() == 200
@@ -1009,6 +1021,9 @@ test "the database itself keeps a stay within its piece's life" {
       "stay_in_life",
       "update piece set cut_at = '2027-02-09Z', cut_by = 1, scrap_grams = 900 where id = 2",
     )
+
+    expect breaks("stay_check", "update stay set ends_at = '2027-02-04Z' where id = 2")
+    expect breaks("only_a_cut_empties_a_stay", "update stay set ends_at = starts_at where id = 2")
 
     // What's been struck out doesn't count, and so can't be brought back.
     expect is_saved("update stay set ends_at = null, struck_by = 1 where id = 1")

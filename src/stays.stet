@@ -71,11 +71,28 @@ fn end_stay(crew: Crew, edit tx: Tx, id: Int, ending: Ending) -> Stay {
   ended
 }
 
-// Its time becomes a gap. The row is kept, with who struck it out.
-pub fn strike_stay(crew: Crew, edit tx: Tx, id: Int) {
-  tx.must_change(
-    "update {access.stays_for(crew)} set struck_by = {access.account_id(crew)} where id = {id}"
-  )
+// The pieces that lost time, which the crew has to record again.
+data Struck is Json { piece_ids: List<Int> }
+
+// Its time becomes a gap, and so does all that cuts passed on from it. The rows are kept, with who
+// struck them out.
+fn strike_stay(crew: Crew, edit tx: Tx, id: Int) -> Struck {
+  rows = access.stays_to_strike(crew)
+
+  // As a join, Postgres could scan the whole table for each generation.
+  ids = tx.all<Int>("""
+    with recursive shares (id) as (
+      select id from {rows} where id = {id}
+      union all
+      select unnest(array(select id from {rows} where passed_from = shares.id)) from shares)
+    select id from shares where id is not null
+    """)
+  if ids.is_empty() { fail error.not_found() }
+
+  piece_ids =
+    tx.all<Int>("select piece_id from {access.stays()} where id = any({ids}) order by piece_id")
+  tx.execute("update {rows} set struck_by = {access.account_id(crew)} where id = any({ids})")
+  Struck { piece_ids }
 }
 
 data History is Json { entries: List<Entry> }

@@ -21,7 +21,7 @@ The spec is silent on these. Each says what the service does until the owner dec
 6. A piece is never in two places at once, or promised to two parts.
 7. Only physicists set rates, the half-life and limits, and choose the stock.
 8. No piece gets credit for a stay that's been struck out, however often its copper was cut during
-   that stay.
+   that stay. README.md gives the limits for records from before this rule.
 
 ## Other rules
 - A token that's been replaced is refused from then on, but a request that had begun may finish.

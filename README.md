@@ -41,6 +41,15 @@ call POST /parts/1/assignment '{}'
 call GET  '/pieces/3/visit?workshop_id=2&travel_id=3&outbound_minutes=180&return_minutes=180'
 ```
 
+### Upgrading from a build that didn't strike out shares
+Stop the older copies first, since their cuts don't record which stay they passed on. The upgrade
+strikes nothing out and changes no level. For the cuts that are already recorded, it has limits:
+- A new piece's stay counts as passed on if it starts at the cut, with the kind and place of the
+  parent's stay that ends there. So one like that goes with the parent's even if a crew recorded it
+  separately. If no such stay ends there, one that was cut at its first moment counts instead.
+- If a stay was struck out before the upgrade, its shares still stand, and their pieces still have
+  credit for them. Strike out each by its own id, which the piece's history shows.
+
 ## Routes
 Send a bearer token. The roles are `crew`, `physicist` and `admin`, and each may do all that those
 before it may. Times are RFC 3339, in the years 0 to 9999 once they're in UTC. A field with a `?` may
@@ -110,6 +119,8 @@ right: that's only tested. The numbers below are those of the rules in NOTES.md.
 - A cut's weights add up (4), and its pieces begin at the moment of the cut (3).
 - A piece's weight, origin and time of cutting never change once they're recorded (3, 4).
 - A piece's stays never overlap (6), and lie within its life.
+- A stay isn't struck out while a share that's recorded as passed on from it stands (8). That a cut
+  records this, and the upgrade finds it for earlier cuts, is only tested.
 - A piece serves at most one part (6), and a part has at most one piece, which is uncut and at least
   as heavy. The database doesn't know levels, so it doesn't check a part's limit.
 - Account 1 has no stored token, so changing `ADMIN_TOKEN` ends every way to sign in as it.

@@ -196,5 +196,59 @@ pub Migrations is db.Schema {
           or exists (select 1 from piece where piece.id = stay.piece_id and piece.cut_at = stay.ends_at)
         """,
     ),
+    // The next three steps find the shares of earlier cuts, as README.md says. One that came at a
+    // stay's first moment marked the stay as struck, where it would now leave it empty.
+    db.step(
+      "empty_stays_that_cuts_struck",
+      """
+        update stay set struck_by = null, ends_at = starts_at
+        from piece
+        where piece.id = stay.piece_id
+          and (stay.starts_at, stay.struck_by) = (piece.cut_at, piece.cut_by)
+          and exists (
+            select 1 from piece child join stay share on share.piece_id = child.id
+            where child.parent_id = piece.id
+              and (share.starts_at, share.kind, share.place_id) = (piece.cut_at, stay.kind, stay.place_id))
+          and not exists (
+            select 1 from stay newer
+            where newer.piece_id = piece.id and newer.starts_at = piece.cut_at and newer.id > stay.id)
+          and not exists (
+            select 1 from stay earlier
+            where earlier.piece_id = piece.id and earlier.struck_by is null
+              and (earlier.ends_at, earlier.kind, earlier.place_id) = (piece.cut_at, stay.kind, stay.place_id))
+        """,
+    ),
+    // Of several that end at the cut, it's the one that stands, or else the last before the share.
+    db.step(
+      "find_earlier_shares",
+      """
+        update stay share set passed_from = (
+          select source.id from stay source
+          where source.piece_id = piece.parent_id
+            and (source.ends_at, source.kind, source.place_id) = (share.starts_at, share.kind, share.place_id)
+          order by source.struck_by is not null, source.id > share.id, source.id desc
+          limit 1)
+        from piece
+        where piece.id = share.piece_id and piece.parent_id is not null
+          and share.starts_at = piece.exists_from
+        """,
+    ),
+    // A share that outlived its source goes with the nearest stay above it that still stands.
+    db.step(
+      "pass_over_struck_sources",
+      """
+        update stay share set passed_from = source.passed_from
+        from stay source
+        where source.id = share.passed_from and source.struck_by is not null
+        """,
+    ).repeat_until_done(),
+    db_rules.always(
+      "share_is_struck_with_its_source",
+      "stay",
+      """
+        struck_by is not null or passed_from is null or exists (
+          select 1 from stay source where source.id = stay.passed_from and source.struck_by is null)
+        """,
+    ),
   ]
 }

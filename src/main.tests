@@ -1022,6 +1022,54 @@ test "a piece that has left the cavern isn't assumed to go back there" {
   })
 }
 
+// Plans a visit for a 2,000 g block that's assigned to part 1, which is 1,800 g with a limit of
+// 0.3.
+fn with_assigned_block(scene: fn(Lab, Str)) {
+  in_cobalt_lab(lab => {
+    block = lab.store_in_june("block", 2000)
+    expect lab.assign(lab.add_part(0.3, 1800, "2032-01-15"), block).status() == 201
+    plan = "workshop_id=2&travel_id=3&outbound_minutes=60&return_minutes=60"
+    scene(lab, "/pieces/{block}/visit?{plan}&leaves_at=2031-01-15T00:00:00Z")
+  })
+}
+
+test "naming another part never allows longer than the piece's own, which wins a tie" {
+  with_assigned_block((lab, path) => {
+    own = lab.crew.get(path)
+    expect own.int_at("longest_minutes") == 1055 and own.int_at("part_id") == 1
+    for part in [
+      lab.add_part(100.0, 1800, "2032-01-15"),
+      lab.add_part(0.3, 1800, "2032-01-15"),
+      1,
+    ] {
+      expect lab.crew.get("{path}&part_id={part}").body == own.body
+    }
+  })
+}
+
+test "a stricter part that's named gives its own allowance, and none is shorter than any" {
+  with_assigned_block((lab, path) => {
+    for (limit, minutes) in [(0.2, "398"), (0.1, "null")] {
+      part = lab.add_part(limit, 1800, "2032-01-15")
+      allowed = lab.crew.get("{path}&part_id={part}")
+      expect allowed.json_at("longest_minutes") == minutes and allowed.int_at("part_id") == part
+    }
+
+    // From the workshop, neither part allows any visit, which is a tie too.
+    expect lab.crew.get("{path}&part_id=3&home_id={workshop}").int_at("part_id") == 1
+  })
+}
+
+test "a visit can't be planned for a part that the piece is too light for, assigned or not" {
+  with_assigned_block((lab, path) => {
+    (heavy, exact) = (lab.add_part(0.3, 3000, "2032-01-15"), lab.add_part(0.3, 2000, "2032-01-15"))
+    expect is_refused(lab.crew.get("{path}&part_id={heavy}"), 409, "too_light")
+    expect lab.physicist.delete("/parts/1/assignment").status() == 204
+    expect is_refused(lab.crew.get("{path}&part_id={heavy}"), 409, "too_light")
+    expect lab.crew.get("{path}&part_id={exact}").int_at("longest_minutes") == 1055
+  })
+}
+
 test "a plan needs a whole piece, a part, listed places, its travel and a time to come" {
   in_lab(lab => {
     bar = lab.store("bar")

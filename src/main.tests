@@ -1496,28 +1496,45 @@ fn Trial.plan_visit(self, index: Int, named_part: Int?, outing: Outing) {
   if named_part is some(part) { path += "&part_id={part + 1}" }
 
   reply = @lab.crew.get(path)
-  part = named_part else @model.part_of(index)
-  refusals =
-    broken([(@model.pieces[index].cut_at is not none, "already_cut"), (part is none, "no_part")])
-  if went_through(reply, refusals, 200) and part is some(judged_by) {
-    expect reply.int_at("part_id") == judged_by + 1
-    @compare_allowance(reply, model.Visit {
+  (piece, own_part) = (@model.pieces[index], @model.part_of(index))
+  parts = [own_part, named_part].filter_map(part => part)
+  refusals = broken([
+    (piece.cut_at is not none, "already_cut"),
+    (parts.is_empty(), "no_part"),
+    (parts.any(part => piece.milligrams < @model.parts[part].grams * 1000), "too_light"),
+  ])
+  if not went_through(reply, refusals, 200) { return }
+
+  (shown, longest) = (reply.int_at("part_id") - 1, reply.json_at("longest_minutes").to_int())
+  expect parts.has(shown)
+  for part in parts {
+    visit = model.Visit {
       piece: index,
-      part: @model.parts[judged_by],
+      part: @model.parts[part],
       leaves,
       workshop: outing.workshop,
       travel: outing.travel,
       home: outing.home else @model.place_at(index, @model.now),
       outbound: outing.outbound,
       back: outing.back,
-    })
+    }
+
+    // A visit that keeps to its allowance spoils the piece for neither part.
+    if longest is some(minutes) {
+      expect [0, minutes / 2, minutes].all(length => @model.is_safe(visit, length))
+    }
+
+    if part == shown {
+      @compare_allowance(reply, visit)
+    } else if part == own_part {
+      expect @model.is_safe(visit, (longest else -1) + 1)  // It would have won a tie.
+    }
   }
 }
 
 fn Trial.compare_allowance(self, reply: Reply, visit: model.Visit) {
   longest = reply.json_at("longest_minutes").to_int()
   if longest is some(minutes) {
-    expect [0, minutes / 2, minutes].all(length => @model.is_safe(visit, length))
     expect moment(reply.text_at("leave_workshop_by"))
       == on_hour(visit.leaves) + 1m * (visit.outbound + minutes)
   }
@@ -1676,4 +1693,19 @@ test "no piece has credit for a struck stay, however often its copper was cut" (
   }
 
   compare_with_model(actions + strikes.map(((piece, stay)) => Action.strike_stay(piece, stay)))
+}
+
+// The newest piece has always been underground. It's given to one part, and planned for another.
+test "a visit is safe for the piece's own part, whatever part it names" (
+  limits: (Pick, Pick),
+  is_sooner: (Bool, Bool),
+  outings: [Outing; 4],
+) {
+  set_time_limit(5m)
+  var actions = List<Action>()
+  for (limit, soon) in [(limits.0, is_sooner.0), (limits.1, is_sooner.1)] {
+    actions.push(:assign_new(Needs { grams: 0, limit, day: if soon { 4 } else { 1 } }, 0))
+  }
+
+  compare_with_model(actions + outings.map(outing => Action.plan_visit(0, 0, outing)))
 }

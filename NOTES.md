@@ -3,9 +3,6 @@
 ## Open questions
 The spec is silent on these. Each says what the service does until the owner decides.
 
-- **Should a visit that names a part also keep to the part that the piece is assigned to?** It
-  doesn't. With `part_id` the answer is for that part alone, even if the piece is too light for it,
-  so it can allow far longer than the piece's own part would. It could give the shorter of the two.
 - **Who may say how clean new copper is?** Any crew member, with `initial_level`, and nobody checks
   it. Scrapping a piece and registering it again also wipes its history. It could need a physicist.
 - **What if an assigned piece's cut is recorded after installation day?** The part is left with no
@@ -16,8 +13,8 @@ The spec is silent on these. Each says what the service does until the owner dec
 2. Time that nobody accounted for counts as the worst listed exposure.
 3. A cut piece carries its parent's whole history, including what's corrected later.
 4. A cut neither makes nor loses copper: the pieces and the scrap weigh what the parent did.
-5. A workshop visit that keeps to its allowance doesn't take a piece over the limit of the part that
-   it was planned for.
+5. A workshop visit that keeps to its allowance takes a piece over neither its own part's limit nor
+   the named part's.
 6. A piece is never in two places at once, or promised to two parts.
 7. Only physicists set rates, the half-life and limits, and choose the stock.
 8. No piece gets credit for a stay that's been struck out, however often its copper was cut during

@@ -84,6 +84,10 @@ else where it is now) and `part_id` (or else the part that it's assigned to). Th
 `longest_minutes` and `leave_workshop_by`, which are null if the travel alone is too much, and says
 whether it's `limited_by` the `level_limit` or the `installation_day`.
 
+If an assigned piece is planned for another part, the reply is the shorter of the two allowances,
+with its `part_id`. No allowance is shorter than any, and a tie goes to the piece's own part. Naming a
+part that the piece is too light for is 409 `too_light`.
+
 ## What's proved, and what isn't
 The proofs are of the calculations, whenever they give an answer. They say nothing of which rows are
 read or saved. They show what rate and time the decay formula is given, but not that the formula is
@@ -111,9 +115,11 @@ right: that's only tested. The numbers below are those of the rules in NOTES.md.
 - **Visits (5).** After the trip out, the allowed minutes, the trip back and the wait at home, each at
   its own rate, the piece is home by the start of installation day, and within the limit as that day
   starts and ends. With one more minute it wouldn't be. There's no allowance exactly when the travel
-  alone fails that test. `leave_workshop_by` and `limited_by` agree with this. That shorter visits
-  are safe too is only tested. So are the reply's `projected_level`, and making the plan from the
-  request and the piece's records.
+  alone fails that test. `leave_workshop_by` and `limited_by` agree with this. Given two parts,
+  the reply is the shorter allowance, whole, and the piece's own part's in a tie. That shorter visits
+  are safe too is only tested, and so, therefore, is that the reply suits the part that would allow
+  longer. So are the reply's `projected_level`, and making the plan from the request and the piece's
+  records, which includes finding its own part.
 
 ### Checked by the database on every write
 - A cut's weights add up (4), and its pieces begin at the moment of the cut (3).

@@ -23,9 +23,13 @@ pub fn check_fit(edit tx: Tx, piece_id: Int, part: Part) -> Fit {
     :fits(found) => found
     :too_late => fail too_late()
     :already_cut => fail error.conflict("That piece has been cut.", code: "already_cut")
-    :too_light => fail error.conflict("The piece is lighter than the part.", code: "too_light")
+    :too_light => fail too_light()
     :over_limit => fail error.conflict("The piece would miss the limit.", code: "over_limit")
   }
+}
+
+pub fn too_light() -> error.Error {
+  error.conflict("The piece is lighter than the part.", code: "too_light")
 }
 
 fn too_late() -> error.Error {

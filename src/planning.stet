@@ -6,6 +6,7 @@ import server/http
 import server/verbs { Verbs }
 import ./access { Crew }
 import ./assignments
+import ./fit { Part }
 import ./physics { Physics }
 import ./records
 import ./timeline
@@ -46,8 +47,9 @@ fn plan_visit(_: Crew, edit tx: Tx, id: Int, plan: Plan) -> Allowance {
     fail error.conflict("That piece has been cut.", code: "already_cut")
   }
 
+  own_id = assignments.of_piece(edit tx, id)?.part_id
   part_id = plan.part_id
-    else assignments.of_piece(edit tx, id)?.part_id
+    else own_id
     else fail error.conflict("The piece isn't assigned, so name a part_id.", code: "no_part")
   part = records.load_part(edit tx, part_id)
   for stated in [some(plan.workshop_id), plan.travel_id, plan.home_id] {
@@ -62,6 +64,8 @@ fn plan_visit(_: Crew, edit tx: Tx, id: Int, plan: Plan) -> Allowance {
     fail error.bad_request("That time has passed.", code: "in_the_past")
   }
 
+  if piece.grams < part.grams { fail assignments.too_light() }
+
   planned = Visit {
     part,
     leaves_at,
@@ -73,7 +77,36 @@ fn plan_visit(_: Crew, edit tx: Tx, id: Int, plan: Plan) -> Allowance {
     return_minutes: plan.return_minutes,
   }
 
+  if own_id is some(other) and other != part_id {
+    return shorter_allowance(loaded.physics, planned, records.load_part(edit tx, other))
+  }
+
   allowance(loaded.physics, planned)
+}
+
+// For a piece that's assigned to one part, and planned for another.
+fn shorter_allowance(physics: Physics, planned: Visit, own_part: Part) -> Allowance {
+  spec for_own = Visit { ..planned, part: own_part }
+
+  // It's the named part's only if the piece's own would allow more.
+  claim result
+    == if allowance(physics, for_own).longest_minutes is some(own_minutes)
+        and (allowance(physics, planned).longest_minutes is not some(minutes)
+          or minutes < own_minutes) {
+            allowance(physics, planned)
+          } else {
+            allowance(physics, for_own)
+          }
+
+  // It never runs past a visit that's safe for the one part, or for the other.
+  claim if result.longest_minutes is some(minutes) {
+    (any longest: Int { minutes <= longest and for_own.is_safe(physics, longest) })
+      and any longest: Int { minutes <= longest and planned.is_safe(physics, longest) }
+  }
+
+  named = allowance(physics, planned)
+  own = allowance(physics, Visit { ..planned, part: own_part })
+  if (named.longest_minutes else -1) < (own.longest_minutes else -1) { named } else { own }
 }
 
 fn allowance(physics: Physics, planned: Visit) -> Allowance {

@@ -707,6 +707,56 @@ test "a stay can be struck out even if a cut came at its first moment" {
   })
 }
 
+// Part 1 is a ring of 1,800 g, with a limit of 0.3, that was installed on July 1st.
+fn with_installed_ring(scene: fn(Lab)) {
+  in_cobalt_lab(lab => {
+    expect lab.add_part(0.3, 1800, "2026-07-01") == 1
+    scene(lab)
+  })
+}
+
+test "once installation day is over, a piece that existed by then can still be named, if it fits" {
+  with_installed_ring(lab => {
+    rod = lab.store_in_june("rod", 2000)
+    expect is_refused(lab.assign(1), 409, "too_late")
+    newer = lab.physicist.post("/pieces", new_piece("newer", 2000, 0, july(2))).int_at("id")
+    expect is_refused(lab.assign(1, newer), 409, "too_late")
+    expect is_refused(lab.assign(1, lab.register_in_june("stray", 2000)), 409, "over_limit")
+    expect is_refused(lab.assign(1, lab.store_in_june("small", 1799)), 409, "too_light")
+
+    given = lab.assign(1, rod)
+    expect given.status() == 201 and given.text_at("status") == "on_track"
+    expect given.json_at("projected_level") == "0.197852"
+    changed = new_part(9.0, 1800, "2026-07-01")
+    expect is_refused(lab.physicist.put("/parts/1", changed), 409, "too_late")
+  })
+}
+
+test "a cut that's recorded late hands the part over, if it was made before the day ended" {
+  with_installed_ring(lab => {
+    rod = lab.store_in_june("rod", 2000)
+    expect lab.assign(1, rod).status() == 201
+    blank = lab.cut_at(rod, june(20), [("blank", 1900.0)], 100.0).int_at("pieces.0.id")
+    ring = lab.crew.get("/parts/1")
+    expect ring.int_at("piece_id") == blank and ring.text_at("status") == "on_track"
+    expect ring.json_at("projected_level") == "0.197852"
+
+    made = lab.cut_at(blank, july(5), [("trimmed", 1850.0)], 50.0)
+    expect made.status() == 201 and made.json_at("assignment") == `{"part_id":1,"piece_id":null}`
+    expect lab.crew.get("/parts/1").text_at("status") == "unassigned"
+  })
+}
+
+test "a part that was assigned in time keeps its copper when the cut's paperwork lags" {
+  in_lab(lab => {
+    bar = lab.store("bar")
+    part = lab.assign(lab.add_part(1.0, on: "2027-03-01")).int_at("id")
+    move_clock(48h)
+    rod = lab.cut(bar, 20, [("rod", 900.0)], 100.0).int_at("pieces.0.id")
+    expect lab.crew.get("/parts/{part}").json_at("piece_id") == "{rod}"
+  })
+}
+
 // ## Cuts from before shares were recorded
 
 // The pieces and the stays of `after_two_cuts`, as the build of that time saved them.

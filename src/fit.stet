@@ -46,8 +46,10 @@ pub type Verdict = fits(Fit) | too_late | already_cut | too_light | over_limit
 
 pub fn judge(stock: Stock, id: Int, part: Part, now: Moment) -> Verdict {
   spec judged = stock.life(id).piece
+
+  // It goes by the piece's record alone, so it doesn't matter when that was made.
   claim (result is :fits(_))
-    == (now < part.installs_on.start_of_day() + 24h
+    == (judged.exists_from < part.installs_on.start_of_day() + 24h
       and judged.cut_at is none
       and judged.grams >= part.grams
       and projected_level(stock, id, part) <= part.level_limit)

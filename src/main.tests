@@ -1523,7 +1523,7 @@ fn Trial.assign_named(edit self, index: Int, piece: Int) {
 fn Trial.change_part(edit self, index: Int, wanted: model.Part) {
   changed = model.Part { ..wanted, piece: @model.parts[index].piece }
   refusals = if changed != @model.parts[index] and changed.piece is some(piece) {
-    @model.misfits(piece, changed)
+    if @model.now >= changed.morning + 24 { ["too_late"] } else { @model.misfits(piece, changed) }
   } else {
     []
   }

@@ -86,11 +86,11 @@ pub fn Model.level(self, index: Int, hour: Int) -> F64? {
 // ## Parts
 
 pub fn Model.projected(self, index: Int, part: Part) -> F64 {
-  @highest(index, part.morning, part.morning + 24) else panic("the day wasn't over when it came")
+  @highest(index, part.morning, part.morning + 24) else panic("it began before the day ended")
 }
 
 pub fn Model.misfits(self, index: Int, part: Part) -> List<Text> {
-  if @now >= part.morning + 24 { return ["too_late"] }
+  if @pieces[index].from >= part.morning + 24 { return ["too_late"] }
   broken([
     (@pieces[index].cut_at is not none, "already_cut"),
     (@pieces[index].milligrams < part.grams * 1000, "too_light"),

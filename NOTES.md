@@ -5,11 +5,10 @@ The spec is silent on these. Each says what the service does until the owner dec
 
 - **Who may say how clean new copper is?** Any crew member, with `initial_level`, and nobody checks
   it. Scrapping a piece and registering it again also wipes its history. It could need a physicist.
-- **What if an assigned piece's cut is recorded after installation day?** The part is left with no
-  piece, even if the cut was made before. It could be judged as of the time of the cut instead.
 
 ## Rules that must always hold
-1. No piece is given to a part unless it's projected to meet the limit on installation day.
+1. No piece is given to a part unless it's projected to meet the limit on installation day, however
+   late the record is made.
 2. Time that nobody accounted for counts as the worst listed exposure.
 3. A cut piece carries its parent's whole history, including what's corrected later.
 4. A cut neither makes nor loses copper: the pieces and the scrap weigh what the parent did.
@@ -52,5 +51,10 @@ The spec is silent on these. Each says what the service does until the owner dec
   unassigned. The cut's reply says which.
 - A piece has to weigh at least what its part does. Of equally clean pieces, the lightest is chosen,
   and then the first recorded.
-- While a part has a piece, a change to its weight, limit or day is refused unless the piece fits.
+- While a part has a piece, a change to its weight, limit or day is refused unless the piece fits,
+  and the day that it would then have isn't over.
+- Once installation day is over, a piece that existed before it ended is still judged for the part,
+  from its record as it now stands, when it's named or a cut hands the part over. One that began
+  later never fits, so a cut that's made after the day leaves the part unassigned. Naming such a
+  piece is `too_late`, and so is asking for the cleanest.
 - A workshop visit has to end with the piece home before installation day begins.

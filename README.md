@@ -107,10 +107,11 @@ right: that's only tested. The numbers below are those of the rules in NOTES.md.
   that its copper has on that day. It's at least the level at the day's start and end, at each cut,
   and whenever a stay starts or ends, in the piece or an ancestor. That no level in between those
   moments is higher is only tested.
-- **Choosing (1).** A piece is judged to fit exactly when it's uncut and heavy enough, installation
-  day isn't over, and its projected level is within the limit. If any piece on offer fits, the one
+- **Choosing (1).** A piece is judged to fit exactly when it's uncut and heavy enough, it began
+  before installation day ended, and its projected level is within the limit. If any piece on offer fits, the one
   that's chosen is the cleanest that does, then the lightest, then the first recorded. Finding the
-  free pieces, saving the choice, checking a changed part and showing `at_risk` are only tested.
+  free pieces, saving the choice, checking a changed part, refusing to choose once the day is over
+  and showing `at_risk` are only tested.
 - **Cuts (4).** A cut passes the weight check exactly when its pieces and scrap add up to the parent.
 - **Visits (5).** After the trip out, the allowed minutes, the trip back and the wait at home, each at
   its own rate, the piece is home by the start of installation day, and within the limit as that day

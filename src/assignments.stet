@@ -19,9 +19,9 @@ pub fn of_piece(edit tx: Tx, piece_id: Int) -> Assignment? {
 
 // Fails with the reason if the piece doesn't fit the part.
 pub fn check_fit(edit tx: Tx, piece_id: Int, part: Part) -> Fit {
-  match fit.judge(records.load_stock(edit tx, [piece_id]), piece_id, part, Clock.now()) {
+  match fit.judge(records.load_stock(edit tx, [piece_id]), piece_id, part) {
     :fits(found) => found
-    :too_late => fail too_late()
+    :too_late => fail error.conflict("The piece began after installation day.", code: "too_late")
     :already_cut => fail error.conflict("That piece has been cut.", code: "already_cut")
     :too_light => fail too_light()
     :over_limit => fail error.conflict("The piece would miss the limit.", code: "over_limit")
@@ -32,8 +32,11 @@ pub fn too_light() -> error.Error {
   error.conflict("The piece is lighter than the part.", code: "too_light")
 }
 
-fn too_late() -> error.Error {
-  error.conflict("Installation day is over.", code: "too_late")
+// Once the day is over, what went into the detector can still be recorded, but no longer planned.
+pub fn check_day_is_not_over(part: Part) {
+  if Clock.now() >= part.day_ends() {
+    fail error.conflict("Installation day is over.", code: "too_late")
+  }
 }
 
 // Assigns the piece that's named, or else the cleanest that's free.
@@ -61,15 +64,14 @@ fn named(edit tx: Tx, piece_id: Int, part: Part) -> Fit {
 }
 
 fn cleanest_free(edit tx: Tx, part: Part) -> Fit {
-  now = Clock.now()
-  if now >= part.day_ends() { fail too_late() }
+  check_day_is_not_over(part)
 
   free = tx.all<Int>("""
     select id from {access.pieces()}
     where cut_at is null
       and not exists (select 1 from {access.assignments()} where assignment.piece_id = piece.id)
     """)
-  fit.cleanest(records.load_stock(edit tx, free), free, part, now)
+  fit.cleanest(records.load_stock(edit tx, free), free, part)
     else fail error.conflict("No free piece is both heavy and clean enough.", code: "no_stock")
 }
 
@@ -93,7 +95,7 @@ pub Handover is Json { writes_null = true }
 pub fn hand_over(crew: Crew, edit tx: Tx, parent_id: Int, new_ids: [Int]) -> Handover? {
   held = try of_piece(edit tx, parent_id)
   part = records.load_part(edit tx, held.part_id)
-  chosen = fit.cleanest(records.load_stock(edit tx, new_ids), new_ids, part, Clock.now())
+  chosen = fit.cleanest(records.load_stock(edit tx, new_ids), new_ids, part)
 
   rows = access.assignments_after_cut(crew)
   tx.must_change("delete from {rows} where part_id = {part.id}")

@@ -41,10 +41,12 @@ pub fn projected_level(stock: Stock, id: Int, part: Part) -> Level {
 pub type Fit { pub readonly part: Part, pub readonly piece: Piece, pub readonly level: Level }
   claim @level <= @part.level_limit
   claim @piece.grams >= @part.grams and @piece.cut_at is none
+  // Copper that came later has no level that day, and can't be what was installed.
+  claim @piece.exists_from < @part.installs_on.start_of_day() + 24h
 
 pub type Verdict = fits(Fit) | too_late | already_cut | too_light | over_limit
 
-pub fn judge(stock: Stock, id: Int, part: Part, now: Moment) -> Verdict {
+pub fn judge(stock: Stock, id: Int, part: Part) -> Verdict {
   spec judged = stock.life(id).piece
 
   // It goes by the piece's record alone, so it doesn't matter when that was made.
@@ -58,7 +60,7 @@ pub fn judge(stock: Stock, id: Int, part: Part, now: Moment) -> Verdict {
   }
 
   piece = stock.life(id).piece
-  if now >= part.day_ends() { return :too_late }
+  if piece.exists_from >= part.day_ends() { return :too_late }
   if piece.cut_at is not none { return :already_cut }
   if piece.grams < part.grams { return :too_light }
   level = projected_level(stock, id, part)
@@ -68,21 +70,21 @@ pub fn judge(stock: Stock, id: Int, part: Part, now: Moment) -> Verdict {
 
 // Of pieces that are equally clean, the lightest wastes the least. After that it's the first
 // recorded.
-pub fn cleanest(stock: Stock, ids: [Int], part: Part, now: Moment) -> Fit? {
+pub fn cleanest(stock: Stock, ids: [Int], part: Part) -> Fit? {
   claim if result is some(chosen) {
-    any id in ids { judge(stock, id, part, now) == :fits(chosen) }
+    any id in ids { judge(stock, id, part) == :fits(chosen) }
   }
 
   // A part is never refused, or given dirtier copper, while a better piece is on offer.
   claim every id in ids {
-    if judge(stock, id, part, now) is :fits(other) {
+    if judge(stock, id, part) is :fits(other) {
       result is some(chosen) and chosen.level <= other.level
     }
   }
 
   // No equally clean piece is lighter, or as light and recorded earlier.
   claim every id in ids {
-    if judge(stock, id, part, now) is :fits(other)
+    if judge(stock, id, part) is :fits(other)
         and result is some(chosen)
         and chosen.level == other.level {
       chosen.piece.grams <= other.piece.grams
@@ -92,7 +94,7 @@ pub fn cleanest(stock: Stock, ids: [Int], part: Part, now: Moment) -> Fit? {
 
   var best: Fit? = none
   for id in ids {
-    :fits(fit) = judge(stock, id, part, now) else continue
+    :fits(fit) = judge(stock, id, part) else continue
     if best is not some(leader) or fit.beats(leader) { best = fit }
   }
 

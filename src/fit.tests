@@ -9,9 +9,7 @@ fn alone(piece: Piece, stays: [Stay]) -> Stock {
   loaded
 }
 
-fn verdict(loaded: Stock, part: Part, now: Moment = day(0)) -> Verdict {
-  judge(loaded, 1, part, now)
-}
+fn verdict(loaded: Stock, part: Part) -> Verdict { judge(loaded, 1, part) }
 
 test "a cooling piece is judged as the day begins, and may be exactly at the limit" {
   cooling = alone(example_piece(1, level: 8.000001), [example_stay(cavern, 0, none)])
@@ -85,12 +83,15 @@ test "a projection is the highest of the day's levels, whatever the stays and th
   }
 }
 
-test "a piece has to be whole and heavy enough, and the day mustn't be over" {
+test "a piece has to be whole and heavy enough, and to begin before the day ends" {
   stored = [example_stay(cavern, 0, none)]
   bar = alone(example_piece(1, grams: 100), stored)
-  expect verdict(bar, example_part(5, 1, grams: 100), day(6) - 1us) is :fits(_)
-  expect verdict(bar, example_part(5, 1, grams: 100), day(6)) is :too_late
+  expect verdict(bar, example_part(5, 1, grams: 100)) is :fits(_)
   expect verdict(bar, example_part(5, 1, grams: 100.001)) is :too_light
+
+  just_in_time = alone(Piece { ..example_piece(1), exists_from: day(6) - 1us }, [])
+  expect verdict(just_in_time, example_part(5, 1)) is :fits(_)
+  expect verdict(alone(example_piece(1, from: 6), []), example_part(5, 1)) is :too_late
 
   gone = alone(Piece { ..example_piece(1), cut_at: day(1) }, stored)
   expect verdict(gone, example_part(5, 1)) is :already_cut
@@ -104,9 +105,9 @@ test "the cleanest is the cleanest on the day, then the lightest, then the first
     loaded.add(example_piece(id, level: 2, grams: 500), [example_stay(cavern, 0, none)])
   }
 
-  expect cleanest(loaded, [1, 2, 3, 4], example_part(0, 9), day(0))?.piece.id == 1
-  expect cleanest(loaded, [1, 2, 3, 4], example_part(20, 9), day(0))?.piece.id == 3
-  expect cleanest(loaded, [4, 3, 2, 1], example_part(20, 9), day(0))?.piece.id == 3
-  expect cleanest(loaded, [1, 2, 3, 4], example_part(20, 0.4), day(0)) is none
-  expect cleanest(loaded, [], example_part(20, 9), day(0)) is none
+  expect cleanest(loaded, [1, 2, 3, 4], example_part(0, 9))?.piece.id == 1
+  expect cleanest(loaded, [1, 2, 3, 4], example_part(20, 9))?.piece.id == 3
+  expect cleanest(loaded, [4, 3, 2, 1], example_part(20, 9))?.piece.id == 3
+  expect cleanest(loaded, [1, 2, 3, 4], example_part(20, 0.4)) is none
+  expect cleanest(loaded, [], example_part(20, 9)) is none
 }

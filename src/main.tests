@@ -497,7 +497,8 @@ test "a piece that's named has to fit too" {
     expect lab.assign(part, 99).status() == 404
 
     missed = lab.add_part(9.0, on: "2027-02-28")
-    expect is_refused(lab.assign(missed, bar), 409, "too_late")
+    newer = lab.physicist.post("/pieces", new_piece("newer", from: "2027-03-01T00:00:00Z"))
+    expect is_refused(lab.assign(missed, newer.int_at("id")), 409, "too_late")
     expect is_refused(lab.assign(missed), 409, "too_late")
     expect lab.assign(lab.add_part(9.0, on: "2027-03-01"), bar).status() == 201
   })

@@ -102,6 +102,7 @@ fn replace_part(physicist: Physicist, edit tx: Tx, id: Int, new: NewPart) -> Par
   // Otherwise a piece could be assigned under an easy limit, and kept under a strict one.
   is_only_renamed = after == Part { ..before, name: after.name }
   if not is_only_renamed and assignments.of_parts(edit tx, [id]).first() is some(assignment) {
+    assignments.check_day_is_not_over(after)
     _ = assignments.check_fit(edit tx, assignment.piece_id, after)
   }
 

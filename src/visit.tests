@@ -64,7 +64,7 @@ fn would_fit(physics: Physics, planned: Visit, level: StatedLevel, minutes: Int)
 
   var loaded = Stock(physics)
   loaded.add(example_piece(1, level: level), stays)
-  fit.judge(loaded, 1, planned.part, day(0)) is :fits(_)
+  fit.judge(loaded, 1, planned.part) is :fits(_)
 }
 
 type PlaceId = Int where 1 <= it <= 4

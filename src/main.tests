@@ -158,6 +158,18 @@ test "no piece is registered until there's physics to judge it by" {
   })
 }
 
+test "only a physicist registers a piece, and a crew then records its stays and cuts it" {
+  in_lab(lab => {
+    expect lab.crew.post("/pieces", new_piece("bar")).status() == 403
+    expect lab.crew.get("/pieces").int_at("items.size") == 0
+
+    added = lab.physicist.post("/pieces", new_piece("bar"))
+    expect added.status() == 201 and added.int_at("recorded_by") == 2
+    expect lab.record(added.int_at("id"), cavern, 1).status() == 201
+    expect lab.cut(added.int_at("id"), 2, [("rod", 1000.0)]).status() == 201
+  })
+}
+
 test "a piece with no stays is at the worst rate, as the physicists now give it" {
   in_lab(lab => {
     bar = lab.register("bar", level: 8)

@@ -140,7 +140,7 @@ fn new_piece(
 }
 
 fn Lab.register(self, label: Str, grams: Int = 1000, level: Int = 0) -> Int {
-  @crew.post("/pieces", new_piece(label, grams, level)).int_at("id")
+  @physicist.post("/pieces", new_piece(label, grams, level)).int_at("id")
 }
 
 fn Lab.level(self, piece: Int, at: Str) -> Text {
@@ -187,12 +187,12 @@ test "a piece with no stays is at the worst rate, as the physicists now give it"
 test "a piece needs its own label, a weight, a level and a time that has come" {
   in_lab(lab => {
     _ = lab.register("bar")
-    expect is_refused(lab.crew.post("/pieces", new_piece("bar")), 409, "label_taken")
-    expect lab.crew.post("/pieces", new_piece("rod", grams: 0)).status() == 400
-    expect lab.crew.post("/pieces", new_piece("rod", level: -1)).status() == 400
-    expect lab.crew.post("/pieces", `{"label":"rod","grams":5}`).status() == 400
+    expect is_refused(lab.physicist.post("/pieces", new_piece("bar")), 409, "label_taken")
+    expect lab.physicist.post("/pieces", new_piece("rod", grams: 0)).status() == 400
+    expect lab.physicist.post("/pieces", new_piece("rod", level: -1)).status() == 400
+    expect lab.physicist.post("/pieces", `{"label":"rod","grams":5}`).status() == 400
     tomorrow = new_piece("rod", from: "2027-03-02T00:00:00Z")
-    expect is_refused(lab.crew.post("/pieces", tomorrow), 400, "in_the_future")
+    expect is_refused(lab.physicist.post("/pieces", tomorrow), 400, "in_the_future")
     expect lab.crew.get("/pieces/2").status() == 404
   })
 }
@@ -200,7 +200,7 @@ test "a piece needs its own label, a weight, a level and a time that has come" {
 test "times are kept exactly, from the first that can be written to the last" {
   in_lab(lab => {
     for from in ["0000-01-01T00:00:00.000Z", "2027-02-01T00:00:00.000001Z"] {
-      added = lab.crew.post("/pieces", new_piece(from, from: from))
+      added = lab.physicist.post("/pieces", new_piece(from, from: from))
       expect added.text_at("exists_from") == from
       expect lab.level(added.int_at("id"), "9999-12-31T23:59:59Z") == "288.539009"
     }
@@ -209,7 +209,7 @@ test "times are kept exactly, from the first that can be written to the last" {
 
 test "a time that's before year 0 in UTC is refused" {
   in_lab(lab => {
-    refused = lab.crew.post("/pieces", new_piece("bar", from: "0000-01-01T00:00:00+14:00"))
+    refused = lab.physicist.post("/pieces", new_piece("bar", from: "0000-01-01T00:00:00+14:00"))
     expect refused.status() == 400 and refused.text_at("field") == "exists_from"
   })
 }
@@ -219,7 +219,7 @@ test "every time that's shown is one that can be read, whatever offset it was se
   sent = clock + each("Z", "+00:01", "-00:01", "+23:59", "-23:59")
   in_lab(lab => {
     asked = lab.crew.get("/pieces/{lab.register("bar")}?at={sent.percent_encode()}")
-    added = lab.crew.post("/pieces", new_piece("rod", from: sent))
+    added = lab.physicist.post("/pieces", new_piece("rod", from: sent))
     at = time.parse(sent) else {
       expect asked.status() == 400 and added.status() == 400
       return
@@ -243,10 +243,10 @@ test "pieces are listed a page at a time, or found by label" {
 // This runs many times, and loses a different reply each time.
 test "a retry doesn't register a piece twice, even if a reply is lost" {
   in_lab(lab => {
-    crew = lab.crew.with_header("idempotency-key", "k")
-    _ = simulate(only: [:lost_reply], () => crew.post("/pieces", new_piece("bar")))
-    expect crew.post("/pieces", new_piece("bar")).status() == 201
-    expect crew.get("/pieces").int_at("items.size") == 1
+    physicist = lab.physicist.with_header("idempotency-key", "k")
+    _ = simulate(only: [:lost_reply], () => physicist.post("/pieces", new_piece("bar")))
+    expect physicist.post("/pieces", new_piece("bar")).status() == 201
+    expect lab.crew.get("/pieces").int_at("items.size") == 1
   })
 }
 
@@ -307,7 +307,7 @@ test "a piece has to leave one place before it's at the next" {
 
 test "a stay is at a listed place, in the piece's life, and not in the future" {
   in_lab(lab => {
-    bar = lab.crew.post("/pieces", new_piece("bar", from: february(5))).int_at("id")
+    bar = lab.physicist.post("/pieces", new_piece("bar", from: february(5))).int_at("id")
     expect lab.record(99, cavern, 6).status() == 404
     expect is_refused(lab.record(bar, 99, 6), 400, "unknown_place")
     expect is_refused(lab.record(bar, cavern, 4), 409, "outside_life")
@@ -403,7 +403,7 @@ test "a machined piece may keep its label, and a scrapped one frees it" {
     expect is_refused(lab.cut(bar, 2, [("a", 500.0), ("a", 500.0)]), 409, "label_taken")
     expect lab.cut(bar, 2, [("bar", 990.0)], 10.0).status() == 201
     expect lab.cut(rod, 2, [], 1000.0).int_at("pieces.size") == 0
-    expect lab.crew.post("/pieces", new_piece("rod")).status() == 201
+    expect lab.physicist.post("/pieces", new_piece("rod")).status() == 201
   })
 }
 
@@ -1329,6 +1329,7 @@ fn set_up_team(name: Str) -> Customer {
       ([lab.crew], "select * from place"),
       ([lab.crew], "select * from half_life"),
       ([lab.crew], "select * from part"),
+      ([lab.crew], "select id, initial_level from piece where initial_level is not null"),
       ([lab.crew], "select count(*) from assignment where part_id = {waiting}"),
       ([lab.crew, lab.physicist], "select id, name, role from account"),
     ],
@@ -1429,7 +1430,7 @@ fn part_body(part: model.Part) -> Text {
 
 fn Trial.register(edit self, level: Int, from: Int) {
   body = new_piece("p{@model.pieces.size}", 4096, level, "{on_hour(from)}")
-  id = @lab.crew.post("/pieces", body).int_at("id")
+  id = @lab.physicist.post("/pieces", body).int_at("id")
   @model.pieces.push(model.Piece { id, milligrams: 4_096_000, from, level })
 }
 

@@ -1,10 +1,7 @@
 # Notes
 
 ## Open questions
-The spec is silent on these. Each says what the service does until the owner decides.
-
-- **Who may say how clean new copper is?** Any crew member, with `initial_level`, and nobody checks
-  it. Scrapping a piece and registering it again also wipes its history. It could need a physicist.
+None.
 
 ## Rules that must always hold
 1. No piece is given to a part unless it's projected to meet the limit on installation day, however
@@ -15,7 +12,7 @@ The spec is silent on these. Each says what the service does until the owner dec
 5. A workshop visit that keeps to its allowance takes a piece over neither its own part's limit nor
    the named part's.
 6. A piece is never in two places at once, or promised to two parts.
-7. Only physicists set rates, the half-life and limits, and choose the stock.
+7. Only physicists set rates, the half-life, limits and starting levels, and choose the stock.
 8. No piece gets credit for a stay that's been struck out, however often its copper was cut during
    that stay. README.md gives the limits for records from before this rule.
 
@@ -36,7 +33,7 @@ The spec is silent on these. Each says what the service does until the owner dec
 - A cut ends the parent's stay, and each new piece gets the rest of it. A cut is refused if the
   parent has a stay that starts after it.
 - A cut can't be undone, and a piece's weight and initial level can't be changed. A piece that was
-  registered wrongly is cut wholly to scrap, and registered again.
+  registered wrongly is cut wholly to scrap, and a physicist registers it again.
 - Rounding a level up ignores an excess of under one part in 10^12, which is the arithmetic's noise.
 - A piece's `level` is null before its first ancestor's history begins, and after it's been cut.
 - A new rate or half-life applies to the past too, as a better measurement. A place that really

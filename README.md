@@ -1,13 +1,14 @@
 # Copper's Days Above Ground
 
 An HTTP service on Postgres that follows ultrapure copper between the surface and an underground
-laboratory. Crews record each piece's trips, storage, cutting and machining. From the physicists'
-rates and half-life, it works out each piece's level at any time, gives each detector part the
-cleanest stock that will meet its limit, and says how long a workshop visit can last.
+laboratory. Physicists register each piece, and crews record its trips, storage, cutting and
+machining. From the physicists' rates and half-life, it works out each piece's level at any time,
+gives each detector part the cleanest stock that will meet its limit, and says how long a workshop
+visit can last.
 
 A level is in µBq/kg, and a place's rate is in µBq/kg per day. The level `A` follows
 `dA/dt = rate - A ln 2 / half-life`, and is rounded up to six places. Time that no stay covers is a
-*gap*, and counts at the highest listed rate. NOTES.md has the choices that the spec left open.
+*gap*, and counts at the highest listed rate. NOTES.md has the rules that the spec leaves out.
 
 ## Running it
 Build it with `stet build`, which writes tmp/main, or with `stet release` to ship it. It needs
@@ -64,7 +65,7 @@ once. A refusal has an `error`, and a `code` if it's for one of the service's ow
 | `PUT /half-life` | physicist | `days` | Sets the half-life |
 | `POST /places`, `PUT /places/:id` | physicist | `name`, `rate` | Lists or corrects a place, or a way to travel |
 | `GET /half-life`, `GET /places` | crew | | Shows those |
-| `POST /pieces` | crew | `label`, `grams`, `initial_level`, `exists_from?` | Registers copper |
+| `POST /pieces` | physicist | `label`, `grams`, `initial_level`, `exists_from?` | Registers copper |
 | `GET /pieces/:id` | crew | `at?` | Shows a piece, with its level now or `at` any time |
 | `GET /pieces` | crew | `at?`, `label?`, `is_cut?` | Lists pieces, likewise |
 | `POST /pieces/:id/stays` | crew | `kind`, `place_id`, `starts_at?`, `ends_at?` | Records a `trip`, `storage` or `machining`. With no end, it's open |

@@ -8,5 +8,5 @@ limits src/main.stet
   // One file says which rows a statement can reach. Plain SQL can reach any.
   only src/access may use server/tables
   only src/assignments may use src/access.assignments_for, src/access.assignments_after_cut
-  only src/cutting may use src/assignments.hand_over
+  only src/cutting may use src/access.pieces_to_cut, src/assignments.hand_over
   nobody may use db.unchecked

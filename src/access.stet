@@ -93,7 +93,10 @@ pub Pieces is row_ids.Table {
 }
 
 pub fn pieces() -> sql.Rows<Pieces> { Pieces.rows().read_only() }
-pub fn pieces_for(_: Crew) -> sql.Writable<Pieces, sql.Everyone> { Pieces.rows() }
+pub fn pieces_for(_: Physicist) -> sql.Writable<Pieces, sql.Everyone> { Pieces.rows() }
+
+// A crew's cut makes new pieces, but the crew has no say in their levels.
+pub fn pieces_to_cut(_: Crew) -> sql.Writable<Pieces, sql.Everyone> { Pieces.rows() }
 
 pub type Stays {}
 

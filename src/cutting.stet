@@ -50,7 +50,7 @@ fn cut_piece(crew: Crew, edit tx: Tx, id: Int, new: NewCut) -> Created<CutView> 
 
 // Returns the new pieces' ids.
 fn save_cut(crew: Crew, edit tx: Tx, balanced: Cut, at: Moment) -> List<Int> {
-  (rows, by) = (access.pieces_for(crew), access.account_id(crew))
+  (rows, by) = (access.pieces_to_cut(crew), access.account_id(crew))
   tx.must_change("""
     update {rows} set cut_at = {at}, cut_by = {by}, scrap_grams = {balanced.scrap_grams}
     where id = {balanced.parent.id}

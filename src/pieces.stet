@@ -1,4 +1,4 @@
-// Crews register copper as it arrives, and anyone can look up its level.
+// Physicists register copper as it arrives, and anyone can look up its level.
 import error
 import json { Json }
 import server/db { Page, Tx }
@@ -7,7 +7,7 @@ import server/owned
 import server/row
 import server/row_ids { Id }
 import server/verbs { Verbs }
-import ./access { Crew, Pieces }
+import ./access { Crew, Physicist, Pieces }
 import ./records
 import ./stock { Piece, Stock }
 import ./units { Grams, Level, Name, StatedLevel, StatedTime, Weight }
@@ -57,12 +57,13 @@ data NewPiece is Json {
   exists_from: StatedTime?,
 }
 
-fn register_piece(crew: Crew, edit tx: Tx, new: NewPiece) -> Created<PieceView> {
+fn register_piece(physicist: Physicist, edit tx: Tx, new: NewPiece) -> Created<PieceView> {
   exists_from = records.time_of_event(new.exists_from)
   check_labels_are_free(edit tx, [new.label])
+  (rows, by) = (access.pieces_for(physicist), access.account_id(physicist.caller))
   id = row.required(tx.execute_one<Int>("""
-    insert into {access.pieces_for(crew)} (label, grams, exists_from, initial_level, recorded_by)
-    values ({new.label}, {new.grams}, {exists_from}, {new.initial_level}, {access.account_id(crew)})
+    insert into {rows} (label, grams, exists_from, initial_level, recorded_by)
+    values ({new.label}, {new.grams}, {exists_from}, {new.initial_level}, {by})
     returning id
     """))
   Created(view(records.load_stock(edit tx, [id]), id, Clock.now()))

@@ -185,7 +185,7 @@ pub Migrations is db.Schema {
           add passed_from bigint references stay,
           drop constraint stay_check,
           add constraint stay_check check (ends_at >= starts_at);
-        create index stay_by_source on stay (passed_from)
+        create index stay_by_source on stay (passed_from, struck_by)
         """,
     ).block_rollback(),
     db_rules.always(

@@ -1,7 +1,8 @@
 #!/usr/bin/env python3
 """Runs the built service on a large stock: a long line of cuts, the widest cuts that a request can
 hold and a piece with years of stays. Then it restarts the service, and races two copies of it.
-Last, a piece has thousands of stays on its installation day, and then the widest cut."""
+Next, a piece has thousands of stays on its installation day, and then the widest cut. Last, it strikes
+out the stays that the long line and a wide cut passed on."""
 import datetime
 import http.client
 import json
@@ -121,6 +122,15 @@ def try_busy_day():
     assert len(made["pieces"]) == PIECES_PER_CUT
 
 
+def try_strike(descendant, pieces_lost):
+    """Strikes out the first stay in a piece's history, which all the rest of it came from."""
+    first = call("GET", f"/pieces/{descendant}/history")["entries"][0]["stay"]["id"]
+    piece_ids = call("DELETE", f"/stays/{first}")["piece_ids"]
+    assert len(piece_ids) == pieces_lost and piece_ids == sorted(set(piece_ids))
+    entries = call("GET", f"/pieces/{descendant}/history")["entries"]
+    assert all(entry["stay"] is None for entry in entries)
+
+
 def main():
     start(PORT)
     call("PUT", "/half-life", {"days": 1925.28})
@@ -141,6 +151,8 @@ def main():
     assert call("POST", f"/parts/{add_part(5000)}/assignment", {})["piece_id"] == traveler
     plan = f"workshop_id={WORKSHOP}&outbound_minutes=60&return_minutes=60"
     assert call("GET", f"/pieces/{traveler}/visit?{plan}")["limited_by"] == "level_limit"
+    path = f"/pieces/{traveler}/visit?{plan}&leaves_at={datetime.date.today().year + 2}-01-01T00:00:00Z"
+    assert call("GET", f"{path}&part_id=1") == call("GET", path)
 
     def assign(part):
         return call("POST", f"/parts/{part}/assignment", {}, port=PORT + part % 2)
@@ -152,6 +164,8 @@ def main():
     assert all(part["status"] == "on_track" for part in call("GET", "/parts")["items"])
 
     try_busy_day()
+    try_strike(rest, 1 + 2 * GENERATIONS)
+    try_strike(call("GET", "/pieces?label=0.0")["items"][0]["id"], 1 + PIECES_PER_CUT)
     for route, seconds in sorted(slowest.items()):
         print(f"{seconds:6.3f} s  {route}")
 

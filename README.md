@@ -109,10 +109,10 @@ right: that's only tested. The numbers below are those of the rules in NOTES.md.
   and whenever a stay starts or ends, in the piece or an ancestor. That no level in between those
   moments is higher is only tested.
 - **Choosing (1).** A piece is judged to fit exactly when it's uncut and heavy enough, it began
-  before installation day ended, and its projected level is within the limit. If any piece on offer fits, the one
-  that's chosen is the cleanest that does, then the lightest, then the first recorded. Finding the
-  free pieces, saving the choice, checking a changed part, refusing to choose once the day is over
-  and showing `at_risk` are only tested.
+  before installation day ended, and its projected level is within the limit. If any piece on offer
+  fits, the one that's chosen is the cleanest that does, then the lightest, then the first recorded.
+  Finding the free pieces, refusing to choose once the day is over, saving the choice, checking a
+  changed part and showing `at_risk` are only tested.
 - **Cuts (4).** A cut passes the weight check exactly when its pieces and scrap add up to the parent.
 - **Visits (5).** After the trip out, the allowed minutes, the trip back and the wait at home, each at
   its own rate, the piece is home by the start of installation day, and within the limit as that day
@@ -126,7 +126,7 @@ right: that's only tested. The numbers below are those of the rules in NOTES.md.
 ### Checked by the database on every write
 - A cut's weights add up (4), and its pieces begin at the moment of the cut (3).
 - A piece's weight, origin and time of cutting never change once they're recorded (3, 4).
-- A piece's stays never overlap (6), and lie within its life.
+- A piece's stays never overlap (6), and lie within its life. Only a cut leaves one with no time.
 - A stay isn't struck out while a share that's recorded as passed on from it stands (8). That a cut
   records this, and the upgrade finds it for earlier cuts, is only tested.
 - A piece serves at most one part (6), and a part has at most one piece, which is uncut and at least
@@ -136,8 +136,8 @@ right: that's only tested. The numbers below are those of the rules in NOTES.md.
 A test sends plain statements that break each of these.
 
 ### Only tested
-- **The decay formula,** and the routes that record, cut, assign and plan, are compared with a
-  separate model in src/model.tests, which steps through the decay an hour at a time.
+- **The decay formula,** and the routes that record, cut, strike out, assign and plan, are compared
+  with a separate model in src/model.tests, which steps through the decay an hour at a time.
 - **Who may do what (7).** Every route is tried as each role. The compiler also refuses a write to a
   table without a caller of the role that src/access.stet asks for.
 - **Races, retries and crashes.** Six pairs of requests are raced at 97 head starts each. Only
@@ -146,3 +146,4 @@ A test sends plain statements that break each of these.
   In a trial by hand, choosing among 20,000 pieces with 500,000 stays took about a second and
   220 MB. Sixteen such choices at once took 11 s and 1.6 GB. A page of a list loads all of its
   pieces' stays, and with about 800,000 it fails for lack of CPU time, so ask for a smaller `limit`.
+  Striking out a stay that was passed on to 50,000 pieces took under 3 s.

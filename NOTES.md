@@ -15,6 +15,11 @@ None.
 7. Only physicists set rates, the half-life, limits and starting levels, and choose the stock.
 8. No piece gets credit for a stay that's been struck out, however often its copper was cut during
    that stay. README.md gives the limits for records from before this rule.
+9. A booking never changes a level for a time that has passed, and an overdue one gives its piece no
+   credit.
+10. No booking is accepted that would take an assigned piece over its limit, and no assigned piece is
+    ever booked to come home after installation day begins, even when requests race.
+11. A piece that's cut during a booked visit leaves its new pieces projected just as it was.
 
 ## Other rules
 - A token that's been replaced is refused from then on, but a request that had begun may finish.
@@ -39,6 +44,18 @@ None.
 - A new rate or half-life applies to the past too, as a better measurement. A place that really
   changes, as with new shielding, is listed as a new place.
 - In the future, a piece remains where it is now. If no stay says where that is, the future is a gap.
+  A booked piece does so until `leaves_at`, follows what's left of its booking by the clock, and then
+  remains at home. While the booking is overdue, the piece is projected as if it had none.
+- A booking isn't a stay, fills no gap and isn't in a history.
+- A time has passed once the clock is beyond it, so a booking isn't yet overdue at `home_by` itself.
+- A booking ends when a crew records an open stay at its home that starts after `leaves_at`. A share
+  that a cut passes on doesn't end it, nor does a stay that was recorded before it was booked.
+  Striking out the stay doesn't bring the booking back.
+- A cut ends the parent's booking, and each new piece gets a copy, with the same `booked_by`, before
+  the part is handed over. Each copy is then changed or ended on its own.
+- A piece doesn't fit a part if its booking's `home_by` is after installation day begins, overdue or
+  not. That's `away`, which comes after `too_light` and before `over_limit`.
+- A booking can be cancelled even if that leaves its piece's part `at_risk`.
 - All of installation day counts, in UTC: its highest level has to be at or under the limit. For a
   piece that's cut that day, that includes its parent's morning.
 - Parts are served in the order that they're asked for. The cleanest piece isn't saved for a

@@ -118,6 +118,12 @@ pub fn stays() -> sql.Rows<Stays> { stays_with_time().read_only() }
 pub fn stays_for(_: Crew) -> sql.Writable<Stays, sql.Everyone> { stays_with_time() }
 pub fn stays_to_strike(_: Crew) -> sql.Writable<Stays, sql.Everyone> { standing_stays() }
 
+pub type Bookings {}
+Bookings is tables.Shared { name = "booking" }
+
+pub fn bookings() -> sql.Rows<Bookings> { Bookings.rows().read_only() }
+pub fn bookings_for(_: Crew) -> sql.Writable<Bookings, sql.Everyone> { Bookings.rows() }
+
 pub type Parts {}
 Parts is tables.Shared { name = "part" }
 

@@ -250,5 +250,22 @@ pub Migrations is db.Schema {
           select 1 from stay source where source.id = stay.passed_from and source.struck_by is null)
         """,
     ),
+    // An older build would assign and cut pieces with no regard to their bookings, so it mustn't
+    // start.
+    db.step(
+      "create_booking",
+      """
+        create table booking (
+          piece_id bigint primary key references piece,
+          workshop_id bigint not null references place,
+          travel_id bigint references place,
+          home_id bigint not null references place,
+          leaves_at timestamptz not null,
+          outbound_minutes bigint not null check (outbound_minutes between 0 and 1000000000),
+          workshop_minutes bigint not null check (workshop_minutes between 0 and 1000000000),
+          return_minutes bigint not null check (return_minutes between 0 and 1000000000),
+          booked_by bigint not null references account)
+        """,
+    ).block_rollback(),
   ]
 }

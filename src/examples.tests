@@ -1,5 +1,6 @@
 // Made-up physics for the tests of the calculations.
 import time
+import ./booking { Booking }
 import ./fit { Part }
 import ./physics { Physics }
 import ./stock { Piece }
@@ -56,4 +57,19 @@ pub fn example_piece(
 
 pub fn example_part(on_day: Int, level_limit: StatedLevel, grams: Weight = 100) -> Part {
   Part { id: 1, name: "shield", grams, level_limit, installs_on: time.date(day(on_day)) }
+}
+
+// It takes a day on the road each way, and two in the workshop.
+pub fn example_booking(leaves: Int, piece_id: Int = 1) -> Booking {
+  Booking {
+    piece_id,
+    workshop_id: workshop,
+    travel_id: road,
+    home_id: cavern,
+    leaves_at: day(leaves),
+    outbound_minutes: 24 * 60,
+    workshop_minutes: 48 * 60,
+    return_minutes: 24 * 60,
+    booked_by: 1,
+  }
 }

@@ -11,6 +11,7 @@ import server/db { Db }
 import server/http
 import ./access { Role }
 import ./accounts
+import ./bookings
 import ./cutting
 import ./database
 import ./exposure
@@ -27,6 +28,7 @@ fn add_routes(edit router: http.Router<Text>) {
   cutting.add_routes(edit router)
   parts.add_routes(edit router)
   planning.add_routes(edit router)
+  bookings.add_routes(edit router)
   router.health("/healthz", () => true)
 }
 

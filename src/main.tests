@@ -1147,6 +1147,137 @@ test "a plan needs a whole piece, a part, listed places, its travel and a time t
   })
 }
 
+// ## Bookings
+
+// A day and a time in the scene's month, as in "02T06:00".
+fn march(day_and_time: Str) -> Moment { moment("2027-03-{day_and_time}:00Z") }
+
+fn set_clock(to: Moment) { move_clock(to - Clock.now()) }
+
+// Unless a test says otherwise, it's home again at noon on the 4th.
+data Visit is json.Json {
+  workshop_id: Int = workshop,
+  travel_id: Int? = road,
+  home_id: Int = cavern,
+  leaves_at: Text? = "2027-03-02T06:00:00Z",
+  outbound_minutes: Int = 180,
+  workshop_minutes: Int = 2880,
+  return_minutes: Int = 180,
+}
+
+fn Lab.book(self, piece: Int, visit: Visit = Visit {}) -> Reply {
+  @crew.put("/pieces/{piece}/booking", json.encode(visit))
+}
+
+fn Lab.cancel(self, piece: Int) -> Int { @crew.delete("/pieces/{piece}/booking").status() }
+
+fn Lab.store_in_january(self, label: Str, grams: Int, level: F64) -> Int {
+  from = "2027-01-01T00:00:00Z"
+  piece = json.object()
+    .put("label", label)
+    .put("grams", grams)
+    .put("initial_level", level)
+    .put("exists_from", from)
+  id = @physicist.post("/pieces", piece.finish()).int_at("id")
+  _ = @put_in_cavern(id, from)
+  id
+}
+
+fn Lab.add_plate(self) -> Int { @add_part(2.0, 1800, "2028-01-15") }
+
+// Piece 1 is a bar, which stay 1 has in the cavern. It's assigned to part 1, a plate.
+fn with_assigned_bar(scene: fn(Lab, Int)) {
+  in_cobalt_lab(lab => {
+    set_clock(march("01T00:00"))
+    bar = lab.store_in_january("bar", 5000, 0.5)
+    expect lab.assign(lab.add_plate(), bar).json_at("projected_level") == "0.436226"
+    scene(lab, bar)
+  })
+}
+
+test "a crew books a visit, and cancels it once" {
+  with_assigned_bar((lab, bar) => {
+    booked = lab.book(bar)
+    expect booked.status() == 200
+    expect booked.body
+      == `{"piece_id":1,"label":"bar","part_id":1,"workshop_id":2,"travel_id":3,"home_id":1,`
+        + `"leaves_at":"2027-03-02T06:00:00.000Z","outbound_minutes":180,"workshop_minutes":2880,`
+        + `"return_minutes":180,"booked_by":3,"leave_workshop_by":"2027-03-04T09:00:00.000Z",`
+        + `"home_by":"2027-03-04T12:00:00.000Z","status":"planned"}`
+    expect lab.cancel(bar) == 204
+    expect lab.cancel(bar) == 404 and lab.cancel(99) == 404
+  })
+}
+
+test "a booking takes the place of the last, and leaves now unless it says when" {
+  in_lab(lab => {
+    bar = lab.store("bar")
+    expect lab.book(bar).json_at("part_id") == "null"
+
+    sent = Clock.now()
+    body =
+      `{"workshop_id":2,"home_id":1,"outbound_minutes":0,"workshop_minutes":0,"return_minutes":0}`
+    booked = lab.physicist.put("/pieces/{bar}/booking", body)
+    expect sent <= moment(booked.text_at("leaves_at")) <= Clock.now()
+    expect booked.text_at("status") == "under_way" and booked.json_at("travel_id") == "null"
+    expect test_db.rows("select workshop_minutes, booked_by from booking") == [["0", "2"]]
+  })
+}
+
+test "a booking needs a whole piece, listed places and time left, and a refusal changes nothing" {
+  in_lab(lab => {
+    (bar, gone) = (lab.register("bar"), lab.register("gone"))
+    _ = lab.cut(gone, 2, [], 1000.0)
+    _ = lab.book(bar)
+    before = test_db.rows("select * from booking")
+
+    expect lab.book(99).status() == 404
+    expect is_refused(lab.book(gone, Visit { home_id: 9 }), 409, "already_cut")
+    for visit in [Visit { workshop_id: 9 }, Visit { travel_id: 9 }, Visit { home_id: 9 }] {
+      expect is_refused(
+        lab.book(bar, Visit { ..visit, leaves_at: february(1) }),
+        400,
+        "unknown_place",
+      )
+    }
+
+    expect is_refused(lab.book(bar, Visit { leaves_at: february(1) }), 400, "in_the_past")
+    expect lab.book(bar, Visit { workshop_minutes: -1 }).status() == 400
+    expect test_db.rows("select * from booking") == before
+  })
+}
+
+test "a booking that has the piece on its way home is refused while it's still in the workshop" {
+  in_lab(lab => {
+    bar = lab.register("bar")
+    stay = lab.record(bar, workshop, 1).int_at("id")
+    returning = Visit { leaves_at: "{march("01T05:00")}", workshop_minutes: 0 }
+    expect is_refused(lab.book(bar, returning), 400, "in_the_past")
+    _ = lab.end(stay, 28)
+    expect lab.book(bar, returning).text_at("status") == "under_way"
+  })
+}
+
+test "a booking's times are kept exactly, from the first that can be written to the last" {
+  in_lab(lab => {
+    (bar, most) = (lab.store("bar"), 1_000_000_000)
+    first = "0000-01-01T00:00:00.000001Z"
+    longest = Visit {
+      leaves_at: first,
+      outbound_minutes: most,
+      workshop_minutes: most,
+      return_minutes: most,
+    }
+
+    expect moment(lab.book(bar, longest).text_at("home_by")) == moment(first) + 3m * most
+
+    last = Visit { leaves_at: "9999-12-31T17:59:59.999999Z", workshop_minutes: 0 }
+    expect lab.book(bar, last).text_at("home_by") == "9999-12-31T23:59:59.999999Z"
+    refused = lab.book(bar, Visit { ..last, workshop_minutes: 1 })
+    expect refused.status() == 400 and refused.text_at("field") == "leaves_at"
+  })
+}
+
 // ## The database's own rules
 
 // Sends a statement straight to the database, as another program might. Returns why it's refused.
@@ -1310,6 +1441,8 @@ fn set_up_team(name: Str) -> Customer {
   _ = lab.assign(lab.add_part(1.0), rod)
   waiting = lab.add_part(1.0)
   _ = lab.crew.get("/pieces/{rod}/visit?{by_road}")
+  _ = lab.book(rod)
+  _ = lab.book(spare)
   for path in ["/places", "/parts"] {
     _ = lab.crew.get("{path}?after={lab.crew.get("{path}?limit=1").text_at("next")}")
   }

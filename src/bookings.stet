@@ -1,0 +1,123 @@
+// Crews book a piece's workshop visit, so that it's expected home. A piece has one booking at most.
+import error
+import json { Json }
+import sql { Row }
+import server/db { Tx }
+import server/http
+import server/row
+import server/row_ids { Id }
+import server/verbs { Verbs }
+import ./access { Crew, Pieces }
+import ./booking { Booking, Status }
+import ./records
+import ./units { Minutes, StatedTime }
+
+pub fn add_routes(edit router: http.Router<Text>) {
+  router.change("PUT /pieces/:id/booking", book_visit)
+  router.change("DELETE /pieces/:id/booking", cancel_booking)
+}
+
+// A booking, with what it takes to show it.
+data Listed is Row { booking: Booking, label: Text, part_id: Int?, open_place_id: Int? }
+
+fn listed() -> sql.Rows<Listed> {
+  """
+    select booking.*,
+      (select label from {access.pieces()} where piece.id = booking.piece_id) as label,
+      (select part_id from {access.assignments()} where assignment.piece_id = booking.piece_id) as part_id,
+      (select place_id from {access.stays()} where stay.piece_id = booking.piece_id and ends_at is null)
+        as open_place_id
+    from {access.bookings()}
+    """
+}
+
+data BookingView {
+  piece_id: Id<Pieces>,
+  label: Text,
+  part_id: Int?,
+  workshop_id: Int,
+  travel_id: Int?,
+  home_id: Int,
+  leaves_at: Moment,
+  outbound_minutes: Minutes,
+  workshop_minutes: Minutes,
+  return_minutes: Minutes,
+  booked_by: Int,
+  leave_workshop_by: Moment,
+  home_by: Moment,
+  status: Status,
+}
+
+BookingView is Json { writes_null = true }
+
+fn Listed.view(self, now: Moment) -> BookingView {
+  BookingView {
+    piece_id: Id<Pieces>(@booking.piece_id),
+    label: @label,
+    part_id: @part_id,
+    workshop_id: @booking.workshop_id,
+    travel_id: @booking.travel_id,
+    home_id: @booking.home_id,
+    leaves_at: @booking.leaves_at,
+    outbound_minutes: @booking.outbound_minutes,
+    workshop_minutes: @booking.workshop_minutes,
+    return_minutes: @booking.return_minutes,
+    booked_by: @booking.booked_by,
+    leave_workshop_by: @booking.leave_workshop_by(),
+    home_by: @booking.home_by(),
+    status: @booking.status(@open_place_id, now),
+  }
+}
+
+data NewBooking is Json {
+  workshop_id: Int,
+  travel_id: Int?,
+  home_id: Int,
+  leaves_at: StatedTime?,
+  outbound_minutes: Minutes,
+  workshop_minutes: Minutes,
+  return_minutes: Minutes,
+}
+
+fn book_visit(crew: Crew, edit tx: Tx, id: Int, new: NewBooking) -> BookingView {
+  if records.load_piece(edit tx, id).cut_at is not none {
+    fail error.conflict("That piece has been cut.", code: "already_cut")
+  }
+
+  for stated in [some(new.workshop_id), new.travel_id, some(new.home_id)] {
+    if stated is some(place_id) { records.check_place_is_listed(edit tx, place_id) }
+  }
+
+  now = Clock.now()
+  wanted = Booking {
+    piece_id: id,
+    workshop_id: new.workshop_id,
+    travel_id: new.travel_id,
+    home_id: new.home_id,
+    leaves_at: new.leaves_at else now,
+    outbound_minutes: new.outbound_minutes,
+    workshop_minutes: new.workshop_minutes,
+    return_minutes: new.return_minutes,
+    booked_by: access.account_id(crew),
+  }
+
+  _ = error.check_field(
+    "leaves_at",
+    StatedTime.of(wanted.home_by()),
+    "must bring the piece home by the year 9999, in UTC",
+  )
+
+  // It's judged as it would then stand. A refusal undoes this, so the earlier booking is kept.
+  tx.execute("delete from {access.bookings_for(crew)} where piece_id = {id}")
+  tx.insert(access.bookings_for(crew), wanted)
+  shown = row.required(tx.one<Listed>("select * from {listed()} where piece_id = {id}")).view(now)
+  if shown.status is :overdue {
+    fail error.bad_request("That booking would be overdue already.", code: "in_the_past")
+  }
+
+  shown
+}
+
+fn cancel_booking(crew: Crew, edit tx: Tx, id: Int) {
+  tx.must_change("delete from {access.bookings_for(crew)} where piece_id = {id}")
+}

@@ -2,8 +2,9 @@
 import error
 import json { Json }
 import sql { Row }
-import server/db { Tx }
+import server/db { Page, Tx }
 import server/http
+import server/owned
 import server/row
 import server/row_ids { Id }
 import server/verbs { Verbs }
@@ -15,6 +16,7 @@ import ./units { Minutes, StatedTime }
 pub fn add_routes(edit router: http.Router<Text>) {
   router.change("PUT /pieces/:id/booking", book_visit)
   router.change("DELETE /pieces/:id/booking", cancel_booking)
+  router.query("GET /bookings", list_bookings)
 }
 
 // A booking, with what it takes to show it.
@@ -120,4 +122,33 @@ fn book_visit(crew: Crew, edit tx: Tx, id: Int, new: NewBooking) -> BookingView 
 
 fn cancel_booking(crew: Crew, edit tx: Tx, id: Int) {
   tx.must_change("delete from {access.bookings_for(crew)} where piece_id = {id}")
+}
+
+data Filter is http.Query { status: Status? = none }
+
+fn list_bookings(
+  _: Crew,
+  edit tx: Tx,
+  filter: Filter,
+  paging: owned.Wanted<100>,
+) -> Page<BookingView> {
+  now = Clock.now()
+  var rows = listed()
+
+  // This is `Booking.status` again, so that the database can fill a page.
+  if filter.status is some(status) {
+    rows = rows.where("""
+      case
+        when {now} > leaves_at + interval '1 minute' * (outbound_minutes + workshop_minutes + return_minutes)
+          or ({now} > leaves_at + interval '1 minute' * (outbound_minutes + workshop_minutes)
+            and open_place_id = workshop_id)
+          then 'overdue'
+        when {now} < leaves_at then 'planned'
+        else 'under_way'
+      end = {status}
+      """)
+  }
+
+  page = tx.page<Listed>(rows, "piece_id", paging.page())
+  Page { items: page.items.map(each => each.view(now)), next: page.next }
 }

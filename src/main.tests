@@ -1278,6 +1278,41 @@ test "a booking's times are kept exactly, from the first that can be written to 
   })
 }
 
+// The pieces whose bookings are listed.
+fn Lab.booked(self, query: Str = "") -> List<Int> {
+  shown = @crew.get("/bookings?{query}")
+  List.filled_by(Size(shown.int_at("items.size")), i => shown.int_at("items.{i}.piece_id"))
+}
+
+test "bookings are listed by piece, a page at a time, and can be filtered by status" {
+  in_lab(lab => {
+    expect lab.booked().is_empty()
+    for label in ["a", "b", "c", "d", "e", "f"] { _ = lab.register(label) }
+    _ = lab.record(3, workshop, 1)
+    _ = lab.record(5, workshop, 1, 2)
+    _ = lab.record(5, road, 2)
+    for piece in [5, 3] {
+      _ = lab.book(piece, Visit { leaves_at: none, workshop_minutes: 0 })
+    }
+
+    _ = lab.book(4, Visit { leaves_at: none, workshop_minutes: 0, return_minutes: 0 })
+    _ = lab.book(2, Visit { leaves_at: none })
+    planned = lab.book(1)
+    move_clock(4h)
+
+    expect lab.booked() == [1, 2, 3, 4, 5]
+    expect lab.crew.get("/bookings").json_at("items.0") == planned.body
+    for (status, pieces) in [("planned", [1][..]), ("under_way", [2, 5]), ("overdue", [3, 4])] {
+      expect lab.booked("status={status}") == pieces
+      expect lab.crew.get("/bookings?status={status}").text_at("items.0.status") == status
+    }
+
+    next = lab.crew.get("/bookings?status=under_way&limit=1").text_at("next")
+    expect lab.booked("status=under_way&limit=1&after={next}") == [5]
+    expect lab.crew.get("/bookings?status=late").status() == 400
+  })
+}
+
 // ## The database's own rules
 
 // Sends a statement straight to the database, as another program might. Returns why it's refused.
@@ -1443,7 +1478,7 @@ fn set_up_team(name: Str) -> Customer {
   _ = lab.crew.get("/pieces/{rod}/visit?{by_road}")
   _ = lab.book(rod)
   _ = lab.book(spare)
-  for path in ["/places", "/parts"] {
+  for path in ["/places", "/parts", "/bookings"] {
     _ = lab.crew.get("{path}?after={lab.crew.get("{path}?limit=1").text_at("next")}")
   }
 

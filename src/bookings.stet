@@ -11,6 +11,7 @@ import server/verbs { Verbs }
 import ./access { Crew, Pieces }
 import ./booking { Booking, Status }
 import ./records
+import ./timeline { Stay }
 import ./units { Minutes, StatedTime }
 
 pub fn add_routes(edit router: http.Router<Text>) {
@@ -122,6 +123,25 @@ fn book_visit(crew: Crew, edit tx: Tx, id: Int, new: NewBooking) -> BookingView 
 
 fn cancel_booking(crew: Crew, edit tx: Tx, id: Int) {
   tx.must_change("delete from {access.bookings_for(crew)} where piece_id = {id}")
+}
+
+// A stay that has ended, or that was begun by the time of leaving, doesn't say that the piece is
+// back.
+pub fn end_if_home(crew: Crew, edit tx: Tx, recorded: Stay) {
+  if recorded.ends_at is not none { return }
+  tx.execute("""
+    delete from {access.bookings_for(crew)}
+    where piece_id = {recorded.piece_id} and home_id = {recorded.place_id}
+      and leaves_at < {recorded.starts_at}
+    """)
+}
+
+// Ends a cut piece's booking, if it has one, and gives each of its new pieces a copy.
+pub fn pass_on(crew: Crew, edit tx: Tx, parent_id: Int, new_ids: [Int]) {
+  rows = access.bookings_for(crew)
+  held = tx.one<Booking>("select * from {rows} where piece_id = {parent_id}") else return
+  tx.must_change("delete from {rows} where piece_id = {parent_id}")
+  _ = tx.insert_all(rows, new_ids.map(id => Booking { ..held, piece_id: id }))
 }
 
 data Filter is http.Query { status: Status? = none }

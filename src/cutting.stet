@@ -7,6 +7,7 @@ import server/row
 import server/verbs { Verbs }
 import ./access { Crew }
 import ./assignments { Handover }
+import ./bookings
 import ./cut { Cut, Portion }
 import ./pieces { PieceView }
 import ./records
@@ -41,6 +42,7 @@ fn cut_piece(crew: Crew, edit tx: Tx, id: Int, new: NewCut) -> Created<CutView> 
   )
   ids = save_cut(crew, edit tx, balanced, at)
   hand_over_stay(crew, edit tx, id, ids, at)
+  bookings.pass_on(crew, edit tx, id, ids)
   assignment = assignments.hand_over(crew, edit tx, id, ids)
 
   loaded = records.load_stock(edit tx, ids)

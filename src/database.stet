@@ -267,5 +267,10 @@ pub Migrations is db.Schema {
           booked_by bigint not null references account)
         """,
     ).block_rollback(),
+    db_rules.always(
+      "booked_piece_is_whole",
+      "booking",
+      "exists (select 1 from piece where piece.id = booking.piece_id and piece.cut_at is null)",
+    ),
   ]
 }

@@ -1313,6 +1313,44 @@ test "bookings are listed by piece, a page at a time, and can be filtered by sta
   })
 }
 
+test "a booking ends with an open stay at its home that starts after it leaves, and stays ended" {
+  in_lab(lab => {
+    (bar, rod) = (lab.register("bar"), lab.register("rod"))
+    for piece in [bar, rod] {
+      _ = lab.book(piece, Visit { leaves_at: february(20), workshop_minutes: 99_000 })
+    }
+
+    for (place, from) in [(cavern, 19), (cavern, 20), (workshop, 21)] {
+      _ = lab.strike(lab.record(bar, place, from).int_at("id"))
+    }
+
+    expect lab.record(bar, cavern, 21, 22).status() == 201
+    expect is_refused(lab.record(bar, cavern, 21), 409, "overlap")
+    expect lab.booked() == [bar, rod]
+
+    home = lab.record(bar, cavern, 22).int_at("id")
+    expect lab.booked() == [rod]
+    _ = lab.strike(home)
+    expect lab.booked() == [rod]
+  })
+}
+
+// The shares are open stays at home that start after the booking leaves, but no crew recorded them.
+test "a cut gives each new piece a copy of the booking, which is then changed or ended on its own" {
+  in_lab(lab => {
+    bar = lab.store("bar")
+    booked = lab.book(bar, Visit { leaves_at: february(20), workshop_minutes: 99_000 })
+    by_physicist = Lab { ..lab, crew: lab.physicist }
+    expect by_physicist.cut(bar, 21, [("a", 500.0), ("b", 300.0), ("c", 200.0)]).status() == 201
+    expect lab.booked() == [2, 3, 4] and lab.cancel(bar) == 404
+    copied = booked.body.replace(`"piece_id":1,"label":"bar"`, `"piece_id":2,"label":"a"`)
+
+    expect lab.book(3).status() == 200
+    expect lab.cut(4, 22, [], 200.0).status() == 201
+    expect lab.booked() == [2, 3] and lab.crew.get("/bookings").json_at("items.0") == copied
+  })
+}
+
 // ## The database's own rules
 
 // Sends a statement straight to the database, as another program might. Returns why it's refused.
@@ -1433,6 +1471,17 @@ test "the database itself keeps a part to one whole piece of its own, that's hea
     expect is_saved("insert into assignment values (2, 3, 1)")
     expect breaks(
       "assigned_piece_is_whole",
+      "update piece set cut_at = '2027-02-05Z', cut_by = 1, scrap_grams = 1000 where id = 3",
+    )
+  })
+}
+
+test "the database itself keeps a booking to a whole piece" {
+  after_a_cut(lab => {
+    _ = lab.book(3)
+    expect breaks("booked_piece_is_whole", "update booking set piece_id = 1")
+    expect breaks(
+      "booked_piece_is_whole",
       "update piece set cut_at = '2027-02-05Z', cut_by = 1, scrap_grams = 1000 where id = 3",
     )
   })

@@ -6,6 +6,7 @@ import server/http { Created }
 import server/row
 import server/verbs { Verbs }
 import ./access { Crew }
+import ./bookings
 import ./records
 import ./stock { Entry }
 import ./timeline { Kind, Stay }
@@ -43,11 +44,13 @@ fn record_stay(crew: Crew, edit tx: Tx, id: Int, new: NewStay) -> Created<Stay> 
     fail error.conflict("Stay {other} covers some of that time.", code: "overlap")
   }
 
-  Created(row.required(tx.execute_one<Stay>("""
+  recorded = row.required(tx.execute_one<Stay>("""
     insert into {access.stays_for(crew)} (piece_id, kind, place_id, starts_at, ends_at, recorded_by)
     values ({id}, {new.kind}, {new.place_id}, {starts_at}, {new.ends_at}, {access.account_id(crew)})
     returning *
-    """)))
+    """))
+  bookings.end_if_home(crew, edit tx, recorded)
+  Created(recorded)
 }
 
 fn check_order(starts_at: Moment, ends_at: Moment) {

@@ -19,7 +19,7 @@ pub fn of_piece(edit tx: Tx, piece_id: Int) -> Assignment? {
 
 // Fails with the reason if the piece doesn't fit the part.
 pub fn check_fit(edit tx: Tx, piece_id: Int, part: Part) -> Fit {
-  match fit.judge(records.load_stock(edit tx, [piece_id]), piece_id, part) {
+  match fit.judge(records.load_stock(edit tx, [piece_id], Clock.now()), piece_id, part) {
     :fits(found) => found
     :too_late => fail error.conflict("The piece began after installation day.", code: "too_late")
     :already_cut => fail error.conflict("That piece has been cut.", code: "already_cut")
@@ -71,7 +71,7 @@ fn cleanest_free(edit tx: Tx, part: Part) -> Fit {
     where cut_at is null
       and not exists (select 1 from {access.assignments()} where assignment.piece_id = piece.id)
     """)
-  fit.cleanest(records.load_stock(edit tx, free), free, part)
+  fit.cleanest(records.load_stock(edit tx, free, Clock.now()), free, part)
     else fail error.conflict("No free piece is both heavy and clean enough.", code: "no_stock")
 }
 
@@ -95,7 +95,7 @@ pub Handover is Json { writes_null = true }
 pub fn hand_over(crew: Crew, edit tx: Tx, parent_id: Int, new_ids: [Int]) -> Handover? {
   held = try of_piece(edit tx, parent_id)
   part = records.load_part(edit tx, held.part_id)
-  chosen = fit.cleanest(records.load_stock(edit tx, new_ids), new_ids, part)
+  chosen = fit.cleanest(records.load_stock(edit tx, new_ids, Clock.now()), new_ids, part)
 
   rows = access.assignments_after_cut(crew)
   tx.must_change("delete from {rows} where part_id = {part.id}")

@@ -2,6 +2,7 @@
 // what happened.
 import json { Json }
 import sql { Row }
+import ./physics { Activity, Physics }
 import ./units { Minutes, StatedTime }
 
 // The piece travels out, is worked on, travels back and remains at home. Travel with no place is a
@@ -50,4 +51,49 @@ pub fn Booking.status(self, open_place_id: Int?, now: Moment) -> Status {
 
   due = if open_place_id == @workshop_id { @leave_workshop_by() } else { @home_by() }
   if now > due { :overdue } else if now < @leaves_at { :planned } else { :under_way }
+}
+
+// What `start` becomes when each leg counts, at its own rate, for as much of it as lies between
+// `from` and `until`.
+pub spec fn Booking.followed(
+  self,
+  physics: Physics,
+  start: Activity,
+  from: Moment,
+  until: Moment,
+) -> Activity {
+  outbound = overlap(@leaves_at, @arrives_at(), from, until)
+  worked = overlap(@arrives_at(), @leave_workshop_by(), from, until)
+  back = overlap(@leave_workshop_by(), @home_by(), from, until)
+  at_home = overlap(@home_by(), until, from, until)
+  start
+    .exposed(physics.counted_rate(@travel_id), physics.half_life, outbound)
+    .exposed(physics.counted_rate(@workshop_id), physics.half_life, worked)
+    .exposed(physics.counted_rate(@travel_id), physics.half_life, back)
+    .exposed(physics.counted_rate(@home_id), physics.half_life, at_home)
+}
+
+spec fn overlap(starts: Moment, ends: Moment, from: Moment, until: Moment) -> Duration {
+  max(min(ends, until) - max(starts, from), 0s)
+}
+
+// Takes a piece that has `start` at `from` through what's then left of the booking, up to `until`.
+pub fn Booking.follow(
+  self,
+  physics: Physics,
+  start: Activity,
+  from: Moment,
+  until: Moment,
+) -> Activity {
+  require @leaves_at <= from <= until
+
+  claim identical(result, @followed(physics, start, from, until))
+
+  arrives = min(max(@arrives_at(), from), until)
+  departs = min(max(@leave_workshop_by(), from), until)
+  is_home = min(max(@home_by(), from), until)
+  arrived = physics.after(start, @travel_id, arrives - from)
+  worked = physics.after(arrived, @workshop_id, departs - arrives)
+  returned = physics.after(worked, @travel_id, is_home - departs)
+  physics.after(returned, @home_id, until - is_home)
 }

@@ -45,8 +45,8 @@ fn cut_piece(crew: Crew, edit tx: Tx, id: Int, new: NewCut) -> Created<CutView> 
   bookings.pass_on(crew, edit tx, id, ids)
   assignment = assignments.hand_over(crew, edit tx, id, ids)
 
-  loaded = records.load_stock(edit tx, ids)
   now = Clock.now()
+  loaded = records.load_stock(edit tx, ids, now)
   Created(CutView { pieces: ids.map(new_id => pieces.view(loaded, new_id, now)), assignment })
 }
 

@@ -4,7 +4,7 @@ import ./examples {
 import ./timeline { Stay }
 
 fn alone(piece: Piece, stays: [Stay]) -> Stock {
-  var loaded = Stock(example_physics(half_life: 10))
+  var loaded = Stock(example_physics(half_life: 10), day(0))
   loaded.add(piece, stays)
   loaded
 }
@@ -71,7 +71,7 @@ test "a projection is the highest of the day's levels, whatever the stays and th
   level: u8,
   legs: List<Leg>,
 ) {
-  var loaded = Stock(example_physics(each(0.5, 10, 1925.28)))
+  var loaded = Stock(example_physics(each(0.5, 10, 1925.28)), day(0))
   id = follow(edit loaded, StatedLevel(Level.units(Int(level) * 100_000)), legs)
   for on_day in 0..3 {
     if loaded.life(id).piece.exists_from > day(on_day + 1) { continue }
@@ -98,7 +98,7 @@ test "a piece has to be whole and heavy enough, and to begin before the day ends
 }
 
 test "the cleanest is the cleanest on the day, then the lightest, then the first" {
-  var loaded = Stock(example_physics(half_life: 10))
+  var loaded = Stock(example_physics(half_life: 10), day(0))
   loaded.add(example_piece(1, level: 0), [example_stay(workshop, 0, none)])
   loaded.add(example_piece(2, level: 2, grams: 900), [example_stay(cavern, 0, none)])
   for id in [3, 4] {

@@ -1195,7 +1195,13 @@ fn with_assigned_bar(scene: fn(Lab, Int)) {
   })
 }
 
-test "a crew books a visit, and cancels it once" {
+// The plate's status and its projected level.
+fn Lab.plate(self) -> Text {
+  shown = @crew.get("/parts/1")
+  "{shown.text_at("status")} at {shown.json_at("projected_level")}"
+}
+
+test "a crew books a visit, which counts from now on until it's cancelled" {
   with_assigned_bar((lab, bar) => {
     booked = lab.book(bar)
     expect booked.status() == 200
@@ -1204,7 +1210,12 @@ test "a crew books a visit, and cancels it once" {
         + `"leaves_at":"2027-03-02T06:00:00.000Z","outbound_minutes":180,"workshop_minutes":2880,`
         + `"return_minutes":180,"booked_by":3,"leave_workshop_by":"2027-03-04T09:00:00.000Z",`
         + `"home_by":"2027-03-04T12:00:00.000Z","status":"planned"}`
-    expect lab.cancel(bar) == 204
+    expect lab.plate() == "on_track at 1.015989"
+    expect lab.crew.get("/pieces/{bar}").json_at("level") == "0.489492"
+    expect lab.level(bar, "{march("03T00:00")}") == "0.720353"
+    expect lab.outline(bar) == ["1@01 storage"]
+
+    expect lab.cancel(bar) == 204 and lab.plate() == "on_track at 0.436226"
     expect lab.cancel(bar) == 404 and lab.cancel(99) == 404
   })
 }
@@ -1348,6 +1359,74 @@ test "a cut gives each new piece a copy of the booking, which is then changed or
     expect lab.book(3).status() == 200
     expect lab.cut(4, 22, [], 200.0).status() == 201
     expect lab.booked() == [2, 3] and lab.crew.get("/bookings").json_at("items.0") == copied
+  })
+}
+
+fn Lab.end_exactly(self, stay: Int, at: Moment) {
+  expect @crew.post("/stays/{stay}/end", json.object().put("at", at).finish()).status() == 200
+}
+
+fn Lab.booking_status(self) -> Text { @crew.get("/bookings").text_at("items.0.status") }
+
+test "a booking fills no gap, and gives no credit once the piece should be home" {
+  with_assigned_bar((lab, bar) => {
+    _ = lab.book(bar)
+    set_clock(march("02T06:00"))
+    lab.end_exactly(1, march("02T06:00"))
+
+    // In a gap, the last digit changes four times a second, and the request takes a moment.
+    set_clock(march("03T06:00") - 100ms)
+    expect lab.plate() == "on_track at 1.289091"
+    set_clock(march("03T06:00"))
+    expect lab.outline(bar) == ["1@01 storage", "1@02 gap"]
+    expect lab.level(bar, "{march("03T06:00")}") == "1.088987"
+
+    set_clock(march("04T12:01"))
+    expect lab.booking_status() == "overdue" and lab.plate() == "at_risk at 181.655219"
+  })
+}
+
+// The bar goes up as it was booked to, and five hours into its machining it's cut. The plate gets
+// piece 2, and piece 3's booking is cancelled.
+fn after_a_cut_in_the_workshop(scene: fn(Lab, Int)) {
+  with_assigned_bar((lab, bar) => {
+    _ = lab.book(bar)
+    set_clock(march("02T14:00"))
+    lab.end_exactly(1, march("02T06:00"))
+    lab.record_exactly(bar, road, march("02T06:00"), march("02T09:00"))
+    lab.record_exactly(bar, workshop, march("02T09:00"), none)
+    expect lab.booking_status() == "under_way" and lab.plate() == "on_track at 1.015989"
+
+    made = lab.cut_at(bar, "{march("02T14:00")}", [("A", 1800.0), ("B", 3100.0)], 100.0)
+    expect made.int_at("assignment.piece_id") == 2 and lab.plate() == "on_track at 1.015989"
+    expect lab.booked() == [2, 3]
+    expect lab.cancel(3) == 204 and lab.booked() == [2]
+    scene(lab, 2)
+  })
+}
+
+test "a piece that's late leaving the workshop puts its part at risk, until it's booked again" {
+  after_a_cut_in_the_workshop((lab, blank) => {
+    set_clock(march("04T08:59"))
+    expect lab.booking_status() == "under_way"
+    set_clock(march("04T09:01"))
+    expect lab.booking_status() == "overdue" and lab.booked("status=overdue") == [blank]
+    expect lab.plate() == "at_risk at 75.983042"
+
+    longer = lab.book(blank, Visit { workshop_minutes: 4320 })
+    expect longer.status() == 200 and longer.text_at("status") == "under_way"
+    expect lab.plate() == "on_track at 1.239119"
+  })
+}
+
+test "a piece that's home early is projected from its record" {
+  after_a_cut_in_the_workshop((lab, blank) => {
+    set_clock(march("03T12:00"))
+    lab.end_exactly(lab.share_id(blank), march("03T09:00"))
+    lab.record_exactly(blank, road, march("03T09:00"), march("03T12:00"))
+    expect lab.booked() == [blank]
+    _ = lab.put_in_cavern(blank, "{march("03T12:00")}")
+    expect lab.booked().is_empty() and lab.plate() == "on_track at 0.792939"
   })
 }
 

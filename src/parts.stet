@@ -47,7 +47,7 @@ fn views(edit tx: Tx, shown: [Part]) -> List<PartView> {
   found = assignments.of_parts(edit tx, shown.map(part => part.id))
   if found.is_empty() { return shown.map(part => unassigned_view(part)) }
 
-  loaded = records.load_stock(edit tx, found.map(assignment => assignment.piece_id))
+  loaded = records.load_stock(edit tx, found.map(assignment => assignment.piece_id), Clock.now())
   shown.map(part => {
     assignment =
       found.first_where(each => each.part_id == part.id) else return unassigned_view(part)

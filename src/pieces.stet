@@ -66,7 +66,8 @@ fn register_piece(physicist: Physicist, edit tx: Tx, new: NewPiece) -> Created<P
     values ({new.label}, {new.grams}, {exists_from}, {new.initial_level}, {by})
     returning id
     """))
-  Created(view(records.load_stock(edit tx, [id]), id, Clock.now()))
+  now = Clock.now()
+  Created(view(records.load_stock(edit tx, [id], now), id, now))
 }
 
 pub fn check_labels_are_free(edit tx: Tx, labels: [Text]) {
@@ -83,7 +84,8 @@ data Filter is http.Query { label: Text? = none, is_cut: Bool? = none }
 
 fn show_piece(_: Crew, edit tx: Tx, id: Int, when: When) -> PieceView {
   _ = records.load_piece(edit tx, id)
-  view(records.load_stock(edit tx, [id]), id, when.at else Clock.now())
+  now = Clock.now()
+  view(records.load_stock(edit tx, [id], now), id, when.at else now)
 }
 
 fn list_pieces(
@@ -101,7 +103,8 @@ fn list_pieces(
   // There may be no physics yet.
   if page.items.is_empty() { return Page { items: [], next: none } }
 
-  loaded = records.load_stock(edit tx, page.items.map(piece => piece.id))
-  at = when.at else Clock.now()
+  now = Clock.now()
+  loaded = records.load_stock(edit tx, page.items.map(piece => piece.id), now)
+  at = when.at else now
   Page { items: page.items.map(piece => view(loaded, piece.id, at)), next: page.next }
 }

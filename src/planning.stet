@@ -56,9 +56,10 @@ fn plan_visit(_: Crew, edit tx: Tx, id: Int, plan: Plan) -> Allowance {
     if stated is some(place_id) { records.check_place_is_listed(edit tx, place_id) }
   }
 
-  loaded = records.load_stock(edit tx, [id])
+  asked_at = Clock.now()
+  loaded = records.load_stock(edit tx, [id], asked_at)
   life = loaded.life(id)
-  now = life.present(Clock.now())
+  now = life.present(asked_at)
   leaves_at = plan.leaves_at else now
   if leaves_at < now {
     fail error.bad_request("That time has passed.", code: "in_the_past")

@@ -3,6 +3,7 @@ import error
 import sql { Row }
 import server/db { Tx }
 import ./access
+import ./booking { Booking }
 import ./fit { Part }
 import ./physics { Physics }
 import ./stock { Piece, Stock }
@@ -31,10 +32,10 @@ pub fn load_part(edit tx: Tx, id: Int) -> Part {
   tx.find<Part>(access.parts(), id) else fail error.not_found("There's no such part.")
 }
 
-// Loads these pieces and their ancestors. A parent's id is lower than its pieces', so it comes
-// first.
-pub fn load_stock(edit tx: Tx, ids: [Int]) -> Stock {
-  var loaded = Stock(load_physics(edit tx))
+// Loads these pieces and their ancestors, to be projected from `now`. A parent's id is lower than
+// its pieces', so it comes first.
+pub fn load_stock(edit tx: Tx, ids: [Int], now: Moment) -> Stock {
+  var loaded = Stock(load_physics(edit tx), now)
 
   // As a join, Postgres would scan the whole table for each generation.
   all_ids = tx.all<Int>("""
@@ -48,7 +49,12 @@ pub fn load_stock(edit tx: Tx, ids: [Int]) -> Stock {
   pieces = tx.all<Piece>("select * from {access.pieces()} where id = any({all_ids}) order by id")
   var stays = tx.all<Stay>("select * from {access.stays()} where piece_id = any({all_ids})")
     .group_by(stay => stay.piece_id)
-  for piece in pieces { loaded.add(piece, stays.swap_remove(piece.id) else []) }
+  booked = tx.all<Booking>("select * from {access.bookings()} where piece_id = any({ids})")
+  var bookings = Map.of(booked, booking => (booking.piece_id, booking))
+  for piece in pieces {
+    loaded.add(piece, stays.swap_remove(piece.id) else [], bookings.swap_remove(piece.id))
+  }
+
   loaded
 }
 

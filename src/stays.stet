@@ -102,6 +102,6 @@ data History is Json { entries: List<Entry> }
 
 fn show_history(_: Crew, edit tx: Tx, id: Int) -> History {
   _ = records.load_piece(edit tx, id)
-  loaded = records.load_stock(edit tx, [id])
-  History { entries: loaded.history(id, Clock.now()) }
+  now = Clock.now()
+  History { entries: records.load_stock(edit tx, [id], now).history(id, now) }
 }

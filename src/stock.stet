@@ -1,6 +1,7 @@
 // Pieces of copper, with all that's needed to work out their levels.
 import json { Json }
 import sql { Row }
+import ./booking { Booking }
 import ./physics { Activity, Physics }
 import ./timeline { Span, Stay }
 import ./units { Grams, Level, Rate, StatedLevel, Weight }
@@ -20,13 +21,16 @@ pub data Piece is Row {
 }
 
 // A piece, its stays and its activity when they began. Its timeline is gone through once, which
-// leaves a mark for each span.
+// leaves a mark for each span. Its future is as it looks at `now`.
 pub type Life {
   pub readonly piece: Piece,
   pub readonly stays: List<Stay>,
+  pub readonly booking: Booking?,
+  now: Moment,
   physics: Frozen<Physics>,
   start: Activity,
   marks: List<Mark>,
+  outlook: Outlook?,
 }
   claim @marks.size == @timeline().size
   claim every i, mark in @marks {
@@ -34,13 +38,32 @@ pub type Life {
       and mark.rate == @physics.counted_rate(@timeline()[i].stay?.place_id)
       and identical(mark.activity, lived_through(@physics, @start, @timeline()[..i]))
   }
+  claim @outlook == outlook_of(@booking, @stays, max(@now, @piece.exists_from), @now)
 
 // When a span begins, its rate, and the piece's activity then.
 data Mark { from: Moment, rate: Rate, activity: Activity }
 
+// A booking that counts, and the moment at which it takes over from the record.
+data Outlook { booking: Booking, from: Moment }
+
+fn outlook_of(booking: Booking?, stays: [Stay], present: Moment, now: Moment) -> Outlook? {
+  claim if booking is some(booked)
+      and booked.status(timeline.open_place_id(stays), now) is not :overdue {
+    result is some(outlook)
+      and outlook.booking == booked
+      and outlook.from == max(present, booked.leaves_at)
+  } else {
+    result is none
+  }
+
+  booked = try booking
+  if booked.status(timeline.open_place_id(stays), now) is :overdue { return none }
+  Outlook { booking: booked, from: max(present, booked.leaves_at) }
+}
+
 const end_of_time = Moment.checked_from_micros(1 << 59) else panic("that is the last Moment")
 
-// For a time to come, the piece remains on its open stay, or else in a gap.
+// By the record alone, the piece remains on its open stay for ever, or else in a gap.
 fn Life.timeline(self) -> List<Span> { timeline.spans(@stays, @piece.exists_from, end_of_time) }
 
 // What `start` becomes when each span in turn counts for its whole length, at its rate.
@@ -53,10 +76,13 @@ pub spec fn lived_through(physics: Physics, start: Activity, spans: [Span]) -> A
 fn Life.new(
   take piece: Piece,
   take stays: List<Stay>,
+  booking: Booking?,
+  now: Moment,
   take physics: Frozen<Physics>,
   start: Activity,
 ) -> Life {
   claim result.piece == piece and result.stays == stays
+  claim result.booking == booking and result.now == now
   claim identical(result.physics, physics) and identical(result.start, start)
 
   var marks = List<Mark>(), activity = start
@@ -69,12 +95,13 @@ fn Life.new(
     activity = physics.after(activity, span.place_id(), span.until - span.from)
   }
 
-  Life { piece, stays, physics, start, marks }
+  outlook = outlook_of(booking, stays, max(now, piece.exists_from), now)
+  Life { piece, stays, booking, now, physics, start, marks, outlook }
 }
 
 // It's asked once for each piece of a cut, and for each of a day's stays, so it mustn't go through
 // the history.
-pub fn Life.activity_at(self, at: Moment) -> Activity {
+fn Life.recorded_activity_at(self, at: Moment) -> Activity {
   require at >= @piece.exists_from
 
   // The spans that are over count for their whole length, and the one that it's in counts so far.
@@ -101,11 +128,49 @@ pub fn Life.activity_at(self, at: Moment) -> Activity {
   mark.activity.exposed(mark.rate, @physics.half_life, at - mark.from)
 }
 
+// Goes by the record up to now, and from then on by the booking too, unless that's overdue.
+pub fn Life.activity_at(self, at: Moment) -> Activity {
+  require at >= @piece.exists_from
+
+  claim if @outlook is some(outlook) and at > outlook.from {
+    identical(
+      result,
+      outlook.booking.followed(@physics, @recorded_activity_at(outlook.from), outlook.from, at),
+    )
+  } else {
+    identical(result, @recorded_activity_at(at))
+  }
+
+  // A booking can't clean up the past, nor go on covering for a piece that's late.
+  claim if at <= @now { identical(result, @recorded_activity_at(at)) }
+  claim if @booking is not some(booked)
+      or booked.home_by() < @now
+      or (booked.leave_workshop_by() < @now
+        and timeline.open_place_id(@stays) == some(booked.workshop_id)) {
+    identical(result, @recorded_activity_at(at))
+  }
+
+  if @outlook is some(outlook) and at > outlook.from {
+    return outlook.booking.follow(@physics, @recorded_activity_at(outlook.from), outlook.from, at)
+  }
+
+  @recorded_activity_at(at)
+}
+
 // Whether the rate can change at this moment. In between two such, a level only rises or only
 // falls.
 pub spec fn Life.turns_at(self, at: Moment) -> Bool {
   at == @piece.exists_from
-    or any stay in @stays { stay.starts_at == at or stay.ends_at == some(at) }
+    or (any stay in @stays { stay.starts_at == at or stay.ends_at == some(at) })
+    or @booking_turns_at(at)
+}
+
+spec fn Life.booking_turns_at(self, at: Moment) -> Bool {
+  @outlook is some(outlook)
+    and (at == outlook.from
+      or at == outlook.booking.arrives_at()
+      or at == outlook.booking.leave_workshop_by()
+      or at == outlook.booking.home_by())
 }
 
 // Returns `from`, and each later moment at which the rate can change, if they're before `until`.
@@ -117,8 +182,19 @@ fn Life.turning_points(self, from: Moment, until: Moment) -> List<Moment> {
       and if stay.ends_at is some(end) and from <= end < until { result.has(end) }
   }
 
+  claim every at: Moment {
+    if from <= at < until and @booking_turns_at(at) { result.has(at) }
+  }
+
   var found = List<Moment>()
   if from < until { found.push(from) }
+  if @outlook is some(outlook) {
+    booked = outlook.booking
+    for at in [outlook.from, booked.arrives_at(), booked.leave_workshop_by(), booked.home_by()] {
+      if from <= at < until { found.push(at) }
+    }
+  }
+
   for stay in @stays {
     if from <= stay.starts_at < until { found.push(stay.starts_at) }
     if stay.ends_at is some(end) and from <= end < until { found.push(end) }
@@ -132,49 +208,54 @@ pub fn Life.present(self, now: Moment) -> Moment { max(now, @piece.exists_from) 
 
 // The pieces that one request is about and all of their ancestors, by id. A piece's start is worked
 // out from its parent each time that it's loaded, so a correction reaches every descendant.
-pub type Stock { pub readonly physics: Frozen<Physics>, lives: Map<Int, Life> }
-  claim every id, life in @lives { life.piece.id == id and identical(life.physics, @physics) }
+pub type Stock { pub readonly physics: Frozen<Physics>, now: Moment, lives: Map<Int, Life> }
+  claim every id, life in @lives {
+    life.piece.id == id and life.now == @now and identical(life.physics, @physics)
+  }
   // A registered piece starts at the level that was stated for it.
   claim every _, life in @lives {
     if life.piece.parent_id is none {
       life.piece.initial_level is some(stated) and identical(life.start, Activity.of(stated))
     }
   }
-  // A cut piece starts exactly as active as its parent was at the cut.
+  // A cut piece starts exactly as active as its parent's record has it at the cut.
   claim every _, life in @lives {
     if life.piece.parent_id is some(parent_id) {
       parent_id < life.piece.id
         and @lives.get(parent_id) is some(parent)
         and life.piece.exists_from >= parent.piece.exists_from
-        and identical(life.start, parent.activity_at(life.piece.exists_from))
+        and identical(life.start, parent.recorded_activity_at(life.piece.exists_from))
     }
   }
 
-pub fn Stock.new(take physics: Physics) -> Stock {
-  claim identical(result.physics.value, physics)
+pub fn Stock.new(take physics: Physics, now: Moment) -> Stock {
+  claim identical(result.physics.value, physics) and result.now == now
 
-  Stock { physics: Frozen.of(physics), lives: Map() }
+  Stock { physics: Frozen.of(physics), now, lives: Map() }
 }
 
 // A parent has to be added before its pieces, and to have a lower id.
-pub fn Stock.add(edit self, take piece: Piece, take stays: List<Stay>) {
+pub fn Stock.add(edit self, take piece: Piece, take stays: List<Stay>, booking: Booking? = none) {
   require not @lives.has(piece.id)
   require piece.parent_id is not some(parent_id) or parent_id < piece.id
 
-  claim @lives.get(piece.id) is some(life) and life.piece == piece and life.stays == stays
-  claim identical(@physics, old @physics)
+  claim @lives.get(piece.id) is some(life)
+    and life.piece == piece
+    and life.stays == stays
+    and life.booking == booking
+  claim identical(@physics, old @physics) and @now == old @now
   claim every other: Int {
     if other != piece.id { identical(@lives.get(other), (old @lives).get(other)) }
   }
 
   id = piece.id
   start = if piece.parent_id is some(parent_id) {
-    @life(parent_id).activity_at(piece.exists_from)
+    @life(parent_id).recorded_activity_at(piece.exists_from)
   } else {
     Activity.of(piece.initial_level else panic("a piece with no parent has an initial level"))
   }
 
-  @lives[id] = Life(piece, stays, @physics, start)
+  @lives[id] = Life(piece, stays, booking, @now, @physics, start)
 }
 
 pub fn Stock.life(self, id: Int) -> read Life {

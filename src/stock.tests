@@ -1,7 +1,10 @@
-import ./examples { cavern, day, example_physics, example_piece, example_stay, flight, workshop }
+import ./examples {
+  cavern, day, example_booking, example_physics, example_piece, example_stay, flight, road,
+  workshop,
+}
 
 fn stock_of(take stays: List<Stay>) -> Stock {
-  var stock = Stock(example_physics(half_life: 10))
+  var stock = Stock(example_physics(half_life: 10), day(0))
   stock.add(example_piece(1, from: 10, level: 8), stays)
   stock
 }
@@ -28,7 +31,7 @@ test "a gap costs what a flight would, in the past and in the future" {
 
 // Piece 1 is cut on day 15 to make 2, and that on day 25 to make 3.
 fn three_generations() -> Stock {
-  var stock = Stock(example_physics(half_life: 10))
+  var stock = Stock(example_physics(half_life: 10), day(0))
   bar = Piece { ..example_piece(1, from: 10, level: 8), cut_at: day(15) }
   rod = Piece { ..example_piece(2, from: 15), initial_level: none, parent_id: 1, cut_at: day(25) }
   pin = Piece { ..example_piece(3, from: 25), initial_level: none, parent_id: 2 }
@@ -82,6 +85,72 @@ test "losing the record of a stay never makes a piece look cleaner" (
   whole = stock_of(stays).level_at(1, day(10 + days)) else panic("it exists")
   _ = stays.remove(lost % stays.size)
   expect stock_of(stays).level_at(1, day(10 + days)) is some(level) and level >= whole
+}
+
+// The booking leaves on day 20, is in the workshop from day 21 to 23, and is home on day 24.
+fn booked(take stays: List<Stay>, now: Moment, booking: Booking = example_booking(20)) -> Stock {
+  var stock = Stock(example_physics(half_life: 10), now)
+  stock.add(example_piece(1, from: 10, level: 8), stays, booking)
+  stock
+}
+
+test "a booked piece remains where it is until it leaves, and then follows what's left by the clock" {
+  now = each(12..=24)
+  legs = [(road, 20, 21), (workshop, 21, 23), (road, 23, 24), (cavern, 24, 99)]
+  as_expected = [example_stay(flight, 10, max(now, 20))] + legs
+    .filter(leg => leg.2 > now)
+    .map(((place, from, until)) => example_stay(place, max(from, now), until))
+  stock = booked([example_stay(flight, 10, none)], day(now))
+  for n in 10..30 {
+    expect stock.level_at(1, day(n) + 5h) == stock_of(as_expected).level_at(1, day(n) + 5h)
+  }
+
+  expect stock.history(1, day(now)).size == 1
+}
+
+test "an overdue booking gives no credit" {
+  (place, due) = each((workshop, day(23)), (road, day(24)))
+  stays = [example_stay(place, 10, none)]
+  unbooked = stock_of(stays).level_at(1, day(40))
+  expect booked(stays, due).level_at(1, day(40)) != unbooked
+  expect booked(stays, due + 1us).level_at(1, day(40)) == unbooked
+}
+
+test "a peak at any turn of a booking counts" {
+  usual = example_booking(20)
+  (place, booking, peak) = each(
+    (flight, usual, 20),
+    (cavern, Booking { ..usual, travel_id: none, return_minutes: 0 }, 21),
+    (cavern, Booking { ..usual, workshop_id: flight }, 23),
+    (cavern, Booking { ..usual, travel_id: none }, 24),
+  )
+  stock = booked([example_stay(place, 10, none)], day(12), booking)
+  expect stock.peak_level(1, day(15), day(30)) == stock.level_at(1, day(peak))
+}
+
+test "a cut during a booked visit leaves the new piece projected just as its parent was" (
+  place: PlaceId?,
+  hours_to_now: u8,
+  hours_ago: u8,
+) {
+  now = day(20) + 1h * (hours_to_now % 120)
+  at = now - 1h * (hours_ago % 120)
+  stays = [place].filter_map(id => id).map(id => example_stay(id, 10, none))
+
+  var stock = Stock(example_physics(half_life: 10), now)
+  stock.add(Piece { ..example_piece(1, from: 10, level: 8), cut_at: at }, stays.map(stay => Stay {
+    ..stay,
+    ends_at: at,
+  }))
+
+  stock.add(
+    Piece { ..example_piece(2), initial_level: none, parent_id: 1, exists_from: at },
+    stays.map(stay => Stay { ..stay, starts_at: at }),
+    example_booking(20, piece_id: 2),
+  )
+  for n in 10..30 {
+    expect stock.level_at(2, day(n)) == booked(stays, now).level_at(1, day(n))
+  }
 }
 
 // Going through the history for each level would take billions of steps, and run out of time.

@@ -62,7 +62,7 @@ fn would_fit(physics: Physics, planned: Visit, level: StatedLevel, minutes: Int)
     stays.push(Stay { ..example_stay(id, 0, none), starts_at: at })
   }
 
-  var loaded = Stock(physics)
+  var loaded = Stock(physics, day(0))
   loaded.add(example_piece(1, level: level), stays)
   fit.judge(loaded, 1, planned.part) is :fits(_)
 }

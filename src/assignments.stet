@@ -18,12 +18,13 @@ pub fn of_piece(edit tx: Tx, piece_id: Int) -> Assignment? {
 }
 
 // Fails with the reason if the piece doesn't fit the part.
-pub fn check_fit(edit tx: Tx, piece_id: Int, part: Part) -> Fit {
-  match fit.judge(records.load_stock(edit tx, [piece_id], Clock.now()), piece_id, part) {
+pub fn check_fit(edit tx: Tx, piece_id: Int, part: Part, now: Moment) -> Fit {
+  match fit.judge(records.load_stock(edit tx, [piece_id], now), piece_id, part) {
     :fits(found) => found
     :too_late => fail error.conflict("The piece began after installation day.", code: "too_late")
     :already_cut => fail error.conflict("That piece has been cut.", code: "already_cut")
     :too_light => fail too_light()
+    :away => fail error.conflict("The piece wouldn't be home for installation day.", code: "away")
     :over_limit => fail error.conflict("The piece would miss the limit.", code: "over_limit")
   }
 }
@@ -60,7 +61,7 @@ fn named(edit tx: Tx, piece_id: Int, part: Part) -> Fit {
     fail error.conflict("That piece is assigned to part {other.part_id}.", code: "piece_assigned")
   }
 
-  check_fit(edit tx, piece_id, part)
+  check_fit(edit tx, piece_id, part, Clock.now())
 }
 
 fn cleanest_free(edit tx: Tx, part: Part) -> Fit {

@@ -9,6 +9,7 @@ import server/row
 import server/row_ids { Id }
 import server/verbs { Verbs }
 import ./access { Crew, Pieces }
+import ./assignments
 import ./booking { Booking, Status }
 import ./records
 import ./timeline { Stay }
@@ -116,6 +117,11 @@ fn book_visit(crew: Crew, edit tx: Tx, id: Int, new: NewBooking) -> BookingView 
   shown = row.required(tx.one<Listed>("select * from {listed()} where piece_id = {id}")).view(now)
   if shown.status is :overdue {
     fail error.bad_request("That booking would be overdue already.", code: "in_the_past")
+  }
+
+  if shown.part_id is some(part_id) {
+    part = records.load_part(edit tx, part_id)
+    _ = assignments.check_fit(edit tx, id, part, now)
   }
 
   shown

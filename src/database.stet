@@ -272,5 +272,17 @@ pub Migrations is db.Schema {
       "booking",
       "exists (select 1 from piece where piece.id = booking.piece_id and piece.cut_at is null)",
     ),
+    db_rules.always(
+      "assigned_piece_is_home_in_time",
+      "assignment",
+      """
+        not exists (
+          select 1 from booking, part
+          where booking.piece_id = assignment.piece_id and part.id = assignment.part_id
+            and booking.leaves_at + interval '1 minute'
+                * (booking.outbound_minutes + booking.workshop_minutes + booking.return_minutes)
+              > timezone('UTC', part.installs_on::timestamp))
+        """,
+    ),
   ]
 }

@@ -44,16 +44,18 @@ pub type Fit { pub readonly part: Part, pub readonly piece: Piece, pub readonly 
   // Copper that came later has no level that day, and can't be what was installed.
   claim @piece.exists_from < @part.installs_on.start_of_day() + 24h
 
-pub type Verdict = fits(Fit) | too_late | already_cut | too_light | over_limit
+pub type Verdict = fits(Fit) | too_late | already_cut | too_light | away | over_limit
 
 pub fn judge(stock: Stock, id: Int, part: Part) -> Verdict {
   spec judged = stock.life(id).piece
 
-  // It goes by the piece's record alone, so it doesn't matter when that was made.
+  // It goes by the piece's record and booking, so it doesn't matter when the record was made.
   claim (result is :fits(_))
     == (judged.exists_from < part.installs_on.start_of_day() + 24h
       and judged.cut_at is none
       and judged.grams >= part.grams
+      and (stock.life(id).booking is not some(booked)
+        or booked.home_by() <= part.installs_on.start_of_day())
       and projected_level(stock, id, part) <= part.level_limit)
   claim if result is :fits(fit) {
     fit.part == part and fit.piece == judged and fit.level == projected_level(stock, id, part)
@@ -63,6 +65,10 @@ pub fn judge(stock: Stock, id: Int, part: Part) -> Verdict {
   if piece.exists_from >= part.day_ends() { return :too_late }
   if piece.cut_at is not none { return :already_cut }
   if piece.grams < part.grams { return :too_light }
+  if stock.life(id).booking is some(booked) and booked.home_by() > part.day_starts() {
+    return :away
+  }
+
   level = projected_level(stock, id, part)
   if level > part.level_limit { return :over_limit }
   :fits(Fit { part, piece, level })

@@ -1,5 +1,7 @@
+import ./booking { Booking }
 import ./examples {
-  cavern, day, example_part, example_physics, example_piece, example_stay, flight, workshop,
+  cavern, day, example_booking, example_part, example_physics, example_piece, example_stay, flight,
+  workshop,
 }
 import ./timeline { Stay }
 
@@ -95,6 +97,21 @@ test "a piece has to be whole and heavy enough, and to begin before the day ends
 
   gone = alone(Piece { ..example_piece(1), cut_at: day(1) }, stored)
   expect verdict(gone, example_part(5, 1)) is :already_cut
+}
+
+test "a booked piece has to be home as the day begins, even if its booking is overdue" {
+  var loaded = Stock(example_physics(), day(each(0, 3, 9)))
+  stored = [example_stay(cavern, 0, none)]
+  loaded.add(example_piece(1, level: 1), stored, example_booking(1))
+  loaded.add(example_piece(2, level: 1), stored, Booking {
+    ..example_booking(1),
+    leaves_at: day(1) + 1us,
+  })
+
+  expect judge(loaded, 1, example_part(5, 9)) is :fits(_)
+  expect judge(loaded, 2, example_part(5, 9)) is :away
+  expect judge(loaded, 2, example_part(5, 0)) is :away
+  expect judge(loaded, 2, example_part(5, 9, grams: 1001)) is :too_light
 }
 
 test "the cleanest is the cleanest on the day, then the lightest, then the first" {

@@ -1165,6 +1165,9 @@ data Visit is json.Json {
   return_minutes: Int = 180,
 }
 
+// The same places and travel, for an allowance.
+const as_booked: Str = "workshop_id=2&travel_id=3&outbound_minutes=180&return_minutes=180"
+
 fn Lab.book(self, piece: Int, visit: Visit = Visit {}) -> Reply {
   @crew.put("/pieces/{piece}/booking", json.encode(visit))
 }
@@ -1430,6 +1433,54 @@ test "a piece that's home early is projected from its record" {
   })
 }
 
+test "a booking may take an assigned piece up to its limit, and no further" {
+  with_assigned_bar((lab, bar) => {
+    path = "/pieces/{bar}/visit?{as_booked}&leaves_at={march("02T06:00")}"
+    expect lab.crew.get(path).int_at("longest_minutes") == 9226
+    booked = lab.book(bar, Visit { workshop_minutes: 9226 })
+    expect booked.status() == 200 and lab.plate() == "on_track at 1.999916"
+
+    expect is_refused(lab.book(bar, Visit { workshop_minutes: 9227 }), 409, "over_limit")
+    expect lab.crew.get("/bookings").json_at("items.0") == booked.body
+  })
+}
+
+test "an assigned piece has to be booked home by the time that installation day begins" {
+  with_assigned_bar((lab, bar) => {
+    last = Visit { leaves_at: "2028-01-14T18:00:00Z", workshop_minutes: 0 }
+    expect is_refused(lab.book(bar, Visit { ..last, workshop_minutes: 1 }), 409, "away")
+    expect lab.book(bar, last).status() == 200 and lab.plate() == "on_track at 0.586219"
+    expect is_refused(lab.book(bar, Visit { leaves_at: february(1) }), 400, "in_the_past")
+  })
+}
+
+// It would be overdue a moment later, and so be projected to remain in the workshop.
+test "a piece in the workshop can be booked to come straight home" {
+  after_a_cut_in_the_workshop((lab, blank) => {
+    straight_home = Visit { leaves_at: none, outbound_minutes: 0, workshop_minutes: 0 }
+    expect lab.book(blank, straight_home).text_at("status") == "under_way"
+  })
+}
+
+test "a booking counts in choosing, naming and changing a part" {
+  with_assigned_bar((lab, _) => {
+    rod = lab.store_in_january("rod", 2000, 0.0)
+    block = lab.store_in_january("block", 2000, 0.5)
+    expect lab.book(rod).json_at("part_id") == "null"
+    given = lab.assign(lab.add_plate())
+    expect given.int_at("piece_id") == block and given.json_at("projected_level") == "0.436226"
+
+    ring = lab.add_part(2.0, 1800, "2027-03-04")
+    expect is_refused(lab.assign(ring, rod), 409, "away")
+    expect is_refused(lab.assign(ring), 409, "no_stock")
+    expect lab.physicist.put("/parts/{ring}", new_part(2.0, 1800, "2027-03-05")).status() == 200
+    named = lab.assign(ring, rod)
+    expect named.status() == 201 and named.json_at("projected_level") == "0.649620"
+    changed_back = lab.physicist.put("/parts/{ring}", new_part(2.0, 1800, "2027-03-04"))
+    expect is_refused(changed_back, 409, "away")
+  })
+}
+
 // ## The database's own rules
 
 // Sends a statement straight to the database, as another program might. Returns why it's refused.
@@ -1563,6 +1614,22 @@ test "the database itself keeps a booking to a whole piece" {
       "booked_piece_is_whole",
       "update piece set cut_at = '2027-02-05Z', cut_by = 1, scrap_grams = 1000 where id = 3",
     )
+  })
+}
+
+test "the database itself refuses an assigned piece that's booked home too late" {
+  after_a_cut(lab => {
+    rule = "assigned_piece_is_home_in_time"
+    _ = lab.add_part(1.0, on: "2027-03-04")
+    _ = lab.book(2)
+    expect breaks(rule, "insert into assignment values (1, 2, 1)")
+    expect is_saved("update booking set workshop_minutes = 2160")
+    expect is_saved("insert into assignment values (1, 2, 1)")
+
+    expect breaks(rule, "update booking set leaves_at = leaves_at + interval '1 us'")
+    expect breaks(rule, "update part set installs_on = '2027-03-03'")
+    expect is_saved("delete from booking")
+    expect breaks(rule, "insert into booking values (2, 2, 3, 1, '2027-03-04Z', 0, 0, 1, 1)")
   })
 }
 

@@ -103,7 +103,7 @@ fn replace_part(physicist: Physicist, edit tx: Tx, id: Int, new: NewPart) -> Par
   is_only_renamed = after == Part { ..before, name: after.name }
   if not is_only_renamed and assignments.of_parts(edit tx, [id]).first() is some(assignment) {
     assignments.check_day_is_not_over(after)
-    _ = assignments.check_fit(edit tx, assignment.piece_id, after)
+    _ = assignments.check_fit(edit tx, assignment.piece_id, after, Clock.now())
   }
 
   tx.save(access.parts_for(physicist), before, after)

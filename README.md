@@ -81,9 +81,14 @@ once. A refusal has an `error`, and a `code` if it's for one of the service's ow
 
 A visit needs `workshop_id`, `outbound_minutes` and `return_minutes`. It may also have `leaves_at`
 (or else now), `travel_id` (or else the travel is a gap), `home_id` (where the piece then waits, or
-else where it is now) and `part_id` (or else the part that it's assigned to). The reply has
-`longest_minutes` and `leave_workshop_by`, which are null if the travel alone is too much, and says
-whether it's `limited_by` the `level_limit` or the `installation_day`.
+else its booking's home, overdue or not, or else where it is now) and `part_id` (or else the part
+that it's assigned to). The reply has `longest_minutes` and `leave_workshop_by`, which are null if
+the travel alone is too much, and says whether it's `limited_by` the `level_limit` or the
+`installation_day`.
+
+A planned visit starts from the piece's projected level as it leaves, and takes the place of whatever
+is then left of its booking. So the allowance for a visit before a booked one leaves nothing for the
+booked one.
 
 If an assigned piece is planned for another part, the reply is the shorter of the two allowances,
 with its `part_id`. No allowance is shorter than any, and a tie goes to the piece's own part. Naming a

@@ -1481,6 +1481,31 @@ test "a booking counts in choosing, naming and changing a part" {
   })
 }
 
+fn Lab.allowance(self, piece: Int, leaves_at: Str) -> Int {
+  @crew.get("/pieces/{piece}/visit?{as_booked}&leaves_at={leaves_at}").int_at("longest_minutes")
+}
+
+test "a planned visit comes after as much of the booking as is over, and in place of the rest" {
+  with_assigned_bar((lab, bar) => {
+    times = ["2027-06-01T00:00:00Z", "2027-03-01T12:00:00Z"]
+    expect times.map(at => lab.allowance(bar, at)) == [8902, 9229]
+    _ = lab.book(bar)
+    expect times.map(at => lab.allowance(bar, at)) == [5284, 9229]
+  })
+}
+
+test "a planned visit's home is the booking's, overdue or not, unless it names another" {
+  after_a_cut_in_the_workshop((lab, blank) => {
+    path = "/pieces/{blank}/visit?workshop_id=2&travel_id=3&outbound_minutes=0&return_minutes=180"
+    expect lab.crew.get(path).int_at("longest_minutes") == 8926
+    expect lab.crew.get("{path}&home_id={workshop}").json_at("longest_minutes") == "null"
+
+    set_clock(march("05T14:00"))
+    expect lab.booking_status() == "overdue"
+    expect lab.crew.get(path).int_at("longest_minutes") == 8926 - 3 * 24 * 60
+  })
+}
+
 // ## The database's own rules
 
 // Sends a statement straight to the database, as another program might. Returns why it's refused.

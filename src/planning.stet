@@ -73,7 +73,9 @@ fn plan_visit(_: Crew, edit tx: Tx, id: Int, plan: Plan) -> Allowance {
     leaves_with: life.activity_at(leaves_at),
     workshop_id: plan.workshop_id,
     travel_id: plan.travel_id,
-    home_id: plan.home_id else timeline.stay_at(life.stays, now)?.place_id,
+    home_id: plan.home_id
+      else life.booking?.home_id
+      else timeline.stay_at(life.stays, now)?.place_id,
     outbound_minutes: plan.outbound_minutes,
     return_minutes: plan.return_minutes,
   }

@@ -106,12 +106,12 @@ const flight = 4
 data Lab { physicist: TestClient, crew: TestClient }
 
 // Runs a scene in a laboratory that has the four places above, and a half-life of ten days.
-fn in_lab(scene: fn(Lab)) {
-  with_server(() => {
-    lab = Lab { physicist: add_account("pia", "physicist"), crew: add_account("carl", "crew") }
-    supply_physics(lab.physicist)
-    scene(lab)
-  })
+fn in_lab(scene: fn(Lab)) { with_server(() => scene(open_lab())) }
+
+fn open_lab() -> Lab {
+  lab = Lab { physicist: add_account("pia", "physicist"), crew: add_account("carl", "crew") }
+  supply_physics(lab.physicist)
+  lab
 }
 
 fn supply_physics(physicist: TestClient) {
@@ -1757,7 +1757,7 @@ fn went_through(reply: Reply, broken_rules: [Text], status: Int = 201) -> Bool {
 
   code = reply.text_at("code")
   expect broken_rules.has(code)
-  expect reply.status() == if code == "ends_too_soon" { 400 } else { 409 }
+  expect reply.status() == if code is "ends_too_soon" | "in_the_past" { 400 } else { 409 }
   false
 }
 
@@ -1775,6 +1775,16 @@ data Outing {
   back: u8,
 }
 
+data Errand {
+  workshop: PlaceId,
+  travel: PlaceId?,
+  home: PlaceId,
+  leaves: Pick,
+  outbound: Pick,
+  work: Pick,
+  back: Pick,
+}
+
 type Action =
   | register(level: Pick, when: Pick)
   | record(piece: u8, place: PlaceId, when: Pick, length: Pick?)
@@ -1790,6 +1800,8 @@ type Action =
   | release(part: Pick)
   | pass_time(is_a_day: Bool)
   | plan_visit(piece: u8, part: Pick?, outing: Outing)
+  | book(piece: u8, errand: Errand)
+  | cancel(piece: u8)
 
 // Most times are in the last few hours, so that they fall within a part's installation day.
 fn Trial.hour(self, when: Pick) -> Int { @model.now - [0, 3, 6, 9, 30, 400][when] }
@@ -1831,7 +1843,7 @@ fn Trial.record(edit self, index: Int, stay: model.Stay) {
   reply = @lab.crew.post("/pieces/{@model.pieces[index].id}/stays", body.finish())
   if went_through(reply, @model.stay_refusals(index, stay)) {
     id = reply.int_at("id")
-    @model.pieces[index].stays.push(model.Stay { ..stay, id, record: id })
+    @model.record(index, model.Stay { ..stay, id, record: id })
   }
 }
 
@@ -1841,8 +1853,18 @@ fn Lab.share_id(self, piece: Int) -> Int {
   entry = List
       .filled_by(Size(history.int_at("entries.size")), i => "entries.{i}")
       .first_where(one => history.int_at("{one}.piece_id") == piece)
-    else panic("a history ends with the piece's own time")
+    else return newest_share_id(piece)
   history.int_at("{entry}.stay.id")
+}
+
+// A piece that was cut out at this very moment has no time to show yet.
+fn newest_share_id(piece: Int) -> Int {
+  [[some(id)]] = test_db.rows("""
+    select stay.id from stay join piece on piece.id = stay.piece_id
+    where piece.id = {piece} and piece.exists_from = {Clock.now().round_down(1h)}
+    """)
+    else panic("a history ends with the piece's own time")
+  id.to_int() else panic("an id is a number")
 }
 
 fn Trial.end_stay(edit self, index: Int, stay: Int, at: Int) {
@@ -1966,7 +1988,7 @@ fn Trial.plan_visit(self, index: Int, named_part: Int?, outing: Outing) {
       leaves,
       workshop: outing.workshop,
       travel: outing.travel,
-      home: outing.home else @model.place_at(index, @model.now),
+      home: outing.home else piece.booking?.home else @model.recorded_place_at(index, @model.now),
       outbound: outing.outbound,
       back: outing.back,
     }
@@ -2003,6 +2025,34 @@ fn Trial.compare_allowance(self, reply: Reply, visit: model.Visit) {
   }
 
   expect agrees(reply.json_at("projected_level"), level)
+}
+
+// The times are multiples of three hours, as the clock's steps are, so that they often tie with it.
+fn Trial.book(edit self, index: Int, errand: Errand) {
+  travel_hours = [3, 0, 3, 6, 0, 24]
+  booking = model.Booking {
+    workshop: errand.workshop,
+    travel: errand.travel,
+    home: errand.home,
+    leaves: @model.now + [0, -6, 3, -3, -30, 15][errand.leaves],
+    outbound: travel_hours[errand.outbound],
+    work: [3, 24, 0, 6, 48, 300][errand.work],
+    back: travel_hours[errand.back],
+  }
+
+  reply = @lab.book(@model.pieces[index].id, Visit {
+    workshop_id: booking.workshop,
+    travel_id: booking.travel,
+    home_id: booking.home,
+    leaves_at: if errand.leaves == 0 { none } else { some("{on_hour(booking.leaves)}") },
+    outbound_minutes: 60 * booking.outbound,
+    workshop_minutes: 60 * booking.work,
+    return_minutes: 60 * booking.back,
+  })
+
+  if went_through(reply, @model.booking_refusals(index, booking), 200) {
+    @model.pieces[index].booking = booking
+  }
 }
 
 fn Trial.act(edit self, action: Action) {
@@ -2063,6 +2113,11 @@ fn Trial.act(edit self, action: Action) {
     }
     :plan_visit(piece, part, outing) =>
       @plan_visit(@piece(piece), part.map(pick => @part(pick)), outing)
+    :book(piece, errand) => @book(@piece(piece), errand)
+    :cancel(piece) => {
+      edit booked = @model.pieces[@piece(piece)]
+      expect @lab.cancel(booked.id) == if booked.booking.take() is none { 404 } else { 204 }
+    }
   }
 }
 
@@ -2083,8 +2138,31 @@ fn Trial.compare_parts(self) {
   }
 }
 
+fn Trial.compare_bookings(self) {
+  shown = @lab.crew.get("/bookings")
+  var expected = List<(Int, Text)>()
+  for index, piece in @model.pieces {
+    booking = piece.booking else continue
+    (item, status) = ("items.{expected.size}", @model.status(index, booking))
+    expect shown.int_at("{item}.piece_id") == piece.id and shown.text_at("{item}.status") == status
+    expect moment(shown.text_at("{item}.leave_workshop_by")) == on_hour(booking.departs())
+    expect moment(shown.text_at("{item}.home_by")) == on_hour(booking.home_by())
+    part = @model.part_of(index)
+    expect shown.json_at("{item}.part_id").to_int() == part.map(at => at + 1)
+    if part is some(at) { expect booking.home_by() <= @model.parts[at].morning }
+    expected.push((piece.id, status))
+  }
+
+  expect shown.int_at("items.size") == expected.size
+  if expected.is_empty() { return }
+  for status in ["planned", "under_way", "overdue"] {
+    expect @lab.booked("status={status}")
+      == expected.filter(one => one.1 == status).map(one => one.0)
+  }
+}
+
 fn Trial.compare_pieces(self) {
-  for hour in [100, @model.now - 6, @model.now - 4, @model.now + 200] {
+  for hour in [100, @model.now - 6, @model.now - 4, @model.now, @model.now + 4, @model.now + 200] {
     shown = @lab.crew.get("/pieces?at={on_hour(hour)}")
     expect shown.int_at("items.size") == @model.pieces.size
     for i, piece in @model.pieces {
@@ -2094,10 +2172,23 @@ fn Trial.compare_pieces(self) {
   }
 }
 
+// What's left of a booking changes by the microsecond, so the service has to have the model's time.
+type HourlyClock {}
+
+HourlyClock is Clock {
+  forward monotonic, monotonic_micros
+
+  fn now(self) -> Moment { Clock.now().round_down(1h) }
+}
+
+fn main_on_the_hour() -> u8 {
+  with Clock = HourlyClock {} { main() }
+}
+
 fn compare_with_model(actions: [Action]) {
-  in_lab(lab => {
+  test_db.run(main_on_the_hour, database.Migrations.steps, () => {
     var trial = Trial {
-      lab,
+      lab: open_lab(),
       model: Model { now: 28 * 24 + 9, half_life: 10.0, rates: [0.0, 0.25, 0.5, 20.0] },
     }
 
@@ -2108,6 +2199,7 @@ fn compare_with_model(actions: [Action]) {
     for action in actions {
       trial.act(action)
       trial.compare_parts()
+      trial.compare_bookings()
     }
 
     trial.compare_pieces()
@@ -2160,4 +2252,43 @@ test "a visit is safe for the piece's own part, whatever part it names" (
   }
 
   compare_with_model(actions + outings.map(outing => Action.plan_visit(0, 0, outing)))
+}
+
+// What happens to the newest piece once it's booked.
+type Event =
+  | waits(is_a_day: Bool)
+  | goes_to_workshop(when: Pick)
+  | goes_home(when: Pick)
+  | is_lost(when: Pick)
+  | is_cut(when: Pick)
+  | is_booked_again(Errand)
+  | is_planned_for(Outing)
+  | is_named(Needs)
+  | has_its_part_changed(Needs)
+
+// Actions of every kind seldom keep to one piece for a whole visit.
+test "the service agrees with a plain model all through a booked visit" (
+  errand: Errand,
+  events: [Event; 10],
+) {
+  set_time_limit(5m)
+  var actions: List<Action> = [
+    :assign_new(Needs { grams: 0, limit: 0, day: 1 }, 0),
+    :book(0, errand),
+  ]
+  for event in events {
+    actions.push(match event {
+      :waits(is_a_day) => :pass_time(is_a_day)
+      :goes_to_workshop(when) => :move(0, errand.workshop, when)
+      :goes_home(when) => :move(0, errand.home, when)
+      :is_lost(when) => :end_stay(0, 0, when)
+      :is_cut(when) => :cut(0, when, 2, 0, 0)
+      :is_booked_again(again) => :book(0, again)
+      :is_planned_for(outing) => :plan_visit(0, none, outing)
+      :is_named(needs) => :assign_new(needs, 0)
+      :has_its_part_changed(needs) => :change_part(0, needs)
+    })
+  }
+
+  compare_with_model(actions)
 }

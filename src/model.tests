@@ -11,6 +11,25 @@ pub data Stay { place: Int, from: Int, until: Int, id: Int = 0, record: Int = 0 
 // It has no time left if its piece was cut at its first moment.
 pub fn Stay.is_empty(self) -> Bool { @from == @until }
 
+// Its times are in hours.
+pub data Booking {
+  workshop: Int,
+  travel: Int?,
+  home: Int,
+  leaves: Int,
+  outbound: Int,
+  work: Int,
+  back: Int,
+}
+
+pub fn Booking.departs(self) -> Int { @leaves + @outbound + @work }
+pub fn Booking.home_by(self) -> Int { @departs() + @back }
+
+fn Booking.place_at(self, hour: Int) -> Int? {
+  if hour >= @home_by() { return @home }
+  if @leaves + @outbound <= hour < @departs() { @workshop } else { @travel }
+}
+
 pub data Piece {
   id: Int,
   milligrams: Int,
@@ -19,6 +38,7 @@ pub data Piece {
   parent: Int? = none,
   cut_at: Int? = none,
   stays: List<Stay> = [],
+  booking: Booking? = none,
 }
 
 // `morning` is the hour that begins its installation day.
@@ -42,7 +62,17 @@ pub fn broken(rules: [(Bool, Text)]) -> List<Text> {
 pub fn Model.place_at(self, index: Int, hour: Int) -> Int? {
   piece = @pieces[index]
   if piece.parent is some(parent) and hour < piece.from { return @place_at(parent, hour) }
-  piece.stays.first_where(stay => stay.from <= hour < stay.until)?.place
+  if piece.booking is some(booking)
+      and hour >= max(@now, booking.leaves)
+      and @status(index, booking) != "overdue" {
+    return booking.place_at(hour)
+  }
+
+  @recorded_place_at(index, hour)
+}
+
+pub fn Model.recorded_place_at(self, index: Int, hour: Int) -> Int? {
+  @pieces[index].stays.first_where(stay => stay.from <= hour < stay.until)?.place
 }
 
 pub fn Model.rate(self, place: Int?) -> F64 {
@@ -94,6 +124,7 @@ pub fn Model.misfits(self, index: Int, part: Part) -> List<Text> {
   broken([
     (@pieces[index].cut_at is not none, "already_cut"),
     (@pieces[index].milligrams < part.grams * 1000, "too_light"),
+    (@pieces[index].booking is some(booking) and booking.home_by() > part.morning, "away"),
     (@projected(index, part) > part.limit, "over_limit"),
   ])
 }
@@ -129,6 +160,17 @@ pub fn Model.stay_refusals(self, index: Int, new: Stay) -> List<Text> {
   ])
 }
 
+pub fn Model.record(edit self, index: Int, stay: Stay) {
+  edit piece = @pieces[index]
+  piece.stays.push(stay)
+  if piece.booking is some(booking)
+      and stay.until == never_ends
+      and stay.place == booking.home
+      and stay.from > booking.leaves {
+    piece.booking = none
+  }
+}
+
 pub fn Model.cut_refusals(self, index: Int, at: Int, milligrams: Int) -> List<Text> {
   piece = @pieces[index]
   broken([
@@ -143,10 +185,11 @@ pub fn Model.cut_refusals(self, index: Int, at: Int, milligrams: Int) -> List<Te
 pub fn Model.cut(edit self, index: Int, at: Int, into: [(Int, Int)]) {
   edit parent = @pieces[index]
   rest = parent.stays.filter(stay => stay.until > at).map(stay => Stay { ..stay, from: at })
+  booking = parent.booking.take()
   parent.cut_at = at
   for edit stay in parent.stays { stay.until = min(stay.until, at) }
   for (id, milligrams) in into {
-    @pieces.push(Piece { id, milligrams, from: at, parent: index, stays: rest })
+    @pieces.push(Piece { id, milligrams, from: at, parent: index, stays: rest, booking })
   }
 }
 
@@ -168,6 +211,25 @@ pub fn Model.strike(edit self, index: Int, record: Int) -> List<Int> {
   }
 
   losers
+}
+
+// ## Bookings
+
+pub fn Model.status(self, index: Int, booking: Booking) -> Text {
+  is_in_workshop =
+    @pieces[index].stays.any(stay => stay.until == never_ends and stay.place == booking.workshop)
+  if booking.home_by() < @now or (booking.departs() < @now and is_in_workshop) { return "overdue" }
+  if @now < booking.leaves { "planned" } else { "under_way" }
+}
+
+// It gives just the first rule that's broken.
+pub fn Model.booking_refusals(self, index: Int, booking: Booking) -> List<Text> {
+  if @pieces[index].cut_at is not none { return ["already_cut"] }
+  if @status(index, booking) == "overdue" { return ["in_the_past"] }
+  part = @part_of(index) else return []
+  var booked = copy self
+  booked.pieces[index].booking = booking
+  booked.misfits(index, @parts[part]).first_items(1)
 }
 
 // ## Visits

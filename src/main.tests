@@ -1506,6 +1506,59 @@ test "a planned visit's home is the booking's, overdue or not, unless it names a
   })
 }
 
+// These two are for `race_rows`. The first is home on the 4th, and takes piece 1 to about 0.8.
+const short_visit = Visit { travel_id: none }
+const long_visit = Visit { travel_id: none, workshop_minutes: 8 * 24 * 60 }
+
+test "when a piece is booked and assigned at once, it isn't left away or over the limit" {
+  (visit, code) = each(
+    (long_visit, "over_limit"),
+    (Visit { ..short_visit, leaves_at: "2027-03-12T00:00:00Z" }, "away"),
+  )
+  on_race_rows(lab => {
+    (booked, assigned) = race(() => lab.book(1, visit), () => lab.assign(1, 1))
+    if assigned.status() == 201 {
+      expect is_refused(booked, 409, code) and lab.booked().is_empty()
+      expect lab.plate() == "on_track at 0.500000"
+    } else {
+      expect is_refused(assigned, 409, code) and booked.status() == 200
+    }
+  })
+}
+
+test "when a part is changed as its piece is booked, one of the two is refused" {
+  (changed, code) = each((new_part(0.6), "over_limit"), (new_part(9.0, on: "2027-03-04"), "away"))
+  on_race_rows(lab => {
+    expect lab.assign(1, 1).status() == 201
+    (booked, saved) =
+      race(() => lab.book(1, short_visit), () => lab.physicist.put("/parts/1", changed))
+    (won, lost) = if booked.status() == 200 { (booked, saved) } else { (saved, booked) }
+    expect won.status() == 200 and is_refused(lost, 409, code)
+    expect lab.crew.get("/parts/1").text_at("status") == "on_track"
+  })
+}
+
+test "when a piece is booked as it's cut, the new piece has the booking if it was accepted" {
+  on_race_rows(lab => {
+    (booked, made) = race(() => lab.book(1, short_visit), () => lab.cut(1, 5, [("rod", 1000.0)]))
+    rod = made.int_at("pieces.0.id")
+    if booked.status() == 200 {
+      expect lab.booked() == [rod]
+    } else {
+      expect is_refused(booked, 409, "already_cut") and lab.booked().is_empty()
+    }
+  })
+}
+
+test "when two crews book one piece at once, both are answered, and one booking is kept" {
+  on_race_rows(lab => {
+    (first, second) = race(() => lab.book(1, short_visit), () => lab.book(1, long_visit))
+    expect first.status() == 200 and second.status() == 200
+    expect lab.booked() == [1]
+    expect [first.body, second.body].has(lab.crew.get("/bookings").json_at("items.0"))
+  })
+}
+
 // ## The database's own rules
 
 // Sends a statement straight to the database, as another program might. Returns why it's refused.

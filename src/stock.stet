@@ -101,7 +101,7 @@ fn Life.new(
 
 // It's asked once for each piece of a cut, and for each of a day's stays, so it mustn't go through
 // the history.
-fn Life.recorded_activity_at(self, at: Moment) -> Activity {
+inline fn Life.recorded_activity_at(self, at: Moment) -> Activity {
   require at >= @piece.exists_from
 
   // The spans that are over count for their whole length, and the one that it's in counts so far.
@@ -129,7 +129,8 @@ fn Life.recorded_activity_at(self, at: Moment) -> Activity {
 }
 
 // Goes by the record up to now, and from then on by the booking too, unless that's overdue.
-pub fn Life.activity_at(self, at: Moment) -> Activity {
+// It's inline, as is the one above, or the search for a busy day's peak takes half as long again.
+pub inline fn Life.activity_at(self, at: Moment) -> Activity {
   require at >= @piece.exists_from
 
   claim if @outlook is some(outlook) and at > outlook.from {

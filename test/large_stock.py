@@ -1,8 +1,8 @@
 #!/usr/bin/env python3
 """Runs the built service on a large stock: a long line of cuts, the widest cuts that a request can
 hold and a piece with years of stays. Then it restarts the service, and races two copies of it.
-Next, a piece has thousands of stays on its installation day, and then the widest cut. Last, it strikes
-out the stays that the long line and a wide cut passed on."""
+Next, a piece has thousands of stays on its installation day, and then the widest cut, as does one
+that's booked. Last, it strikes out the stays that the long line and a wide cut passed on."""
 import datetime
 import http.client
 import json
@@ -122,6 +122,43 @@ def try_busy_day():
     assert len(made["pieces"]) == PIECES_PER_CUT
 
 
+def book(piece):
+    visit = {"workshop_id": WORKSHOP, "home_id": CAVERN, "workshop_minutes": 600}
+    visit.update(outbound_minutes=0, return_minutes=0)
+    return call("PUT", f"/pieces/{piece}/booking", visit)
+
+
+def booked_pieces(query):
+    page = call("GET", f"/bookings?{query}")
+    found = page["items"]
+    while page.get("next"):
+        page = call("GET", f"/bookings?{query}&after={page['next']}")
+        found += page["items"]
+    return [booking["piece_id"] for booking in found]
+
+
+def try_bookings(long_lived):
+    """Cuts a booked piece in the workshop, where it would otherwise be far over its limit."""
+    piece = register("booked", PIECES_PER_CUT, 0)
+    part = add_part(1)
+    now = datetime.datetime.now(datetime.timezone.utc).strftime("%Y-%m-%dT%H:%M:%SZ")
+    stored = {"kind": "storage", "place_id": CAVERN, "starts_at": hour(0), "ends_at": now}
+    call("POST", f"/pieces/{piece}/stays", stored)
+    call("POST", f"/pieces/{piece}/stays", {"kind": "machining", "place_id": WORKSHOP})
+    for each in long_lived + [piece]:
+        assert book(each)["status"] == "under_way"
+    level = call("POST", f"/parts/{part}/assignment", {"piece_id": piece})["projected_level"]
+
+    pieces = [{"label": f"v{i}", "grams": 1} for i in range(PIECES_PER_CUT)]
+    made = call("POST", f"/pieces/{piece}/cut", {"pieces": pieces, "scrap_grams": 0})
+    assert call("GET", f"/parts/{part}")["projected_level"] == level
+    assert booked_pieces("status=under_way") == long_lived + [new["id"] for new in made["pieces"]]
+    assert booked_pieces("status=overdue") == []
+    assert call("POST", f"/parts/{add_part(1)}/assignment", {})["status"] == "on_track"
+    for each in long_lived:
+        call("DELETE", f"/pieces/{each}/booking", statuses=(204,))
+
+
 def try_strike(descendant, pieces_lost):
     """Strikes out the first stay in a piece's history, which all the rest of it came from."""
     first = call("GET", f"/pieces/{descendant}/history")["entries"][0]["stay"]["id"]
@@ -164,6 +201,7 @@ def main():
     assert all(part["status"] == "on_track" for part in call("GET", "/parts")["items"])
 
     try_busy_day()
+    try_bookings([rest, traveler])
     try_strike(rest, 1 + 2 * GENERATIONS)
     try_strike(call("GET", "/pieces?label=0.0")["items"][0]["id"], 1 + PIECES_PER_CUT)
     for route, seconds in sorted(slowest.items()):

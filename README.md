@@ -4,7 +4,7 @@ An HTTP service on Postgres that follows ultrapure copper between the surface an
 laboratory. Physicists register each piece, and crews record its trips, storage, cutting and
 machining. From the physicists' rates and half-life, it works out each piece's level at any time,
 gives each detector part the cleanest stock that will meet its limit, and says how long a workshop
-visit can last.
+visit can last. A crew can book that visit, so that the piece is expected home.
 
 A level is in µBq/kg, and a place's rate is in µBq/kg per day. The level `A` follows
 `dA/dt = rate - A ln 2 / half-life`, and is rounded up to six places. Time that no stay covers is a
@@ -40,7 +40,12 @@ call GET  /pieces/3/history
 call POST /parts '{"name": "cold plate", "grams": 1800, "level_limit": 0.3, "installs_on": "2032-01-15"}'
 call POST /parts/1/assignment '{}'
 call GET  '/pieces/3/visit?workshop_id=2&travel_id=3&outbound_minutes=180&return_minutes=180'
+call PUT  /pieces/3/booking '{"workshop_id": 2, "travel_id": 3, "home_id": 1, "outbound_minutes": 180, "workshop_minutes": 60, "return_minutes": 180}'
 ```
+
+### Upgrading from a build that had no bookings
+Stop the older copies first, since they would judge pieces with no regard to their bookings. They
+won't start again on the upgraded database. The upgrade changes no level.
 
 ### Upgrading from a build that didn't strike out shares
 Stop the older copies first, since their cuts don't record which stay they passed on. The upgrade
@@ -78,6 +83,9 @@ once. A refusal has an `error`, and a `code` if it's for one of the service's ow
 | `POST /parts/:id/assignment` | physicist | `piece_id?` | Assigns the cleanest free piece that fits, or the one named |
 | `DELETE /parts/:id/assignment` | physicist | | Releases the piece |
 | `GET /pieces/:id/visit` | crew | See below | Says how long a workshop visit can last |
+| `PUT /pieces/:id/booking` | crew | See below | Books a workshop visit, in place of any that the piece has |
+| `DELETE /pieces/:id/booking` | crew | | Cancels it |
+| `GET /bookings` | crew | `status?` | Lists bookings, by piece |
 
 A visit needs `workshop_id`, `outbound_minutes` and `return_minutes`. It may also have `leaves_at`
 (or else now), `travel_id` (or else the travel is a gap), `home_id` (where the piece then waits, or
@@ -94,6 +102,17 @@ If an assigned piece is planned for another part, the reply is the shorter of th
 with its `part_id`. No allowance is shorter than any, and a tie goes to the piece's own part. Naming a
 part that the piece is too light for is 409 `too_light`.
 
+A booking needs `workshop_id`, `home_id`, `outbound_minutes`, `workshop_minutes` and
+`return_minutes`. It may also have `travel_id` (or else the travel is a gap) and `leaves_at` (or else
+now), which may have passed. It's shown with those, and `piece_id`, `label`, `part_id`, `booked_by`,
+`leave_workshop_by`, `home_by` and `status`. It's `overdue` once `home_by` has passed, or while
+`leave_workshop_by` has passed and the piece's open stay is at the workshop. Otherwise it's `planned`
+before `leaves_at`, and `under_way` from then. Unless it's overdue, it counts in every future level.
+
+A booking is refused with 409 `already_cut`, 400 `unknown_place`, 400 if `home_by` would be after the
+year 9999, or 400 `in_the_past` if it would be overdue already. An assigned piece has to fit its part
+with the new booking, or it's 409 `away` or `over_limit`.
+
 ## What's proved, and what isn't
 The proofs are of the calculations, whenever they give an answer. They say nothing of which rows are
 read or saved. They show what rate and time the decay formula is given, but not that the formula is
@@ -101,23 +120,30 @@ right: that's only tested. The numbers below are those of the rules in NOTES.md.
 
 ### Proved
 - **Levels (2, 3).** A piece's timeline leaves no moment out and counts none twice. It puts the piece
-  at a place only if a stay says so, and in a gap only if none does. A level is the piece's starting
-  level, taken through every stretch of that timeline so far in turn, each at its place's rate. A
-  gap's rate is the highest listed. Each line of a piece's own history is worked out by that rule.
-  Up to a million µBq/kg, rounding adds at most a millionth, and takes off at most two billionths.
+  at a place only if a stay says so, and in a gap only if none does. A level by the record is the
+  piece's starting level, taken through every stretch of that timeline so far in turn, each at its
+  place's rate. A gap's rate is the highest listed. Each line of a piece's own history is worked out
+  by that rule. Up to a million µBq/kg, rounding adds at most a millionth, and takes off at most two
+  billionths.
+- **Bookings (9).** A booking's times and status are as described above. A level for now or earlier
+  goes by the record alone, as does every level of a piece with no booking or an overdue one.
+  Otherwise, from `leaves_at` or now, whichever is later, each leg counts at its own rate for as much
+  of it as is left, and then home does. Filtering by status, ending a booking, and that a cut leaves
+  the new pieces projected as their parent was (11), are only tested.
 - **Inheritance (3).** A registered piece starts at its stated level, and a cut piece at exactly its
-  parent's level at the moment that it begins. The database checks that this is the moment of the
-  cut. Before then, its level is that of the ancestor that held its copper. Listing the ancestors'
-  lines in a history is only tested.
+  parent's recorded level at the moment that it begins. The database checks that this is the moment
+  of the cut. Before then, its level is that of the ancestor that held its copper. Listing the
+  ancestors' lines in a history is only tested.
 - **Projections (1).** If a piece exists by the end of installation day, its projected level is one
   that its copper has on that day. It's at least the level at the day's start and end, at each cut,
-  and whenever a stay starts or ends, in the piece or an ancestor. That no level in between those
-  moments is higher is only tested.
-- **Choosing (1).** A piece is judged to fit exactly when it's uncut and heavy enough, it began
-  before installation day ended, and its projected level is within the limit. If any piece on offer
-  fits, the one that's chosen is the cleanest that does, then the lightest, then the first recorded.
-  Finding the free pieces, refusing to choose once the day is over, saving the choice, checking a
-  changed part and showing `at_risk` are only tested.
+  and whenever a stay or a booked leg starts or ends, in the piece or an ancestor. That no level in
+  between those moments is higher is only tested.
+- **Choosing (1, 10).** A piece is judged to fit exactly when it's uncut and heavy enough, it began
+  before installation day ended, any booking has it home by the start of that day, and its projected
+  level is within the limit. If any piece on offer fits, the one that's chosen is the cleanest that
+  does, then the lightest, then the first recorded. Finding the free pieces, refusing to choose once
+  the day is over, saving the choice, checking a changed part or a new booking, and showing `at_risk`
+  are only tested.
 - **Cuts (4).** A cut passes the weight check exactly when its pieces and scrap add up to the parent.
 - **Visits (5).** After the trip out, the allowed minutes, the trip back and the wait at home, each at
   its own rate, the piece is home by the start of installation day, and within the limit as that day
@@ -126,7 +152,7 @@ right: that's only tested. The numbers below are those of the rules in NOTES.md.
   the reply is the shorter allowance, whole, and the piece's own part's in a tie. That shorter visits
   are safe too is only tested, and so, therefore, is that the reply suits the part that would allow
   longer. So are the reply's `projected_level`, and making the plan from the request and the piece's
-  records, which includes finding its own part.
+  records, which includes finding its own part, its home and its level as it leaves.
 
 ### Checked by the database on every write
 - A cut's weights add up (4), and its pieces begin at the moment of the cut (3).
@@ -136,19 +162,22 @@ right: that's only tested. The numbers below are those of the rules in NOTES.md.
   records this, and the upgrade finds it for earlier cuts, is only tested.
 - A piece serves at most one part (6), and a part has at most one piece, which is uncut and at least
   as heavy. The database doesn't know levels, so it doesn't check a part's limit.
+- A booked piece is uncut, and an assigned one is booked home by the start of installation day (10).
 - Account 1 has no stored token, so changing `ADMIN_TOKEN` ends every way to sign in as it.
 
 A test sends plain statements that break each of these.
 
 ### Only tested
-- **The decay formula,** and the routes that record, cut, strike out, assign and plan, are compared
-  with a separate model in src/model.tests, which steps through the decay an hour at a time.
+- **The decay formula,** and the routes that record, cut, strike out, assign, plan and book, are
+  compared with a separate model in src/model.tests, which steps through the decay an hour at a time.
 - **Who may do what (7).** Every route is tried as each role. The compiler also refuses a write to a
   table without a caller of the role that src/access.stet asks for.
-- **Races, retries and crashes.** Six pairs of requests are raced at 97 head starts each. Only
-  serializable transactions stop a limit from being tightened as its piece is assigned.
+- **Races, retries and crashes.** Twelve pairs of requests are raced at 97 head starts each. Only
+  serializable transactions keep a piece within its limit when a change to that limit, an assignment
+  and a booking race.
 - **Size.** A piece's history is gone through once as it's loaded, however many levels are needed.
   In a trial by hand, choosing among 20,000 pieces with 500,000 stays took about a second and
   220 MB. Sixteen such choices at once took 11 s and 1.6 GB. A page of a list loads all of its
   pieces' stays, and with about 800,000 it fails for lack of CPU time, so ask for a smaller `limit`.
   Striking out a stay that was passed on to 50,000 pieces took under 3 s.
+  Filtering 20,000 bookings by status took 0.3 s.

@@ -1751,6 +1751,11 @@ fn set_up_team(name: Str) -> Customer {
   _ = lab.crew.get("/pieces/{rod}/visit?{by_road}")
   _ = lab.book(rod)
   _ = lab.book(spare)
+
+  // The request search goes on for much longer if some route has hardly saved anything.
+  expect lab.physicist.put("/parts/{waiting}", new_part(2.0)).status() == 200
+  expect lab.assign(waiting, rod + 1).status() == 201
+  expect lab.physicist.delete("/parts/{waiting}/assignment").status() == 204
   for path in ["/places", "/parts", "/bookings"] {
     _ = lab.crew.get("{path}?after={lab.crew.get("{path}?limit=1").text_at("next")}")
   }
@@ -1785,7 +1790,7 @@ test "each route refuses strangers, and crews can only write their own kinds of 
 
 test "no request breaks one of the database's rules, or panics" (seed: request_search.Seed) {
   set_time_limit(5m)
-  request_search.run(with_physics, seed, set_up_team)
+  request_search.run(with_physics, seed, set_up_team, requests: 7500)
 }
 
 // ## A plain model

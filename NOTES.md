@@ -1,7 +1,11 @@
 # Notes
 
 ## Open questions
-None.
+- Should a day be moved even if one of its assigned pieces wouldn't fit on the new day? The ticket for
+  moving a day doesn't list that among its refusals, but rules 1 and 10 outrank it. So the whole move
+  is refused, with `over_limit` or `away`, as a change to that one part is. That includes a part that's
+  `at_risk` already and still would be, so one such part holds up its day until it's put right or its
+  piece is released.
 
 ## Rules that must always hold
 1. No piece is given to a part unless it's projected to meet the limit on installation day, however
@@ -12,7 +16,8 @@ None.
 5. A workshop visit that keeps to its allowance takes a piece over neither its own part's limit nor
    the named part's.
 6. A piece is never in two places at once, or promised to two parts.
-7. Only physicists set rates, the half-life, limits and starting levels, and choose the stock.
+7. Only physicists set rates, the half-life, limits and starting levels, choose the stock, and move a
+   day.
 8. No piece gets credit for a stay that's been struck out, however often its copper was cut during
    that stay. README.md gives the limits for records from before this rule.
 9. A booking never changes a level for a time that has passed, and an overdue one gives its piece no
@@ -20,6 +25,8 @@ None.
 10. No booking is accepted that would take an assigned piece over its limit, and no assigned piece is
     ever booked to come home after installation day begins, even when requests race.
 11. A piece that's cut during a booked visit leaves its new pieces projected just as it was.
+12. When a day is moved, its parts all move together or none of them does, even when requests race or
+    the service stops partway.
 
 ## Other rules
 - A token that's been replaced is refused from then on, but a request that had begun may finish.
@@ -66,7 +73,8 @@ None.
 - A piece has to weigh at least what its part does. Of equally clean pieces, the lightest is chosen,
   and then the first recorded.
 - While a part has a piece, a change to its weight, limit or day is refused unless the piece fits,
-  and the day that it would then have isn't over.
+  and the day that it would then have isn't over. Moving a day is such a change to each of its parts.
+- A day that's been moved isn't closed, so a part can still be listed for it, or changed back to it.
 - Once installation day is over, a piece that existed before it ended is still judged for the part,
   from its record as it now stands, when it's named or a cut hands the part over. One that began
   later never fits, so a cut that's made after the day leaves the part unassigned. Naming such a

@@ -2,9 +2,10 @@
 import error
 import json { Json }
 import sql { Row }
+import time { Date }
 import server/db { Tx }
 import ./access { Crew, Physicist }
-import ./fit { Fit, Part }
+import ./fit { Fit, Part, Verdict }
 import ./records
 
 pub data Assignment is Row { part_id: Int, piece_id: Int, assigned_by: Int }
@@ -19,13 +20,31 @@ pub fn of_piece(edit tx: Tx, piece_id: Int) -> Assignment? {
 
 // Fails with the reason if the piece doesn't fit the part.
 pub fn check_fit(edit tx: Tx, piece_id: Int, part: Part, now: Moment) -> Fit {
-  match fit.judge(records.load_stock(edit tx, [piece_id], now), piece_id, part) {
+  accept(fit.judge(records.load_stock(edit tx, [piece_id], now), piece_id, part))
+}
+
+// Fails at the first of these parts that has a piece which doesn't fit it, and says which that is.
+pub fn check_pieces_fit(edit tx: Tx, parts: [Part]) {
+  found = of_parts(edit tx, parts.map(part => part.id))
+  if found.is_empty() { return }  // There may be no physics yet.
+
+  piece_ids = Map.of(found, held => (held.part_id, held.piece_id))
+  loaded = records.load_stock(edit tx, piece_ids.values(), Clock.now())
+  for part in parts {
+    piece_id = piece_ids.get(part.id) else continue
+    _ = accept(fit.judge(loaded, piece_id, part), "Part {part.id}'s piece")
+  }
+}
+
+// `piece` is what a refusal calls it.
+fn accept(verdict: Verdict, piece: error.Sentence = "The piece") -> Fit {
+  match verdict {
     :fits(found) => found
-    :too_late => fail error.conflict("The piece began after installation day.", code: "too_late")
+    :too_late => fail error.conflict("{piece} began after installation day.", code: "too_late")
     :already_cut => fail error.conflict("That piece has been cut.", code: "already_cut")
     :too_light => fail too_light()
-    :away => fail error.conflict("The piece wouldn't be home for installation day.", code: "away")
-    :over_limit => fail error.conflict("The piece would miss the limit.", code: "over_limit")
+    :away => fail error.conflict("{piece} wouldn't be home for installation day.", code: "away")
+    :over_limit => fail error.conflict("{piece} would miss the limit.", code: "over_limit")
   }
 }
 
@@ -34,8 +53,8 @@ pub fn too_light() -> error.Error {
 }
 
 // Once the day is over, what went into the detector can still be recorded, but no longer planned.
-pub fn check_day_is_not_over(part: Part) {
-  if Clock.now() >= part.day_ends() {
+pub fn check_day_is_not_over(day: Date) {
+  if time.date(Clock.now()) > day {
     fail error.conflict("Installation day is over.", code: "too_late")
   }
 }
@@ -65,7 +84,7 @@ fn named(edit tx: Tx, piece_id: Int, part: Part) -> Fit {
 }
 
 fn cleanest_free(edit tx: Tx, part: Part) -> Fit {
-  check_day_is_not_over(part)
+  check_day_is_not_over(part.installs_on)
 
   free = tx.all<Int>("""
     select id from {access.pieces()}

@@ -1,4 +1,5 @@
 // Physicists list the detector's parts, each with its weight, its limit and its installation day.
+import error
 import json { Json }
 import time { Date }
 import server/db { Page, Tx }
@@ -20,9 +21,11 @@ pub fn add_routes(edit router: http.Router<Text>) {
   router.query("GET /parts/:id", show_part)
   router.change("DELETE /parts/:id/assignment", release_stock)
 
-  // Finding the cleanest piece goes through the history of all the free stock.
+  // Finding the cleanest piece goes through the history of all the free stock, and moving a day
+  // through that of all its parts' pieces.
   router.with(http.Options { cpu: 10s, memory: 1 << 30 }, group => {
     group.change("POST /parts/:id/assignment", assign_stock)
+    group.change("POST /parts/reschedule", move_day)
   })
 }
 
@@ -102,12 +105,39 @@ fn replace_part(physicist: Physicist, edit tx: Tx, id: Int, new: NewPart) -> Par
   // Otherwise a piece could be assigned under an easy limit, and kept under a strict one.
   is_only_renamed = after == Part { ..before, name: after.name }
   if not is_only_renamed and assignments.of_parts(edit tx, [id]).first() is some(assignment) {
-    assignments.check_day_is_not_over(after)
+    assignments.check_day_is_not_over(after.installs_on)
     _ = assignments.check_fit(edit tx, assignment.piece_id, after, Clock.now())
   }
 
   tx.save(access.parts_for(physicist), before, after)
   view(edit tx, after)
+}
+
+data Move is Json { from: Day, to: Day }
+data Moved is Json { part_ids: List<Int> }
+
+fn move_day(physicist: Physicist, edit tx: Tx, move: Move) -> Moved {
+  if move.from == move.to {
+    fail error.bad_request("Those are the same day.", code: "same_day")
+  }
+
+  assignments.check_day_is_not_over(move.to)
+
+  var moved = tx.execute_all<Part>("""
+    update {access.parts_for(physicist)} set installs_on = {move.to}
+    where installs_on = {move.from}
+    returning *
+    """)
+  if moved.is_empty() {
+    fail error.conflict("No part is on that day.", code: "no_parts")
+  }
+
+  moved.sort_by(part => part.id)
+
+  // Otherwise a piece could be assigned for an easy day, and kept for one that it can't meet. A
+  // refusal undoes the whole move.
+  assignments.check_pieces_fit(edit tx, moved)
+  Moved { part_ids: moved.map(part => part.id) }
 }
 
 fn show_part(_: Crew, edit tx: Tx, id: Int) -> PartView {

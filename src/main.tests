@@ -1740,6 +1740,88 @@ test "a part that's at risk holds up its own day alone, unless its piece would f
   })
 }
 
+// The rest are on `race_rows`, whose piece is over its limit until the 3rd.
+test "when a day is moved as one of its parts is given a piece, one of the two is refused" {
+  on_race_rows(lab => {
+    (moved, assigned) = race(() => lab.move_day("2027-03-13", "2027-03-02"), () => lab.assign(2, 1))
+    if moved.status() == 200 {
+      expect is_refused(assigned, 409, "over_limit") and lab.days() == ["2027-03-02", "2027-03-02"]
+    } else {
+      expect is_refused(moved, 409, "over_limit") and assigned.status() == 201
+      expect lab.days() == ["2027-03-13", "2027-03-13"]
+    }
+  })
+}
+
+test "when a day is moved as one of its pieces is booked, one of the two is refused" {
+  (to, code) = each(("2027-03-05", "over_limit"), ("2027-03-04", "away"))
+  on_race_rows(lab => {
+    expect lab.assign(1, 1).status() == 201
+    (moved, booked) = race(() => lab.move_day("2027-03-13", to), () => lab.book(1, short_visit))
+    (won, lost) = if moved.status() == 200 { (moved, booked) } else { (booked, moved) }
+    expect won.status() == 200 and is_refused(lost, 409, code)
+    day = if moved.status() == 200 { to } else { "2027-03-13" }
+    expect lab.days() == [day, day] and lab.plate().starts_with("on_track")
+  })
+}
+
+test "when a day is moved to two others at once, all of its parts go to one of them" {
+  on_race_rows(lab => {
+    (first, second) = race(
+      () => lab.move_day("2027-03-13", "2027-04-01"),
+      () => lab.move_day("2027-03-13", "2027-05-01"),
+    )
+    (won, lost, day) = if first.status() == 200 {
+      (first, second, "2027-04-01")
+    } else {
+      (second, first, "2027-05-01")
+    }
+
+    expect won.json_at("part_ids") == "[1,2]" and is_refused(lost, 409, "no_parts")
+    expect lab.days() == [day, day]
+  })
+}
+
+test "when two days are moved to each other at once, one move takes the other's parts along" {
+  on_race_rows(lab => {
+    _ = lab.add_part(1.0, on: "2027-04-01")
+    (first, second) = race(
+      () => lab.move_day("2027-03-13", "2027-04-01"),
+      () => lab.move_day("2027-04-01", "2027-03-13"),
+    )
+    lists = [first.json_at("part_ids"), second.json_at("part_ids")]
+    day = if lists == ["[1,2]", "[1,2,3]"] { "2027-03-13" } else { "2027-04-01" }
+    if day == "2027-04-01" { expect lists == ["[1,2,3]", "[3]"] }
+    expect lab.days() == [day, day, day]
+  })
+}
+
+test "when a part is changed to another day as its own is moved, the change stands" {
+  on_race_rows(lab => {
+    (moved, changed) = race(
+      () => lab.move_day("2027-03-13", "2027-04-01"),
+      () => lab.physicist.put("/parts/2", new_part(1.0, on: "2027-05-01")),
+    )
+    expect moved.json_at("part_ids") is "[1]" | "[1,2]" and changed.status() == 200
+    expect lab.days() == ["2027-04-01", "2027-05-01"]
+  })
+}
+
+test "a day is moved whole or not at all, whatever crashes, and a retry gets its list" {
+  on_race_rows(lab => {
+    expect lab.assign(1, 1).status() == 201
+    retrying = Lab { ..lab, physicist: lab.physicist.with_header("idempotency-key", "k") }
+    first =
+      simulate(only: [:crash, :lost_reply], () => retrying.move_day("2027-03-13", "2027-04-01"))
+    days = lab.days()
+    expect days[0] == days[1]
+    if first.end is :status(200) { expect days[0] == "2027-04-01" }
+
+    expect retrying.moved("2027-03-13", "2027-04-01") == [1, 2]
+    expect lab.days() == ["2027-04-01", "2027-04-01"]
+  })
+}
+
 // ## The database's own rules
 
 // Sends a statement straight to the database, as another program might. Returns why it's refused.

@@ -2082,7 +2082,8 @@ fn went_through(reply: Reply, broken_rules: [Text], status: Int = 201) -> Bool {
 
   code = reply.text_at("code")
   expect broken_rules.has(code)
-  expect reply.status() == if code is "ends_too_soon" | "in_the_past" { 400 } else { 409 }
+  expect reply.status()
+    == if code is "ends_too_soon" | "in_the_past" | "same_day" { 400 } else { 409 }
   false
 }
 
@@ -2127,6 +2128,7 @@ type Action =
   | plan_visit(piece: u8, part: Pick?, outing: Outing)
   | book(piece: u8, errand: Errand)
   | cancel(piece: u8)
+  | move_day(from: Pick, to: Pick)
 
 // Most times are in the last few hours, so that they fall within a part's installation day.
 fn Trial.hour(self, when: Pick) -> Int { @model.now - [0, 3, 6, 9, 30, 400][when] }
@@ -2141,17 +2143,20 @@ fn Trial.stay(self, index: Int, pick: Pick) -> Int? {
 
 fn Trial.part(self, pick: Pick) -> Int { @model.parts.size - 1 - pick % @model.parts.size }
 
+// The hour that begins an installation day.
+fn Trial.morning(self, day: Pick) -> Int { 24 * (@model.now / 24 + [0, 12, 0, 1, 5, -1][day]) }
+
 fn Trial.part_with(self, needs: Needs) -> model.Part {
   model.Part {
     grams: [1, 1, 500, 2000, 4096, 4097][needs.grams],
     limit: [125.3, 27.3, 8.3, 1.3, 0.3, 0.0][needs.limit],
-    morning: 24 * (@model.now / 24 + [0, 12, 0, 1, 5, -1][needs.day]),
+    morning: @morning(needs.day),
   }
 }
 
-fn part_body(part: model.Part) -> Text {
-  new_part(part.limit, part.grams, "{time.date(on_hour(part.morning))}")
-}
+fn date_of(hour: Int) -> Text { "{time.date(on_hour(hour))}" }
+
+fn part_body(part: model.Part) -> Text { new_part(part.limit, part.grams, date_of(part.morning)) }
 
 fn Trial.register(edit self, level: Int, from: Int) {
   body = new_piece("p{@model.pieces.size}", 4096, level, "{on_hour(from)}")
@@ -2279,6 +2284,19 @@ fn Trial.change_part(edit self, index: Int, wanted: model.Part) {
 
   reply = @lab.physicist.put("/parts/{index + 1}", part_body(changed))
   if went_through(reply, refusals, 200) { @model.parts[index] = changed }
+}
+
+fn Trial.move_day(edit self, from: Int, to: Int) {
+  reply = @lab.move_day(date_of(from), date_of(to))
+  if not went_through(reply, @model.move_refusals(from, to), 200) { return }
+
+  ids = @model.move_day(from, to)
+  expect reply.json_at("part_ids") == json.encode(ids)
+
+  // No move leaves a part with a piece that would spoil it.
+  for id in ids {
+    expect @lab.crew.get("/parts/{id}").text_at("status") != "at_risk"
+  }
 }
 
 fn Trial.add_part(edit self, part: model.Part) {
@@ -2443,6 +2461,11 @@ fn Trial.act(edit self, action: Action) {
       edit booked = @model.pieces[@piece(piece)]
       expect @lab.cancel(booked.id) == if booked.booking.take() is none { 404 } else { 204 }
     }
+    :move_day(from, to) => {
+      // It's mostly a day that some part is on.
+      morning = if from == 5 { @morning(4) } else { @model.parts[@part(from)].morning }
+      @move_day(morning, @morning(to))
+    }
   }
 }
 
@@ -2457,6 +2480,7 @@ fn Trial.compare_parts(self) {
     }
 
     expect shown.text_at("items.{i}.status") == status
+    expect shown.text_at("items.{i}.installs_on") == date_of(part.morning)
     expect shown.json_at("items.{i}.piece_id").to_int()
       == part.piece.map(index => @model.pieces[index].id)
     expect agrees(shown.json_at("items.{i}.projected_level"), level)
@@ -2590,6 +2614,7 @@ type Event =
   | is_planned_for(Outing)
   | is_named(Needs)
   | has_its_part_changed(Needs)
+  | has_its_day_moved(to: Pick)
 
 // Actions of every kind seldom keep to one piece for a whole visit.
 test "the service agrees with a plain model all through a booked visit" (
@@ -2612,8 +2637,25 @@ test "the service agrees with a plain model all through a booked visit" (
       :is_planned_for(outing) => :plan_visit(0, none, outing)
       :is_named(needs) => :assign_new(needs, 0)
       :has_its_part_changed(needs) => :change_part(0, needs)
+      :has_its_day_moved(to) => :move_day(0, to)
     })
   }
 
   compare_with_model(actions)
+}
+
+// Actions of every kind seldom put several assigned parts on one day, and then move it.
+test "a day is only moved if every one of its pieces fits the new one" (
+  limits: [Pick; 3],
+  errand: Errand?,
+  days: [Pick; 4],
+) {
+  set_time_limit(5m)
+  var actions = List<Action>()
+  for limit in limits {
+    actions.push(:assign_new(Needs { grams: 0, limit, day: 1 }, none))
+  }
+
+  if errand is some(booked) { actions.push(:book(1, booked)) }
+  compare_with_model(actions + days.map(to => Action.move_day(0, to)))
 }

@@ -149,6 +149,33 @@ pub fn Model.best_for(self, part: Part, first: Int = 0) -> List<Int> {
     .map(one => one.0)
 }
 
+// The days are the hours that begin them. It gives just the first rule that's broken.
+pub fn Model.move_refusals(self, from: Int, to: Int) -> List<Text> {
+  moving = @parts.filter(part => part.morning == from)
+  var refusals = broken([
+    (from == to, "same_day"),
+    (@now >= to + 24, "too_late"),
+    (moving.is_empty(), "no_parts"),
+  ])
+  for part in moving {
+    if part.piece is some(index) { refusals += @misfits(index, Part { ..part, morning: to }) }
+  }
+
+  refusals.first_items(1)
+}
+
+// Returns the ids of the parts that moved.
+pub fn Model.move_day(edit self, from: Int, to: Int) -> List<Int> {
+  var ids = List<Int>()
+  for index, edit part in @parts {
+    if part.morning != from { continue }
+    part.morning = to
+    ids.push(index + 1)
+  }
+
+  ids
+}
+
 // ## Stays and cuts
 
 pub fn Model.stay_refusals(self, index: Int, new: Stay) -> List<Text> {

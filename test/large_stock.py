@@ -2,7 +2,8 @@
 """Runs the built service on a large stock: a long line of cuts, the widest cuts that a request can
 hold and a piece with years of stays. Then it restarts the service, and races two copies of it.
 Next, a piece has thousands of stays on its installation day, and then the widest cut, as does one
-that's booked. Last, it strikes out the stays that the long line and a wide cut passed on."""
+that's booked. A day with a part for each piece of a wide cut is moved, by both copies at once and
+through a crash. Last, it strikes out the stays that the long line and a wide cut passed on."""
 import datetime
 import http.client
 import json
@@ -128,13 +129,17 @@ def book(piece):
     return call("PUT", f"/pieces/{piece}/booking", visit)
 
 
-def booked_pieces(query):
-    page = call("GET", f"/bookings?{query}")
+def list_all(path, query=""):
+    page = call("GET", f"{path}?{query}")
     found = page["items"]
     while page.get("next"):
-        page = call("GET", f"/bookings?{query}&after={page['next']}")
+        page = call("GET", f"{path}?{query}&after={page['next']}")
         found += page["items"]
-    return [booking["piece_id"] for booking in found]
+    return found
+
+
+def booked_pieces(query):
+    return [booking["piece_id"] for booking in list_all("/bookings", query)]
 
 
 def try_bookings(long_lived):
@@ -157,6 +162,40 @@ def try_bookings(long_lived):
     assert call("POST", f"/parts/{add_part(1)}/assignment", {})["status"] == "on_track"
     for each in long_lived:
         call("DELETE", f"/pieces/{each}/booking", statuses=(204,))
+
+
+def try_moving_a_day():
+    days = [f"{datetime.date.today().year + 20}-06-0{n}" for n in range(1, 5)]
+    sheet = register("sheet", PIECES_PER_CUT, 0)
+    store(sheet, 0)
+    parts = []
+    for piece in cut(sheet, 1, [(f"s{i}", 1) for i in range(PIECES_PER_CUT)]):
+        parts.append(add_part(1, days[0]))
+        call("POST", f"/parts/{parts[-1]}/assignment", {"piece_id": piece})
+
+    def move(day, to, port):
+        return call("POST", "/parts/reschedule", {"from": day, "to": to}, port, (200, 409))
+
+    def shared_day():
+        [day] = {part["installs_on"] for part in list_all("/parts") if part["id"] >= parts[0]}
+        return day
+
+    with ThreadPoolExecutor(2) as pool:
+        replies = list(pool.map(lambda n: move(days[0], days[1 + n], PORT + n), range(2)))
+    day = shared_day()
+    assert replies.pop(days.index(day) - 1) == {"part_ids": parts}
+    assert replies[0]["code"] == "no_parts"
+
+    # The second copy is killed as it moves them.
+    with ThreadPoolExecutor(1) as pool:
+        pool.submit(move, day, days[3], PORT + 1)
+        time.sleep(0.03)
+        crashed = servers.pop()
+        crashed.kill()
+        crashed.wait()
+    again = move(day, days[3], PORT)
+    assert again == {"part_ids": parts} or again["code"] == "no_parts"
+    assert shared_day() == days[3]
 
 
 def try_strike(descendant, pieces_lost):
@@ -202,6 +241,7 @@ def main():
 
     try_busy_day()
     try_bookings([rest, traveler])
+    try_moving_a_day()
     try_strike(rest, 1 + 2 * GENERATIONS)
     try_strike(call("GET", "/pieces?label=0.0")["items"][0]["id"], 1 + PIECES_PER_CUT)
     for route, seconds in sorted(slowest.items()):

@@ -41,6 +41,7 @@ call POST /parts '{"name": "cold plate", "grams": 1800, "level_limit": 0.3, "ins
 call POST /parts/1/assignment '{}'
 call GET  '/pieces/3/visit?workshop_id=2&travel_id=3&outbound_minutes=180&return_minutes=180'
 call PUT  /pieces/3/booking '{"workshop_id": 2, "travel_id": 3, "home_id": 1, "outbound_minutes": 180, "workshop_minutes": 60, "return_minutes": 180}'
+call POST /parts/reschedule '{"from": "2032-01-15", "to": "2032-06-01"}'
 ```
 
 ### Upgrading from a build that had no bookings
@@ -79,6 +80,7 @@ once. A refusal has an `error`, and a `code` if it's for one of the service's ow
 | `POST /pieces/:id/cut` | crew | `pieces` (each `label`, `grams`), `scrap_grams`, `at?` | Cuts a piece into new ones |
 | `GET /pieces/:id/history` | crew | | Shows each stay and gap, from the first ancestor on |
 | `POST /parts`, `PUT /parts/:id` | physicist | `name`, `grams`, `level_limit`, `installs_on` | Lists or changes a part |
+| `POST /parts/reschedule` | physicist | `from`, `to` | Moves all of one installation day's parts to another. The reply's `part_ids` are those that moved, lowest first |
 | `GET /parts`, `GET /parts/:id` | crew | | Shows parts as `unassigned`, `on_track` or `at_risk` |
 | `POST /parts/:id/assignment` | physicist | `piece_id?` | Assigns the cleanest free piece that fits, or the one named |
 | `DELETE /parts/:id/assignment` | physicist | | Releases the piece |
@@ -86,6 +88,13 @@ once. A refusal has an `error`, and a `code` if it's for one of the service's ow
 | `PUT /pieces/:id/booking` | crew | See below | Books a workshop visit, in place of any that the piece has |
 | `DELETE /pieces/:id/booking` | crew | | Cancels it |
 | `GET /bookings` | crew | `status?` | Lists bookings, by piece |
+
+A day can be moved earlier or later, from one that's over, and to today. Its parts keep their pieces,
+and stays and bookings don't move. A move is refused, in this order, with 400 `same_day`, 409
+`too_late` if `to` is over, or 409 `no_parts` if no part is on `from`. Then each assigned piece has to
+fit its part on the new day, even if that part is `at_risk` already, or it's 409 `away` or
+`over_limit`. That `error` names the lowest part whose piece doesn't fit. Change the piece's booking
+or release it, and ask again. A refusal moves no part.
 
 A visit needs `workshop_id`, `outbound_minutes` and `return_minutes`. It may also have `leaves_at`
 (or else now), `travel_id` (or else the travel is a gap), `home_id` (where the piece then waits, or
@@ -142,8 +151,8 @@ right: that's only tested. The numbers below are those of the rules in NOTES.md.
   before installation day ended, any booking has it home by the start of that day, and its projected
   level is within the limit. If any piece on offer fits, the one that's chosen is the cleanest that
   does, then the lightest, then the first recorded. Finding the free pieces, refusing to choose once
-  the day is over, saving the choice, checking a changed part or a new booking, and showing `at_risk`
-  are only tested.
+  the day is over, saving the choice, checking a changed part, a moved day or a new booking, and
+  showing `at_risk` are only tested.
 - **Cuts (4).** A cut passes the weight check exactly when its pieces and scrap add up to the parent.
 - **Visits (5).** After the trip out, the allowed minutes, the trip back and the wait at home, each at
   its own rate, the piece is home by the start of installation day, and within the limit as that day
@@ -168,16 +177,19 @@ right: that's only tested. The numbers below are those of the rules in NOTES.md.
 A test sends plain statements that break each of these.
 
 ### Only tested
-- **The decay formula,** and the routes that record, cut, strike out, assign, plan and book, are
-  compared with a separate model in src/model.tests, which steps through the decay an hour at a time.
+- **The decay formula,** and the routes that record, cut, strike out, assign, plan, book and move a
+  day, are compared with a separate model in src/model.tests, which steps through the decay an hour
+  at a time.
 - **Who may do what (7).** Every route is tried as each role. The compiler also refuses a write to a
   table without a caller of the role that src/access.stet asks for.
-- **Races, retries and crashes.** Twelve pairs of requests are raced at 97 head starts each. Only
-  serializable transactions keep a piece within its limit when a change to that limit, an assignment
-  and a booking race.
+- **Races, retries and crashes.** Eighteen pairs of requests are raced at 97 head starts each. Only
+  serializable transactions keep a piece within its limit when a change to that limit, a move of its
+  day, an assignment and a booking race. A day's parts move in one statement (12), which is raced
+  and crashed too.
 - **Size.** A piece's history is gone through once as it's loaded, however many levels are needed.
   In a trial by hand, choosing among 20,000 pieces with 500,000 stays took about a second and
   220 MB. Sixteen such choices at once took 11 s and 1.6 GB. A page of a list loads all of its
   pieces' stays, and with about 800,000 it fails for lack of CPU time, so ask for a smaller `limit`.
   Striking out a stay that was passed on to 50,000 pieces took under 3 s.
-  Filtering 20,000 bookings by status took 0.3 s.
+  Filtering 20,000 bookings by status took 0.3 s. Moving a day took about a second and 200 MB with
+  20,000 assigned parts, and 4 s with 200,000 unassigned ones.

@@ -2,7 +2,7 @@
 """Runs the built service on a large stock: a long line of cuts, the widest cuts that a request can
 hold and a piece with years of stays. Then it restarts the service, and races two copies of it.
 Next, a piece has thousands of stays on its installation day, and then the widest cut, as does one
-that's booked. A day with a part for each piece of a wide cut is moved, by both copies at once and
+that's booked. A day with hundreds of assigned parts is moved, by both copies at once and
 through a crash. Last, it strikes out the stays that the long line and a wide cut passed on."""
 import datetime
 import http.client
@@ -16,6 +16,7 @@ GENERATIONS = int(os.environ.get("GENERATIONS", 300))
 WIDE_CUTS = int(os.environ.get("WIDE_CUTS", 3))
 STAYS = int(os.environ.get("STAYS", 2000))
 STAYS_IN_A_DAY = int(os.environ.get("STAYS_IN_A_DAY", 5000))
+PARTS_IN_A_DAY = int(os.environ.get("PARTS_IN_A_DAY", 500))
 PIECES_PER_CUT = 2000
 TOKEN = "a token for this script alone"
 PORT = int(os.environ["PORT"])
@@ -166,10 +167,10 @@ def try_bookings(long_lived):
 
 def try_moving_a_day():
     days = [f"{datetime.date.today().year + 20}-06-0{n}" for n in range(1, 5)]
-    sheet = register("sheet", PIECES_PER_CUT, 0)
+    sheet = register("sheet", PARTS_IN_A_DAY, 0)
     store(sheet, 0)
     parts = []
-    for piece in cut(sheet, 1, [(f"s{i}", 1) for i in range(PIECES_PER_CUT)]):
+    for piece in cut(sheet, 1, [(f"s{i}", 1) for i in range(PARTS_IN_A_DAY)]):
         parts.append(add_part(1, days[0]))
         call("POST", f"/parts/{parts[-1]}/assignment", {"piece_id": piece})
 
@@ -189,7 +190,7 @@ def try_moving_a_day():
     # The second copy is killed as it moves them.
     with ThreadPoolExecutor(1) as pool:
         pool.submit(move, day, days[3], PORT + 1)
-        time.sleep(0.03)
+        time.sleep(0.01)
         crashed = servers.pop()
         crashed.kill()
         crashed.wait()

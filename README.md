@@ -123,45 +123,45 @@ year 9999, or 400 `in_the_past` if it would be overdue already. An assigned piec
 with the new booking, or it's 409 `away` or `over_limit`.
 
 ## What's proved, and what isn't
-The proofs are of the calculations, whenever they give an answer. They say nothing of which rows are
-read or saved. They show what rate and time the decay formula is given, but not that the formula is
-right: that's only tested. The numbers below are those of the rules in NOTES.md.
+The proofs cover the calculations, whenever those give an answer. Three things that all the rules
+rely on are only tested: the decay formula itself, reading and saving the right rows, and passing
+values between a request, the calculations and the reply. The numbers below are those of the rules
+in NOTES.md.
 
 ### Proved
-- **Levels (2, 3).** A piece's timeline leaves no moment out and counts none twice. It puts the piece
-  at a place only if a stay says so, and in a gap only if none does. A level by the record is the
-  piece's starting level, taken through every stretch of that timeline so far in turn, each at its
-  place's rate. A gap's rate is the highest listed. Each line of a piece's own history is worked out
-  by that rule. Up to a million µBq/kg, rounding adds at most a millionth, and takes off at most two
-  billionths.
-- **Bookings (9).** A booking's times and status are as described above. A level for now or earlier
-  goes by the record alone, as does every level of a piece with no booking or an overdue one.
-  Otherwise, from `leaves_at` or now, whichever is later, each leg counts at its own rate for as much
-  of it as is left, and then home does. Filtering by status, ending a booking, and that a cut leaves
-  the new pieces projected as their parent was (11), are only tested.
-- **Inheritance (3).** A registered piece starts at its stated level, and a cut piece at exactly its
-  parent's recorded level at the moment that it begins. The database checks that this is the moment
-  of the cut. Before then, its level is that of the ancestor that held its copper. Listing the
-  ancestors' lines in a history is only tested.
+- **Levels (2, 3).** Every moment of a piece's life counts exactly once. It counts at a place's rate
+  if a stay puts the piece there, and at the highest listed rate if none does. A level is the
+  starting level, taken through those stays and gaps in order, and so is each line of a history. Up
+  to a million µBq/kg, rounding adds at most a millionth, and takes off at most two billionths.
+- **Inheritance (3).** A registered piece starts at its stated level. A cut piece starts at exactly
+  the level that its parent's stays and gaps had led to, and before then it has the level of the
+  ancestor that held its copper. That a history also lists the ancestors' lines is only tested.
+- **Bookings (9).** A booking's `leave_workshop_by`, `home_by` and `status` are worked out as
+  described above. A booking never changes a piece's level for now or earlier, and an overdue one
+  doesn't change it for any time. Otherwise, what's left of the trip out, the workshop and the trip
+  back each counts at its own rate, and then home does. Filtering by status, ending a booking, and
+  that a cut leaves the new pieces projected as their parent was (11), are only tested.
 - **Projections (1).** If a piece exists by the end of installation day, its projected level is one
-  that its copper has on that day. It's at least the level at the day's start and end, at each cut,
-  and whenever a stay or a booked leg starts or ends, in the piece or an ancestor. That no level in
-  between those moments is higher is only tested.
+  that its copper has on that day. The copper is no higher as the day starts, as it ends, or at any
+  moment that day when it's cut or a stay or a booked leg starts or ends. That it's no higher in
+  between those moments is only tested.
 - **Choosing (1, 10).** A piece is judged to fit exactly when it's uncut and heavy enough, it began
   before installation day ended, any booking has it home by the start of that day, and its projected
   level is within the limit. If any piece on offer fits, the one that's chosen is the cleanest that
-  does, then the lightest, then the first recorded. Finding the free pieces, refusing to choose once
-  the day is over, saving the choice, checking a changed part, a moved day or a new booking, and
-  showing `at_risk` are only tested.
+  does, then the lightest, then the first recorded. It's only tested that the routes act on this:
+  assigning, handing a part over at a cut, changing a part, moving a day and booking. So are offering
+  every free piece, refusing to choose once the day is over, and showing `at_risk`.
 - **Cuts (4).** A cut passes the weight check exactly when its pieces and scrap add up to the parent.
-- **Visits (5).** After the trip out, the allowed minutes, the trip back and the wait at home, each at
-  its own rate, the piece is home by the start of installation day, and within the limit as that day
-  starts and ends. With one more minute it wouldn't be. There's no allowance exactly when the travel
-  alone fails that test. `leave_workshop_by` and `limited_by` agree with this. Given two parts,
-  the reply is the shorter allowance, whole, and the piece's own part's in a tie. That shorter visits
-  are safe too is only tested, and so, therefore, is that the reply suits the part that would allow
-  longer. So are the reply's `projected_level`, and making the plan from the request and the piece's
-  records, which includes finding its own part, its home and its level as it leaves.
+- **Visits (5).** A visit that takes just its allowance has the piece home by the start of
+  installation day, and within the limit as that day starts and ends. One more minute would fail
+  that test, and there's no allowance exactly when the travel alone fails it. `leave_workshop_by` and
+  `limited_by` agree with this. Of two parts' allowances the shorter is given, and in a tie it's that
+  of the piece's own part. The proof is of this one visit, so it leaves out any that's booked for
+  later. These are only tested:
+  - That a shorter visit is safe too, and so that the reply also suits the part that allows longer.
+  - The reply's `part_id` and `projected_level`.
+  - Finding the piece's own part, its level as it leaves, and its home. The home may come from an
+    overdue booking, so such a booking can still change an allowance.
 
 ### Checked by the database on every write
 - A cut's weights add up (4), and its pieces begin at the moment of the cut (3).

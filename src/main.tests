@@ -1822,6 +1822,47 @@ test "a day is moved whole or not at all, whatever crashes, and a retry gets its
   })
 }
 
+// ## Queries
+
+fn is_unknown(reply: Reply, name: Str) -> Bool {
+  is_refused(reply, 400, "unknown_name") and reply.text_at("field") == name
+}
+
+test "an allowance isn't given for a query with a misspelt name, or an empty value" {
+  with_assigned_bar((lab, bar) => {
+    ring = lab.add_part(0.6, 1800, "2028-01-15")
+    path = "/pieces/{bar}/visit?{as_booked}&leaves_at={march("02T06:00")}"
+    expect lab.crew.get(path).int_at("longest_minutes") == 9226
+    expect lab.crew.get("{path}&part_id={ring}").int_at("longest_minutes") == 193
+    expect is_unknown(lab.crew.get("{path}&part={ring}"), "part")
+    for name in ["part_id", "home_id"] { expect lab.crew.get("{path}&{name}=").status() == 400 }
+  })
+}
+
+test "a name that a route doesn't take is refused, after any 401 or 403, and changes nothing" {
+  with_assigned_bar((lab, _) => {
+    expect is_unknown(lab.crew.get("/parts?status=at_risk"), "status")
+
+    ending = "/stays/1/end?at={february(22)}"
+    expect is_unknown(lab.crew.post(ending, "\{}"), "at")
+    expect anonymous().post(ending, "\{}").status() == 401
+    expect test_db.rows("select ends_at from stay") == [[none]]
+
+    (rod, ring) = (lab.store_in_january("rod", 2000, 0.5), lab.add_plate())
+    assigning = "/parts/{ring}/assignment?piece_id={rod}"
+    expect is_unknown(lab.physicist.post(assigning, "\{}"), "piece_id")
+    expect lab.crew.post(assigning, "\{}").status() == 403
+    expect lab.crew.get("/parts/{ring}").text_at("status") == "unassigned"
+  })
+}
+
+test "outside a visit an empty value counts as left out, and a health check takes any query" {
+  with_assigned_bar((lab, bar) => {
+    expect lab.crew.get("/pieces?after=&label=&limit=1").int_at("items.0.id") == bar
+    expect anonymous().get("/healthz?x=1").status() == 200
+  })
+}
+
 // ## The database's own rules
 
 // Sends a statement straight to the database, as another program might. Returns why it's refused.

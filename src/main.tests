@@ -8,7 +8,9 @@ import time
 import server/access_test { Customer }
 import server/db { Schema }
 import server/request_search
-import server/scenarios { Reply, TestClient, anonymous, as_user, kill, move_clock, start, wait }
+import server/scenarios {
+  Reply, TestClient, anonymous, as_user, kill, move_clock, served_routes, start, wait,
+}
 import server/test_db
 import ./model { Model, broken, never_ends }
 
@@ -1860,6 +1862,60 @@ test "outside a visit an empty value counts as left out, and a health check take
   with_assigned_bar((lab, bar) => {
     expect lab.crew.get("/pieces?after=&label=&limit=1").int_at("items.0.id") == bar
     expect anonymous().get("/healthz?x=1").status() == 200
+  })
+}
+
+// As README.md lists them.
+fn documented_names(route: Str) -> List<Text> {
+  match route {
+    "GET /places" | "GET /parts" => ["after", "limit"]
+    "GET /bookings" => ["after", "limit", "status"]
+    "GET /pieces" => ["after", "limit", "at", "label", "is_cut"]
+    "GET /pieces/:id" => ["at"]
+    "GET /pieces/:id/visit" => [
+      "workshop_id", "outbound_minutes", "return_minutes", "travel_id", "home_id", "leaves_at",
+      "part_id",
+    ]
+    else => []
+  }
+}
+
+// This finds each route by itself, including any that's added later. A value that can't be decoded
+// is only noticed by a route that reads it.
+test "every route reads each name in its query or refuses it, once the caller is let in" {
+  in_lab(lab => {
+    routes = served_routes().filter(route => route.1 != "/healthz")
+    expect routes.size >= 26
+    known = routes.flat_map(((method, pattern)) => documented_names("{method} {pattern}"))
+    names = Set.of(known + ["id", "part", "piece_id", "LIMIT", "limit[]", "limit ", "é"]).keys()
+
+    for (method, pattern) in routes {
+      (path, taken) = (pattern.replace(":id", "9"), documented_names("{method} {pattern}"))
+      body = if method is "POST" | "PUT" { "\{}" } else { "" }
+      needed = taken.filter(name => name is "workshop_id" | "outbound_minutes" | "return_minutes")
+      for name in names {
+        others = needed.filter(other => other != name).map(other => "{other}=1&").join("")
+        sent = "{path}?{others}{name.percent_encode()}"
+        if taken.has(name) {
+          refused = admin().call(method, "{sent}=%zz", body)
+          expect refused.status() == 400 and refused.text_at("field") == name
+          expect not refused.contains("unknown_name")
+          if pattern == "/pieces/:id/visit" {
+            expect admin().get("{sent}=").text_at("field") == name
+          }
+        } else {
+          for value in ["=1", "=", ""] {
+            expect is_unknown(admin().call(method, "{sent}{value}", body), name)
+          }
+        }
+      }
+
+      for caller in [anonymous(), lab.crew, lab.physicist] {
+        status = caller.call(method, path, body).status()
+        asked = caller.call(method, "{path}?x=1", body)
+        expect if status is 401 | 403 { asked.status() == status } else { is_unknown(asked, "x") }
+      }
+    }
   })
 }
 

@@ -27,10 +27,14 @@
 11. A piece that's cut during a booked visit leaves its new pieces projected just as it was.
 12. When a day is moved, its parts all move together or none of them does, even when requests race or
     the service stops partway.
+13. No request is answered as if a name in its query hadn't been sent, apart from `/healthz` and the
+    empty values that README.md says count as left out.
 
 ## Other rules
 - A token that's been replaced is refused from then on, but a request that had begun may finish.
 - `GET /healthz` says that the service is running, even while its database is down.
+- A query name that a route doesn't take is refused even if its value is empty, and before the path's
+  id, the body or an `Idempotency-Key` is looked at.
 - No piece can be registered until there's a half-life and at least one place.
 - A record is of what has happened, so its times can't be in the future. One that's left out is now.
 - A new stay doesn't end the open one. The crew has to end that, so an unrecorded trip is a gap.

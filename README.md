@@ -64,6 +64,11 @@ be left out, though a JSON body is still needed. A list takes `limit`, and `afte
 page's `next`. A write that's retried within a day with the same `Idempotency-Key` header happens
 once. A refusal has an `error`, and a `code` if it's for one of the service's own rules.
 
+A `GET` takes its fields in the query, and the other methods in the body. A name that a route doesn't
+take there is 400 `unknown_name`, with the name in `field`, after any 401 or 403. Only `/healthz`
+ignores its query. An empty value is 400 in a visit's query and for `limit`, and elsewhere it counts
+as left out.
+
 | Route | Role | Takes | Does |
 |-|-|-|-|
 | `POST /accounts` | admin | `name`, `role` | Adds an account |
@@ -182,6 +187,8 @@ A test sends plain statements that break each of these.
   at a time.
 - **Who may do what (7).** Every route is tried as each role. The compiler also refuses a write to a
   table without a caller of the role that src/access.stet asks for.
+- **Queries (13).** Every route is sent every name, and has to read it or refuse it. The compiler
+  also refuses a route that takes one of the library's callers, which wouldn't check the names.
 - **Races, retries and crashes.** Eighteen pairs of requests are raced at 97 head starts each. Only
   serializable transactions keep a piece within its limit when a change to that limit, a move of its
   day, an assignment and a booking race. A day's parts move in one statement (12), which is raced

@@ -10,3 +10,7 @@ limits src/main.stet
   only src/assignments may use src/access.assignments_for, src/access.assignments_after_cut
   only src/cutting may use src/access.pieces_to_cut, src/assignments.hand_over
   nobody may use db.unchecked
+
+  // Every route takes one of that file's callers, which refuse a query's unknown names.
+  nobody may use http.SignedIn.admit, verbs.HasRole.admit, http.Staff.admit, http.MaybeStaff.admit
+  nobody may use http.Anyone.admit, http.IfSignedIn.admit, http.Visitor.admit

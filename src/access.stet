@@ -9,7 +9,8 @@ import server/auth
 import server/http { SignedIn, Staff }
 import server/row_ids
 import server/tables
-import server/verbs
+import server/verbs { Caller, NoDatabase }
+import ./queries
 
 // ## Callers
 
@@ -19,9 +20,28 @@ pub type Role = crew | physicist | admin
 pub Role is Json
 pub Role is Row
 
-pub type Crew = SignedIn<Text>
-pub type Physicist = verbs.HasRole<Text, 1>
-pub type Admin = Staff<Text>
+// Every route takes one of these callers, and none of the library's. Once the library has checked
+// their role, they're refused if the query has a name that the route doesn't take.
+pub check Member<least> { by: SignedIn<Text> }
+pub check Admin { by: Staff<Text> }
+
+pub type Crew = Member<0>
+pub type Physicist = Member<1>
+
+pub Member<least> is Caller<Text> {
+  checks = []
+  role = least
+  never_refuses = true
+  fn enter(_by: SignedIn<Text>, request: http.Request) { queries.check_names(request) }
+  fn admit(take by: SignedIn<Text>, _given: (), edit _tx: NoDatabase) -> Self { Member { by } }
+}
+
+pub Admin is Caller<Text> {
+  checks = []
+  never_refuses = true
+  fn enter(_by: Staff<Text>, request: http.Request) { queries.check_names(request) }
+  fn admit(take by: Staff<Text>, _given: (), edit _tx: NoDatabase) -> Self { Admin { by } }
+}
 
 expect Int(Role.physicist) == 1
 
@@ -46,8 +66,8 @@ pub fn sign_in(request: http.SignInRequest, admin_token: keys.Key) -> auth.SignI
   })
 }
 
-pub fn account_id(caller: SignedIn<Text>) -> Int {
-  caller.id.to_int() else panic("sign_in only gives ids that are numbers")
+pub fn account_id<least>(caller: Member<least>) -> Int {
+  caller.by.id.to_int() else panic("sign_in only gives ids that are numbers")
 }
 
 // ## Tables
@@ -60,7 +80,7 @@ Accounts is tables.OfMember {
 }
 
 pub fn accounts_for(admin: Admin) -> sql.Writable<Accounts, sql.Everyone> {
-  Accounts.whole().for_staff(admin)
+  Accounts.whole().for_staff(admin.by)
 }
 
 pub type Places {}

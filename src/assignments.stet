@@ -71,7 +71,7 @@ pub fn assign(physicist: Physicist, edit tx: Tx, part: Part, piece_id: Int?) {
     cleanest_free(edit tx, part)
   }
 
-  save(edit tx, access.assignments_for(physicist), chosen, access.account_id(physicist.caller))
+  save(edit tx, access.assignments_for(physicist), chosen, access.account_id(physicist))
 }
 
 fn named(edit tx: Tx, piece_id: Int, part: Part) -> Fit {

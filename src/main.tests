@@ -1865,6 +1865,14 @@ test "outside a visit an empty value counts as left out, and a health check take
   })
 }
 
+test "a name may be escaped, and HEAD takes the same ones as GET" {
+  in_lab(lab => {
+    expect lab.crew.get("/places?l%69mit=1&").int_at("items.size") == 1
+    expect lab.crew.call("HEAD", "/places?limit=1", "").status() == 200
+    expect lab.crew.call("HEAD", "/places?limits=1", "").status() == 400
+  })
+}
+
 // As README.md lists them.
 fn documented_names(route: Str) -> List<Text> {
   match route {

@@ -60,7 +60,7 @@ data NewPiece is Json {
 fn register_piece(physicist: Physicist, edit tx: Tx, new: NewPiece) -> Created<PieceView> {
   exists_from = records.time_of_event(new.exists_from)
   check_labels_are_free(edit tx, [new.label])
-  (rows, by) = (access.pieces_for(physicist), access.account_id(physicist.caller))
+  (rows, by) = (access.pieces_for(physicist), access.account_id(physicist))
   id = row.required(tx.execute_one<Int>("""
     insert into {rows} (label, grams, exists_from, initial_level, recorded_by)
     values ({new.label}, {new.grams}, {exists_from}, {new.initial_level}, {by})

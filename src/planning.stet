@@ -18,7 +18,7 @@ pub fn add_routes(edit router: http.Router<Text>) {
 }
 
 // The travel times have no default, since leaving them out would make the answer too generous.
-data Plan is http.Query {
+data Plan {
   workshop_id: Int,
   outbound_minutes: Minutes,
   return_minutes: Minutes,
@@ -27,6 +27,9 @@ data Plan is http.Query {
   leaves_at: Moment? = none,
   part_id: Int? = none,
 }
+
+// An empty value is refused, since a script's unset `part_id` would pass for the piece's own part.
+Plan is http.Query { null_is_none = false }
 
 type Bound = level_limit | installation_day
 

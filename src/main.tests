@@ -617,17 +617,17 @@ test "a cut is still recorded if no new piece fits, and the part is unassigned" 
 // ## Records that are corrected or late
 // These have the physics of cobalt-60, and dates in the summer before the scene.
 
-fn in_cobalt_lab(scene: fn(Lab)) {
-  with_server(() => {
-    lab = Lab { physicist: add_account("pia", "physicist"), crew: add_account("carl", "crew") }
-    expect lab.physicist.put("/half-life", `{"days":1925.28}`).status() == 200
-    for (name, rate) in [("cavern", 0.0), ("workshop", 0.25), ("road", 0.6)] {
-      place = json.object().put("name", name).put("rate", rate).finish()
-      expect lab.physicist.post("/places", place).status() == 201
-    }
+fn in_cobalt_lab(scene: fn(Lab)) { with_server(() => scene(open_cobalt_lab())) }
 
-    scene(lab)
-  })
+fn open_cobalt_lab() -> Lab {
+  lab = Lab { physicist: add_account("pia", "physicist"), crew: add_account("carl", "crew") }
+  expect lab.physicist.put("/half-life", `{"days":1925.28}`).status() == 200
+  for (name, rate) in [("cavern", 0.0), ("workshop", 0.25), ("road", 0.6)] {
+    place = json.object().put("name", name).put("rate", rate).finish()
+    expect lab.physicist.post("/places", place).status() == 201
+  }
+
+  lab
 }
 
 fn june(day: Int) -> Text { "2026-06-{day.zero_pad(2)}T00:00:00Z" }
@@ -1191,14 +1191,14 @@ fn Lab.store_in_january(self, label: Str, grams: Int, level: F64) -> Int {
 fn Lab.add_plate(self) -> Int { @add_part(2.0, 1800, "2028-01-15") }
 
 // Piece 1 is a bar, which stay 1 has in the cavern. It's assigned to part 1, a plate.
-fn with_assigned_bar(scene: fn(Lab, Int)) {
-  in_cobalt_lab(lab => {
-    set_clock(march("01T00:00"))
-    bar = lab.store_in_january("bar", 5000, 0.5)
-    expect lab.assign(lab.add_plate(), bar).json_at("projected_level") == "0.436226"
-    scene(lab, bar)
-  })
+fn Lab.assign_bar(self) -> Int {
+  set_clock(march("01T00:00"))
+  bar = @store_in_january("bar", 5000, 0.5)
+  expect @assign(@add_plate(), bar).json_at("projected_level") == "0.436226"
+  bar
 }
+
+fn with_assigned_bar(scene: fn(Lab, Int)) { in_cobalt_lab(lab => scene(lab, lab.assign_bar())) }
 
 // The plate's status and its projected level.
 fn Lab.plate(self) -> Text {
@@ -1558,6 +1558,82 @@ test "when two crews book one piece at once, both are answered, and one booking 
     expect first.status() == 200 and second.status() == 200
     expect lab.booked() == [1]
     expect [first.body, second.body].has(lab.crew.get("/bookings").json_at("items.0"))
+  })
+}
+
+// ## Pieces that are held up
+
+// A request takes a moment, so a tie with the service's clock needs one that moves in steps.
+type SteppedClock { step: Duration }
+
+SteppedClock is Clock {
+  forward monotonic, monotonic_micros
+
+  fn now(self) -> Moment { Clock.now().round_down(@step) }
+}
+
+fn main_on_the_minute() -> u8 {
+  with Clock = SteppedClock { step: 1m } { main() }
+}
+
+fn with_bar_on_the_minute(scene: fn(Lab, Int)) {
+  test_db.run(main_on_the_minute, database.Migrations.steps, () => {
+    lab = open_cobalt_lab()
+    scene(lab, lab.assign_bar())
+  })
+}
+
+// The stay is open.
+fn Lab.begin(self, piece: Int, kind: Str, place: Int, from: Str) -> Reply {
+  stay = json.object().put("kind", kind).put("place_id", place).put("starts_at", from)
+  @crew.post("/pieces/{piece}/stays", stay.finish())
+}
+
+fn is_held_up_by(reply: Reply, stay: Int) -> Bool {
+  is_refused(reply, 400, "in_the_past") and reply.text_at("error").starts_with("Stay {stay} ")
+}
+
+test "a visit that's too long isn't accepted because its paperwork is behind" {
+  with_bar_on_the_minute((lab, bar) => {
+    too_long = Visit { leaves_at: none, workshop_minutes: 12_000 }
+    expect is_refused(lab.book(bar, too_long), 409, "over_limit")
+    behind = Visit { ..too_long, leaves_at: february(22) }
+    expect is_held_up_by(lab.book(bar, behind), 1) and lab.booked().is_empty()
+
+    expect lab.physicist.delete("/parts/1/assignment").status() == 204
+    expect is_held_up_by(lab.book(bar, behind), 1) and lab.booked().is_empty()
+    expect lab.assign(1, bar).status() == 201
+
+    left = moment(february(22))
+    lab.end_exactly(1, left)
+    lab.record_exactly(bar, road, left, left + 3h)
+    expect lab.begin(bar, "machining", workshop, "{left + 3h}").status() == 201
+    expect is_refused(lab.book(bar, behind), 409, "over_limit")
+  })
+}
+
+test "a piece is only held up once its time to arrive has passed, and not in a gap or on a trip" {
+  with_bar_on_the_minute((lab, bar) => {
+    booked = lab.book(bar, Visit { leaves_at: "2027-02-28T21:00:00Z" })
+    expect booked.status() == 200 and lab.plate() == "on_track at 0.948865"
+
+    left = "2027-02-28T20:59:00Z"
+    expect is_held_up_by(lab.book(bar, Visit { leaves_at: left }), 1)
+    expect lab.crew.get("/bookings").json_at("items.0") == booked.body
+
+    lab.end_exactly(1, moment(left))
+    expect lab.book(bar, Visit { leaves_at: left }).status() == 200
+    expect lab.plate() == "on_track at 1.015919"
+
+    expect lab.begin(bar, "trip", road, left).status() == 201
+    expect lab.book(bar, Visit { leaves_at: left }).status() == 200
+    expect lab.plate() == "on_track at 1.015919"
+  })
+}
+
+test "a booking that would be over already still names the stay that holds its piece up" {
+  with_bar_on_the_minute((lab, bar) => {
+    expect is_held_up_by(lab.book(bar, Visit { leaves_at: february(1) }), 1)
   })
 }
 
@@ -2627,16 +2703,8 @@ fn Trial.compare_pieces(self) {
 }
 
 // What's left of a booking changes by the microsecond, so the service has to have the model's time.
-type HourlyClock {}
-
-HourlyClock is Clock {
-  forward monotonic, monotonic_micros
-
-  fn now(self) -> Moment { Clock.now().round_down(1h) }
-}
-
 fn main_on_the_hour() -> u8 {
-  with Clock = HourlyClock {} { main() }
+  with Clock = SteppedClock { step: 1h } { main() }
 }
 
 fn compare_with_model(actions: [Action]) {

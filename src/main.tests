@@ -12,7 +12,7 @@ import server/scenarios {
   Reply, TestClient, anonymous, as_user, kill, move_clock, served_routes, start, wait,
 }
 import server/test_db
-import ./model { Model, broken, never_ends }
+import ./model { Kind, Model, broken, never_ends }
 
 with scenarios
 
@@ -2294,11 +2294,11 @@ data Errand {
 
 type Action =
   | register(level: Pick, when: Pick)
-  | record(piece: u8, place: PlaceId, when: Pick, length: Pick?)
+  | record(piece: u8, kind: Kind, place: PlaceId, when: Pick, length: Pick?)
   | cut(piece: u8, when: Pick, fifths: Pick, fifths_of_rest: Pick, extra_scrap: Pick)
   | end_stay(piece: u8, stay: Pick, when: Pick)
   | strike_stay(piece: u8, stay: Pick)
-  | move(piece: u8, place: PlaceId, when: Pick)
+  | move(piece: u8, kind: Kind, place: PlaceId, when: Pick)
   | set_rate(place: PlaceId, rate: Pick)
   | set_half_life(Pick)
   | assign_new(needs: Needs, piece: u8?)
@@ -2347,7 +2347,7 @@ fn Trial.register(edit self, level: Int, from: Int) {
 
 fn Trial.record(edit self, index: Int, stay: model.Stay) {
   body = json.object()
-    .put("kind", "trip")
+    .put("kind", stay.kind.name)
     .put("place_id", stay.place)
     .put("starts_at", on_hour(stay.from))
     .put("ends_at", if stay.until == never_ends { none } else { some(on_hour(stay.until)) })
@@ -2576,16 +2576,18 @@ fn Trial.book(edit self, index: Int, errand: Errand) {
 
   if went_through(reply, @model.booking_refusals(index, booking), 200) {
     @model.pieces[index].booking = booking
+  } else if @model.held_up_by(index, booking) is some(stay) {
+    expect is_held_up_by(reply, stay.id)
   }
 }
 
 fn Trial.act(edit self, action: Action) {
   match action {
     :register(level, when) => @register(level, @hour(when))
-    :record(piece, place, when, length) => {
+    :record(piece, kind, place, when, length) => {
       from = @hour(when)
       until = length.map(n => min(from + [3, 1, 4, 9, 24, 300][n], @model.now)) else never_ends
-      @record(@piece(piece), model.Stay { place, from, until })
+      @record(@piece(piece), model.Stay { kind, place, from, until })
     }
     :end_stay(piece, stay, when) => if @stay(@piece(piece), stay) is some(found) {
       @end_stay(@piece(piece), found, @hour(when))
@@ -2593,9 +2595,9 @@ fn Trial.act(edit self, action: Action) {
     :strike_stay(piece, stay) => if @stay(@piece(piece), stay) is some(found) {
       @strike_stay(@piece(piece), found)
     }
-    :move(piece, place, when) => {
+    :move(piece, kind, place, when) => {
       @act(:end_stay(piece, 0, when))
-      @act(:record(piece, place, when, none))
+      @act(:record(piece, kind, place, when, none))
     }
     :cut(piece, when, fifths, fifths_of_rest, extra_scrap) => {
       whole = @model.pieces[@piece(piece)].milligrams
@@ -2715,8 +2717,8 @@ fn compare_with_model(actions: [Action]) {
     }
 
     for level in [9, 0, 3] { trial.register(level, 0) }
-    trial.record(1, model.Stay { place: cavern, from: 72, until: never_ends })
-    trial.record(2, model.Stay { place: cavern, from: 0, until: never_ends })
+    trial.record(1, model.Stay { kind: :trip, place: cavern, from: 72, until: never_ends })
+    trial.record(2, model.Stay { kind: :storage, place: cavern, from: 0, until: never_ends })
     trial.add_part(trial.part_with(Needs { grams: 2, limit: 3, day: 1 }))
     for action in actions {
       trial.act(action)
@@ -2754,7 +2756,7 @@ test "no piece has credit for a struck stay, however often its copper was cut" (
   for step in generations.sorted_by(one => -one.when) {
     actions.push(:cut(u8(step.piece % 3), step.when, 2, 0, 0))
     if step.moved is some((piece, place)) {
-      actions.push(:move(u8(piece), place, max(step.when - 1, 0)))
+      actions.push(:move(u8(piece), :trip, place, max(step.when - 1, 0)))
     }
   }
 
@@ -2779,8 +2781,9 @@ test "a visit is safe for the piece's own part, whatever part it names" (
 // What happens to the newest piece once it's booked.
 type Event =
   | waits(is_a_day: Bool)
-  | goes_to_workshop(when: Pick)
-  | goes_home(when: Pick)
+  | goes_to_workshop(kind: Kind, when: Pick)
+  | goes_home(kind: Kind, when: Pick)
+  | goes_elsewhere(kind: Kind, place: PlaceId, when: Pick)
   | is_lost(when: Pick)
   | is_cut(when: Pick)
   | is_booked_again(Errand)
@@ -2802,8 +2805,9 @@ test "the service agrees with a plain model all through a booked visit" (
   for event in events {
     actions.push(match event {
       :waits(is_a_day) => :pass_time(is_a_day)
-      :goes_to_workshop(when) => :move(0, errand.workshop, when)
-      :goes_home(when) => :move(0, errand.home, when)
+      :goes_to_workshop(kind, when) => :move(0, kind, errand.workshop, when)
+      :goes_home(kind, when) => :move(0, kind, errand.home, when)
+      :goes_elsewhere(kind, place, when) => :move(0, kind, place, when)
       :is_lost(when) => :end_stay(0, 0, when)
       :is_cut(when) => :cut(0, when, 2, 0, 0)
       :is_booked_again(again) => :book(0, again)
@@ -2815,6 +2819,23 @@ test "the service agrees with a plain model all through a booked visit" (
   }
 
   compare_with_model(actions)
+}
+
+// The newest piece has been at one place for 30 hours, and is booked again and again.
+test "no booking is accepted for a piece that's held up, and none is refused as if it were" (
+  kind: Kind,
+  place: PlaceId,
+  is_assigned: Bool,
+  errands: [Errand; 6],
+) {
+  set_time_limit(5m)
+  var actions = List<Action>()
+  if is_assigned {
+    actions.push(:assign_new(Needs { grams: 0, limit: 0, day: 1 }, 0))
+  }
+
+  actions.push(:move(0, kind, place, 4))
+  compare_with_model(actions + errands.map(errand => Action.book(0, errand)))
 }
 
 // Actions of every kind seldom put several assigned parts on one day, and then move it.

@@ -4,9 +4,11 @@
 
 pub const never_ends = 1_000_000
 
+pub type Kind = trip | storage | machining
+
 // `id` is the service's. `record` is the id of the stay that a crew recorded, which is another if
 // this is what a cut passed on.
-pub data Stay { place: Int, from: Int, until: Int, id: Int = 0, record: Int = 0 }
+pub data Stay { kind: Kind, place: Int, from: Int, until: Int, id: Int = 0, record: Int = 0 }
 
 // It has no time left if its piece was cut at its first moment.
 pub fn Stay.is_empty(self) -> Bool { @from == @until }
@@ -242,6 +244,17 @@ pub fn Model.strike(edit self, index: Int, record: Int) -> List<Int> {
 
 // ## Bookings
 
+// The open stay of a piece that should have reached the workshop by now, and is being kept
+// elsewhere.
+pub fn Model.held_up_by(self, index: Int, booking: Booking) -> Stay? {
+  if booking.leaves + booking.outbound >= @now { return none }
+  @pieces[index].stays.first_where(stay => {
+    stay.until == never_ends
+      and stay.kind is :storage | :machining
+      and stay.place != booking.workshop
+  })
+}
+
 pub fn Model.status(self, index: Int, booking: Booking) -> Text {
   is_in_workshop =
     @pieces[index].stays.any(stay => stay.until == never_ends and stay.place == booking.workshop)
@@ -252,7 +265,10 @@ pub fn Model.status(self, index: Int, booking: Booking) -> Text {
 // It gives just the first rule that's broken.
 pub fn Model.booking_refusals(self, index: Int, booking: Booking) -> List<Text> {
   if @pieces[index].cut_at is not none { return ["already_cut"] }
-  if @status(index, booking) == "overdue" { return ["in_the_past"] }
+  if @held_up_by(index, booking) is not none or @status(index, booking) == "overdue" {
+    return ["in_the_past"]
+  }
+
   part = @part_of(index) else return []
   var booked = copy self
   booked.pieces[index].booking = booking

@@ -123,9 +123,17 @@ now), which may have passed. It's shown with those, and `piece_id`, `label`, `pa
 `leave_workshop_by` has passed and the piece's open stay is at the workshop. Otherwise it's `planned`
 before `leaves_at`, and `under_way` from then. Unless it's overdue, it counts in every future level.
 
+A piece is *held up* when `leaves_at` plus `outbound_minutes` has passed, and its open stay is
+`storage` or `machining` anywhere but the booking's workshop.
+
 A booking is refused with 409 `already_cut`, 400 `unknown_place`, 400 if `home_by` would be after the
-year 9999, or 400 `in_the_past` if it would be overdue already. An assigned piece has to fit its part
-with the new booking, or it's 409 `away` or `over_limit`.
+year 9999, or 400 `in_the_past` if its piece would be held up or it would be overdue already. For a
+piece that's held up, assigned or not, the `error` names the stay: end that, and ask again. An assigned
+piece has to fit its part with the new booking, or it's 409 `away` or `over_limit`.
+
+**A booking is judged only on what's left of it.** Time that has passed counts as the record has it.
+So while a piece's stays are behind, as when its trip out is still open or it isn't yet due at the
+workshop, its level can be too low, and its part may show `at_risk` once they're recorded.
 
 ## What's proved, and what isn't
 The proofs cover the calculations, whenever those give an answer. Three things that all the rules

@@ -3,6 +3,7 @@
 import json { Json }
 import sql { Row }
 import ./physics { Activity, Physics }
+import ./timeline { Stay }
 import ./units { Minutes, StatedTime }
 
 // The piece travels out, is worked on, travels back and remains at home. Travel with no place is a
@@ -37,6 +38,16 @@ pub fn Booking.home_by(self) -> Moment {
     == @leaves_at.micros() + 60_000_000 * (@outbound_minutes + @workshop_minutes + @return_minutes)
 
   @leave_workshop_by() + 1m * @return_minutes
+}
+
+// Whether the piece should have reached the workshop, but its open stay keeps it somewhere else.
+pub fn Booking.is_held_up(self, open: Stay, now: Moment) -> Bool {
+  claim result
+    == (@arrives_at() < now
+      and open.kind is :storage | :machining
+      and open.place_id != @workshop_id)
+
+  now > @arrives_at() and open.kind is not :trip and open.place_id != @workshop_id
 }
 
 pub type Status = planned | under_way | overdue

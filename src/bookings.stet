@@ -111,6 +111,16 @@ fn book_visit(crew: Crew, edit tx: Tx, id: Int, new: NewBooking) -> BookingView 
     "must bring the piece home by the year 9999, in UTC",
   )
 
+  // Only what's left of a booking counts, so the time that has passed would be taken as spent
+  // there.
+  open = records.load_open_stays(edit tx, [id]).get(id)
+  if open is some(stay) and wanted.is_held_up(stay, now) {
+    fail error.bad_request(
+      "Stay {stay.id} still has the piece elsewhere, when it should have reached the workshop.",
+      code: "in_the_past",
+    )
+  }
+
   // It's judged as it would then stand. A refusal undoes this, so the earlier booking is kept.
   tx.execute("delete from {access.bookings_for(crew)} where piece_id = {id}")
   tx.insert(access.bookings_for(crew), wanted)

@@ -1276,7 +1276,7 @@ test "a booking that has the piece on its way home is refused while it's still i
 
 test "a booking's times are kept exactly, from the first that can be written to the last" {
   in_lab(lab => {
-    (bar, most) = (lab.store("bar"), 1_000_000_000)
+    (bar, most) = (lab.register("bar"), 1_000_000_000)
     first = "0000-01-01T00:00:00.000001Z"
     longest = Visit {
       leaves_at: first,
@@ -1355,7 +1355,7 @@ test "a booking ends with an open stay at its home that starts after it leaves, 
 test "a cut gives each new piece a copy of the booking, which is then changed or ended on its own" {
   in_lab(lab => {
     bar = lab.store("bar")
-    booked = lab.book(bar, Visit { leaves_at: february(20), workshop_minutes: 99_000 })
+    booked = lab.book(bar, Visit { leaves_at: february(20), outbound_minutes: 99_000 })
     by_physicist = Lab { ..lab, crew: lab.physicist }
     expect by_physicist.cut(bar, 21, [("a", 500.0), ("b", 300.0), ("c", 200.0)]).status() == 201
     expect lab.booked() == [2, 3, 4] and lab.cancel(bar) == 404

@@ -58,6 +58,14 @@ pub fn load_stock(edit tx: Tx, ids: [Int], now: Moment) -> Stock {
   loaded
 }
 
+// By piece. One that's in a gap has none.
+pub fn load_open_stays(edit tx: Tx, piece_ids: [Int]) -> Map<Int, Stay> {
+  open = tx.all<Stay>(
+    "select * from {access.stays()} where piece_id = any({piece_ids}) and ends_at is null"
+  )
+  Map.of(open, stay => (stay.piece_id, stay))
+}
+
 pub fn check_place_is_listed(edit tx: Tx, id: Int) {
   if tx.one<Int>("select id from {access.places()} where id = {id}") is none {
     fail error.bad_request("Place {id} isn't listed.", code: "unknown_place")

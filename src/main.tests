@@ -1201,8 +1201,8 @@ fn Lab.assign_bar(self) -> Int {
 fn with_assigned_bar(scene: fn(Lab, Int)) { in_cobalt_lab(lab => scene(lab, lab.assign_bar())) }
 
 // The plate's status and its projected level.
-fn Lab.plate(self) -> Text {
-  shown = @crew.get("/parts/1")
+fn Lab.plate(self, part: Int = 1) -> Text {
+  shown = @crew.get("/parts/{part}")
   "{shown.text_at("status")} at {shown.json_at("projected_level")}"
 }
 
@@ -1634,6 +1634,63 @@ test "a piece is only held up once its time to arrive has passed, and not in a g
 test "a booking that would be over already still names the stay that holds its piece up" {
   with_bar_on_the_minute((lab, bar) => {
     expect is_held_up_by(lab.book(bar, Visit { leaves_at: february(1) }), 1)
+  })
+}
+
+// Piece 2 is a rod, which stay 2 has in store at the workshop, on the surface. It's booked to reach
+// an underground shop at 03:00 on the 2nd, and so is given to part 2, a second plate.
+fn with_rod_booked_underground(scene: fn(Lab, Int)) {
+  with_bar_on_the_minute((lab, _) => {
+    shop = lab.physicist.post("/places", `{"name":"underground shop","rate":0}`).int_at("id")
+    new = `{"label":"rod","grams":5000,"initial_level":0.1,"exists_from":"2027-02-28T00:00:00Z"}`
+    rod = lab.physicist.post("/pieces", new).int_at("id")
+    expect lab.begin(rod, "storage", workshop, february(28)).status() == 201
+
+    visit = Visit { workshop_id: shop, leaves_at: "{march("02T00:00")}", workshop_minutes: 43_200 }
+    expect lab.book(rod, visit).status() == 200
+    expect lab.assign(lab.add_plate(), rod).status() == 201
+    expect lab.plate(2) == "on_track at 0.669134"
+    scene(lab, rod)
+  })
+}
+
+test "a piece that never left the surface gets no credit for being underground" {
+  with_rod_booked_underground((lab, rod) => {
+    set_clock(march("02T03:00"))
+    expect lab.booking_status() == "under_way" and lab.plate(2) == "on_track at 0.630130"
+    expect lab.booked("status=under_way") == [rod] and lab.booked("status=overdue").is_empty()
+
+    set_clock(march("02T03:01"))
+    expect lab.booking_status() == "overdue" and lab.plate(2) == "at_risk at 76.098165"
+    expect lab.booked("status=overdue") == [rod] and lab.booked("status=under_way").is_empty()
+
+    expect lab.physicist.delete("/parts/2/assignment").status() == 204
+    expect is_refused(lab.assign(2, rod), 409, "over_limit")
+  })
+}
+
+test "a booking counts again once its piece is recorded as having left" {
+  with_rod_booked_underground((lab, rod) => {
+    set_clock(march("05T00:00"))
+    lab.end_exactly(2, march("04T21:00"))
+    expect lab.begin(rod, "trip", road, "{march("04T21:00")}").status() == 201
+    expect lab.booking_status() == "under_way" and lab.plate(2) == "on_track at 1.310302"
+  })
+}
+
+test "pieces that are cut from one that's held up are held up too" {
+  with_rod_booked_underground((lab, rod) => {
+    set_clock(march("05T00:00"))
+    expect lab.cut_at(rod, "{march("05T00:00")}", [("A", 2500.0), ("B", 2500.0)]).status() == 201
+    expect lab.booked("status=overdue") == [3, 4] and lab.booking_status() == "overdue"
+  })
+}
+
+test "a booking goes on counting while its piece is held up somewhere cleaner than the workshop" {
+  with_bar_on_the_minute((lab, bar) => {
+    _ = lab.book(bar, Visit { leaves_at: "{march("02T00:00")}" })
+    set_clock(march("03T00:00"))
+    expect lab.booking_status() == "under_way" and lab.plate() == "on_track at 0.754017"
   })
 }
 

@@ -2895,6 +2895,35 @@ test "no booking is accepted for a piece that's held up, and none is refused as 
   compare_with_model(actions + errands.map(errand => Action.book(0, errand)))
 }
 
+// The newest piece is booked and assigned, and then remains where it was. Its place's rate is
+// corrected to be the same as the workshop's, then higher and then lower.
+test "a piece that's held up gets credit just while its place is no worse than the workshop" {
+  set_time_limit(5m)
+  (kind, place, shop) = (each(Kind.all), each(1..=4), each(1..=3))
+  errand = Errand {
+    workshop: shop,
+    travel: road,
+    home: cavern,
+    leaves: 0,
+    outbound: 0,
+    work: 4,
+    back: 0,
+  }
+
+  compare_with_model([
+    :move(0, kind, place, 1),
+    :book(0, errand),
+    :assign_new(Needs { grams: 0, limit: 0, day: 1 }, 0),
+    :pass_time(false),
+    :pass_time(false),
+    :set_rate(shop, 2),
+    :set_rate(place, 2),
+    :set_rate(place, 3),
+    :cut(0, 0, 2, 0, 0),
+    :set_rate(place, 1),
+  ])
+}
+
 // Actions of every kind seldom put several assigned parts on one day, and then move it.
 test "a day is only moved if every one of its pieces fits the new one" (
   limits: [Pick; 3],

@@ -259,6 +259,10 @@ pub fn Model.status(self, index: Int, booking: Booking) -> Text {
   is_in_workshop =
     @pieces[index].stays.any(stay => stay.until == never_ends and stay.place == booking.workshop)
   if booking.home_by() < @now or (booking.departs() < @now and is_in_workshop) { return "overdue" }
+  if @held_up_by(index, booking) is some(stay) and @rate(stay.place) > @rate(booking.workshop) {
+    return "overdue"
+  }
+
   if @now < booking.leaves { "planned" } else { "under_way" }
 }
 

@@ -151,6 +151,15 @@ pub inline fn Life.activity_at(self, at: Moment) -> Activity {
     identical(result, @recorded_activity_at(at))
   }
 
+  // Nor can it cover for one that should have arrived, and is being kept somewhere worse.
+  claim if @booking is some(booked)
+      and @stays.first_where(stay => stay.ends_at is none) is some(open)
+      and open.kind is :storage | :machining
+      and booked.arrives_at() < @now
+      and @physics.counted_rate(open.place_id) > @physics.counted_rate(booked.workshop_id) {
+    identical(result, @recorded_activity_at(at))
+  }
+
   if @outlook is some(outlook) and at > outlook.from {
     return outlook.booking.follow(@physics, @recorded_activity_at(outlook.from), outlook.from, at)
   }

@@ -29,7 +29,8 @@
     the service stops partway.
 13. No request is answered as if a name in its query hadn't been sent, apart from `/healthz` and the
     empty values that README.md says count as left out.
-14. No booking is accepted for a piece that's held up.
+14. No booking is accepted for a piece that's held up, and none gives credit to a piece that's held up
+    somewhere worse than its workshop.
 
 ## Other rules
 - A token that's been replaced is refused from then on, but a request that had begun may finish.

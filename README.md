@@ -119,12 +119,17 @@ part that the piece is too light for is 409 `too_light`.
 A booking needs `workshop_id`, `home_id`, `outbound_minutes`, `workshop_minutes` and
 `return_minutes`. It may also have `travel_id` (or else the travel is a gap) and `leaves_at` (or else
 now), which may have passed. It's shown with those, and `piece_id`, `label`, `part_id`, `booked_by`,
-`leave_workshop_by`, `home_by` and `status`. It's `overdue` once `home_by` has passed, or while
-`leave_workshop_by` has passed and the piece's open stay is at the workshop. Otherwise it's `planned`
-before `leaves_at`, and `under_way` from then. Unless it's overdue, it counts in every future level.
+`leave_workshop_by`, `home_by` and `status`.
 
 A piece is *held up* when `leaves_at` plus `outbound_minutes` has passed, and its open stay is
-`storage` or `machining` anywhere but the booking's workshop.
+`storage` or `machining` anywhere but the booking's workshop. A booking is `overdue`:
+- Once `home_by` has passed.
+- While `leave_workshop_by` has passed and the piece's open stay is at the workshop.
+- While the piece is held up at a place whose rate is higher than the workshop's. Anywhere else the
+  booking goes on counting, since the piece may have left unrecorded.
+
+Otherwise it's `planned` before `leaves_at`, and `under_way` from then. Unless it's overdue, it counts
+in every future level.
 
 A booking is refused with 409 `already_cut`, 400 `unknown_place`, 400 if `home_by` would be after the
 year 9999, or 400 `in_the_past` if its piece would be held up or it would be overdue already. For a
@@ -149,11 +154,13 @@ in NOTES.md.
 - **Inheritance (3).** A registered piece starts at its stated level. A cut piece starts at exactly
   the level that its parent's stays and gaps had led to, and before then it has the level of the
   ancestor that held its copper. That a history also lists the ancestors' lines is only tested.
-- **Bookings (9).** A booking's `leave_workshop_by`, `home_by` and `status` are worked out as
-  described above. A booking never changes a piece's level for now or earlier, and an overdue one
-  doesn't change it for any time. Otherwise, what's left of the trip out, the workshop and the trip
-  back each counts at its own rate, and then home does. Filtering by status, ending a booking, and
-  that a cut leaves the new pieces projected as their parent was (11), are only tested.
+- **Bookings (9, 14).** A booking's `leave_workshop_by`, `home_by` and `status`, and whether its piece
+  is held up, are worked out as described above. A booking never changes a piece's level for now or
+  earlier. An overdue one doesn't change it for any time, and that includes one whose piece is held
+  up somewhere worse than the workshop. Otherwise, what's left of the trip out, the workshop and the
+  trip back each counts at its own rate, and then home does. Refusing to book a piece that's held up,
+  filtering by status, ending a booking, and that a cut leaves the new pieces projected as their
+  parent was (11), are only tested.
 - **Projections (1).** If a piece exists by the end of installation day, its projected level is one
   that its copper has on that day. The copper is no higher as the day starts, as it ends, or at any
   moment that day when it's cut or a stay or a booked leg starts or ends. That it's no higher in

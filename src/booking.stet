@@ -54,13 +54,23 @@ pub type Status = planned | under_way | overdue
 pub Status is Json
 pub Status is Row
 
-// `open_place_id` is the place of the piece's open stay, if it has one.
-pub fn Booking.status(self, open_place_id: Int?, now: Moment) -> Status {
-  claim (result is :overdue)
-    == (@home_by() < now or (@leave_workshop_by() < now and open_place_id == some(@workshop_id)))
+// `open` is the piece's open stay, if it has one.
+pub fn Booking.status(self, open: Stay?, physics: Physics, now: Moment) -> Status {
+  spec is_late_leaving = @leave_workshop_by() < now and open?.place_id == some(@workshop_id)
+  spec is_kept_somewhere_worse = open is some(stay)
+    and @is_held_up(stay, now)
+    and physics.counted_rate(stay.place_id) > physics.counted_rate(@workshop_id)
+  claim (result is :overdue) == (@home_by() < now or is_late_leaving or is_kept_somewhere_worse)
   claim (result is :planned) == (now < @leaves_at)
 
-  due = if open_place_id == @workshop_id { @leave_workshop_by() } else { @home_by() }
+  // Anywhere cleaner, the piece may have left unrecorded, and the booking is the safer guess.
+  if open is some(stay)
+      and @is_held_up(stay, now)
+      and physics.rate_at(stay.place_id) > physics.rate_at(@workshop_id) {
+    return :overdue
+  }
+
+  due = if open?.place_id == @workshop_id { @leave_workshop_by() } else { @home_by() }
   if now > due { :overdue } else if now < @leaves_at { :planned } else { :under_way }
 }
 

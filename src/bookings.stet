@@ -8,9 +8,10 @@ import server/owned
 import server/row
 import server/row_ids { Id }
 import server/verbs { Verbs }
-import ./access { Crew, Pieces }
+import ./access { Bookings, Crew, Pieces }
 import ./assignments
 import ./booking { Booking, Status }
+import ./physics { Physics }
 import ./records
 import ./timeline { Stay }
 import ./units { Minutes, StatedTime }
@@ -21,17 +22,15 @@ pub fn add_routes(edit router: http.Router<Text>) {
   router.query("GET /bookings", list_bookings)
 }
 
-// A booking, with what it takes to show it.
-data Listed is Row { booking: Booking, label: Text, part_id: Int?, open_place_id: Int? }
+// A booking, with its piece's label and part.
+data Listed is Row { booking: Booking, label: Text, part_id: Int? }
 
-fn listed() -> sql.Rows<Listed> {
+fn listed(rows: sql.Rows<Bookings>) -> sql.Rows<Listed> {
   """
     select booking.*,
       (select label from {access.pieces()} where piece.id = booking.piece_id) as label,
-      (select part_id from {access.assignments()} where assignment.piece_id = booking.piece_id) as part_id,
-      (select place_id from {access.stays()} where stay.piece_id = booking.piece_id and ends_at is null)
-        as open_place_id
-    from {access.bookings()}
+      (select part_id from {access.assignments()} where assignment.piece_id = booking.piece_id) as part_id
+    from {rows}
     """
 }
 
@@ -54,7 +53,7 @@ data BookingView {
 
 BookingView is Json { writes_null = true }
 
-fn Listed.view(self, now: Moment) -> BookingView {
+fn Listed.view(self, open: Stay?, physics: Physics, now: Moment) -> BookingView {
   BookingView {
     piece_id: Id<Pieces>(@booking.piece_id),
     label: @label,
@@ -69,7 +68,7 @@ fn Listed.view(self, now: Moment) -> BookingView {
     booked_by: @booking.booked_by,
     leave_workshop_by: @booking.leave_workshop_by(),
     home_by: @booking.home_by(),
-    status: @booking.status(@open_place_id, now),
+    status: @booking.status(open, physics, now),
   }
 }
 
@@ -124,7 +123,8 @@ fn book_visit(crew: Crew, edit tx: Tx, id: Int, new: NewBooking) -> BookingView 
   // It's judged as it would then stand. A refusal undoes this, so the earlier booking is kept.
   tx.execute("delete from {access.bookings_for(crew)} where piece_id = {id}")
   tx.insert(access.bookings_for(crew), wanted)
-  shown = row.required(tx.one<Listed>("select * from {listed()} where piece_id = {id}")).view(now)
+  saved = tx.one<Listed>("select * from {listed(access.bookings())} where piece_id = {id}")
+  shown = row.required(saved).view(open, records.load_physics(edit tx), now)
   if shown.status is :overdue {
     fail error.bad_request("That booking would be overdue already.", code: "in_the_past")
   }
@@ -169,22 +169,40 @@ fn list_bookings(
   paging: owned.Wanted<100>,
 ) -> Page<BookingView> {
   now = Clock.now()
-  var rows = listed()
+  var rows = access.bookings()
 
   // This is `Booking.status` again, so that the database can fill a page.
   if filter.status is some(status) {
     rows = rows.where("""
       case
         when {now} > leaves_at + interval '1 minute' * (outbound_minutes + workshop_minutes + return_minutes)
-          or ({now} > leaves_at + interval '1 minute' * (outbound_minutes + workshop_minutes)
-            and open_place_id = workshop_id)
           then 'overdue'
         when {now} < leaves_at then 'planned'
+        when (
+          select case
+            when stay.place_id = booking.workshop_id then {now} > booking.leaves_at
+              + interval '1 minute' * (booking.outbound_minutes + booking.workshop_minutes)
+            else stay.kind <> 'trip'
+              and {now} > booking.leaves_at + interval '1 minute' * booking.outbound_minutes
+              and (select rate from {access.places()} where place.id = stay.place_id)
+                > (select rate from {access.places()} where place.id = booking.workshop_id)
+          end
+          from {access.stays()} where stay.piece_id = booking.piece_id and stay.ends_at is null)
+          then 'overdue'
         else 'under_way'
       end = {status}
       """)
   }
 
-  page = tx.page<Listed>(rows, "piece_id", paging.page())
-  Page { items: page.items.map(each => each.view(now)), next: page.next }
+  page = tx.page<Listed>(listed(rows), "piece_id", paging.page())
+
+  // There may be no physics yet.
+  if page.items.is_empty() { return Page { items: [], next: none } }
+
+  physics = records.load_physics(edit tx)
+  open = records.load_open_stays(edit tx, page.items.map(each => each.booking.piece_id))
+  Page {
+    items: page.items.map(each => each.view(open.get(each.booking.piece_id), physics, now)),
+    next: page.next,
+  }
 }

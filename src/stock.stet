@@ -38,7 +38,7 @@ pub type Life {
       and mark.rate == @physics.counted_rate(@timeline()[i].stay?.place_id)
       and identical(mark.activity, lived_through(@physics, @start, @timeline()[..i]))
   }
-  claim @outlook == outlook_of(@booking, @stays, max(@now, @piece.exists_from), @now)
+  claim @outlook == outlook_of(@booking, @stays, @physics, max(@now, @piece.exists_from), @now)
 
 // When a span begins, its rate, and the piece's activity then.
 data Mark { from: Moment, rate: Rate, activity: Activity }
@@ -46,9 +46,15 @@ data Mark { from: Moment, rate: Rate, activity: Activity }
 // A booking that counts, and the moment at which it takes over from the record.
 data Outlook { booking: Booking, from: Moment }
 
-fn outlook_of(booking: Booking?, stays: [Stay], present: Moment, now: Moment) -> Outlook? {
+fn outlook_of(
+  booking: Booking?,
+  stays: [Stay],
+  physics: Physics,
+  present: Moment,
+  now: Moment,
+) -> Outlook? {
   claim if booking is some(booked)
-      and booked.status(timeline.open_place_id(stays), now) is not :overdue {
+      and booked.status(timeline.open_stay(stays), physics, now) is not :overdue {
     result is some(outlook)
       and outlook.booking == booked
       and outlook.from == max(present, booked.leaves_at)
@@ -57,7 +63,7 @@ fn outlook_of(booking: Booking?, stays: [Stay], present: Moment, now: Moment) ->
   }
 
   booked = try booking
-  if booked.status(timeline.open_place_id(stays), now) is :overdue { return none }
+  if booked.status(timeline.open_stay(stays), physics, now) is :overdue { return none }
   Outlook { booking: booked, from: max(present, booked.leaves_at) }
 }
 
@@ -95,7 +101,7 @@ fn Life.new(
     activity = physics.after(activity, span.place_id(), span.until - span.from)
   }
 
-  outlook = outlook_of(booking, stays, max(now, piece.exists_from), now)
+  outlook = outlook_of(booking, stays, physics, max(now, piece.exists_from), now)
   Life { piece, stays, booking, now, physics, start, marks, outlook }
 }
 
@@ -147,13 +153,13 @@ pub inline fn Life.activity_at(self, at: Moment) -> Activity {
   claim if @booking is not some(booked)
       or booked.home_by() < @now
       or (booked.leave_workshop_by() < @now
-        and timeline.open_place_id(@stays) == some(booked.workshop_id)) {
+        and timeline.open_stay(@stays)?.place_id == some(booked.workshop_id)) {
     identical(result, @recorded_activity_at(at))
   }
 
   // Nor can it cover for one that should have arrived, and is being kept somewhere worse.
   claim if @booking is some(booked)
-      and @stays.first_where(stay => stay.ends_at is none) is some(open)
+      and timeline.open_stay(@stays) is some(open)
       and open.kind is :storage | :machining
       and booked.arrives_at() < @now
       and @physics.counted_rate(open.place_id) > @physics.counted_rate(booked.workshop_id) {

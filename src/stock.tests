@@ -100,7 +100,7 @@ test "a booked piece remains where it is until it leaves, and then follows what'
   as_expected = [example_stay(flight, 10, max(now, 20))] + legs
     .filter(leg => leg.2 > now)
     .map(((place, from, until)) => example_stay(place, max(from, now), until))
-  stock = booked([example_stay(flight, 10, none)], day(now))
+  stock = booked([Stay { ..example_stay(flight, 10, none), kind: :trip }], day(now))
   for n in 10..30 {
     expect stock.level_at(1, day(n) + 5h) == stock_of(as_expected).level_at(1, day(n) + 5h)
   }
@@ -109,8 +109,12 @@ test "a booked piece remains where it is until it leaves, and then follows what'
 }
 
 test "an overdue booking gives no credit" {
-  (place, due) = each((workshop, day(23)), (road, day(24)))
-  stays = [example_stay(place, 10, none)]
+  (kind, place, due) = each(
+    (timeline.Kind.storage, road, day(21)),
+    (timeline.Kind.storage, workshop, day(23)),
+    (timeline.Kind.trip, road, day(24)),
+  )
+  stays = [Stay { ..example_stay(place, 10, none), kind }]
   unbooked = stock_of(stays).level_at(1, day(40))
   expect booked(stays, due).level_at(1, day(40)) != unbooked
   expect booked(stays, due + 1us).level_at(1, day(40)) == unbooked

@@ -94,13 +94,13 @@ pub fn stay_at(stays: [Stay], at: Moment) -> Stay? {
   stays.first_where(stay => stay.starts_at <= at and (stay.ends_at is not some(end) or at < end))
 }
 
-// Returns the place of the stay that hasn't ended. A piece has one at most.
-pub fn open_place_id(stays: [Stay]) -> Int? {
-  claim if result is some(id) {
-    any stay in stays { stay.ends_at is none and stay.place_id == id }
+// Returns the stay that hasn't ended. A piece has one at most.
+pub fn open_stay(stays: [Stay]) -> Stay? {
+  claim if result is some(open) {
+    stays.has(open) and open.ends_at is none
   } else {
     every stay in stays { stay.ends_at is not none }
   }
 
-  stays.first_where(stay => stay.ends_at is none)?.place_id
+  stays.first_where(stay => stay.ends_at is none)
 }

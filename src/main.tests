@@ -1004,6 +1004,40 @@ test "when a piece is cut as a later stay is recorded for it, one of the two is 
   })
 }
 
+test "when a piece is put in two places at once, the loser is told of the overlap" {
+  on_race_rows(lab => {
+    rod = lab.register("rod")
+    (first, second) = race(() => lab.record(rod, cavern, 1), () => lab.record(rod, workshop, 1))
+    (won, lost) = if first.status() == 201 { (first, second) } else { (second, first) }
+    expect won.status() == 201 and is_refused(lost, 409, "overlap")
+  })
+}
+
+// Postgres only notices some clashes by the index that a check was read through, and it chooses
+// others once it knows that the tables are large. The new pieces have no stays.
+const many_rows: Sql = """
+  insert into piece (label, grams, exists_from, initial_level, recorded_by)
+    select 'spare ' || n, 1000, '2027-02-01Z', 8, 1 from generate_series(2, 1000) n;
+  analyze piece
+  """
+
+fn on_many_rows(scene: fn(Lab)) {
+  test_db.run(main, database.Migrations.steps, inserts: [race_rows, many_rows], () => {
+    scene(Lab { physicist: admin(), crew: admin() })
+  })
+}
+
+test "when one label is registered twice at once, the loser is told that it's taken" {
+  on_many_rows(lab => {
+    (first, second) = race(
+      () => lab.physicist.post("/pieces", new_piece("rod")),
+      () => lab.physicist.post("/pieces", new_piece("rod")),
+    )
+    (won, lost) = if first.status() == 201 { (first, second) } else { (second, first) }
+    expect won.status() == 201 and is_refused(lost, 409, "label_taken")
+  })
+}
+
 // ## Workshop visits
 
 const by_road: Str = "workshop_id=2&travel_id=3&outbound_minutes=60&return_minutes=90"

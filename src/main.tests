@@ -1018,7 +1018,11 @@ test "when a piece is put in two places at once, the loser is told of the overla
 const many_rows: Sql = """
   insert into piece (label, grams, exists_from, initial_level, recorded_by)
     select 'spare ' || n, 1000, '2027-02-01Z', 8, 1 from generate_series(2, 1000) n;
-  analyze piece
+  insert into place (name, rate) select 'shelf ' || n, 0 from generate_series(3, 1000) n;
+  insert into part (name, grams, level_limit, installs_on)
+    select 'bolt', 500, 9, '2027-03-13' from generate_series(3, 1000);
+  insert into assignment select n, n, 1 from generate_series(5, 1000) n;
+  analyze piece, place, part, assignment
   """
 
 fn on_many_rows(scene: fn(Lab)) {
@@ -1035,6 +1039,79 @@ test "when one label is registered twice at once, the loser is told that it's ta
     )
     (won, lost) = if first.status() == 201 { (first, second) } else { (second, first) }
     expect won.status() == 201 and is_refused(lost, 409, "label_taken")
+  })
+}
+
+// A request, by the key that it needs. On `many_rows`, the nth of two is for another piece, place
+// or part than the other, and they only clash on the key.
+type Need =
+  | open_stay
+  | ended_stay
+  | label_by_registering
+  | label_by_cutting
+  | name_by_listing
+  | name_by_renaming
+  | part_by_naming
+  | piece_by_naming
+
+fn Lab.ask_for(self, what: Need, n: Int) -> Reply {
+  place = `{"name":"yard","rate":0}`
+  match what {
+    :open_stay => @record(2, cavern + n, 1 + n)
+    :ended_stay => @record(2, cavern + n, 1 + n, 5)
+    :label_by_registering => @physicist.post("/pieces", new_piece("rod"))
+    :label_by_cutting => @cut(2 + n, 5, [("rod", 1000.0)])
+    :name_by_listing => @physicist.post("/places", place)
+    :name_by_renaming => @physicist.put("/places/{3 + 900 * n}", place)
+    :part_by_naming => @assign(3, 2 + n)
+    :piece_by_naming => @assign(1 + n, 1)
+  }
+}
+
+// Each key that two requests can clash on, its code, and the requests.
+const clashes: List<(Text, Text, Need, Need)> = [
+  ("one_place_at_a_time", "overlap", :open_stay, :ended_stay),
+  ("label_in_use", "label_taken", :label_by_registering, :label_by_cutting),
+  ("label_in_use", "label_taken", :label_by_cutting, :label_by_cutting),
+  ("place_name_key", "name_taken", :name_by_listing, :name_by_listing),
+  ("place_name_key", "name_taken", :name_by_listing, :name_by_renaming),
+  ("place_name_key", "name_taken", :name_by_renaming, :name_by_renaming),
+  ("assignment_pkey", "part_assigned", :part_by_naming, :part_by_naming),
+  ("assignment_piece_id_key", "piece_assigned", :piece_by_naming, :piece_by_naming),
+]
+
+test "losing a race gives the same refusal as coming second" {
+  set_time_limit(10m)
+  (_, code, first, second) = each(clashes)
+  on_many_rows(lab => {
+    replies = race(() => lab.ask_for(first, 0), () => lab.ask_for(second, 1))
+    (won, lost, again) = if replies.0.status() < 400 {
+      (replies.0, replies.1, lab.ask_for(second, 1))
+    } else {
+      (replies.1, replies.0, lab.ask_for(first, 0))
+    }
+
+    expect won.status() is 200 | 201 and is_refused(lost, 409, code)
+    expect again.status() == 409 and again.body == lost.body
+  })
+}
+
+// A key that's added later has to be listed in one or the other.
+test "every key that can refuse a request is raced" {
+  // The first is the library's, for repeats. The service makes up the values of the rest, or else
+  // replaces the row that has one.
+  never_clash: List<Text> = [
+    "acted_once_pkey", "account_pkey", "account_token_hash_key", "booking_pkey", "half_life_pkey",
+    "part_pkey", "piece_pkey", "place_pkey", "stay_pkey",
+  ]
+  with_server(() => {
+    keys = test_db.rows("""
+      select indexrelid::regclass::text from pg_index join pg_class on pg_class.oid = indrelid
+      where (indisunique or indisexclusion)
+        and relnamespace = 'public'::regnamespace and not starts_with(relname, 'st_')
+      """)
+    expect Set.of(keys.filter_map(key => key[0]))
+      == Set.of(clashes.map(clash => clash.0) + never_clash)
   })
 }
 

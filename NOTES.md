@@ -31,6 +31,7 @@
     empty values that README.md says count as left out.
 14. No booking is accepted for a piece that's held up, and none gives credit to a piece that's held up
     somewhere worse than its workshop.
+15. Losing a race gives the same refusal as coming second.
 
 ## Other rules
 - A token that's been replaced is refused from then on, but a request that had begun may finish.

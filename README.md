@@ -204,10 +204,11 @@ A test sends plain statements that break each of these.
   table without a caller of the role that src/access.stet asks for.
 - **Queries (13).** Every route is sent every name, and has to read it or refuse it. The compiler
   also refuses a route that takes one of the library's callers, which wouldn't check the names.
-- **Races, retries and crashes.** Eighteen pairs of requests are raced at 97 head starts each. Only
-  serializable transactions keep a piece within its limit when a change to that limit, a move of its
-  day, an assignment and a booking race. A day's parts move in one statement (12), which is raced
-  and crashed too.
+- **Races, retries and crashes.** Twenty-eight pairs of requests are raced at 97 head starts each.
+  They cover each of the database's keys that two requests can clash on, where the loser has to get
+  the reply that it would for coming second (15). Only serializable transactions keep a piece within
+  its limit when a change to that limit, a move of its day, an assignment and a booking race. A day's
+  parts move in one statement (12), which is raced and crashed too.
 - **Size.** A piece's history is gone through once as it's loaded, however many levels are needed.
   In a trial by hand, choosing among 20,000 pieces with 500,000 stays took about a second and
   220 MB. Sixteen such choices at once took 11 s and 1.6 GB. A page of a list loads all of its

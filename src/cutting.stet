@@ -64,7 +64,7 @@ fn save_cut(crew: Crew, edit tx: Tx, balanced: Cut, at: Moment) -> List<Int> {
     ids.push(row.required(tx.execute_one<Int>("""
       insert into {rows} (label, grams, exists_from, parent_id, recorded_by)
       values ({portion.label}, {portion.grams}, {at}, {balanced.parent.id}, {by})
-      returning id
+      on conflict do nothing returning id
       """)))
   }
 

@@ -64,12 +64,14 @@ fn register_piece(physicist: Physicist, edit tx: Tx, new: NewPiece) -> Created<P
   id = row.required(tx.execute_one<Int>("""
     insert into {rows} (label, grams, exists_from, initial_level, recorded_by)
     values ({new.label}, {new.grams}, {exists_from}, {new.initial_level}, {by})
-    returning id
+    on conflict do nothing returning id
     """))
   now = Clock.now()
   Created(view(records.load_stock(edit tx, [id], now), id, now))
 }
 
+// Insert the pieces with `on conflict do nothing`. If a label was taken by a request that this
+// couldn't yet see, Postgres then has the transaction run again, where it would reject the row.
 pub fn check_labels_are_free(edit tx: Tx, labels: [Text]) {
   holder = tx.one<Int>(
     "select id from {access.pieces()} where label = any({labels}) and cut_at is null limit 1"

@@ -44,10 +44,11 @@ fn record_stay(crew: Crew, edit tx: Tx, id: Int, new: NewStay) -> Created<Stay> 
     fail error.conflict("Stay {other} covers some of that time.", code: "overlap")
   }
 
+  // With `on conflict`, a stay that the check couldn't yet see has this transaction run again.
   recorded = row.required(tx.execute_one<Stay>("""
     insert into {access.stays_for(crew)} (piece_id, kind, place_id, starts_at, ends_at, recorded_by)
     values ({id}, {new.kind}, {new.place_id}, {starts_at}, {new.ends_at}, {access.account_id(crew)})
-    returning *
+    on conflict do nothing returning *
     """))
   bookings.end_if_home(crew, edit tx, recorded)
   Created(recorded)

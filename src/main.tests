@@ -2171,6 +2171,41 @@ test "every route reads each name in its query or refuses it, once the caller is
   })
 }
 
+// ## Labels and places' names
+
+fn new_place(name: Str) -> Text { json.object().put("name", name).put("rate", 0).finish() }
+
+test "a stray space can't make a second piece or place that looks like the first" {
+  with_assigned_bar((lab, bar) => {
+    for label in ["rod ", " rod", " ", "rod\n"] {
+      expect lab.physicist.post("/pieces", new_piece(label)).status() == 400
+    }
+
+    expect lab.physicist.post("/pieces", new_piece("rod 7")).status() == 201
+    expect lab.cut(bar, 2, [("A ", 5000.0)]).status() == 400
+    expect lab.crew.get("/pieces/{bar}").json_at("cut_at") == "null"
+    expect lab.physicist.post("/places", new_place("cavern ")).status() == 400
+    expect lab.physicist.put("/places/{workshop}", new_place("cavern ")).status() == 400
+  })
+}
+
+test "a piece and a place that were recorded with a stray space can still be found and used" {
+  old_rows: Sql = """
+    insert into half_life (days) values (10);
+    insert into place (name, rate) values ('cavern ', 0);
+    insert into piece (label, grams, exists_from, initial_level, recorded_by)
+      values ('old ', 1000, '2027-02-01Z', 8, 1)
+    """
+  test_db.run(main, database.Migrations.steps, inserts: [old_rows], () => {
+    lab = Lab { physicist: admin(), crew: admin() }
+    expect lab.crew.get("/pieces?label=old%20").text_at("items.0.label") == "old "
+    expect lab.crew.get("/places").text_at("items.0.name") == "cavern "
+    expect lab.record(1, cavern, 1).status() == 201
+    expect lab.book(1, Visit { workshop_id: cavern, travel_id: none }).text_at("label") == "old "
+    expect lab.cut(1, 2, [("old", 1000.0)]).text_at("pieces.0.label") == "old"
+  })
+}
+
 // ## The database's own rules
 
 // Sends a statement straight to the database, as another program might. Returns why it's refused.

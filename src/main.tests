@@ -2189,6 +2189,37 @@ test "a stray space can't make a second piece or place that looks like the first
   })
 }
 
+// Parts and accounts aren't told apart by their names, so theirs may be anything.
+test "every body takes a label or a place's name exactly when neither end of it is blank" {
+  (blanks, others) = ([" ", "\t", "\n", "\r", "\r\n"], ["", "7", "é"])
+  (first, last) = (each(blanks.list() + others), each(blanks.list() + others))
+  middle = each("", "a \t\nb")
+  name = "{first}{middle}{last}"
+  is_fit = not name.is_empty()
+    and blanks.all(blank => not name.starts_with(blank) and not name.ends_with(blank))
+  on_race_rows(lab => {
+    expect_answer(lab.cut(1, 2, [("rod", 500.0), (name, 500.0)]), "pieces[1].label", is_fit)
+    if is_fit { expect lab.cut(3, 2, [], 500.0).status() == 201 }
+    expect_answer(lab.physicist.post("/pieces", new_piece(name)), "label", is_fit)
+    expect_answer(lab.physicist.put("/places/2", new_place(name)), "name", is_fit)
+    expect lab.physicist.put("/places/2", new_place("workshop")).status() == 200
+    expect_answer(lab.physicist.post("/places", new_place(name)), "name", is_fit)
+
+    part = new_part(1.0).replace(`"shield"`, json.quote(name))
+    expect_answer(lab.physicist.post("/parts", part), "name", not name.is_empty())
+    account = json.object().put("name", name).put("role", "crew").finish()
+    expect_answer(admin().post("/accounts", account), "name", not name.is_empty())
+  })
+}
+
+fn expect_answer(reply: Reply, field: Str, is_accepted: Bool) {
+  if is_accepted {
+    expect reply.status() is 200 | 201
+  } else {
+    expect reply.status() == 400 and reply.text_at("field") == field
+  }
+}
+
 test "a piece and a place that were recorded with a stray space can still be found and used" {
   old_rows: Sql = """
     insert into half_life (days) values (10);

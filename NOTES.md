@@ -49,6 +49,9 @@
   once. Its own piece loses no time by that, and so isn't in `piece_ids`, which may be empty.
 - Weights are exact to the milligram. Copper lost in machining is a cut into one piece and scrap.
 - A label belongs to one uncut piece at a time, so a piece's remainder may keep it.
+- The blanks that a label or a place's name can't begin or end with are the space, the tab, LF and CR.
+  One that's on record can't be sent back with them, so correcting such a place's rate renames it,
+  and such a piece's remainder needs another label.
 - A cut ends the parent's stay, and each new piece gets the rest of it. A cut is refused if the
   parent has a stay that starts after it.
 - A cut can't be undone, and a piece's weight and initial level can't be changed. A piece that was

@@ -69,6 +69,9 @@ take there is 400 `unknown_name`, with the name in `field`, after any 401 or 403
 ignores its query. An empty value is 400 in a visit's query and for `limit`, and elsewhere it counts
 as left out.
 
+A piece's label or a place's name that begins or ends with a space, a tab or a line break is 400, in
+any body. Any that's on record already stays as it is, and can still be found and used.
+
 | Route | Role | Takes | Does |
 |-|-|-|-|
 | `POST /accounts` | admin | `name`, `role` | Adds an account |

@@ -1,9 +1,9 @@
 // A cut that accounts for all of a piece's copper.
 import json { Json }
 import ./stock { Piece }
-import ./units { Grams, Name, Weight }
+import ./units { Grams, Label, Weight }
 
-pub data Portion { label: Name, grams: Weight }
+pub data Portion { label: Label, grams: Weight }
 pub Portion is Json
 
 // With one portion, it's the loss from machining. With none, the whole piece is scrapped.

@@ -11,7 +11,7 @@ import server/row_ids { Id }
 import server/verbs { Verbs }
 import ./access { Crew, Physicist, Places }
 import ./records
-import ./units { HalfLife, Name, Rate }
+import ./units { HalfLife, Label, Rate }
 
 pub fn add_routes(edit router: http.Router<Text>) {
   router.query("GET /half-life", show_half_life)
@@ -36,7 +36,7 @@ fn set_half_life(physicist: Physicist, edit tx: Tx, decay: Decay) -> Decay {
 }
 
 data Place is Json, Row { id: Id<Places>, name: Text, rate: Rate }
-data NewPlace is Json { name: Name, rate: Rate }
+data NewPlace is Json { name: Label, rate: Rate }
 
 fn list_places(_: Crew, paging: owned.Wanted<100>) -> Page<Place> {
   db.page<Place>(access.places(), "id", paging.page())

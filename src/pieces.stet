@@ -10,7 +10,7 @@ import server/verbs { Verbs }
 import ./access { Crew, Physicist, Pieces }
 import ./records
 import ./stock { Piece, Stock }
-import ./units { Grams, Level, Name, StatedLevel, StatedTime, Weight }
+import ./units { Grams, Label, Level, StatedLevel, StatedTime, Weight }
 
 pub fn add_routes(edit router: http.Router<Text>) {
   router.change("POST /pieces", register_piece)
@@ -51,7 +51,7 @@ pub fn view(loaded: Stock, id: Int, at: Moment) -> PieceView {
 
 // The level has no default, since taking unknown copper for clean would spoil a detector.
 data NewPiece is Json {
-  label: Name,
+  label: Label,
   grams: Weight,
   initial_level: StatedLevel,
   exists_from: StatedTime?,

@@ -3,6 +3,13 @@
 
 pub type Name = Text where 1 <= it.char_count() <= 100
 
+const blank = ascii_set(" \t\n\r")
+
+// What tells one piece or place from another, so it can't differ by what nobody sees. One that's on
+// record may, and is read as a Text.
+pub type Label = Name
+  where it.trim_chars(blank) == it, "can't begin or end with a space, a tab or a line break"
+
 // How fast a place activates clean copper, in µBq/kg per day.
 pub type Rate = Decimal(9) where 0 <= it <= 100_000
 

@@ -1,11 +1,7 @@
 # Notes
 
 ## Open questions
-- Should a day be moved even if one of its assigned pieces wouldn't fit on the new day? The ticket for
-  moving a day doesn't list that among its refusals, but rules 1 and 10 outrank it. So the whole move
-  is refused, with `over_limit` or `away`, as a change to that one part is. That includes a part that's
-  `at_risk` already and still would be, so one such part holds up its day until it's put right or its
-  piece is released.
+None.
 
 ## Rules that must always hold
 1. No piece is given to a part unless it's projected to meet the limit on installation day, however
@@ -21,7 +17,7 @@
 8. No piece gets credit for a stay that's been struck out, however often its copper was cut during
    that stay. README.md gives the limits for records from before this rule.
 9. A booking never changes a level for a time that has passed, and an overdue one gives its piece no
-   credit.
+   credit, except that it still supplies the home for an allowance that doesn't name one.
 10. No booking is accepted that would take an assigned piece over its limit, and no assigned piece is
     ever booked to come home after installation day begins, even when requests race.
 11. A piece that's cut during a booked visit leaves its new pieces projected just as it was.
@@ -35,6 +31,7 @@
 
 ## Other rules
 - A token that's been replaced is refused from then on, but a request that had begun may finish.
+- No route lists the accounts.
 - `GET /healthz` says that the service is running, even while its database is down.
 - A query name that a route doesn't take is refused even if its value is empty, and before the path's
   id, the body or an `Idempotency-Key` is looked at.
@@ -79,7 +76,8 @@
   stricter part, so assign the strictest first, or name the piece.
 - An assigned piece that stops meeting its limit stays assigned, and its part shows `at_risk`.
 - When an assigned piece is cut, its part gets the lightest of the new pieces that fits, or else is
-  unassigned. The cut's reply says which.
+  unassigned. The cut's reply says which. No piece is held for a part that's left unassigned, so a
+  physicist has to name it again.
 - A piece has to weigh at least what its part does. Of equally clean pieces, the lightest is chosen,
   and then the first recorded.
 - While a part has a piece, a change to its weight, limit or day is refused unless the piece fits,

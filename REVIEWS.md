@@ -1,4 +1,6 @@
 # Reviews
+The owner has since answered all ten questions below, and the bug is fixed. README.md and NOTES.md say
+what holds today.
 
 ## 2027-01-09, at c5ff466
 **No bug found.**

@@ -44,6 +44,11 @@ call PUT  /pieces/3/booking '{"workshop_id": 2, "travel_id": 3, "home_id": 1, "o
 call POST /parts/reschedule '{"from": "2032-01-15", "to": "2032-06-01"}'
 ```
 
+### Upgrading from a build that didn't notice pieces that are held up
+The upgrade changes no record, and only adds an index. But a booking whose piece is held up somewhere
+worse than its workshop is `overdue` from then on, so look for parts that have become `at_risk`. Stop
+the older copies, since they would still give such a piece credit.
+
 ### Upgrading from a build that had no bookings
 Stop the older copies first, since they would judge pieces with no regard to their bookings. They
 won't start again on the upgraded database. The upgrade changes no level.
@@ -217,5 +222,5 @@ A test sends plain statements that break each of these.
   220 MB. Sixteen such choices at once took 11 s and 1.6 GB. A page of a list loads all of its
   pieces' stays, and with about 800,000 it fails for lack of CPU time, so ask for a smaller `limit`.
   Striking out a stay that was passed on to 50,000 pieces took under 3 s.
-  Filtering 20,000 bookings by status took 0.3 s. Moving a day took about a second and 200 MB with
+  Filtering 20,000 bookings by status took under 0.1 s. Moving a day took about a second and 200 MB with
   20,000 assigned parts, and 4 s with 200,000 unassigned ones.

@@ -160,6 +160,22 @@ pub fn pass_on(crew: Crew, edit tx: Tx, parent_id: Int, new_ids: [Int]) {
   _ = tx.insert_all(rows, new_ids.map(id => Booking { ..held, piece_id: id }))
 }
 
+fn is_overdue(now: Moment) -> sql.Where<Bookings> {
+  """
+    {now} > leaves_at + interval '1 minute' * (outbound_minutes + workshop_minutes + return_minutes)
+      or (
+        select case
+          when stay.place_id = booking.workshop_id then {now} > booking.leaves_at
+            + interval '1 minute' * (booking.outbound_minutes + booking.workshop_minutes)
+          else stay.kind <> 'trip'
+            and {now} > booking.leaves_at + interval '1 minute' * booking.outbound_minutes
+            and (select rate from {access.places()} where place.id = stay.place_id)
+              > (select rate from {access.places()} where place.id = booking.workshop_id)
+        end
+        from {access.stays()} where stay.piece_id = booking.piece_id and stay.ends_at is null) is true
+    """
+}
+
 data Filter is http.Query { status: Status? = none }
 
 fn list_bookings(
@@ -173,25 +189,11 @@ fn list_bookings(
 
   // This is `Booking.status` again, so that the database can fill a page.
   if filter.status is some(status) {
-    rows = rows.where("""
-      case
-        when {now} > leaves_at + interval '1 minute' * (outbound_minutes + workshop_minutes + return_minutes)
-          then 'overdue'
-        when {now} < leaves_at then 'planned'
-        when (
-          select case
-            when stay.place_id = booking.workshop_id then {now} > booking.leaves_at
-              + interval '1 minute' * (booking.outbound_minutes + booking.workshop_minutes)
-            else stay.kind <> 'trip'
-              and {now} > booking.leaves_at + interval '1 minute' * booking.outbound_minutes
-              and (select rate from {access.places()} where place.id = stay.place_id)
-                > (select rate from {access.places()} where place.id = booking.workshop_id)
-          end
-          from {access.stays()} where stay.piece_id = booking.piece_id and stay.ends_at is null)
-          then 'overdue'
-        else 'under_way'
-      end = {status}
-      """)
+    rows = rows.where(match status {
+      :planned => "{now} < leaves_at"
+      :under_way => "{now} >= leaves_at and not ({is_overdue(now)})"
+      :overdue => "{now} >= leaves_at and ({is_overdue(now)})"
+    })
   }
 
   page = tx.page<Listed>(listed(rows), "piece_id", paging.page())

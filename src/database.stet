@@ -284,5 +284,13 @@ pub Migrations is db.Schema {
               > timezone('UTC', part.installs_on::timestamp))
         """,
     ),
+    // Filtering bookings by status looks up each one's open stay.
+    db.step(
+      "index_open_stays",
+      """
+        create index concurrently if not exists open_stay_by_piece on stay (piece_id)
+        where ends_at is null and struck_by is null
+        """,
+    ),
   ]
 }

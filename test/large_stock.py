@@ -1,9 +1,10 @@
 #!/usr/bin/env python3
 """Runs the built service on a large stock: a long line of cuts, the widest cuts that a request can
 hold and a piece with years of stays. Then it restarts the service, and races two copies of it.
-Next, a piece has thousands of stays on its installation day, and then the widest cut, as does one
-that's booked. A day with hundreds of assigned parts is moved, by both copies at once and
-through a crash. Last, it strikes out the stays that the long line and a wide cut passed on."""
+Next, a piece has thousands of stays on its installation day, and then the widest cut, as do one
+that's booked and one that's held up. A day with hundreds of assigned parts is moved, by both copies
+at once and through a crash. Last, it strikes out the stays that the long line and a wide cut passed
+on."""
 import datetime
 import http.client
 import json
@@ -124,8 +125,8 @@ def try_busy_day():
     assert len(made["pieces"]) == PIECES_PER_CUT
 
 
-def book(piece):
-    visit = {"workshop_id": WORKSHOP, "home_id": CAVERN, "workshop_minutes": 600}
+def book(piece, workshop=WORKSHOP):
+    visit = {"workshop_id": workshop, "home_id": CAVERN, "workshop_minutes": 600}
     visit.update(outbound_minutes=0, return_minutes=0)
     return call("PUT", f"/pieces/{piece}/booking", visit)
 
@@ -163,6 +164,21 @@ def try_bookings(long_lived):
     assert call("POST", f"/parts/{add_part(1)}/assignment", {})["status"] == "on_track"
     for each in long_lived:
         call("DELETE", f"/pieces/{each}/booking", statuses=(204,))
+
+
+def try_held_up():
+    """Cuts a piece that's booked to be underground at once, and is still on the surface."""
+    piece = register("held up", PIECES_PER_CUT, 0)
+    call("POST", f"/pieces/{piece}/stays", {"kind": "storage", "place_id": WORKSHOP})
+    under_way = booked_pieces("status=under_way")
+    book(piece, workshop=CAVERN)
+
+    pieces = [{"label": f"h{i}", "grams": 1} for i in range(PIECES_PER_CUT)]
+    made = call("POST", f"/pieces/{piece}/cut", {"pieces": pieces, "scrap_grams": 0})
+    overdue = list_all("/bookings", "status=overdue")
+    assert [booking["piece_id"] for booking in overdue] == [new["id"] for new in made["pieces"]]
+    assert all(booking["status"] == "overdue" for booking in overdue)
+    assert booked_pieces("status=under_way") == under_way
 
 
 def try_moving_a_day():
@@ -242,6 +258,7 @@ def main():
 
     try_busy_day()
     try_bookings([rest, traveler])
+    try_held_up()
     try_moving_a_day()
     try_strike(rest, 1 + 2 * GENERATIONS)
     try_strike(call("GET", "/pieces?label=0.0")["items"][0]["id"], 1 + PIECES_PER_CUT)

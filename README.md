@@ -162,13 +162,13 @@ in NOTES.md.
 - **Inheritance (3).** A registered piece starts at its stated level. A cut piece starts at exactly
   the level that its parent's stays and gaps had led to, and before then it has the level of the
   ancestor that held its copper. That a history also lists the ancestors' lines is only tested.
-- **Bookings (9, 14).** A booking's `leave_workshop_by`, `home_by` and `status`, and whether its piece
+- **Bookings (9).** A booking's `leave_workshop_by`, `home_by` and `status`, and whether its piece
   is held up, are worked out as described above. A booking never changes a piece's level for now or
   earlier. An overdue one doesn't change it for any time, and that includes one whose piece is held
   up somewhere worse than the workshop. Otherwise, what's left of the trip out, the workshop and the
-  trip back each counts at its own rate, and then home does. Refusing to book a piece that's held up,
+  trip back each counts at its own rate, and then home does. Refusing to book a piece that's held up (10),
   filtering by status, ending a booking, and that a cut leaves the new pieces projected as their
-  parent was (11), are only tested.
+  parent was (8), are only tested.
 - **Projections (1).** If a piece exists by the end of installation day, its projected level is one
   that its copper has on that day. The copper is no higher as the day starts, as it ends, or at any
   moment that day when it's cut or a stay or a booked leg starts or ends. That it's no higher in
@@ -195,7 +195,7 @@ in NOTES.md.
 - A cut's weights add up (4), and its pieces begin at the moment of the cut (3).
 - A piece's weight, origin and time of cutting never change once they're recorded (3, 4).
 - A piece's stays never overlap (6), and lie within its life. Only a cut leaves one with no time.
-- A stay isn't struck out while a share that's recorded as passed on from it stands (8). That a cut
+- A stay isn't struck out while a share that's recorded as passed on from it stands (3). That a cut
   records this, and the upgrade finds it for earlier cuts, is only tested.
 - A piece serves at most one part (6), and a part has at most one piece, which is uncut and at least
   as heavy. The database doesn't know levels, so it doesn't check a part's limit.
@@ -214,7 +214,7 @@ A test sends plain statements that break each of these.
   also refuses a route that takes one of the library's callers, which wouldn't check the names.
 - **Races, retries and crashes.** Twenty-eight pairs of requests are raced at 97 head starts each.
   They cover each of the database's keys that two requests can clash on, where the loser has to get
-  the reply that it would for coming second (15). Only serializable transactions keep a piece within
+  the reply that it would for coming second (11). Only serializable transactions keep a piece within
   its limit when a change to that limit, a move of its day, an assignment and a booking race. A day's
   parts move in one statement (12), which is raced and crashed too.
 - **Size.** A piece's history is gone through once as it's loaded, however many levels are needed.

@@ -124,15 +124,20 @@ fn supply_physics(physicist: TestClient) {
   }
 }
 
-// The start of a day in the month before the scene.
-fn february(day: Int) -> Text { "2027-02-{day.zero_pad(2)}T00:00:00Z" }
+fn moment(text: Str) -> Moment { time.parse(text) else panic("that's a time") }
 
-fn new_piece(
-  label: Str,
-  grams: Int = 1000,
-  level: Int = 0,
-  from: Str = "2027-02-01T00:00:00Z",
-) -> Text {
+fn in_month(month: Str, day: Int, clock: Str) -> Moment {
+  moment("{month}-{day.zero_pad(2)}T{clock}:00Z")
+}
+
+// The scene's month is March, and the others come before it.
+fn june(day: Int, clock: Str = "00:00") -> Moment { in_month("2026-06", day, clock) }
+fn july(day: Int, clock: Str = "00:00") -> Moment { in_month("2026-07", day, clock) }
+fn january(day: Int, clock: Str = "00:00") -> Moment { in_month("2027-01", day, clock) }
+fn february(day: Int, clock: Str = "00:00") -> Moment { in_month("2027-02", day, clock) }
+fn march(day: Int, clock: Str = "00:00") -> Moment { in_month("2027-03", day, clock) }
+
+fn new_piece(label: Str, grams: Int = 1000, level: Int = 0, from: Moment = february(1)) -> Text {
   json.object()
     .put("label", label)
     .put("grams", grams)
@@ -145,7 +150,7 @@ fn Lab.register(self, label: Str, grams: Int = 1000, level: Int = 0) -> Int {
   @physicist.post("/pieces", new_piece(label, grams, level)).int_at("id")
 }
 
-fn Lab.level(self, piece: Int, at: Str) -> Text {
+fn Lab.level(self, piece: Int, at: Moment) -> Text {
   @crew.get("/pieces/{piece}?at={at}").json_at("level")
 }
 
@@ -168,14 +173,14 @@ test "only a physicist registers a piece, and a crew then records its stays and 
     added = lab.physicist.post("/pieces", new_piece("bar"))
     expect added.status() == 201 and added.int_at("recorded_by") == 2
     expect lab.record(added.int_at("id"), cavern, 1).status() == 201
-    expect lab.cut(added.int_at("id"), 2, [("rod", 1000.0)]).status() == 201
+    expect lab.cut(added.int_at("id"), february(2), [("rod", 1000.0)]).status() == 201
   })
 }
 
 test "a piece with no stays is at the worst rate, as the physicists now give it" {
   in_lab(lab => {
     bar = lab.register("bar", level: 8)
-    expect lab.level(bar, "2027-01-31T23:59:59Z") == "null"
+    expect lab.level(bar, moment("2027-01-31T23:59:59Z")) == "null"
     expect lab.level(bar, february(1)) == "8.000000"
     expect lab.level(bar, february(11)) == "148.269505"  // 8 / 2 + 20 * 10 / ln 2 / 2
 
@@ -193,25 +198,30 @@ test "a piece needs its own label, a weight, a level and a time that has come" {
     expect lab.physicist.post("/pieces", new_piece("rod", grams: 0)).status() == 400
     expect lab.physicist.post("/pieces", new_piece("rod", level: -1)).status() == 400
     expect lab.physicist.post("/pieces", `{"label":"rod","grams":5}`).status() == 400
-    tomorrow = new_piece("rod", from: "2027-03-02T00:00:00Z")
+    tomorrow = new_piece("rod", from: march(2))
     expect is_refused(lab.physicist.post("/pieces", tomorrow), 400, "in_the_future")
     expect lab.crew.get("/pieces/2").status() == 404
   })
 }
 
+// Sends the time just as it's spelt, where a Moment would be in UTC.
+fn piece_as_of(spelt: Str, label: Str = "rod") -> Text {
+  new_piece(label).replace(json.encode(february(1)), json.quote(spelt))
+}
+
 test "times are kept exactly, from the first that can be written to the last" {
   in_lab(lab => {
     for from in ["0000-01-01T00:00:00.000Z", "2027-02-01T00:00:00.000001Z"] {
-      added = lab.physicist.post("/pieces", new_piece(from, from: from))
+      added = lab.physicist.post("/pieces", piece_as_of(from, label: from))
       expect added.text_at("exists_from") == from
-      expect lab.level(added.int_at("id"), "9999-12-31T23:59:59Z") == "288.539009"
+      expect lab.level(added.int_at("id"), moment("9999-12-31T23:59:59Z")) == "288.539009"
     }
   })
 }
 
 test "a time that's before year 0 in UTC is refused" {
   in_lab(lab => {
-    refused = lab.physicist.post("/pieces", new_piece("bar", from: "0000-01-01T00:00:00+14:00"))
+    refused = lab.physicist.post("/pieces", piece_as_of("0000-01-01T00:00:00+14:00"))
     expect refused.status() == 400 and refused.text_at("field") == "exists_from"
   })
 }
@@ -221,7 +231,7 @@ test "every time that's shown is one that can be read, whatever offset it was se
   sent = clock + each("Z", "+00:01", "-00:01", "+23:59", "-23:59")
   in_lab(lab => {
     asked = lab.crew.get("/pieces/{lab.register("bar")}?at={sent.percent_encode()}")
-    added = lab.physicist.post("/pieces", new_piece("rod", from: sent))
+    added = lab.physicist.post("/pieces", piece_as_of(sent))
     at = time.parse(sent) else {
       expect asked.status() == 400 and added.status() == 400
       return
@@ -343,11 +353,7 @@ test "when two crews put a piece in two places at once, only one record is kept"
 // ## Cuts
 
 // Each piece is a label and its grams.
-fn Lab.cut(self, piece: Int, day: Int, into: [(Str, F64)], scrap: F64 = 0.0) -> Reply {
-  @cut_at(piece, february(day), into, scrap)
-}
-
-fn Lab.cut_at(self, piece: Int, at: Str, into: [(Str, F64)], scrap: F64 = 0.0) -> Reply {
+fn Lab.cut(self, piece: Int, at: Moment, into: [(Str, F64)], scrap: F64 = 0.0) -> Reply {
   portions =
     into.map(((label, grams)) => json.object().put("label", label).put("grams", grams).finish())
   body = "\{\"pieces\":[{portions.join(",")}],\"scrap_grams\":{scrap},\"at\":\"{at}\"}"
@@ -358,13 +364,18 @@ test "a cut has to account for every milligram, and happens once" {
   in_lab(lab => {
     bar = lab.register("bar")
     for scrap in [0.0, 0.699, 0.701] {
-      expect is_refused(lab.cut(bar, 5, [("a", 999.1), ("b", 0.2)], scrap), 409, "weight_mismatch")
+      expect is_refused(
+        lab.cut(bar, february(5), [("a", 999.1), ("b", 0.2)], scrap),
+        409,
+        "weight_mismatch",
+      )
     }
 
-    expect lab.cut(bar, 5, [("a", 1001.0)], -1.0).status() == 400
-    expect lab.cut(bar, 5, [("a", 1000.0), ("b", 0.0)]).status() == 400
-    expect lab.cut(bar, 5, [("a", 999.1), ("b", 0.2)], 0.7).int_at("pieces.1.parent_id") == bar
-    expect is_refused(lab.cut(bar, 6, [("c", 1000.0)]), 409, "already_cut")
+    expect lab.cut(bar, february(5), [("a", 1001.0)], -1.0).status() == 400
+    expect lab.cut(bar, february(5), [("a", 1000.0), ("b", 0.0)]).status() == 400
+    expect lab.cut(bar, february(5), [("a", 999.1), ("b", 0.2)], 0.7).int_at("pieces.1.parent_id")
+      == bar
+    expect is_refused(lab.cut(bar, february(6), [("c", 1000.0)]), 409, "already_cut")
     expect lab.crew.get("/pieces/{bar}").json_at("scrap_grams") == "0.700"
     expect lab.crew.get("/pieces?is_cut=false").int_at("items.size") == 2
   })
@@ -374,8 +385,8 @@ test "cut pieces inherit the whole history, even what's added to it afterward" {
   in_lab(lab => {
     bar = lab.register("bar", level: 8)
     _ = lab.record(bar, workshop, 6)
-    rod = lab.cut(bar, 8, [("rod", 600.0), ("block", 400.0)]).int_at("pieces.0.id")
-    pin = lab.cut(rod, 9, [("pin", 100.0)], 500.0).int_at("pieces.0.id")
+    rod = lab.cut(bar, february(8), [("rod", 600.0), ("block", 400.0)]).int_at("pieces.0.id")
+    pin = lab.cut(rod, february(9), [("pin", 100.0)], 500.0).int_at("pieces.0.id")
     expect lab.outline(pin) == ["1@01 gap", "1@06 machining", "2@08 machining", "4@09 machining"]
 
     expect is_refused(lab.record(bar, road, 20, 21), 409, "outside_life")
@@ -391,20 +402,20 @@ test "a cut that's recorded late passes on the rest of the stay that it fell in"
     bar = lab.register("bar")
     _ = lab.record(bar, cavern, 1, 3)
     _ = lab.record(bar, workshop, 3, 9)
-    expect is_refused(lab.cut(bar, 2, [("rod", 1000.0)]), 409, "later_stay")
-    rod = lab.cut(bar, 3, [("rod", 1000.0)]).int_at("pieces.0.id")
+    expect is_refused(lab.cut(bar, february(2), [("rod", 1000.0)]), 409, "later_stay")
+    rod = lab.cut(bar, february(3), [("rod", 1000.0)]).int_at("pieces.0.id")
     expect lab.outline(rod) == ["1@01 storage", "{rod}@03 machining", "{rod}@09 gap"]
-    expect is_refused(lab.cut(rod, 2, [("pin", 1000.0)]), 409, "outside_life")
+    expect is_refused(lab.cut(rod, february(2), [("pin", 1000.0)]), 409, "outside_life")
   })
 }
 
 test "a machined piece may keep its label, and a scrapped one frees it" {
   in_lab(lab => {
     (bar, rod) = (lab.register("bar"), lab.register("rod"))
-    expect is_refused(lab.cut(bar, 2, [("rod", 1000.0)]), 409, "label_taken")
-    expect is_refused(lab.cut(bar, 2, [("a", 500.0), ("a", 500.0)]), 409, "label_taken")
-    expect lab.cut(bar, 2, [("bar", 990.0)], 10.0).status() == 201
-    expect lab.cut(rod, 2, [], 1000.0).int_at("pieces.size") == 0
+    expect is_refused(lab.cut(bar, february(2), [("rod", 1000.0)]), 409, "label_taken")
+    expect is_refused(lab.cut(bar, february(2), [("a", 500.0), ("a", 500.0)]), 409, "label_taken")
+    expect lab.cut(bar, february(2), [("bar", 990.0)], 10.0).status() == 201
+    expect lab.cut(rod, february(2), [], 1000.0).int_at("pieces.size") == 0
     expect lab.physicist.post("/pieces", new_piece("rod")).status() == 201
   })
 }
@@ -412,7 +423,7 @@ test "a machined piece may keep its label, and a scrapped one frees it" {
 test "when two crews cut one piece at once, its copper isn't doubled" {
   in_lab(lab => {
     bar = lab.register("bar")
-    statuses = tasks.map_index(2, i => lab.cut(bar, 2, [("rod {i}", 1000.0)]).status())
+    statuses = tasks.map_index(2, i => lab.cut(bar, february(2), [("rod {i}", 1000.0)]).status())
     expect statuses.sorted() == [201, 409]
     expect lab.crew.get("/pieces?is_cut=false").int_at("items.size") == 1
   })
@@ -422,8 +433,11 @@ test "a cut is saved whole or not at all, whatever crashes" {
   in_lab(lab => {
     bar = lab.register("bar")
     _ = lab.record(bar, cavern, 1)
-    _ = simulate(only: [:crash, :lost_reply], () => lab.cut(bar, 2, [("a", 600.0), ("b", 400.0)]))
-    expect lab.cut(bar, 2, [("a", 600.0), ("b", 400.0)]).status() is 201 | 409
+    _ = simulate(only: [:crash, :lost_reply], () => lab.cut(bar, february(2), [
+      ("a", 600.0),
+      ("b", 400.0),
+    ]))
+    expect lab.cut(bar, february(2), [("a", 600.0), ("b", 400.0)]).status() is 201 | 409
 
     in_stock = lab.crew.get("/pieces?is_cut=false")
     expect in_stock.int_at("items.size") == 2
@@ -493,7 +507,7 @@ test "each part gets the cleanest free piece that's heavy enough, until none mee
 
     first = lab.assign(lab.add_part(1.0))
     expect first.int_at("piece_id") == clean and first.text_at("status") == "on_track"
-    expect first.json_at("projected_level") == lab.level(clean, "2027-03-13T00:00:00Z")
+    expect first.json_at("projected_level") == lab.level(clean, march(13))
     expect lab.assign(lab.add_part(1.0)).int_at("piece_id") == fair
     expect is_refused(lab.assign(lab.add_part(1.0)), 409, "no_stock")
     expect lab.crew.get("/parts").text_at("items.2.status") == "unassigned"
@@ -503,7 +517,7 @@ test "each part gets the cleanest free piece that's heavy enough, until none mee
 test "a piece that's named has to fit too" {
   in_lab(lab => {
     (bar, small, gone) = (lab.store("bar", level: 8), lab.store("small", 499), lab.store("gone"))
-    _ = lab.cut(gone, 2, [], 1000.0)
+    _ = lab.cut(gone, february(2), [], 1000.0)
     part = lab.add_part(0.4)
     expect is_refused(lab.assign(part, bar), 409, "over_limit")
     expect is_refused(lab.assign(part, small), 409, "too_light")
@@ -511,7 +525,7 @@ test "a piece that's named has to fit too" {
     expect lab.assign(part, 99).status() == 404
 
     missed = lab.add_part(9.0, on: "2027-02-28")
-    newer = lab.physicist.post("/pieces", new_piece("newer", from: "2027-03-01T00:00:00Z"))
+    newer = lab.physicist.post("/pieces", new_piece("newer", from: march(1)))
     expect is_refused(lab.assign(missed, newer.int_at("id")), 409, "too_late")
     expect is_refused(lab.assign(missed), 409, "too_late")
     expect lab.assign(lab.add_part(9.0, on: "2027-03-01"), bar).status() == 201
@@ -524,8 +538,8 @@ test "a cut on installation day doesn't hide the level that the copper had that 
     (bar, part) = (lab.store("bar", level: 8), lab.add_part(1.13, on: "2027-03-01"))
     expect is_refused(lab.assign(part, bar), 409, "over_limit")
 
-    rod = lab.cut_at(bar, "2027-03-01T08:00:00Z", [("rod", 1000.0)]).int_at("pieces.0.id")
-    expect lab.level(rod, "2027-03-01T00:00:00Z") == "1.148699"
+    rod = lab.cut(bar, march(1, "08:00"), [("rod", 1000.0)]).int_at("pieces.0.id")
+    expect lab.level(rod, march(1)) == "1.148699"
     expect is_refused(lab.assign(part, rod), 409, "over_limit")
     expect is_refused(lab.assign(part), 409, "no_stock")
     expect lab.assign(lab.add_part(1.15, on: "2027-03-01")).json_at("projected_level") == "1.148699"
@@ -594,10 +608,11 @@ test "when an assigned piece is cut, its part gets the lightest new piece that f
   in_lab(lab => {
     bar = lab.store("bar", grams: 2000)
     part = lab.assign(lab.add_part(1.0)).int_at("id")
-    made = lab.cut(bar, 5, [("chip", 400.0), ("rest", 1000.0), ("blank", 600.0)])
+    made = lab.cut(bar, february(5), [("chip", 400.0), ("rest", 1000.0), ("blank", 600.0)])
     expect made.int_at("assignment.piece_id") == made.int_at("pieces.2.id")
     expect lab.crew.get("/parts/{part}").int_at("piece_id") == made.int_at("pieces.2.id")
-    expect lab.cut(made.int_at("pieces.0.id"), 6, [], 400.0).json_at("assignment") == "null"
+    expect lab.cut(made.int_at("pieces.0.id"), february(6), [], 400.0).json_at("assignment")
+      == "null"
   })
 }
 
@@ -607,7 +622,7 @@ test "a cut is still recorded if no new piece fits, and the part is unassigned" 
     part = lab.assign(lab.add_part(1.0)).int_at("id")
     _ = lab.end(1, 5)
     _ = lab.record(bar, workshop, 5)
-    made = lab.cut(bar, 6, [("blank", 900.0)], 100.0)
+    made = lab.cut(bar, february(6), [("blank", 900.0)], 100.0)
     expect made.json_at("assignment") == `{"part_id":1,"piece_id":null}`
     expect lab.crew.get("/parts/{part}").text_at("status") == "unassigned"
     expect breaks("assigned_piece_is_whole", "insert into assignment values (1, 1, 1)")
@@ -630,9 +645,6 @@ fn open_cobalt_lab() -> Lab {
   lab
 }
 
-fn june(day: Int) -> Text { "2026-06-{day.zero_pad(2)}T00:00:00Z" }
-fn july(day: Int) -> Text { "2026-07-{day.zero_pad(2)}T00:00:00Z" }
-
 fn Lab.register_in_june(self, label: Str, grams: Int) -> Int {
   piece = json.object()
     .put("label", label)
@@ -643,7 +655,7 @@ fn Lab.register_in_june(self, label: Str, grams: Int) -> Int {
 }
 
 // Returns the id of the stay, which is open.
-fn Lab.put_in_cavern(self, piece: Int, from: Str) -> Int {
+fn Lab.put_in_cavern(self, piece: Int, from: Moment) -> Int {
   stay = json.object().put("kind", "storage").put("place_id", cavern).put("starts_at", from)
   @crew.post("/pieces/{piece}/stays", stay.finish()).int_at("id")
 }
@@ -668,8 +680,8 @@ fn Lab.strike(self, stay: Int) -> List<Int> {
 fn after_two_cuts(scene: fn(Lab)) {
   in_cobalt_lab(lab => {
     bar = lab.store_in_june("bar", 5000)
-    expect lab.cut_at(bar, june(2), [("A", 3000.0), ("B", 2000.0)]).status() == 201
-    expect lab.cut_at(2, june(3), [("C", 1000.0), ("D", 2000.0)]).status() == 201
+    expect lab.cut(bar, june(2), [("A", 3000.0), ("B", 2000.0)]).status() == 201
+    expect lab.cut(2, june(3), [("C", 1000.0), ("D", 2000.0)]).status() == 201
     scene(lab)
   })
 }
@@ -714,7 +726,7 @@ test "a stay can be struck out even if a cut came at its first moment" {
   in_cobalt_lab(lab => {
     bar = lab.register_in_june("bar", 5000)
     stay = lab.put_in_cavern(bar, june(1))
-    expect lab.cut_at(bar, june(1), [("A", 3000.0), ("B", 2000.0)]).status() == 201
+    expect lab.cut(bar, june(1), [("A", 3000.0), ("B", 2000.0)]).status() == 201
     expect lab.end(stay, 5).status() == 404
     expect lab.strike(stay) == [2, 3]
     expect lab.july_levels([2, 3]) == ["18.100994", "18.100994"]
@@ -751,12 +763,12 @@ test "a cut that's recorded late hands the part over, if it was made before the 
   with_installed_ring(lab => {
     rod = lab.store_in_june("rod", 2000)
     expect lab.assign(1, rod).status() == 201
-    blank = lab.cut_at(rod, june(20), [("blank", 1900.0)], 100.0).int_at("pieces.0.id")
+    blank = lab.cut(rod, june(20), [("blank", 1900.0)], 100.0).int_at("pieces.0.id")
     ring = lab.crew.get("/parts/1")
     expect ring.int_at("piece_id") == blank and ring.text_at("status") == "on_track"
     expect ring.json_at("projected_level") == "0.197852"
 
-    made = lab.cut_at(blank, july(5), [("trimmed", 1850.0)], 50.0)
+    made = lab.cut(blank, july(5), [("trimmed", 1850.0)], 50.0)
     expect made.status() == 201 and made.json_at("assignment") == `{"part_id":1,"piece_id":null}`
     expect lab.crew.get("/parts/1").text_at("status") == "unassigned"
   })
@@ -767,7 +779,7 @@ test "a part that was assigned in time keeps its copper when the cut's paperwork
     bar = lab.store("bar")
     part = lab.assign(lab.add_part(1.0, on: "2027-03-01")).int_at("id")
     move_clock(48h)
-    rod = lab.cut(bar, 20, [("rod", 900.0)], 100.0).int_at("pieces.0.id")
+    rod = lab.cut(bar, february(20), [("rod", 900.0)], 100.0).int_at("pieces.0.id")
     expect lab.crew.get("/parts/{part}").json_at("piece_id") == "{rod}"
   })
 }
@@ -926,7 +938,7 @@ fn expect_nothing_held(lab: Lab, scrapped: Reply, assigned: Reply) {
 
 test "when a piece is scrapped and assigned at once, no part is left holding it" {
   on_race_rows(lab => {
-    (scrapped, assigned) = race(() => lab.cut(1, 5, [], 1000.0), () => lab.assign(1))
+    (scrapped, assigned) = race(() => lab.cut(1, february(5), [], 1000.0), () => lab.assign(1))
     expect_nothing_held(lab, scrapped, assigned)
   })
 }
@@ -936,7 +948,7 @@ test "a scrapped piece isn't held, in any order of the server's tasks" {
     lead = each(0ms, 60ms, 120ms, 180ms)
     replies = simulate(only: [], () => tasks.map_index(2, i => {
       wait(lead * i)
-      if i == 0 { lab.cut(1, 5, [], 1000.0) } else { lab.assign(1) }
+      if i == 0 { lab.cut(1, february(5), [], 1000.0) } else { lab.assign(1) }
     }))
 
     expect_nothing_held(lab, replies[0], replies[1])
@@ -968,7 +980,7 @@ test "when two parts name one piece at once, just one gets it" {
 
 test "when a stay is ended as its piece is cut, the new piece only has it if it was still open" {
   on_race_rows(lab => {
-    (made, ended) = race(() => lab.cut(1, 5, [("rod", 1000.0)]), () => lab.end(1, 3))
+    (made, ended) = race(() => lab.cut(1, february(5), [("rod", 1000.0)]), () => lab.end(1, 3))
     rod = made.int_at("pieces.0.id")
     if ended.status() == 200 {
       expect lab.outline(rod) == ["1@01 storage", "1@03 gap", "{rod}@05 gap"]
@@ -981,7 +993,8 @@ test "when a stay is ended as its piece is cut, the new piece only has it if it 
 
 test "when a stay is struck out as its piece is cut, the new piece doesn't keep it" {
   on_race_rows(lab => {
-    (made, struck) = race(() => lab.cut(1, 5, [("rod", 1000.0)]), () => lab.crew.delete("/stays/1"))
+    (made, struck) =
+      race(() => lab.cut(1, february(5), [("rod", 1000.0)]), () => lab.crew.delete("/stays/1"))
     rod = made.int_at("pieces.0.id")
     expect lab.outline(rod) == ["1@01 gap", "{rod}@05 gap"]
 
@@ -995,7 +1008,7 @@ test "when a piece is cut as a later stay is recorded for it, one of the two is 
   on_race_rows(lab => {
     expect lab.end(1, 3).status() == 200
     (made, recorded) =
-      race(() => lab.cut(1, 5, [("rod", 1000.0)]), () => lab.record(1, workshop, 7))
+      race(() => lab.cut(1, february(5), [("rod", 1000.0)]), () => lab.record(1, workshop, 7))
     if made.status() == 201 {
       expect is_refused(recorded, 409, "outside_life")
     } else {
@@ -1060,7 +1073,7 @@ fn Lab.ask_for(self, what: Need, n: Int) -> Reply {
     :open_stay => @record(2, cavern + n, 1 + n)
     :ended_stay => @record(2, cavern + n, 1 + n, 5)
     :label_by_registering => @physicist.post("/pieces", new_piece("rod"))
-    :label_by_cutting => @cut(2 + n, 5, [("rod", 1000.0)])
+    :label_by_cutting => @cut(2 + n, february(5), [("rod", 1000.0)])
     :name_by_listing => @physicist.post("/places", place)
     :name_by_renaming => @physicist.put("/places/{3 + 900 * n}", place)
     :part_by_naming => @assign(3, 2 + n)
@@ -1119,8 +1132,6 @@ test "every key that can refuse a request is raced" {
 
 const by_road: Str = "workshop_id=2&travel_id=3&outbound_minutes=60&return_minutes=90"
 
-fn moment(text: Str) -> Moment { time.parse(text) else panic("that's a time") }
-
 // Records a stay that has already ended, unless `until` is none.
 fn Lab.record_exactly(self, piece: Int, place: Int, from: Moment, until: Moment?) {
   stay = json.object()
@@ -1136,7 +1147,7 @@ test "a visit that takes its whole allowance is on track, and one minute more is
   in_lab(lab => {
     bar = lab.store("bar", level: 2)
     part = lab.assign(lab.add_part(0.5)).int_at("id")
-    leaves = moment("2027-03-02T08:00:00Z")
+    leaves = march(2, "08:00")
     allowed = lab.crew.get("/pieces/{bar}/visit?{by_road}&leaves_at={leaves}")
     expect allowed.text_at("limited_by") == "level_limit"
     on_time = moment(allowed.text_at("leave_workshop_by"))
@@ -1255,15 +1266,12 @@ test "a plan needs a whole piece, a part, listed places, its travel and a time t
     expect is_refused(lab.crew.get("{path}?{by_road}&home_id=9"), 400, "unknown_place")
     expect is_refused(lab.crew.get("{path}?{by_road}&leaves_at={february(9)}"), 400, "in_the_past")
     expect lab.crew.get("{path}?workshop_id=2").status() == 400
-    _ = lab.cut(bar, 2, [], 1000.0)
+    _ = lab.cut(bar, february(2), [], 1000.0)
     expect is_refused(lab.crew.get("{path}?{by_road}&part_id=1"), 409, "already_cut")
   })
 }
 
 // ## Bookings
-
-// A day and a time in the scene's month, as in "02T06:00".
-fn march(day_and_time: Str) -> Moment { moment("2027-03-{day_and_time}:00Z") }
 
 fn set_clock(to: Moment) { move_clock(to - Clock.now()) }
 
@@ -1272,7 +1280,7 @@ data Visit is json.Json {
   workshop_id: Int = workshop,
   travel_id: Int? = road,
   home_id: Int = cavern,
-  leaves_at: Text? = "2027-03-02T06:00:00Z",
+  leaves_at: Moment? = march(2, "06:00"),
   outbound_minutes: Int = 180,
   workshop_minutes: Int = 2880,
   return_minutes: Int = 180,
@@ -1288,7 +1296,7 @@ fn Lab.book(self, piece: Int, visit: Visit = Visit {}) -> Reply {
 fn Lab.cancel(self, piece: Int) -> Int { @crew.delete("/pieces/{piece}/booking").status() }
 
 fn Lab.store_in_january(self, label: Str, grams: Int, level: F64) -> Int {
-  from = "2027-01-01T00:00:00Z"
+  from = january(1)
   piece = json.object()
     .put("label", label)
     .put("grams", grams)
@@ -1303,7 +1311,7 @@ fn Lab.add_plate(self) -> Int { @add_part(2.0, 1800, "2028-01-15") }
 
 // Piece 1 is a bar, which stay 1 has in the cavern. It's assigned to part 1, a plate.
 fn Lab.assign_bar(self) -> Int {
-  set_clock(march("01T00:00"))
+  set_clock(march(1))
   bar = @store_in_january("bar", 5000, 0.5)
   expect @assign(@add_plate(), bar).json_at("projected_level") == "0.436226"
   bar
@@ -1328,7 +1336,7 @@ test "a crew books a visit, which counts from now on until it's cancelled" {
         + `"home_by":"2027-03-04T12:00:00.000Z","status":"planned"}`
     expect lab.plate() == "on_track at 1.015989"
     expect lab.crew.get("/pieces/{bar}").json_at("level") == "0.489492"
-    expect lab.level(bar, "{march("03T00:00")}") == "0.720353"
+    expect lab.level(bar, march(3)) == "0.720353"
     expect lab.outline(bar) == ["1@01 storage"]
 
     expect lab.cancel(bar) == 204 and lab.plate() == "on_track at 0.436226"
@@ -1354,7 +1362,7 @@ test "a booking takes the place of the last, and leaves now unless it says when"
 test "a booking needs a whole piece, listed places and time left, and a refusal changes nothing" {
   in_lab(lab => {
     (bar, gone) = (lab.register("bar"), lab.register("gone"))
-    _ = lab.cut(gone, 2, [], 1000.0)
+    _ = lab.cut(gone, february(2), [], 1000.0)
     _ = lab.book(bar)
     before = test_db.rows("select * from booking")
 
@@ -1378,7 +1386,7 @@ test "a booking that has the piece on its way home is refused while it's still i
   in_lab(lab => {
     bar = lab.register("bar")
     stay = lab.record(bar, workshop, 1).int_at("id")
-    returning = Visit { leaves_at: "{march("01T05:00")}", workshop_minutes: 0 }
+    returning = Visit { leaves_at: march(1, "05:00"), workshop_minutes: 0 }
     expect is_refused(lab.book(bar, returning), 400, "in_the_past")
     _ = lab.end(stay, 28)
     expect lab.book(bar, returning).text_at("status") == "under_way"
@@ -1388,7 +1396,7 @@ test "a booking that has the piece on its way home is refused while it's still i
 test "a booking's times are kept exactly, from the first that can be written to the last" {
   in_lab(lab => {
     (bar, most) = (lab.register("bar"), 1_000_000_000)
-    first = "0000-01-01T00:00:00.000001Z"
+    first = moment("0000-01-01T00:00:00.000001Z")
     longest = Visit {
       leaves_at: first,
       outbound_minutes: most,
@@ -1396,9 +1404,9 @@ test "a booking's times are kept exactly, from the first that can be written to 
       return_minutes: most,
     }
 
-    expect moment(lab.book(bar, longest).text_at("home_by")) == moment(first) + 3m * most
+    expect moment(lab.book(bar, longest).text_at("home_by")) == first + 3m * most
 
-    last = Visit { leaves_at: "9999-12-31T17:59:59.999999Z", workshop_minutes: 0 }
+    last = Visit { leaves_at: moment("9999-12-31T17:59:59.999999Z"), workshop_minutes: 0 }
     expect lab.book(bar, last).text_at("home_by") == "9999-12-31T23:59:59.999999Z"
     refused = lab.book(bar, Visit { ..last, workshop_minutes: 1 })
     expect refused.status() == 400 and refused.text_at("field") == "leaves_at"
@@ -1468,12 +1476,13 @@ test "a cut gives each new piece a copy of the booking, which is then changed or
     bar = lab.store("bar")
     booked = lab.book(bar, Visit { leaves_at: february(20), outbound_minutes: 99_000 })
     by_physicist = Lab { ..lab, crew: lab.physicist }
-    expect by_physicist.cut(bar, 21, [("a", 500.0), ("b", 300.0), ("c", 200.0)]).status() == 201
+    expect by_physicist.cut(bar, february(21), [("a", 500.0), ("b", 300.0), ("c", 200.0)]).status()
+      == 201
     expect lab.booked() == [2, 3, 4] and lab.cancel(bar) == 404
     copied = booked.body.replace(`"piece_id":1,"label":"bar"`, `"piece_id":2,"label":"a"`)
 
     expect lab.book(3).status() == 200
-    expect lab.cut(4, 22, [], 200.0).status() == 201
+    expect lab.cut(4, february(22), [], 200.0).status() == 201
     expect lab.booked() == [2, 3] and lab.crew.get("/bookings").json_at("items.0") == copied
   })
 }
@@ -1487,17 +1496,17 @@ fn Lab.booking_status(self) -> Text { @crew.get("/bookings").text_at("items.0.st
 test "a booking fills no gap, and gives no credit once the piece should be home" {
   with_assigned_bar((lab, bar) => {
     _ = lab.book(bar)
-    set_clock(march("02T06:00"))
-    lab.end_exactly(1, march("02T06:00"))
+    set_clock(march(2, "06:00"))
+    lab.end_exactly(1, march(2, "06:00"))
 
     // In a gap, the last digit changes four times a second, and the request takes a moment.
-    set_clock(march("03T06:00") - 100ms)
+    set_clock(march(3, "06:00") - 100ms)
     expect lab.plate() == "on_track at 1.289091"
-    set_clock(march("03T06:00"))
+    set_clock(march(3, "06:00"))
     expect lab.outline(bar) == ["1@01 storage", "1@02 gap"]
-    expect lab.level(bar, "{march("03T06:00")}") == "1.088987"
+    expect lab.level(bar, march(3, "06:00")) == "1.088987"
 
-    set_clock(march("04T12:01"))
+    set_clock(march(4, "12:01"))
     expect lab.booking_status() == "overdue" and lab.plate() == "at_risk at 181.655219"
   })
 }
@@ -1507,13 +1516,13 @@ test "a booking fills no gap, and gives no credit once the piece should be home"
 fn after_a_cut_in_the_workshop(scene: fn(Lab, Int)) {
   with_assigned_bar((lab, bar) => {
     _ = lab.book(bar)
-    set_clock(march("02T14:00"))
-    lab.end_exactly(1, march("02T06:00"))
-    lab.record_exactly(bar, road, march("02T06:00"), march("02T09:00"))
-    lab.record_exactly(bar, workshop, march("02T09:00"), none)
+    set_clock(march(2, "14:00"))
+    lab.end_exactly(1, march(2, "06:00"))
+    lab.record_exactly(bar, road, march(2, "06:00"), march(2, "09:00"))
+    lab.record_exactly(bar, workshop, march(2, "09:00"), none)
     expect lab.booking_status() == "under_way" and lab.plate() == "on_track at 1.015989"
 
-    made = lab.cut_at(bar, "{march("02T14:00")}", [("A", 1800.0), ("B", 3100.0)], 100.0)
+    made = lab.cut(bar, march(2, "14:00"), [("A", 1800.0), ("B", 3100.0)], 100.0)
     expect made.int_at("assignment.piece_id") == 2 and lab.plate() == "on_track at 1.015989"
     expect lab.booked() == [2, 3]
     expect lab.cancel(3) == 204 and lab.booked() == [2]
@@ -1523,9 +1532,9 @@ fn after_a_cut_in_the_workshop(scene: fn(Lab, Int)) {
 
 test "a piece that's late leaving the workshop puts its part at risk, until it's booked again" {
   after_a_cut_in_the_workshop((lab, blank) => {
-    set_clock(march("04T08:59"))
+    set_clock(march(4, "08:59"))
     expect lab.booking_status() == "under_way"
-    set_clock(march("04T09:01"))
+    set_clock(march(4, "09:01"))
     expect lab.booking_status() == "overdue" and lab.booked("status=overdue") == [blank]
     expect lab.plate() == "at_risk at 75.983042"
 
@@ -1537,18 +1546,18 @@ test "a piece that's late leaving the workshop puts its part at risk, until it's
 
 test "a piece that's home early is projected from its record" {
   after_a_cut_in_the_workshop((lab, blank) => {
-    set_clock(march("03T12:00"))
-    lab.end_exactly(lab.share_id(blank), march("03T09:00"))
-    lab.record_exactly(blank, road, march("03T09:00"), march("03T12:00"))
+    set_clock(march(3, "12:00"))
+    lab.end_exactly(lab.share_id(blank), march(3, "09:00"))
+    lab.record_exactly(blank, road, march(3, "09:00"), march(3, "12:00"))
     expect lab.booked() == [blank]
-    _ = lab.put_in_cavern(blank, "{march("03T12:00")}")
+    _ = lab.put_in_cavern(blank, march(3, "12:00"))
     expect lab.booked().is_empty() and lab.plate() == "on_track at 0.792939"
   })
 }
 
 test "a booking may take an assigned piece up to its limit, and no further" {
   with_assigned_bar((lab, bar) => {
-    path = "/pieces/{bar}/visit?{as_booked}&leaves_at={march("02T06:00")}"
+    path = "/pieces/{bar}/visit?{as_booked}&leaves_at={march(2, "06:00")}"
     expect lab.crew.get(path).int_at("longest_minutes") == 9226
     booked = lab.book(bar, Visit { workshop_minutes: 9226 })
     expect booked.status() == 200 and lab.plate() == "on_track at 1.999916"
@@ -1560,7 +1569,7 @@ test "a booking may take an assigned piece up to its limit, and no further" {
 
 test "an assigned piece has to be booked home by the time that installation day begins" {
   with_assigned_bar((lab, bar) => {
-    last = Visit { leaves_at: "2028-01-14T18:00:00Z", workshop_minutes: 0 }
+    last = Visit { leaves_at: moment("2028-01-14T18:00:00Z"), workshop_minutes: 0 }
     expect is_refused(lab.book(bar, Visit { ..last, workshop_minutes: 1 }), 409, "away")
     expect lab.book(bar, last).status() == 200 and lab.plate() == "on_track at 0.586219"
     expect is_refused(lab.book(bar, Visit { leaves_at: february(1) }), 400, "in_the_past")
@@ -1594,13 +1603,13 @@ test "a booking counts in choosing, naming and changing a part" {
   })
 }
 
-fn Lab.allowance(self, piece: Int, leaves_at: Str) -> Int {
+fn Lab.allowance(self, piece: Int, leaves_at: Moment) -> Int {
   @crew.get("/pieces/{piece}/visit?{as_booked}&leaves_at={leaves_at}").int_at("longest_minutes")
 }
 
 test "a planned visit comes after as much of the booking as is over, and in place of the rest" {
   with_assigned_bar((lab, bar) => {
-    times = ["2027-06-01T00:00:00Z", "2027-03-01T12:00:00Z"]
+    times = [moment("2027-06-01T00:00:00Z"), march(1, "12:00")]
     expect times.map(at => lab.allowance(bar, at)) == [8902, 9229]
     _ = lab.book(bar)
     expect times.map(at => lab.allowance(bar, at)) == [5284, 9229]
@@ -1613,7 +1622,7 @@ test "a planned visit's home is the booking's, overdue or not, unless it names a
     expect lab.crew.get(path).int_at("longest_minutes") == 8926
     expect lab.crew.get("{path}&home_id={workshop}").json_at("longest_minutes") == "null"
 
-    set_clock(march("05T14:00"))
+    set_clock(march(5, "14:00"))
     expect lab.booking_status() == "overdue"
     expect lab.crew.get(path).int_at("longest_minutes") == 8926 - 3 * 24 * 60
   })
@@ -1624,10 +1633,8 @@ const short_visit = Visit { travel_id: none }
 const long_visit = Visit { travel_id: none, workshop_minutes: 8 * 24 * 60 }
 
 test "when a piece is booked and assigned at once, it isn't left away or over the limit" {
-  (visit, code) = each(
-    (long_visit, "over_limit"),
-    (Visit { ..short_visit, leaves_at: "2027-03-12T00:00:00Z" }, "away"),
-  )
+  (visit, code) =
+    each((long_visit, "over_limit"), (Visit { ..short_visit, leaves_at: march(12) }, "away"))
   on_race_rows(lab => {
     (booked, assigned) = race(() => lab.book(1, visit), () => lab.assign(1, 1))
     if assigned.status() == 201 {
@@ -1653,7 +1660,8 @@ test "when a part is changed as its piece is booked, one of the two is refused" 
 
 test "when a piece is booked as it's cut, the new piece has the booking if it was accepted" {
   on_race_rows(lab => {
-    (booked, made) = race(() => lab.book(1, short_visit), () => lab.cut(1, 5, [("rod", 1000.0)]))
+    (booked, made) =
+      race(() => lab.book(1, short_visit), () => lab.cut(1, february(5), [("rod", 1000.0)]))
     rod = made.int_at("pieces.0.id")
     if booked.status() == 200 {
       expect lab.booked() == [rod]
@@ -1695,7 +1703,7 @@ fn with_bar_on_the_minute(scene: fn(Lab, Int)) {
 }
 
 // The stay is open.
-fn Lab.begin(self, piece: Int, kind: Str, place: Int, from: Str) -> Reply {
+fn Lab.begin(self, piece: Int, kind: Str, place: Int, from: Moment) -> Reply {
   stay = json.object().put("kind", kind).put("place_id", place).put("starts_at", from)
   @crew.post("/pieces/{piece}/stays", stay.finish())
 }
@@ -1715,24 +1723,24 @@ test "a visit that's too long isn't accepted because its paperwork is behind" {
     expect is_held_up_by(lab.book(bar, behind), 1) and lab.booked().is_empty()
     expect lab.assign(1, bar).status() == 201
 
-    left = moment(february(22))
+    left = february(22)
     lab.end_exactly(1, left)
     lab.record_exactly(bar, road, left, left + 3h)
-    expect lab.begin(bar, "machining", workshop, "{left + 3h}").status() == 201
+    expect lab.begin(bar, "machining", workshop, left + 3h).status() == 201
     expect is_refused(lab.book(bar, behind), 409, "over_limit")
   })
 }
 
 test "a piece is only held up once its time to arrive has passed, and not in a gap or on a trip" {
   with_bar_on_the_minute((lab, bar) => {
-    booked = lab.book(bar, Visit { leaves_at: "2027-02-28T21:00:00Z" })
+    booked = lab.book(bar, Visit { leaves_at: february(28, "21:00") })
     expect booked.status() == 200 and lab.plate() == "on_track at 0.948865"
 
-    left = "2027-02-28T20:59:00Z"
+    left = february(28, "20:59")
     expect is_held_up_by(lab.book(bar, Visit { leaves_at: left }), 1)
     expect lab.crew.get("/bookings").json_at("items.0") == booked.body
 
-    lab.end_exactly(1, moment(left))
+    lab.end_exactly(1, left)
     expect lab.book(bar, Visit { leaves_at: left }).status() == 200
     expect lab.plate() == "on_track at 1.015919"
 
@@ -1757,7 +1765,7 @@ fn with_rod_booked_underground(scene: fn(Lab, Int)) {
     rod = lab.physicist.post("/pieces", new).int_at("id")
     expect lab.begin(rod, "storage", workshop, february(28)).status() == 201
 
-    visit = Visit { workshop_id: shop, leaves_at: "{march("02T00:00")}", workshop_minutes: 43_200 }
+    visit = Visit { workshop_id: shop, leaves_at: march(2), workshop_minutes: 43_200 }
     expect lab.book(rod, visit).status() == 200
     expect lab.assign(lab.add_plate(), rod).status() == 201
     expect lab.plate(2) == "on_track at 0.669134"
@@ -1767,11 +1775,11 @@ fn with_rod_booked_underground(scene: fn(Lab, Int)) {
 
 test "a piece that never left the surface gets no credit for being underground" {
   with_rod_booked_underground((lab, rod) => {
-    set_clock(march("02T03:00"))
+    set_clock(march(2, "03:00"))
     expect lab.booking_status() == "under_way" and lab.plate(2) == "on_track at 0.630130"
     expect lab.booked("status=under_way") == [rod] and lab.booked("status=overdue").is_empty()
 
-    set_clock(march("02T03:01"))
+    set_clock(march(2, "03:01"))
     expect lab.booking_status() == "overdue" and lab.plate(2) == "at_risk at 76.098165"
     expect lab.booked("status=overdue") == [rod] and lab.booked("status=under_way").is_empty()
 
@@ -1782,25 +1790,25 @@ test "a piece that never left the surface gets no credit for being underground" 
 
 test "a booking counts again once its piece is recorded as having left" {
   with_rod_booked_underground((lab, rod) => {
-    set_clock(march("05T00:00"))
-    lab.end_exactly(2, march("04T21:00"))
-    expect lab.begin(rod, "trip", road, "{march("04T21:00")}").status() == 201
+    set_clock(march(5))
+    lab.end_exactly(2, march(4, "21:00"))
+    expect lab.begin(rod, "trip", road, march(4, "21:00")).status() == 201
     expect lab.booking_status() == "under_way" and lab.plate(2) == "on_track at 1.310302"
   })
 }
 
 test "pieces that are cut from one that's held up are held up too" {
   with_rod_booked_underground((lab, rod) => {
-    set_clock(march("05T00:00"))
-    expect lab.cut_at(rod, "{march("05T00:00")}", [("A", 2500.0), ("B", 2500.0)]).status() == 201
+    set_clock(march(5))
+    expect lab.cut(rod, march(5), [("A", 2500.0), ("B", 2500.0)]).status() == 201
     expect lab.booked("status=overdue") == [3, 4] and lab.booking_status() == "overdue"
   })
 }
 
 test "a booking goes on counting while its piece is held up somewhere cleaner than the workshop" {
   with_bar_on_the_minute((lab, bar) => {
-    _ = lab.book(bar, Visit { leaves_at: "{march("02T00:00")}" })
-    set_clock(march("03T00:00"))
+    _ = lab.book(bar, Visit { leaves_at: march(2) })
+    set_clock(march(3))
     expect lab.booking_status() == "under_way" and lab.plate() == "on_track at 0.754017"
   })
 }
@@ -1857,9 +1865,9 @@ test "a day can be moved earlier, as far as today" {
 
 test "a day can be moved to today until its last second" {
   with_assembly((lab, _) => {
-    set_clock(march("02T00:00") - 1s)
+    set_clock(march(2) - 1s)
     expect lab.moved("2028-01-15", "2027-03-01") == [1, 2]
-    set_clock(march("02T00:00"))
+    set_clock(march(2))
     expect is_refused(lab.move_day("2028-02-01", "2027-03-01"), 409, "too_late")
   })
 }
@@ -1911,7 +1919,7 @@ test "a day that's over can be moved, with or without a piece" {
 
 test "a move changes the piece's allowance, and leaves its stays and its booking" {
   with_assembly((lab, bar) => {
-    leaves_at = "{march("02T06:00")}"
+    leaves_at = march(2, "06:00")
     expect lab.allowance(bar, leaves_at) == 9226
     booked = lab.book(bar)
     expect lab.plate() == "on_track at 1.015989"
@@ -1975,8 +1983,8 @@ test "a day isn't moved if a piece would miss its limit, and the refusal names t
 test "a part that's at risk holds up its own day alone, unless its piece would fit on the new one" {
   with_assembly((lab, bar) => {
     // From the workshop, the bar is over its limit within a week.
-    lab.end_exactly(1, march("01T00:00"))
-    lab.record_exactly(bar, workshop, march("01T00:00"), none)
+    lab.end_exactly(1, march(1))
+    lab.record_exactly(bar, workshop, march(1), none)
     expect lab.plate().starts_with("at_risk")
     expect is_refused(lab.move_day("2028-01-15", "2028-06-01"), 409, "over_limit")
     expect lab.moved("2028-02-01", "2028-01-15") == [3]
@@ -2077,7 +2085,7 @@ fn is_unknown(reply: Reply, name: Str) -> Bool {
 test "an allowance isn't given for a query with a misspelt name, or an empty value" {
   with_assigned_bar((lab, bar) => {
     ring = lab.add_part(0.6, 1800, "2028-01-15")
-    path = "/pieces/{bar}/visit?{as_booked}&leaves_at={march("02T06:00")}"
+    path = "/pieces/{bar}/visit?{as_booked}&leaves_at={march(2, "06:00")}"
     expect lab.crew.get(path).int_at("longest_minutes") == 9226
     expect lab.crew.get("{path}&part_id={ring}").int_at("longest_minutes") == 193
     expect is_unknown(lab.crew.get("{path}&part={ring}"), "part")
@@ -2182,7 +2190,7 @@ test "a stray space can't make a second piece or place that looks like the first
     }
 
     expect lab.physicist.post("/pieces", new_piece("rod 7")).status() == 201
-    expect lab.cut(bar, 2, [("A ", 5000.0)]).status() == 400
+    expect lab.cut(bar, february(2), [("A ", 5000.0)]).status() == 400
     expect lab.crew.get("/pieces/{bar}").json_at("cut_at") == "null"
     expect lab.physicist.post("/places", new_place("cavern ")).status() == 400
     expect lab.physicist.put("/places/{workshop}", new_place("cavern ")).status() == 400
@@ -2198,8 +2206,12 @@ test "every body takes a label or a place's name exactly when neither end of it 
   is_fit = not name.is_empty()
     and blanks.all(blank => not name.starts_with(blank) and not name.ends_with(blank))
   on_race_rows(lab => {
-    expect_answer(lab.cut(1, 2, [("rod", 500.0), (name, 500.0)]), "pieces[1].label", is_fit)
-    if is_fit { expect lab.cut(3, 2, [], 500.0).status() == 201 }
+    expect_answer(
+      lab.cut(1, february(2), [("rod", 500.0), (name, 500.0)]),
+      "pieces[1].label",
+      is_fit,
+    )
+    if is_fit { expect lab.cut(3, february(2), [], 500.0).status() == 201 }
     expect_answer(lab.physicist.post("/pieces", new_piece(name)), "label", is_fit)
     expect_answer(lab.physicist.put("/places/2", new_place(name)), "name", is_fit)
     expect lab.physicist.put("/places/2", new_place("workshop")).status() == 200
@@ -2233,7 +2245,7 @@ test "a piece and a place that were recorded with a stray space can still be fou
     expect lab.crew.get("/places").text_at("items.0.name") == "cavern "
     expect lab.record(1, cavern, 1).status() == 201
     expect lab.book(1, Visit { workshop_id: cavern, travel_id: none }).text_at("label") == "old "
-    expect lab.cut(1, 2, [("old", 1000.0)]).text_at("pieces.0.label") == "old"
+    expect lab.cut(1, february(2), [("old", 1000.0)]).text_at("pieces.0.label") == "old"
   })
 }
 
@@ -2259,7 +2271,7 @@ fn breaks(rule: Str, statement: sql.Statement) -> Bool {
 // which gets stay 2. Piece 3 is whole, weighs 1000 g and has no stays.
 fn after_a_cut(scene: fn(Lab)) {
   in_lab(lab => {
-    expect lab.cut(lab.store("bar"), 5, [("rod", 900.0)], 100.0).status() == 201
+    expect lab.cut(lab.store("bar"), february(5), [("rod", 900.0)], 100.0).status() == 201
     _ = lab.register("block")
     scene(lab)
   })
@@ -2423,7 +2435,8 @@ fn set_up_team(name: Str) -> Customer {
   bar = lab.register("{name} bar")
   _ = lab.end(lab.record(bar, road, 1).int_at("id"), 2)
   _ = lab.record(bar, cavern, 2)
-  rod = lab.cut(bar, 3, [("{name} rod", 500.0), ("{name} block", 500.0)]).int_at("pieces.0.id")
+  rod = lab.cut(bar, february(3), [("{name} rod", 500.0), ("{name} block", 500.0)])
+    .int_at("pieces.0.id")
   _ = lab.assign(lab.add_part(1.0), rod)
   waiting = lab.add_part(1.0)
   _ = lab.crew.get("/pieces/{rod}/visit?{by_road}")
@@ -2480,7 +2493,7 @@ test "no request breaks one of the database's rules, or panics" (seed: request_s
 
 data Trial { lab: Lab, model: Model }
 
-fn on_hour(hour: Int) -> Moment { moment(february(1)) + 1h * hour }
+fn on_hour(hour: Int) -> Moment { february(1) + 1h * hour }
 
 // The service rounds up to a millionth, and the model's own error is far smaller.
 fn agrees(shown: Str, exact: F64?) -> Bool {
@@ -2574,7 +2587,7 @@ fn date_of(hour: Int) -> Text { "{time.date(on_hour(hour))}" }
 fn part_body(part: model.Part) -> Text { new_part(part.limit, part.grams, date_of(part.morning)) }
 
 fn Trial.register(edit self, level: Int, from: Int) {
-  body = new_piece("p{@model.pieces.size}", 4096, level, "{on_hour(from)}")
+  body = new_piece("p{@model.pieces.size}", 4096, level, on_hour(from))
   id = @lab.physicist.post("/pieces", body).int_at("id")
   @model.pieces.push(model.Piece { id, milligrams: 4_096_000, from, level })
 }
@@ -2638,7 +2651,7 @@ fn Trial.cut(edit self, index: Int, at: Int, weights: [Int], scrap: Int) {
   first = @model.pieces.size
   labels = List.filled_by(weights.size, i => "p{first + i}")
   into = List.filled_by(weights.size, i => (labels[i][..], F64(weights[i]) / 1000.0))
-  reply = @lab.cut_at(@model.pieces[index].id, "{on_hour(at)}", into, F64(scrap) / 1000.0)
+  reply = @lab.cut(@model.pieces[index].id, on_hour(at), into, F64(scrap) / 1000.0)
   if not went_through(reply, @model.cut_refusals(index, at, weights.sum() + scrap)) { return }
 
   @model.cut(
@@ -2802,7 +2815,7 @@ fn Trial.book(edit self, index: Int, errand: Errand) {
     workshop_id: booking.workshop,
     travel_id: booking.travel,
     home_id: booking.home,
-    leaves_at: if errand.leaves == 0 { none } else { some("{on_hour(booking.leaves)}") },
+    leaves_at: if errand.leaves == 0 { none } else { some(on_hour(booking.leaves)) },
     outbound_minutes: 60 * booking.outbound,
     workshop_minutes: 60 * booking.work,
     return_minutes: 60 * booking.back,

@@ -172,7 +172,7 @@ test "only a physicist registers a piece, and a crew then records its stays and 
 
     added = lab.physicist.post("/pieces", new_piece("bar"))
     expect added.status() == 201 and added.int_at("recorded_by") == 2
-    expect lab.record(added.int_at("id"), cavern, 1).status() == 201
+    expect lab.record(added.int_at("id"), :storage, cavern, february(1)).status() == 201
     expect lab.cut(added.int_at("id"), february(2), [("rod", 1000.0)]).status() == 201
   })
 }
@@ -264,16 +264,22 @@ test "a retry doesn't register a piece twice, even if a reply is lost" {
 
 // ## Stays
 
-// The days are February's.
-fn Lab.record(self, piece: Int, place: Int, from: Int, until: Int? = none) -> Reply {
-  kind = if place == cavern { "storage" } else if place == workshop { "machining" } else { "trip" }
-  var stay = json.object().put("kind", kind).put("place_id", place).put("starts_at", february(from))
-  if until is some(day) { stay = stay.put("ends_at", february(day)) }
+// With no `until`, the stay is open.
+fn Lab.record(
+  self,
+  piece: Int,
+  kind: Kind,
+  place: Int,
+  from: Moment,
+  until: Moment? = none,
+) -> Reply {
+  var stay = json.object().put("kind", kind.name).put("place_id", place).put("starts_at", from)
+  if until is some(end) { stay = stay.put("ends_at", end) }
   @crew.post("/pieces/{piece}/stays", stay.finish())
 }
 
-fn Lab.end(self, stay: Int, day: Int) -> Reply {
-  @crew.post("/stays/{stay}/end", json.object().put("at", february(day)).finish())
+fn Lab.end(self, stay: Int, at: Moment) -> Reply {
+  @crew.post("/stays/{stay}/end", json.object().put("at", at).finish())
 }
 
 // Each entry of a history as its piece, its first day and its kind, as in "1@05 trip".
@@ -290,9 +296,9 @@ fn Lab.outline(self, piece: Int) -> List<Text> {
 test "a history shows each stay and gap, with its rate and the level that it left" {
   in_lab(lab => {
     bar = lab.register("bar", level: 8)
-    expect lab.record(bar, cavern, 13).status() == 201
-    expect lab.record(bar, workshop, 1, 11).status() == 201
-    expect lab.record(bar, road, 11, 12).status() == 201
+    expect lab.record(bar, :storage, cavern, february(13)).status() == 201
+    expect lab.record(bar, :machining, workshop, february(1), february(11)).status() == 201
+    expect lab.record(bar, :trip, road, february(11), february(12)).status() == 201
     expect lab.outline(bar) == ["1@01 machining", "1@11 trip", "1@12 gap", "1@13 storage"]
 
     history = lab.crew.get("/pieces/{bar}/history")
@@ -306,13 +312,13 @@ test "a history shows each stay and gap, with its rate and the level that it lef
 test "a piece has to leave one place before it's at the next" {
   in_lab(lab => {
     bar = lab.register("bar")
-    stored = lab.record(bar, cavern, 1).int_at("id")
-    expect is_refused(lab.record(bar, workshop, 9), 409, "overlap")
-    expect is_refused(lab.end(stored, 1), 400, "ends_too_soon")
-    expect lab.end(stored, 8).text_at("ends_at") == "2027-02-08T00:00:00.000Z"
-    expect is_refused(lab.end(stored, 9), 409, "already_ended")
-    expect is_refused(lab.record(bar, road, 7, 9), 409, "overlap")
-    expect lab.record(bar, workshop, 9).status() == 201
+    stored = lab.record(bar, :storage, cavern, february(1)).int_at("id")
+    expect is_refused(lab.record(bar, :machining, workshop, february(9)), 409, "overlap")
+    expect is_refused(lab.end(stored, february(1)), 400, "ends_too_soon")
+    expect lab.end(stored, february(8)).text_at("ends_at") == "2027-02-08T00:00:00.000Z"
+    expect is_refused(lab.end(stored, february(9)), 409, "already_ended")
+    expect is_refused(lab.record(bar, :trip, road, february(7), february(9)), 409, "overlap")
+    expect lab.record(bar, :machining, workshop, february(9)).status() == 201
     expect lab.outline(bar) == ["1@01 storage", "1@08 gap", "1@09 machining"]
   })
 }
@@ -320,24 +326,36 @@ test "a piece has to leave one place before it's at the next" {
 test "a stay is at a listed place, in the piece's life, and not in the future" {
   in_lab(lab => {
     bar = lab.physicist.post("/pieces", new_piece("bar", from: february(5))).int_at("id")
-    expect lab.record(99, cavern, 6).status() == 404
-    expect is_refused(lab.record(bar, 99, 6), 400, "unknown_place")
-    expect is_refused(lab.record(bar, cavern, 4), 409, "outside_life")
-    expect is_refused(lab.record(bar, cavern, 7, 6), 400, "ends_too_soon")
+    expect lab.record(99, :storage, cavern, february(6)).status() == 404
+    expect is_refused(lab.record(bar, :trip, 99, february(6)), 400, "unknown_place")
+    expect is_refused(lab.record(bar, :storage, cavern, february(4)), 409, "outside_life")
+    expect is_refused(
+      lab.record(bar, :storage, cavern, february(7), february(6)),
+      400,
+      "ends_too_soon",
+    )
     planned = `{"kind":"storage","place_id":1,"ends_at":"2027-04-01T00:00:00Z"}`
     expect is_refused(lab.crew.post("/pieces/{bar}/stays", planned), 400, "in_the_future")
+  })
+}
+
+test "a stay is open if its end is null, as it is if that's left out" {
+  in_lab(lab => {
+    stay = `{"kind":"storage","place_id":1,"ends_at":null}`
+    expect lab.crew.post("/pieces/{lab.register("bar")}/stays", stay).json_at("ends_at") == "null"
   })
 }
 
 test "a stay that's struck out leaves a gap, until the right one is recorded" {
   in_lab(lab => {
     bar = lab.register("bar")
-    wrong = lab.record(bar, cavern, 1).int_at("id")
+    wrong = lab.record(bar, :storage, cavern, february(1)).int_at("id")
     expect lab.level(bar, february(11)) == "0.000000"
     expect lab.strike(wrong) == [bar]
-    expect lab.crew.delete("/stays/{wrong}").status() == 404 and lab.end(wrong, 5).status() == 404
+    expect lab.crew.delete("/stays/{wrong}").status() == 404
+      and lab.end(wrong, february(5)).status() == 404
     expect lab.level(bar, february(11)) == "144.269505"
-    expect lab.record(bar, workshop, 1).status() == 201
+    expect lab.record(bar, :machining, workshop, february(1)).status() == 201
     expect lab.level(bar, february(11)) == "1.803369"
   })
 }
@@ -345,7 +363,10 @@ test "a stay that's struck out leaves a gap, until the right one is recorded" {
 test "when two crews put a piece in two places at once, only one record is kept" {
   in_lab(lab => {
     bar = lab.register("bar")
-    statuses = tasks.map_index(2, i => lab.record(bar, [cavern, road][i], 1).status())
+    statuses = tasks.map_index(
+      2,
+      i => lab.record(bar, [Kind.storage, :trip][i], [cavern, road][i], february(1)).status(),
+    )
     expect statuses.sorted() == [201, 409]
   })
 }
@@ -384,14 +405,14 @@ test "a cut has to account for every milligram, and happens once" {
 test "cut pieces inherit the whole history, even what's added to it afterward" {
   in_lab(lab => {
     bar = lab.register("bar", level: 8)
-    _ = lab.record(bar, workshop, 6)
+    _ = lab.record(bar, :machining, workshop, february(6))
     rod = lab.cut(bar, february(8), [("rod", 600.0), ("block", 400.0)]).int_at("pieces.0.id")
     pin = lab.cut(rod, february(9), [("pin", 100.0)], 500.0).int_at("pieces.0.id")
     expect lab.outline(pin) == ["1@01 gap", "1@06 machining", "2@08 machining", "4@09 machining"]
 
-    expect is_refused(lab.record(bar, road, 20, 21), 409, "outside_life")
-    expect is_refused(lab.record(bar, road, 20), 409, "outside_life")
-    expect lab.record(bar, workshop, 1, 6).status() == 201
+    expect is_refused(lab.record(bar, :trip, road, february(20), february(21)), 409, "outside_life")
+    expect is_refused(lab.record(bar, :trip, road, february(20)), 409, "outside_life")
+    expect lab.record(bar, :machining, workshop, february(1), february(6)).status() == 201
     expect lab.level(pin, february(1)) == "8.000000" and lab.level(pin, february(11)) == "5.803369"
     expect lab.level(bar, february(11)) == "null"
   })
@@ -400,8 +421,8 @@ test "cut pieces inherit the whole history, even what's added to it afterward" {
 test "a cut that's recorded late passes on the rest of the stay that it fell in" {
   in_lab(lab => {
     bar = lab.register("bar")
-    _ = lab.record(bar, cavern, 1, 3)
-    _ = lab.record(bar, workshop, 3, 9)
+    _ = lab.record(bar, :storage, cavern, february(1), february(3))
+    _ = lab.record(bar, :machining, workshop, february(3), february(9))
     expect is_refused(lab.cut(bar, february(2), [("rod", 1000.0)]), 409, "later_stay")
     rod = lab.cut(bar, february(3), [("rod", 1000.0)]).int_at("pieces.0.id")
     expect lab.outline(rod) == ["1@01 storage", "{rod}@03 machining", "{rod}@09 gap"]
@@ -432,7 +453,7 @@ test "when two crews cut one piece at once, its copper isn't doubled" {
 test "a cut is saved whole or not at all, whatever crashes" {
   in_lab(lab => {
     bar = lab.register("bar")
-    _ = lab.record(bar, cavern, 1)
+    _ = lab.record(bar, :storage, cavern, february(1))
     _ = simulate(only: [:crash, :lost_reply], () => lab.cut(bar, february(2), [
       ("a", 600.0),
       ("b", 400.0),
@@ -488,7 +509,7 @@ test "an installation day may be in any year from 1 to 9999" {
 // Registers a piece that has been underground since February began.
 fn Lab.store(self, label: Str, grams: Int = 1000, level: Int = 0) -> Int {
   piece = @register(label, grams, level)
-  expect @record(piece, cavern, 1).status() == 201
+  expect @record(piece, :storage, cavern, february(1)).status() == 201
   piece
 }
 
@@ -586,9 +607,9 @@ test "a part is at risk while its piece is unaccounted for" {
   in_lab(lab => {
     (bar, part) = (lab.store("bar"), lab.add_part(1.0))
     _ = lab.assign(part)
-    _ = lab.end(1, 20)
+    _ = lab.end(1, february(20))
     expect lab.crew.get("/parts/{part}").text_at("status") == "at_risk"
-    _ = lab.record(bar, cavern, 20)
+    _ = lab.record(bar, :storage, cavern, february(20))
     expect lab.crew.get("/parts/{part}").text_at("status") == "on_track"
   })
 }
@@ -620,8 +641,8 @@ test "a cut is still recorded if no new piece fits, and the part is unassigned" 
   in_lab(lab => {
     bar = lab.store("bar")
     part = lab.assign(lab.add_part(1.0)).int_at("id")
-    _ = lab.end(1, 5)
-    _ = lab.record(bar, workshop, 5)
+    _ = lab.end(1, february(5))
+    _ = lab.record(bar, :machining, workshop, february(5))
     made = lab.cut(bar, february(6), [("blank", 900.0)], 100.0)
     expect made.json_at("assignment") == `{"part_id":1,"piece_id":null}`
     expect lab.crew.get("/parts/{part}").text_at("status") == "unassigned"
@@ -654,15 +675,9 @@ fn Lab.register_in_june(self, label: Str, grams: Int) -> Int {
   @physicist.post("/pieces", piece.finish()).int_at("id")
 }
 
-// Returns the id of the stay, which is open.
-fn Lab.put_in_cavern(self, piece: Int, from: Moment) -> Int {
-  stay = json.object().put("kind", "storage").put("place_id", cavern).put("starts_at", from)
-  @crew.post("/pieces/{piece}/stays", stay.finish()).int_at("id")
-}
-
 fn Lab.store_in_june(self, label: Str, grams: Int) -> Int {
   piece = @register_in_june(label, grams)
-  _ = @put_in_cavern(piece, june(1))
+  expect @record(piece, :storage, cavern, june(1)).status() == 201
   piece
 }
 
@@ -710,10 +725,12 @@ test "striking out a new piece's share reaches its descendants, and not its pare
 
 test "a share is struck out even if it has ended, and a stay that was recorded separately isn't" {
   after_two_cuts(lab => {
-    expect lab.crew.post("/stays/3/end", json.object().put("at", june(11)).finish()).status() == 200
-    _ = lab.put_in_cavern(3, june(11))
+    expect lab.end(3, june(11)).status() == 200
+    expect lab.record(3, :storage, cavern, june(11)).status() == 201
     expect lab.strike(4) == [4]
-    _ = lab.put_in_cavern(4, june(3))  // It's just like the share that it replaces.
+
+    // It's just like the share that it replaces.
+    expect lab.record(4, :storage, cavern, june(3)).status() == 201
 
     expect lab.strike(1) == [1, 2, 3, 5]
     expect lab.outline(3) == ["1@01 gap", "3@02 gap", "3@11 storage"]
@@ -725,9 +742,9 @@ test "a share is struck out even if it has ended, and a stay that was recorded s
 test "a stay can be struck out even if a cut came at its first moment" {
   in_cobalt_lab(lab => {
     bar = lab.register_in_june("bar", 5000)
-    stay = lab.put_in_cavern(bar, june(1))
+    stay = lab.record(bar, :storage, cavern, june(1)).int_at("id")
     expect lab.cut(bar, june(1), [("A", 3000.0), ("B", 2000.0)]).status() == 201
-    expect lab.end(stay, 5).status() == 404
+    expect lab.end(stay, february(5)).status() == 404
     expect lab.strike(stay) == [2, 3]
     expect lab.july_levels([2, 3]) == ["18.100994", "18.100994"]
     expect lab.crew.delete("/stays/{stay}").status() == 404
@@ -980,7 +997,8 @@ test "when two parts name one piece at once, just one gets it" {
 
 test "when a stay is ended as its piece is cut, the new piece only has it if it was still open" {
   on_race_rows(lab => {
-    (made, ended) = race(() => lab.cut(1, february(5), [("rod", 1000.0)]), () => lab.end(1, 3))
+    (made, ended) =
+      race(() => lab.cut(1, february(5), [("rod", 1000.0)]), () => lab.end(1, february(3)))
     rod = made.int_at("pieces.0.id")
     if ended.status() == 200 {
       expect lab.outline(rod) == ["1@01 storage", "1@03 gap", "{rod}@05 gap"]
@@ -1006,9 +1024,11 @@ test "when a stay is struck out as its piece is cut, the new piece doesn't keep 
 
 test "when a piece is cut as a later stay is recorded for it, one of the two is refused" {
   on_race_rows(lab => {
-    expect lab.end(1, 3).status() == 200
-    (made, recorded) =
-      race(() => lab.cut(1, february(5), [("rod", 1000.0)]), () => lab.record(1, workshop, 7))
+    expect lab.end(1, february(3)).status() == 200
+    (made, recorded) = race(
+      () => lab.cut(1, february(5), [("rod", 1000.0)]),
+      () => lab.record(1, :machining, workshop, february(7)),
+    )
     if made.status() == 201 {
       expect is_refused(recorded, 409, "outside_life")
     } else {
@@ -1020,7 +1040,10 @@ test "when a piece is cut as a later stay is recorded for it, one of the two is 
 test "when a piece is put in two places at once, the loser is told of the overlap" {
   on_race_rows(lab => {
     rod = lab.register("rod")
-    (first, second) = race(() => lab.record(rod, cavern, 1), () => lab.record(rod, workshop, 1))
+    (first, second) = race(
+      () => lab.record(rod, :storage, cavern, february(1)),
+      () => lab.record(rod, :machining, workshop, february(1)),
+    )
     (won, lost) = if first.status() == 201 { (first, second) } else { (second, first) }
     expect won.status() == 201 and is_refused(lost, 409, "overlap")
   })
@@ -1070,8 +1093,9 @@ type Need =
 fn Lab.ask_for(self, what: Need, n: Int) -> Reply {
   place = `{"name":"yard","rate":0}`
   match what {
-    :open_stay => @record(2, cavern + n, 1 + n)
-    :ended_stay => @record(2, cavern + n, 1 + n, 5)
+    :open_stay => @record(2, [Kind.storage, :machining][n], cavern + n, february(1 + n))
+    :ended_stay =>
+      @record(2, [Kind.storage, :machining][n], cavern + n, february(1 + n), february(5))
     :label_by_registering => @physicist.post("/pieces", new_piece("rod"))
     :label_by_cutting => @cut(2 + n, february(5), [("rod", 1000.0)])
     :name_by_listing => @physicist.post("/places", place)
@@ -1132,16 +1156,6 @@ test "every key that can refuse a request is raced" {
 
 const by_road: Str = "workshop_id=2&travel_id=3&outbound_minutes=60&return_minutes=90"
 
-// Records a stay that has already ended, unless `until` is none.
-fn Lab.record_exactly(self, piece: Int, place: Int, from: Moment, until: Moment?) {
-  stay = json.object()
-    .put("kind", "trip")
-    .put("place_id", place)
-    .put("starts_at", from)
-    .put("ends_at", until)
-  expect @crew.post("/pieces/{piece}/stays", stay.finish()).status() == 201
-}
-
 test "a visit that takes its whole allowance is on track, and one minute more is at risk" {
   minutes_late = each(0, 1)
   in_lab(lab => {
@@ -1157,11 +1171,11 @@ test "a visit that takes its whole allowance is on track, and one minute more is
     wait(24h * 10)
     start([])
     done = on_time + 1m * minutes_late
-    expect lab.crew.post("/stays/1/end", json.object().put("at", leaves).finish()).status() == 200
-    lab.record_exactly(bar, road, leaves, leaves + 1h)
-    lab.record_exactly(bar, workshop, leaves + 1h, done)
-    lab.record_exactly(bar, road, done, done + 90m)
-    lab.record_exactly(bar, cavern, done + 90m, none)
+    expect lab.end(1, leaves).status() == 200
+    expect lab.record(bar, :trip, road, leaves, leaves + 1h).status() == 201
+    expect lab.record(bar, :machining, workshop, leaves + 1h, done).status() == 201
+    expect lab.record(bar, :trip, road, done, done + 90m).status() == 201
+    expect lab.record(bar, :storage, cavern, done + 90m).status() == 201
 
     after = lab.crew.get("/parts/{part}")
     expect after.text_at("status") == if minutes_late == 0 { "on_track" } else { "at_risk" }
@@ -1191,7 +1205,7 @@ test "an allowance says what ends it, or that there's none" {
 test "a piece that's already in the workshop is allowed more once it has a home to go to" {
   in_lab(lab => {
     bar = lab.register("bar")
-    _ = lab.record(bar, workshop, 1)
+    _ = lab.record(bar, :machining, workshop, february(1))
     path = "/pieces/{bar}/visit?workshop_id=2&outbound_minutes=0&return_minutes=0&part_id={lab.add_part(2.0)}"
     expect lab.crew.get(path).json_at("longest_minutes") == "null"
     expect lab.crew.get("{path}&home_id={cavern}").int_at("longest_minutes") > 0
@@ -1202,8 +1216,7 @@ test "a piece that has left the cavern isn't assumed to go back there" {
   in_lab(lab => {
     path = "/pieces/{lab.store("bar")}/visit?{by_road}&part_id={lab.add_part(10.0)}"
     expect lab.crew.get(path).text_at("limited_by") == "installation_day"
-    left = json.object().put("at", "2027-03-01T08:00:00Z").finish()
-    expect lab.crew.post("/stays/1/end", left).status() == 200
+    expect lab.end(1, march(1, "08:00")).status() == 200
     expect lab.crew.get(path).json_at("longest_minutes") == "null"
     expect lab.crew.get("{path}&home_id={cavern}").text_at("limited_by") == "installation_day"
   })
@@ -1303,7 +1316,7 @@ fn Lab.store_in_january(self, label: Str, grams: Int, level: F64) -> Int {
     .put("initial_level", level)
     .put("exists_from", from)
   id = @physicist.post("/pieces", piece.finish()).int_at("id")
-  _ = @put_in_cavern(id, from)
+  expect @record(id, :storage, cavern, from).status() == 201
   id
 }
 
@@ -1385,10 +1398,10 @@ test "a booking needs a whole piece, listed places and time left, and a refusal 
 test "a booking that has the piece on its way home is refused while it's still in the workshop" {
   in_lab(lab => {
     bar = lab.register("bar")
-    stay = lab.record(bar, workshop, 1).int_at("id")
+    stay = lab.record(bar, :machining, workshop, february(1)).int_at("id")
     returning = Visit { leaves_at: march(1, "05:00"), workshop_minutes: 0 }
     expect is_refused(lab.book(bar, returning), 400, "in_the_past")
-    _ = lab.end(stay, 28)
+    _ = lab.end(stay, february(28))
     expect lab.book(bar, returning).text_at("status") == "under_way"
   })
 }
@@ -1423,9 +1436,9 @@ test "bookings are listed by piece, a page at a time, and can be filtered by sta
   in_lab(lab => {
     expect lab.booked().is_empty()
     for label in ["a", "b", "c", "d", "e", "f"] { _ = lab.register(label) }
-    _ = lab.record(3, workshop, 1)
-    _ = lab.record(5, workshop, 1, 2)
-    _ = lab.record(5, road, 2)
+    _ = lab.record(3, :machining, workshop, february(1))
+    _ = lab.record(5, :machining, workshop, february(1), february(2))
+    _ = lab.record(5, :trip, road, february(2))
     for piece in [5, 3] {
       _ = lab.book(piece, Visit { leaves_at: none, workshop_minutes: 0 })
     }
@@ -1455,15 +1468,19 @@ test "a booking ends with an open stay at its home that starts after it leaves, 
       _ = lab.book(piece, Visit { leaves_at: february(20), workshop_minutes: 99_000 })
     }
 
-    for (place, from) in [(cavern, 19), (cavern, 20), (workshop, 21)] {
-      _ = lab.strike(lab.record(bar, place, from).int_at("id"))
+    for (kind, place, from) in [
+      (Kind.storage, cavern, 19),
+      (:storage, cavern, 20),
+      (:machining, workshop, 21),
+    ] {
+      _ = lab.strike(lab.record(bar, kind, place, february(from)).int_at("id"))
     }
 
-    expect lab.record(bar, cavern, 21, 22).status() == 201
-    expect is_refused(lab.record(bar, cavern, 21), 409, "overlap")
+    expect lab.record(bar, :storage, cavern, february(21), february(22)).status() == 201
+    expect is_refused(lab.record(bar, :storage, cavern, february(21)), 409, "overlap")
     expect lab.booked() == [bar, rod]
 
-    home = lab.record(bar, cavern, 22).int_at("id")
+    home = lab.record(bar, :storage, cavern, february(22)).int_at("id")
     expect lab.booked() == [rod]
     _ = lab.strike(home)
     expect lab.booked() == [rod]
@@ -1487,17 +1504,13 @@ test "a cut gives each new piece a copy of the booking, which is then changed or
   })
 }
 
-fn Lab.end_exactly(self, stay: Int, at: Moment) {
-  expect @crew.post("/stays/{stay}/end", json.object().put("at", at).finish()).status() == 200
-}
-
 fn Lab.booking_status(self) -> Text { @crew.get("/bookings").text_at("items.0.status") }
 
 test "a booking fills no gap, and gives no credit once the piece should be home" {
   with_assigned_bar((lab, bar) => {
     _ = lab.book(bar)
     set_clock(march(2, "06:00"))
-    lab.end_exactly(1, march(2, "06:00"))
+    expect lab.end(1, march(2, "06:00")).status() == 200
 
     // In a gap, the last digit changes four times a second, and the request takes a moment.
     set_clock(march(3, "06:00") - 100ms)
@@ -1513,13 +1526,13 @@ test "a booking fills no gap, and gives no credit once the piece should be home"
 
 // The bar goes up as it was booked to, and five hours into its machining it's cut. The plate gets
 // piece 2, and piece 3's booking is cancelled.
-fn after_a_cut_in_the_workshop(scene: fn(Lab, Int)) {
+fn after_a_cut_in_the_workshop(kind: Kind = :machining, scene: fn(Lab, Int)) {
   with_assigned_bar((lab, bar) => {
     _ = lab.book(bar)
     set_clock(march(2, "14:00"))
-    lab.end_exactly(1, march(2, "06:00"))
-    lab.record_exactly(bar, road, march(2, "06:00"), march(2, "09:00"))
-    lab.record_exactly(bar, workshop, march(2, "09:00"), none)
+    expect lab.end(1, march(2, "06:00")).status() == 200
+    expect lab.record(bar, :trip, road, march(2, "06:00"), march(2, "09:00")).status() == 201
+    expect lab.record(bar, kind, workshop, march(2, "09:00")).status() == 201
     expect lab.booking_status() == "under_way" and lab.plate() == "on_track at 1.015989"
 
     made = lab.cut(bar, march(2, "14:00"), [("A", 1800.0), ("B", 3100.0)], 100.0)
@@ -1531,7 +1544,7 @@ fn after_a_cut_in_the_workshop(scene: fn(Lab, Int)) {
 }
 
 test "a piece that's late leaving the workshop puts its part at risk, until it's booked again" {
-  after_a_cut_in_the_workshop((lab, blank) => {
+  after_a_cut_in_the_workshop(kind: each(Kind.all), (lab, blank) => {
     set_clock(march(4, "08:59"))
     expect lab.booking_status() == "under_way"
     set_clock(march(4, "09:01"))
@@ -1547,10 +1560,10 @@ test "a piece that's late leaving the workshop puts its part at risk, until it's
 test "a piece that's home early is projected from its record" {
   after_a_cut_in_the_workshop((lab, blank) => {
     set_clock(march(3, "12:00"))
-    lab.end_exactly(lab.share_id(blank), march(3, "09:00"))
-    lab.record_exactly(blank, road, march(3, "09:00"), march(3, "12:00"))
+    expect lab.end(lab.share_id(blank), march(3, "09:00")).status() == 200
+    expect lab.record(blank, :trip, road, march(3, "09:00"), march(3, "12:00")).status() == 201
     expect lab.booked() == [blank]
-    _ = lab.put_in_cavern(blank, march(3, "12:00"))
+    expect lab.record(blank, :storage, cavern, march(3, "12:00")).status() == 201
     expect lab.booked().is_empty() and lab.plate() == "on_track at 0.792939"
   })
 }
@@ -1578,7 +1591,7 @@ test "an assigned piece has to be booked home by the time that installation day 
 
 // It would be overdue a moment later, and so be projected to remain in the workshop.
 test "a piece in the workshop can be booked to come straight home" {
-  after_a_cut_in_the_workshop((lab, blank) => {
+  after_a_cut_in_the_workshop(kind: each(Kind.all), (lab, blank) => {
     straight_home = Visit { leaves_at: none, outbound_minutes: 0, workshop_minutes: 0 }
     expect lab.book(blank, straight_home).text_at("status") == "under_way"
   })
@@ -1617,7 +1630,7 @@ test "a planned visit comes after as much of the booking as is over, and in plac
 }
 
 test "a planned visit's home is the booking's, overdue or not, unless it names another" {
-  after_a_cut_in_the_workshop((lab, blank) => {
+  after_a_cut_in_the_workshop(kind: each(Kind.all), (lab, blank) => {
     path = "/pieces/{blank}/visit?workshop_id=2&travel_id=3&outbound_minutes=0&return_minutes=180"
     expect lab.crew.get(path).int_at("longest_minutes") == 8926
     expect lab.crew.get("{path}&home_id={workshop}").json_at("longest_minutes") == "null"
@@ -1702,12 +1715,6 @@ fn with_bar_on_the_minute(scene: fn(Lab, Int)) {
   })
 }
 
-// The stay is open.
-fn Lab.begin(self, piece: Int, kind: Str, place: Int, from: Moment) -> Reply {
-  stay = json.object().put("kind", kind).put("place_id", place).put("starts_at", from)
-  @crew.post("/pieces/{piece}/stays", stay.finish())
-}
-
 fn is_held_up_by(reply: Reply, stay: Int) -> Bool {
   is_refused(reply, 400, "in_the_past") and reply.text_at("error").starts_with("Stay {stay} ")
 }
@@ -1724,9 +1731,9 @@ test "a visit that's too long isn't accepted because its paperwork is behind" {
     expect lab.assign(1, bar).status() == 201
 
     left = february(22)
-    lab.end_exactly(1, left)
-    lab.record_exactly(bar, road, left, left + 3h)
-    expect lab.begin(bar, "machining", workshop, left + 3h).status() == 201
+    expect lab.end(1, left).status() == 200
+    expect lab.record(bar, :trip, road, left, left + 3h).status() == 201
+    expect lab.record(bar, :machining, workshop, left + 3h).status() == 201
     expect is_refused(lab.book(bar, behind), 409, "over_limit")
   })
 }
@@ -1740,11 +1747,11 @@ test "a piece is only held up once its time to arrive has passed, and not in a g
     expect is_held_up_by(lab.book(bar, Visit { leaves_at: left }), 1)
     expect lab.crew.get("/bookings").json_at("items.0") == booked.body
 
-    lab.end_exactly(1, left)
+    expect lab.end(1, left).status() == 200
     expect lab.book(bar, Visit { leaves_at: left }).status() == 200
     expect lab.plate() == "on_track at 1.015919"
 
-    expect lab.begin(bar, "trip", road, left).status() == 201
+    expect lab.record(bar, :trip, road, left).status() == 201
     expect lab.book(bar, Visit { leaves_at: left }).status() == 200
     expect lab.plate() == "on_track at 1.015919"
   })
@@ -1763,7 +1770,7 @@ fn with_rod_booked_underground(scene: fn(Lab, Int)) {
     shop = lab.physicist.post("/places", `{"name":"underground shop","rate":0}`).int_at("id")
     new = `{"label":"rod","grams":5000,"initial_level":0.1,"exists_from":"2027-02-28T00:00:00Z"}`
     rod = lab.physicist.post("/pieces", new).int_at("id")
-    expect lab.begin(rod, "storage", workshop, february(28)).status() == 201
+    expect lab.record(rod, :storage, workshop, february(28)).status() == 201
 
     visit = Visit { workshop_id: shop, leaves_at: march(2), workshop_minutes: 43_200 }
     expect lab.book(rod, visit).status() == 200
@@ -1791,8 +1798,8 @@ test "a piece that never left the surface gets no credit for being underground" 
 test "a booking counts again once its piece is recorded as having left" {
   with_rod_booked_underground((lab, rod) => {
     set_clock(march(5))
-    lab.end_exactly(2, march(4, "21:00"))
-    expect lab.begin(rod, "trip", road, march(4, "21:00")).status() == 201
+    expect lab.end(2, march(4, "21:00")).status() == 200
+    expect lab.record(rod, :trip, road, march(4, "21:00")).status() == 201
     expect lab.booking_status() == "under_way" and lab.plate(2) == "on_track at 1.310302"
   })
 }
@@ -1983,8 +1990,8 @@ test "a day isn't moved if a piece would miss its limit, and the refusal names t
 test "a part that's at risk holds up its own day alone, unless its piece would fit on the new one" {
   with_assembly((lab, bar) => {
     // From the workshop, the bar is over its limit within a week.
-    lab.end_exactly(1, march(1))
-    lab.record_exactly(bar, workshop, march(1), none)
+    expect lab.end(1, march(1)).status() == 200
+    expect lab.record(bar, :machining, workshop, march(1)).status() == 201
     expect lab.plate().starts_with("at_risk")
     expect is_refused(lab.move_day("2028-01-15", "2028-06-01"), 409, "over_limit")
     expect lab.moved("2028-02-01", "2028-01-15") == [3]
@@ -2243,7 +2250,7 @@ test "a piece and a place that were recorded with a stray space can still be fou
     lab = Lab { physicist: admin(), crew: admin() }
     expect lab.crew.get("/pieces?label=old%20").text_at("items.0.label") == "old "
     expect lab.crew.get("/places").text_at("items.0.name") == "cavern "
-    expect lab.record(1, cavern, 1).status() == 201
+    expect lab.record(1, :storage, cavern, february(1)).status() == 201
     expect lab.book(1, Visit { workshop_id: cavern, travel_id: none }).text_at("label") == "old "
     expect lab.cut(1, february(2), [("old", 1000.0)]).text_at("pieces.0.label") == "old"
   })
@@ -2430,11 +2437,11 @@ fn set_up_team(name: Str) -> Customer {
 
   // With no time, a copy of this request can end any open stay.
   spare = lab.register("{name} spare")
-  _ = lab.crew.post("/stays/{lab.record(spare, road, 1).int_at("id")}/end", "\{}")
+  _ = lab.crew.post("/stays/{lab.record(spare, :trip, road, february(1)).int_at("id")}/end", "\{}")
 
   bar = lab.register("{name} bar")
-  _ = lab.end(lab.record(bar, road, 1).int_at("id"), 2)
-  _ = lab.record(bar, cavern, 2)
+  _ = lab.end(lab.record(bar, :trip, road, february(1)).int_at("id"), february(2))
+  _ = lab.record(bar, :storage, cavern, february(2))
   rod = lab.cut(bar, february(3), [("{name} rod", 500.0), ("{name} block", 500.0)])
     .int_at("pieces.0.id")
   _ = lab.assign(lab.add_part(1.0), rod)
@@ -2593,12 +2600,8 @@ fn Trial.register(edit self, level: Int, from: Int) {
 }
 
 fn Trial.record(edit self, index: Int, stay: model.Stay) {
-  body = json.object()
-    .put("kind", stay.kind.name)
-    .put("place_id", stay.place)
-    .put("starts_at", on_hour(stay.from))
-    .put("ends_at", if stay.until == never_ends { none } else { some(on_hour(stay.until)) })
-  reply = @lab.crew.post("/pieces/{@model.pieces[index].id}/stays", body.finish())
+  until = if stay.until == never_ends { none } else { some(on_hour(stay.until)) }
+  reply = @lab.record(@model.pieces[index].id, stay.kind, stay.place, on_hour(stay.from), until)
   if went_through(reply, @model.stay_refusals(index, stay)) {
     id = reply.int_at("id")
     @model.record(index, model.Stay { ..stay, id, record: id })
@@ -2627,7 +2630,7 @@ fn newest_share_id(piece: Int) -> Int {
 
 fn Trial.end_stay(edit self, index: Int, stay: Int, at: Int) {
   edit ending = @model.pieces[index].stays[stay]
-  reply = @lab.crew.post("/stays/{ending.id}/end", json.object().put("at", on_hour(at)).finish())
+  reply = @lab.end(ending.id, on_hour(at))
   if ending.is_empty() {
     expect reply.status() == 404
     return

@@ -107,21 +107,51 @@ const flight = 4
 
 data Lab { physicist: TestClient, crew: TestClient }
 
-// Runs a scene in a laboratory that has the four places above, and a half-life of ten days.
-fn in_lab(scene: fn(Lab)) { with_server(() => scene(open_lab())) }
+// What the physicists supply. A place's id is its position, as above.
+data Physics { half_life: F64, places: List<(Text, F64)> }
 
-fn open_lab() -> Lab {
+// Its levels can be worked out by hand.
+const ten_days = Physics {
+  half_life: 10.0,
+  places: [("cavern", 0.0), ("workshop", 0.25), ("road", 0.5), ("flight", 20.0)],
+}
+
+const cobalt_60 = Physics {
+  half_life: 1925.28,
+  places: [("cavern", 0.0), ("workshop", 0.25), ("road", 0.6)],
+}
+
+fn in_lab(physics: Physics = ten_days, scene: fn(Lab)) {
+  with_server(() => scene(open_lab(physics)))
+}
+
+// Runs a scene on rows that are put in directly. `steps` are the migrations that had run by then.
+fn on_rows(rows: [Sql], steps: [db.Step] = database.Migrations.steps, scene: fn(Lab)) {
+  test_db.run(main, steps, inserts: rows, () => scene(run_by_admin()))
+}
+
+// It has no other account, and no physics but what the database started with.
+fn run_by_admin() -> Lab { Lab { physicist: admin(), crew: admin() } }
+
+fn open_lab(physics: Physics) -> Lab {
   lab = Lab { physicist: add_account("pia", "physicist"), crew: add_account("carl", "crew") }
-  supply_physics(lab.physicist)
+  lab.supply(physics)
   lab
 }
 
-fn supply_physics(physicist: TestClient) {
-  expect physicist.put("/half-life", `{"days":10}`).status() == 200
-  for (name, rate) in [("cavern", 0.0), ("workshop", 0.25), ("road", 0.5), ("flight", 20.0)] {
-    place = json.object().put("name", name).put("rate", rate).finish()
-    expect physicist.post("/places", place).status() == 201
+fn Lab.supply(self, physics: Physics) {
+  @set_half_life(physics.half_life)
+  for (name, rate) in physics.places {
+    expect @physicist.post("/places", new_place(name, rate)).status() == 201
   }
+}
+
+fn Lab.set_half_life(self, days: F64) {
+  expect @physicist.put("/half-life", json.object().put("days", days).finish()).status() == 200
+}
+
+fn new_place(name: Str, rate: F64 = 0.0) -> Text {
+  json.object().put("name", name).put("rate", rate).finish()
 }
 
 fn moment(text: Str) -> Moment { time.parse(text) else panic("that's a time") }
@@ -137,7 +167,7 @@ fn january(day: Int, clock: Str = "00:00") -> Moment { in_month("2027-01", day, 
 fn february(day: Int, clock: Str = "00:00") -> Moment { in_month("2027-02", day, clock) }
 fn march(day: Int, clock: Str = "00:00") -> Moment { in_month("2027-03", day, clock) }
 
-fn new_piece(label: Str, grams: Int = 1000, level: Int = 0, from: Moment = february(1)) -> Text {
+fn new_piece(label: Str, grams: Int = 1000, level: F64 = 0.0, from: Moment = february(1)) -> Text {
   json.object()
     .put("label", label)
     .put("grams", grams)
@@ -146,8 +176,14 @@ fn new_piece(label: Str, grams: Int = 1000, level: Int = 0, from: Moment = febru
     .finish()
 }
 
-fn Lab.register(self, label: Str, grams: Int = 1000, level: Int = 0) -> Int {
-  @physicist.post("/pieces", new_piece(label, grams, level)).int_at("id")
+fn Lab.register(
+  self,
+  label: Str,
+  grams: Int = 1000,
+  level: F64 = 0.0,
+  from: Moment = february(1),
+) -> Int {
+  @physicist.post("/pieces", new_piece(label, grams, level, from)).int_at("id")
 }
 
 fn Lab.level(self, piece: Int, at: Moment) -> Text {
@@ -179,7 +215,7 @@ test "only a physicist registers a piece, and a crew then records its stays and 
 
 test "a piece with no stays is at the worst rate, as the physicists now give it" {
   in_lab(lab => {
-    bar = lab.register("bar", level: 8)
+    bar = lab.register("bar", level: 8.0)
     expect lab.level(bar, moment("2027-01-31T23:59:59Z")) == "null"
     expect lab.level(bar, february(1)) == "8.000000"
     expect lab.level(bar, february(11)) == "148.269505"  // 8 / 2 + 20 * 10 / ln 2 / 2
@@ -196,7 +232,7 @@ test "a piece needs its own label, a weight, a level and a time that has come" {
     _ = lab.register("bar")
     expect is_refused(lab.physicist.post("/pieces", new_piece("bar")), 409, "label_taken")
     expect lab.physicist.post("/pieces", new_piece("rod", grams: 0)).status() == 400
-    expect lab.physicist.post("/pieces", new_piece("rod", level: -1)).status() == 400
+    expect lab.physicist.post("/pieces", new_piece("rod", level: -1.0)).status() == 400
     expect lab.physicist.post("/pieces", `{"label":"rod","grams":5}`).status() == 400
     tomorrow = new_piece("rod", from: march(2))
     expect is_refused(lab.physicist.post("/pieces", tomorrow), 400, "in_the_future")
@@ -244,7 +280,7 @@ test "every time that's shown is one that can be read, whatever offset it was se
 
 test "pieces are listed a page at a time, or found by label" {
   in_lab(lab => {
-    for label in ["a", "b", "c"] { _ = lab.register(label, level: 3) }
+    for label in ["a", "b", "c"] { _ = lab.register(label, level: 3.0) }
     first = lab.crew.get("/pieces?limit=2&at={february(1)}")
     expect first.int_at("items.size") == 2 and first.json_at("items.1.level") == "3.000000"
     expect lab.crew.get("/pieces?after={first.text_at("next")}").text_at("items.0.label") == "c"
@@ -295,7 +331,7 @@ fn Lab.outline(self, piece: Int) -> List<Text> {
 
 test "a history shows each stay and gap, with its rate and the level that it left" {
   in_lab(lab => {
-    bar = lab.register("bar", level: 8)
+    bar = lab.register("bar", level: 8.0)
     expect lab.record(bar, :storage, cavern, february(13)).status() == 201
     expect lab.record(bar, :machining, workshop, february(1), february(11)).status() == 201
     expect lab.record(bar, :trip, road, february(11), february(12)).status() == 201
@@ -325,7 +361,7 @@ test "a piece has to leave one place before it's at the next" {
 
 test "a stay is at a listed place, in the piece's life, and not in the future" {
   in_lab(lab => {
-    bar = lab.physicist.post("/pieces", new_piece("bar", from: february(5))).int_at("id")
+    bar = lab.register("bar", from: february(5))
     expect lab.record(99, :storage, cavern, february(6)).status() == 404
     expect is_refused(lab.record(bar, :trip, 99, february(6)), 400, "unknown_place")
     expect is_refused(lab.record(bar, :storage, cavern, february(4)), 409, "outside_life")
@@ -404,7 +440,7 @@ test "a cut has to account for every milligram, and happens once" {
 
 test "cut pieces inherit the whole history, even what's added to it afterward" {
   in_lab(lab => {
-    bar = lab.register("bar", level: 8)
+    bar = lab.register("bar", level: 8.0)
     _ = lab.record(bar, :machining, workshop, february(6))
     rod = lab.cut(bar, february(8), [("rod", 600.0), ("block", 400.0)]).int_at("pieces.0.id")
     pin = lab.cut(rod, february(9), [("pin", 100.0)], 500.0).int_at("pieces.0.id")
@@ -506,10 +542,16 @@ test "an installation day may be in any year from 1 to 9999" {
 
 // ## Assignments
 
-// Registers a piece that has been underground since February began.
-fn Lab.store(self, label: Str, grams: Int = 1000, level: Int = 0) -> Int {
-  piece = @register(label, grams, level)
-  expect @record(piece, :storage, cavern, february(1)).status() == 201
+// Registers a piece that has been in the cavern ever since it began.
+fn Lab.store(
+  self,
+  label: Str,
+  grams: Int = 1000,
+  level: F64 = 0.0,
+  from: Moment = february(1),
+) -> Int {
+  piece = @register(label, grams, level, from)
+  expect @record(piece, :storage, cavern, from).status() == 201
   piece
 }
 
@@ -523,8 +565,8 @@ test "each part gets the cleanest free piece that's heavy enough, until none mee
   in_lab(lab => {
     _ = lab.register("whereabouts unknown")
     _ = lab.store("small", grams: 499)
-    (fair, clean) = (lab.store("fair", level: 8), lab.store("clean", level: 4))
-    _ = lab.store("dirty", level: 17)
+    (fair, clean) = (lab.store("fair", level: 8.0), lab.store("clean", level: 4.0))
+    _ = lab.store("dirty", level: 17.0)
 
     first = lab.assign(lab.add_part(1.0))
     expect first.int_at("piece_id") == clean and first.text_at("status") == "on_track"
@@ -537,7 +579,7 @@ test "each part gets the cleanest free piece that's heavy enough, until none mee
 
 test "a piece that's named has to fit too" {
   in_lab(lab => {
-    (bar, small, gone) = (lab.store("bar", level: 8), lab.store("small", 499), lab.store("gone"))
+    (bar, small, gone) = (lab.store("bar", level: 8.0), lab.store("small", 499), lab.store("gone"))
     _ = lab.cut(gone, february(2), [], 1000.0)
     part = lab.add_part(0.4)
     expect is_refused(lab.assign(part, bar), 409, "over_limit")
@@ -546,8 +588,8 @@ test "a piece that's named has to fit too" {
     expect lab.assign(part, 99).status() == 404
 
     missed = lab.add_part(9.0, on: "2027-02-28")
-    newer = lab.physicist.post("/pieces", new_piece("newer", from: march(1)))
-    expect is_refused(lab.assign(missed, newer.int_at("id")), 409, "too_late")
+    newer = lab.register("newer", from: march(1))
+    expect is_refused(lab.assign(missed, newer), 409, "too_late")
     expect is_refused(lab.assign(missed), 409, "too_late")
     expect lab.assign(lab.add_part(9.0, on: "2027-03-01"), bar).status() == 201
   })
@@ -556,7 +598,7 @@ test "a piece that's named has to fit too" {
 // The bar is down to 1.148699 as the day begins, and to 1.122463 when it's cut at 08:00.
 test "a cut on installation day doesn't hide the level that the copper had that morning" {
   in_lab(lab => {
-    (bar, part) = (lab.store("bar", level: 8), lab.add_part(1.13, on: "2027-03-01"))
+    (bar, part) = (lab.store("bar", level: 8.0), lab.add_part(1.13, on: "2027-03-01"))
     expect is_refused(lab.assign(part, bar), 409, "over_limit")
 
     rod = lab.cut(bar, march(1, "08:00"), [("rod", 1000.0)]).int_at("pieces.0.id")
@@ -596,7 +638,7 @@ test "when three parts ask for two pieces at once, no piece is given twice" {
 
 test "a piece that's exactly at the limit is on track" {
   in_lab(lab => {
-    _ = lab.store("bar", level: 8)
+    _ = lab.store("bar", level: 8.0)
     expect is_refused(lab.assign(lab.add_part(0.499999)), 409, "no_stock")
     given = lab.assign(lab.add_part(0.5))
     expect given.json_at("projected_level") == "0.500000" and given.text_at("status") == "on_track"
@@ -616,7 +658,7 @@ test "a part is at risk while its piece is unaccounted for" {
 
 test "a part can't be changed so that its piece no longer fits" {
   in_lab(lab => {
-    _ = lab.store("bar", level: 8)
+    _ = lab.store("bar", level: 8.0)
     path = "/parts/{lab.assign(lab.add_part(0.6)).int_at("id")}"
     expect is_refused(lab.physicist.put(path, new_part(0.4)), 409, "over_limit")
     expect is_refused(lab.physicist.put(path, new_part(0.6, on: "2027-03-03")), 409, "over_limit")
@@ -653,34 +695,6 @@ test "a cut is still recorded if no new piece fits, and the part is unassigned" 
 // ## Records that are corrected or late
 // These have the physics of cobalt-60, and dates in the summer before the scene.
 
-fn in_cobalt_lab(scene: fn(Lab)) { with_server(() => scene(open_cobalt_lab())) }
-
-fn open_cobalt_lab() -> Lab {
-  lab = Lab { physicist: add_account("pia", "physicist"), crew: add_account("carl", "crew") }
-  expect lab.physicist.put("/half-life", `{"days":1925.28}`).status() == 200
-  for (name, rate) in [("cavern", 0.0), ("workshop", 0.25), ("road", 0.6)] {
-    place = json.object().put("name", name).put("rate", rate).finish()
-    expect lab.physicist.post("/places", place).status() == 201
-  }
-
-  lab
-}
-
-fn Lab.register_in_june(self, label: Str, grams: Int) -> Int {
-  piece = json.object()
-    .put("label", label)
-    .put("grams", grams)
-    .put("initial_level", 0.2)
-    .put("exists_from", june(1))
-  @physicist.post("/pieces", piece.finish()).int_at("id")
-}
-
-fn Lab.store_in_june(self, label: Str, grams: Int) -> Int {
-  piece = @register_in_june(label, grams)
-  expect @record(piece, :storage, cavern, june(1)).status() == 201
-  piece
-}
-
 fn Lab.july_levels(self, pieces: [Int]) -> List<Text> { pieces.map(id => @level(id, july(1))) }
 
 // Returns the pieces that lost a stay.
@@ -693,8 +707,8 @@ fn Lab.strike(self, stay: Int) -> List<Int> {
 // Piece 1 is a bar in the cavern. It's cut into 2 and 3, and the next day 2 is cut into 4 and 5.
 // Each piece's stay has the same id as it does.
 fn after_two_cuts(scene: fn(Lab)) {
-  in_cobalt_lab(lab => {
-    bar = lab.store_in_june("bar", 5000)
+  in_lab(cobalt_60, lab => {
+    bar = lab.store("bar", 5000, 0.2, june(1))
     expect lab.cut(bar, june(2), [("A", 3000.0), ("B", 2000.0)]).status() == 201
     expect lab.cut(2, june(3), [("C", 1000.0), ("D", 2000.0)]).status() == 201
     scene(lab)
@@ -740,8 +754,8 @@ test "a share is struck out even if it has ended, and a stay that was recorded s
 }
 
 test "a stay can be struck out even if a cut came at its first moment" {
-  in_cobalt_lab(lab => {
-    bar = lab.register_in_june("bar", 5000)
+  in_lab(cobalt_60, lab => {
+    bar = lab.register("bar", 5000, 0.2, june(1))
     stay = lab.record(bar, :storage, cavern, june(1)).int_at("id")
     expect lab.cut(bar, june(1), [("A", 3000.0), ("B", 2000.0)]).status() == 201
     expect lab.end(stay, february(5)).status() == 404
@@ -753,7 +767,7 @@ test "a stay can be struck out even if a cut came at its first moment" {
 
 // Part 1 is a ring of 1,800 g, with a limit of 0.3, that was installed on July 1st.
 fn with_installed_ring(scene: fn(Lab)) {
-  in_cobalt_lab(lab => {
+  in_lab(cobalt_60, lab => {
     expect lab.add_part(0.3, 1800, "2026-07-01") == 1
     scene(lab)
   })
@@ -761,12 +775,12 @@ fn with_installed_ring(scene: fn(Lab)) {
 
 test "once installation day is over, a piece that existed by then can still be named, if it fits" {
   with_installed_ring(lab => {
-    rod = lab.store_in_june("rod", 2000)
+    rod = lab.store("rod", 2000, 0.2, june(1))
     expect is_refused(lab.assign(1), 409, "too_late")
-    newer = lab.physicist.post("/pieces", new_piece("newer", 2000, 0, july(2))).int_at("id")
+    newer = lab.register("newer", 2000, from: july(2))
     expect is_refused(lab.assign(1, newer), 409, "too_late")
-    expect is_refused(lab.assign(1, lab.register_in_june("stray", 2000)), 409, "over_limit")
-    expect is_refused(lab.assign(1, lab.store_in_june("small", 1799)), 409, "too_light")
+    expect is_refused(lab.assign(1, lab.register("stray", 2000, 0.2, june(1))), 409, "over_limit")
+    expect is_refused(lab.assign(1, lab.store("small", 1799, 0.2, june(1))), 409, "too_light")
 
     given = lab.assign(1, rod)
     expect given.status() == 201 and given.text_at("status") == "on_track"
@@ -778,7 +792,7 @@ test "once installation day is over, a piece that existed by then can still be n
 
 test "a cut that's recorded late hands the part over, if it was made before the day ended" {
   with_installed_ring(lab => {
-    rod = lab.store_in_june("rod", 2000)
+    rod = lab.store("rod", 2000, 0.2, june(1))
     expect lab.assign(1, rod).status() == 201
     blank = lab.cut(rod, june(20), [("blank", 1900.0)], 100.0).int_at("pieces.0.id")
     ring = lab.crew.get("/parts/1")
@@ -820,9 +834,7 @@ const earlier_cuts: Sql = """
   """
 
 fn after_upgrade(changes: [Sql], scene: fn(Lab)) {
-  test_db.run(main, database.Migrations.steps[..17], inserts: [earlier_cuts] + changes, () => {
-    scene(Lab { physicist: admin(), crew: admin() })
-  })
+  on_rows([earlier_cuts] + changes, database.Migrations.steps[..17], scene)
 }
 
 test "an upgrade changes no level, and a strike then reaches the shares of earlier cuts" {
@@ -918,11 +930,7 @@ const race_rows: Sql = """
     values ('shield', 500, 1, '2027-03-13'), ('plate', 500, 1, '2027-03-13')
   """
 
-fn on_race_rows(scene: fn(Lab)) {
-  test_db.run(main, database.Migrations.steps, inserts: [race_rows], () => {
-    scene(Lab { physicist: admin(), crew: admin() })
-  })
-}
+fn on_race_rows(scene: fn(Lab)) { on_rows([race_rows], scene) }
 
 const longest_lead = 48
 
@@ -1061,11 +1069,7 @@ const many_rows: Sql = """
   analyze piece, place, part, assignment
   """
 
-fn on_many_rows(scene: fn(Lab)) {
-  test_db.run(main, database.Migrations.steps, inserts: [race_rows, many_rows], () => {
-    scene(Lab { physicist: admin(), crew: admin() })
-  })
-}
+fn on_many_rows(scene: fn(Lab)) { on_rows([race_rows, many_rows], scene) }
 
 test "when one label is registered twice at once, the loser is told that it's taken" {
   on_many_rows(lab => {
@@ -1159,7 +1163,7 @@ const by_road: Str = "workshop_id=2&travel_id=3&outbound_minutes=60&return_minut
 test "a visit that takes its whole allowance is on track, and one minute more is at risk" {
   minutes_late = each(0, 1)
   in_lab(lab => {
-    bar = lab.store("bar", level: 2)
+    bar = lab.store("bar", level: 2.0)
     part = lab.assign(lab.add_part(0.5)).int_at("id")
     leaves = march(2, "08:00")
     allowed = lab.crew.get("/pieces/{bar}/visit?{by_road}&leaves_at={leaves}")
@@ -1225,8 +1229,8 @@ test "a piece that has left the cavern isn't assumed to go back there" {
 // Plans a visit for a 2,000 g block that's assigned to part 1, which is 1,800 g with a limit of
 // 0.3.
 fn with_assigned_block(scene: fn(Lab, Str)) {
-  in_cobalt_lab(lab => {
-    block = lab.store_in_june("block", 2000)
+  in_lab(cobalt_60, lab => {
+    block = lab.store("block", 2000, 0.2, june(1))
     expect lab.assign(lab.add_part(0.3, 1800, "2032-01-15"), block).status() == 201
     plan = "workshop_id=2&travel_id=3&outbound_minutes=60&return_minutes=60"
     scene(lab, "/pieces/{block}/visit?{plan}&leaves_at=2031-01-15T00:00:00Z")
@@ -1308,29 +1312,17 @@ fn Lab.book(self, piece: Int, visit: Visit = Visit {}) -> Reply {
 
 fn Lab.cancel(self, piece: Int) -> Int { @crew.delete("/pieces/{piece}/booking").status() }
 
-fn Lab.store_in_january(self, label: Str, grams: Int, level: F64) -> Int {
-  from = january(1)
-  piece = json.object()
-    .put("label", label)
-    .put("grams", grams)
-    .put("initial_level", level)
-    .put("exists_from", from)
-  id = @physicist.post("/pieces", piece.finish()).int_at("id")
-  expect @record(id, :storage, cavern, from).status() == 201
-  id
-}
-
 fn Lab.add_plate(self) -> Int { @add_part(2.0, 1800, "2028-01-15") }
 
 // Piece 1 is a bar, which stay 1 has in the cavern. It's assigned to part 1, a plate.
 fn Lab.assign_bar(self) -> Int {
   set_clock(march(1))
-  bar = @store_in_january("bar", 5000, 0.5)
+  bar = @store("bar", 5000, 0.5, january(1))
   expect @assign(@add_plate(), bar).json_at("projected_level") == "0.436226"
   bar
 }
 
-fn with_assigned_bar(scene: fn(Lab, Int)) { in_cobalt_lab(lab => scene(lab, lab.assign_bar())) }
+fn with_assigned_bar(scene: fn(Lab, Int)) { in_lab(cobalt_60, lab => scene(lab, lab.assign_bar())) }
 
 // The plate's status and its projected level.
 fn Lab.plate(self, part: Int = 1) -> Text {
@@ -1599,8 +1591,8 @@ test "a piece in the workshop can be booked to come straight home" {
 
 test "a booking counts in choosing, naming and changing a part" {
   with_assigned_bar((lab, _) => {
-    rod = lab.store_in_january("rod", 2000, 0.0)
-    block = lab.store_in_january("block", 2000, 0.5)
+    rod = lab.store("rod", 2000, 0.0, january(1))
+    block = lab.store("block", 2000, 0.5, january(1))
     expect lab.book(rod).json_at("part_id") == "null"
     given = lab.assign(lab.add_plate())
     expect given.int_at("piece_id") == block and given.json_at("projected_level") == "0.436226"
@@ -1704,13 +1696,17 @@ SteppedClock is Clock {
   fn now(self) -> Moment { Clock.now().round_down(@step) }
 }
 
-fn main_on_the_minute() -> u8 {
-  with Clock = SteppedClock { step: 1m } { main() }
+fn main_in_steps(step: Duration) -> u8 {
+  with Clock = SteppedClock { step } { main() }
+}
+
+fn with_stepped_server(step: Duration, scene: fn()) {
+  test_db.run(() => main_in_steps(step), database.Migrations.steps, scene)
 }
 
 fn with_bar_on_the_minute(scene: fn(Lab, Int)) {
-  test_db.run(main_on_the_minute, database.Migrations.steps, () => {
-    lab = open_cobalt_lab()
+  with_stepped_server(1m, () => {
+    lab = open_lab(cobalt_60)
     scene(lab, lab.assign_bar())
   })
 }
@@ -1768,8 +1764,7 @@ test "a booking that would be over already still names the stay that holds its p
 fn with_rod_booked_underground(scene: fn(Lab, Int)) {
   with_bar_on_the_minute((lab, _) => {
     shop = lab.physicist.post("/places", `{"name":"underground shop","rate":0}`).int_at("id")
-    new = `{"label":"rod","grams":5000,"initial_level":0.1,"exists_from":"2027-02-28T00:00:00Z"}`
-    rod = lab.physicist.post("/pieces", new).int_at("id")
+    rod = lab.register("rod", 5000, 0.1, february(28))
     expect lab.record(rod, :storage, workshop, february(28)).status() == 201
 
     visit = Visit { workshop_id: shop, leaves_at: march(2), workshop_minutes: 43_200 }
@@ -1951,7 +1946,7 @@ test "a day's parts are all in one list, lowest first, however many there are" {
 
 test "a day can be moved before there's any physics, from the first day to the last" {
   with_server(() => {
-    lab = Lab { physicist: admin(), crew: admin() }
+    lab = run_by_admin()
     part = lab.add_part(1.0, on: "0001-01-01")
     expect lab.moved("0001-01-01", "9999-12-31") == [part] and lab.days() == ["9999-12-31"]
   })
@@ -1974,7 +1969,7 @@ test "a day isn't moved to before one of its pieces is booked home" {
 test "a day isn't moved if a piece would miss its limit, and the refusal names the lowest such part" {
   with_assembly((lab, _) => {
     for label in ["rod", "block"] {
-      _ = lab.store_in_january(label, 2000, 0.5)
+      _ = lab.store(label, 2000, 0.5, january(1))
       expect lab.assign(lab.add_part(0.443351, 1800, "2028-01-15")).status() == 201
     }
 
@@ -2109,7 +2104,7 @@ test "a name that a route doesn't take is refused, after any 401 or 403, and cha
     expect anonymous().post(ending, "\{}").status() == 401
     expect test_db.rows("select ends_at from stay") == [[none]]
 
-    (rod, ring) = (lab.store_in_january("rod", 2000, 0.5), lab.add_plate())
+    (rod, ring) = (lab.store("rod", 2000, 0.5, january(1)), lab.add_plate())
     assigning = "/parts/{ring}/assignment?piece_id={rod}"
     expect is_unknown(lab.physicist.post(assigning, "\{}"), "piece_id")
     expect lab.crew.post(assigning, "\{}").status() == 403
@@ -2188,8 +2183,6 @@ test "every route reads each name in its query or refuses it, once the caller is
 
 // ## Labels and places' names
 
-fn new_place(name: Str) -> Text { json.object().put("name", name).put("rate", 0).finish() }
-
 test "a stray space can't make a second piece or place that looks like the first" {
   with_assigned_bar((lab, bar) => {
     for label in ["rod ", " rod", " ", "rod\n"] {
@@ -2246,8 +2239,7 @@ test "a piece and a place that were recorded with a stray space can still be fou
     insert into piece (label, grams, exists_from, initial_level, recorded_by)
       values ('old ', 1000, '2027-02-01Z', 8, 1)
     """
-  test_db.run(main, database.Migrations.steps, inserts: [old_rows], () => {
-    lab = Lab { physicist: admin(), crew: admin() }
+  on_rows([old_rows], lab => {
     expect lab.crew.get("/pieces?label=old%20").text_at("items.0.label") == "old "
     expect lab.crew.get("/places").text_at("items.0.name") == "cavern "
     expect lab.record(1, :storage, cavern, february(1)).status() == 201
@@ -2414,7 +2406,7 @@ test "the database itself keeps the first admin from having a stored token, and 
     update account set token_hash = 'old';
     insert into account (name, role, token_hash) values ('ada', 'admin', 'kept')
     """
-  test_db.run(main, steps_before_the_rule, inserts: [old_rows], () => {
+  on_rows([old_rows], steps_before_the_rule, _ => {
     expect test_db.rows("select name from account where token_hash is not null") == [["ada"]]
     expect breaks("first_admin_has_no_token", "update account set token_hash = 'new' where id = 1")
   })
@@ -2424,7 +2416,7 @@ test "the database itself keeps the first admin from having a stored token, and 
 
 fn with_physics(scene: fn()) {
   with_server(() => {
-    supply_physics(admin())
+    run_by_admin().supply(ten_days)
     scene()
   })
 }
@@ -2594,8 +2586,7 @@ fn date_of(hour: Int) -> Text { "{time.date(on_hour(hour))}" }
 fn part_body(part: model.Part) -> Text { new_part(part.limit, part.grams, date_of(part.morning)) }
 
 fn Trial.register(edit self, level: Int, from: Int) {
-  body = new_piece("p{@model.pieces.size}", 4096, level, on_hour(from))
-  id = @lab.physicist.post("/pieces", body).int_at("id")
+  id = @lab.register("p{@model.pieces.size}", 4096, F64(level), on_hour(from))
   @model.pieces.push(model.Piece { id, milligrams: 4_096_000, from, level })
 }
 
@@ -2857,14 +2848,13 @@ fn Trial.act(edit self, action: Action) {
       @cut(@piece(piece), @hour(when), [first, second].filter(weight => weight > 0), scrap)
     }
     :set_rate(place, rate) => {
-      body = json.object().put("name", "place {place}").put("rate", rate).finish()
+      body = new_place("place {place}", F64(rate))
       expect @lab.physicist.put("/places/{place}", body).status() == 200
       @model.rates[place - 1] = F64(rate)
     }
     :set_half_life(pick) => {
       @model.half_life = [4.0, 1925.28, 10.0][pick % 3]
-      body = json.object().put("days", @model.half_life).finish()
-      expect @lab.physicist.put("/half-life", body).status() == 200
+      @lab.set_half_life(@model.half_life)
     }
     :assign_new(needs, piece) => {
       @add_part(@part_with(needs))
@@ -2954,15 +2944,12 @@ fn Trial.compare_pieces(self) {
   }
 }
 
-// What's left of a booking changes by the microsecond, so the service has to have the model's time.
-fn main_on_the_hour() -> u8 {
-  with Clock = SteppedClock { step: 1h } { main() }
-}
-
 fn compare_with_model(actions: [Action]) {
-  test_db.run(main_on_the_hour, database.Migrations.steps, () => {
+  // What's left of a booking changes by the microsecond, so the service has to have the model's
+  // time.
+  with_stepped_server(1h, () => {
     var trial = Trial {
-      lab: open_lab(),
+      lab: open_lab(ten_days),
       model: Model { now: 28 * 24 + 9, half_life: 10.0, rates: [0.0, 0.25, 0.5, 20.0] },
     }
 

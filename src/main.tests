@@ -12,33 +12,44 @@ import server/scenarios {
   Reply, TestClient, anonymous, as_user, kill, move_clock, served_routes, start, wait,
 }
 import server/test_db
+import ./lab {
+  Lab, Visit, add_account, admin, as_booked, breaks, by_road, cavern, cobalt_60, february, in_lab,
+  is_held_up_by, is_refused, is_saved, is_unknown, january, july, june, march, moment, move_body,
+  new_part, new_piece, new_place, on_rows, open_lab, road, run_by_admin, saved_bar, set_clock,
+  ten_days, with_assigned_bar, with_saved_bar, workshop,
+}
 import ./model { Kind, Model, broken, never_ends }
 
 with scenarios
 
-const admin_token: Str = "the admin's token for tests"
+pub const admin_token: Str = "the admin's token for tests"
 
 // The test database accepts any client, so its password is empty.
 with Keys, KeyChecks =
   FakeKeys.with_keys([("DATABASE_URL", "".bytes), ("ADMIN_TOKEN", admin_token.bytes)])
 
-fn with_server(scene: fn()) { test_db.run(main, database.Migrations.steps, scene) }
+pub fn with_server(scene: fn()) { test_db.run(main, database.Migrations.steps, scene) }
 
-fn with_token(name: Str, token: Str) -> TestClient {
-  as_user(name).with_header("authorization", "Bearer {token}")
+// The database has had just these migrations, and then been given these rows.
+pub fn with_upgraded_server(steps: [db.Step], rows: [Sql], scene: fn()) {
+  test_db.run(main, steps, inserts: rows, scene)
 }
 
-fn admin() -> TestClient { with_token("admin", admin_token) }
+// A request takes a moment, so a tie with the service's clock needs one that moves in steps.
+type SteppedClock { step: Duration }
 
-fn add_account(name: Str, role: Str) -> TestClient {
-  id = admin()
-    .post("/accounts", json.object().put("name", name).put("role", role).finish())
-    .int_at("id")
-  with_token(name, admin().post("/accounts/{id}/token", "").text_at("token"))
+SteppedClock is Clock {
+  forward monotonic, monotonic_micros
+
+  fn now(self) -> Moment { Clock.now().round_down(@step) }
 }
 
-fn is_refused(reply: Reply, status: Int, code: Str) -> Bool {
-  reply.status() == status and reply.text_at("code") == code
+fn main_in_steps(step: Duration) -> u8 {
+  with Clock = SteppedClock { step } { main() }
+}
+
+pub fn with_stepped_server(step: Duration, scene: fn()) {
+  test_db.run(() => main_in_steps(step), database.Migrations.steps, scene)
 }
 
 // ## Accounts and physics
@@ -99,96 +110,6 @@ test "there's no half-life until a physicist supplies one" {
 }
 
 // ## Pieces
-
-const cavern = 1
-const workshop = 2
-const road = 3
-const flight = 4
-
-data Lab { physicist: TestClient, crew: TestClient }
-
-// What the physicists supply. A place's id is its position, as above.
-data Physics { half_life: F64, places: List<(Text, F64)> }
-
-// Its levels can be worked out by hand.
-const ten_days = Physics {
-  half_life: 10.0,
-  places: [("cavern", 0.0), ("workshop", 0.25), ("road", 0.5), ("flight", 20.0)],
-}
-
-const cobalt_60 = Physics {
-  half_life: 1925.28,
-  places: [("cavern", 0.0), ("workshop", 0.25), ("road", 0.6)],
-}
-
-fn in_lab(physics: Physics = ten_days, scene: fn(Lab)) {
-  with_server(() => scene(open_lab(physics)))
-}
-
-// Runs a scene on rows that are put in directly. `steps` are the migrations that had run by then.
-fn on_rows(rows: [Sql], steps: [db.Step] = database.Migrations.steps, scene: fn(Lab)) {
-  test_db.run(main, steps, inserts: rows, () => scene(run_by_admin()))
-}
-
-// It has no other account, and no physics but what the database started with.
-fn run_by_admin() -> Lab { Lab { physicist: admin(), crew: admin() } }
-
-fn open_lab(physics: Physics) -> Lab {
-  lab = Lab { physicist: add_account("pia", "physicist"), crew: add_account("carl", "crew") }
-  lab.supply(physics)
-  lab
-}
-
-fn Lab.supply(self, physics: Physics) {
-  @set_half_life(physics.half_life)
-  for (name, rate) in physics.places {
-    expect @physicist.post("/places", new_place(name, rate)).status() == 201
-  }
-}
-
-fn Lab.set_half_life(self, days: F64) {
-  expect @physicist.put("/half-life", json.object().put("days", days).finish()).status() == 200
-}
-
-fn new_place(name: Str, rate: F64 = 0.0) -> Text {
-  json.object().put("name", name).put("rate", rate).finish()
-}
-
-fn moment(text: Str) -> Moment { time.parse(text) else panic("that's a time") }
-
-fn in_month(month: Str, day: Int, clock: Str) -> Moment {
-  moment("{month}-{day.zero_pad(2)}T{clock}:00Z")
-}
-
-// The scene's month is March, and the others come before it.
-fn june(day: Int, clock: Str = "00:00") -> Moment { in_month("2026-06", day, clock) }
-fn july(day: Int, clock: Str = "00:00") -> Moment { in_month("2026-07", day, clock) }
-fn january(day: Int, clock: Str = "00:00") -> Moment { in_month("2027-01", day, clock) }
-fn february(day: Int, clock: Str = "00:00") -> Moment { in_month("2027-02", day, clock) }
-fn march(day: Int, clock: Str = "00:00") -> Moment { in_month("2027-03", day, clock) }
-
-fn new_piece(label: Str, grams: Int = 1000, level: F64 = 0.0, from: Moment = february(1)) -> Text {
-  json.object()
-    .put("label", label)
-    .put("grams", grams)
-    .put("initial_level", level)
-    .put("exists_from", from)
-    .finish()
-}
-
-fn Lab.register(
-  self,
-  label: Str,
-  grams: Int = 1000,
-  level: F64 = 0.0,
-  from: Moment = february(1),
-) -> Int {
-  @physicist.post("/pieces", new_piece(label, grams, level, from)).int_at("id")
-}
-
-fn Lab.level(self, piece: Int, at: Moment) -> Text {
-  @crew.get("/pieces/{piece}?at={at}").json_at("level")
-}
 
 test "no piece is registered until there's physics to judge it by" {
   with_server(() => {
@@ -300,35 +221,6 @@ test "a retry doesn't register a piece twice, even if a reply is lost" {
 
 // ## Stays
 
-// With no `until`, the stay is open.
-fn Lab.record(
-  self,
-  piece: Int,
-  kind: Kind,
-  place: Int,
-  from: Moment,
-  until: Moment? = none,
-) -> Reply {
-  var stay = json.object().put("kind", kind.name).put("place_id", place).put("starts_at", from)
-  if until is some(end) { stay = stay.put("ends_at", end) }
-  @crew.post("/pieces/{piece}/stays", stay.finish())
-}
-
-fn Lab.end(self, stay: Int, at: Moment) -> Reply {
-  @crew.post("/stays/{stay}/end", json.object().put("at", at).finish())
-}
-
-// Each entry of a history as its piece, its first day and its kind, as in "1@05 trip".
-fn Lab.outline(self, piece: Int) -> List<Text> {
-  history = @crew.get("/pieces/{piece}/history")
-  List.filled_by(Size(history.int_at("entries.size")), i => {
-    entry = "entries.{i}"
-    is_gap = history.json_at("{entry}.stay") == "null"
-    kind = if is_gap { "gap" } else { history.text_at("{entry}.stay.kind") }
-    "{history.int_at("{entry}.piece_id")}@{history.text_at("{entry}.from")[8..10]} {kind}"
-  })
-}
-
 test "a history shows each stay and gap, with its rate and the level that it left" {
   in_lab(lab => {
     bar = lab.register("bar", level: 8.0)
@@ -408,14 +300,6 @@ test "when two crews put a piece in two places at once, only one record is kept"
 }
 
 // ## Cuts
-
-// Each piece is a label and its grams.
-fn Lab.cut(self, piece: Int, at: Moment, into: [(Str, F64)], scrap: F64 = 0.0) -> Reply {
-  portions =
-    into.map(((label, grams)) => json.object().put("label", label).put("grams", grams).finish())
-  body = "\{\"pieces\":[{portions.join(",")}],\"scrap_grams\":{scrap},\"at\":\"{at}\"}"
-  @crew.post("/pieces/{piece}/cut", body)
-}
 
 test "a cut has to account for every milligram, and happens once" {
   in_lab(lab => {
@@ -504,19 +388,6 @@ test "a cut is saved whole or not at all, whatever crashes" {
 
 // ## Parts
 
-fn new_part(limit: F64, grams: Int = 500, on: Str = "2027-03-13") -> Text {
-  json.object()
-    .put("name", "shield")
-    .put("grams", grams)
-    .put("level_limit", limit)
-    .put("installs_on", on)
-    .finish()
-}
-
-fn Lab.add_part(self, limit: F64, grams: Int = 500, on: Str = "2027-03-13") -> Int {
-  @physicist.post("/parts", new_part(limit, grams, on)).int_at("id")
-}
-
 test "only a physicist adds or changes a part" {
   in_lab(lab => {
     part = lab.add_part(0.1)
@@ -541,24 +412,6 @@ test "an installation day may be in any year from 1 to 9999" {
 }
 
 // ## Assignments
-
-// Registers a piece that has been in the cavern ever since it began.
-fn Lab.store(
-  self,
-  label: Str,
-  grams: Int = 1000,
-  level: F64 = 0.0,
-  from: Moment = february(1),
-) -> Int {
-  piece = @register(label, grams, level, from)
-  expect @record(piece, :storage, cavern, from).status() == 201
-  piece
-}
-
-fn Lab.assign(self, part: Int, piece: Int? = none) -> Reply {
-  body = if piece is some(id) { json.object().put("piece_id", id).finish() } else { "\{}" }
-  @physicist.post("/parts/{part}/assignment", body)
-}
 
 // By the parts' usual day, 40 days on, a stored piece is down to a sixteenth of its level.
 test "each part gets the cleanest free piece that's heavy enough, until none meets its limit" {
@@ -694,15 +547,6 @@ test "a cut is still recorded if no new piece fits, and the part is unassigned" 
 
 // ## Records that are corrected or late
 // These have the physics of cobalt-60, and dates in the summer before the scene.
-
-fn Lab.july_levels(self, pieces: [Int]) -> List<Text> { pieces.map(id => @level(id, july(1))) }
-
-// Returns the pieces that lost a stay.
-fn Lab.strike(self, stay: Int) -> List<Int> {
-  reply = @crew.delete("/stays/{stay}")
-  expect reply.status() == 200
-  json.decode<List<Int>>(reply.json_at("piece_ids"))
-}
 
 // Piece 1 is a bar in the cavern. It's cut into 2 and 3, and the next day 2 is cut into 4 and 5.
 // Each piece's stay has the same id as it does.
@@ -917,21 +761,6 @@ test "if two like stays meet at an earlier cut, its shares go with the one that 
 
 // ## Races
 
-// Piece 1 is 1000 g that stay 1 has underground. It'll be down to 0.5 for either part, whose limit
-// is 1. The rows are put in directly, since a race is run many times.
-const race_rows: Sql = """
-  insert into half_life (days) values (10);
-  insert into place (name, rate) values ('cavern', 0), ('workshop', 0.25);
-  insert into piece (label, grams, exists_from, initial_level, recorded_by)
-    values ('bar', 1000, '2027-02-01Z', 8, 1);
-  insert into stay (piece_id, kind, place_id, starts_at, recorded_by)
-    values (1, 'storage', 1, '2027-02-01Z', 1);
-  insert into part (name, grams, level_limit, installs_on)
-    values ('shield', 500, 1, '2027-03-13'), ('plate', 500, 1, '2027-03-13')
-  """
-
-fn on_race_rows(scene: fn(Lab)) { on_rows([race_rows], scene) }
-
 const longest_lead = 48
 
 // Sends two requests, and has the test run again for each head start that either could have. The
@@ -962,14 +791,14 @@ fn expect_nothing_held(lab: Lab, scrapped: Reply, assigned: Reply) {
 }
 
 test "when a piece is scrapped and assigned at once, no part is left holding it" {
-  on_race_rows(lab => {
+  with_saved_bar(lab => {
     (scrapped, assigned) = race(() => lab.cut(1, february(5), [], 1000.0), () => lab.assign(1))
     expect_nothing_held(lab, scrapped, assigned)
   })
 }
 
 test "a scrapped piece isn't held, in any order of the server's tasks" {
-  on_race_rows(lab => {
+  with_saved_bar(lab => {
     lead = each(0ms, 60ms, 120ms, 180ms)
     replies = simulate(only: [], () => tasks.map_index(2, i => {
       wait(lead * i)
@@ -982,7 +811,7 @@ test "a scrapped piece isn't held, in any order of the server's tasks" {
 
 // No rule of the database's could catch this one, so it rests on transactions being serializable.
 test "when a limit is tightened as a piece is assigned, one of the two is refused" {
-  on_race_rows(lab => {
+  with_saved_bar(lab => {
     (tightened, assigned) =
       race(() => lab.physicist.put("/parts/1", new_part(0.4)), () => lab.assign(1, 1))
     status = lab.crew.get("/parts/1").text_at("status")
@@ -996,7 +825,7 @@ test "when a limit is tightened as a piece is assigned, one of the two is refuse
 }
 
 test "when two parts name one piece at once, just one gets it" {
-  on_race_rows(lab => {
+  with_saved_bar(lab => {
     (first, second) = race(() => lab.assign(1, 1), () => lab.assign(2, 1))
     (won, lost) = if first.status() == 201 { (first, second) } else { (second, first) }
     expect won.int_at("piece_id") == 1 and is_refused(lost, 409, "piece_assigned")
@@ -1004,7 +833,7 @@ test "when two parts name one piece at once, just one gets it" {
 }
 
 test "when a stay is ended as its piece is cut, the new piece only has it if it was still open" {
-  on_race_rows(lab => {
+  with_saved_bar(lab => {
     (made, ended) =
       race(() => lab.cut(1, february(5), [("rod", 1000.0)]), () => lab.end(1, february(3)))
     rod = made.int_at("pieces.0.id")
@@ -1018,7 +847,7 @@ test "when a stay is ended as its piece is cut, the new piece only has it if it 
 }
 
 test "when a stay is struck out as its piece is cut, the new piece doesn't keep it" {
-  on_race_rows(lab => {
+  with_saved_bar(lab => {
     (made, struck) =
       race(() => lab.cut(1, february(5), [("rod", 1000.0)]), () => lab.crew.delete("/stays/1"))
     rod = made.int_at("pieces.0.id")
@@ -1031,7 +860,7 @@ test "when a stay is struck out as its piece is cut, the new piece doesn't keep 
 }
 
 test "when a piece is cut as a later stay is recorded for it, one of the two is refused" {
-  on_race_rows(lab => {
+  with_saved_bar(lab => {
     expect lab.end(1, february(3)).status() == 200
     (made, recorded) = race(
       () => lab.cut(1, february(5), [("rod", 1000.0)]),
@@ -1046,7 +875,7 @@ test "when a piece is cut as a later stay is recorded for it, one of the two is 
 }
 
 test "when a piece is put in two places at once, the loser is told of the overlap" {
-  on_race_rows(lab => {
+  with_saved_bar(lab => {
     rod = lab.register("rod")
     (first, second) = race(
       () => lab.record(rod, :storage, cavern, february(1)),
@@ -1069,7 +898,7 @@ const many_rows: Sql = """
   analyze piece, place, part, assignment
   """
 
-fn on_many_rows(scene: fn(Lab)) { on_rows([race_rows, many_rows], scene) }
+fn on_many_rows(scene: fn(Lab)) { on_rows([saved_bar, many_rows], scene) }
 
 test "when one label is registered twice at once, the loser is told that it's taken" {
   on_many_rows(lab => {
@@ -1157,8 +986,6 @@ test "every key that can refuse a request is raced" {
 }
 
 // ## Workshop visits
-
-const by_road: Str = "workshop_id=2&travel_id=3&outbound_minutes=60&return_minutes=90"
 
 test "a visit that takes its whole allowance is on track, and one minute more is at risk" {
   minutes_late = each(0, 1)
@@ -1290,46 +1117,6 @@ test "a plan needs a whole piece, a part, listed places, its travel and a time t
 
 // ## Bookings
 
-fn set_clock(to: Moment) { move_clock(to - Clock.now()) }
-
-// Unless a test says otherwise, it's home again at noon on the 4th.
-data Visit is json.Json {
-  workshop_id: Int = workshop,
-  travel_id: Int? = road,
-  home_id: Int = cavern,
-  leaves_at: Moment? = march(2, "06:00"),
-  outbound_minutes: Int = 180,
-  workshop_minutes: Int = 2880,
-  return_minutes: Int = 180,
-}
-
-// The same places and travel, for an allowance.
-const as_booked: Str = "workshop_id=2&travel_id=3&outbound_minutes=180&return_minutes=180"
-
-fn Lab.book(self, piece: Int, visit: Visit = Visit {}) -> Reply {
-  @crew.put("/pieces/{piece}/booking", json.encode(visit))
-}
-
-fn Lab.cancel(self, piece: Int) -> Int { @crew.delete("/pieces/{piece}/booking").status() }
-
-fn Lab.add_plate(self) -> Int { @add_part(2.0, 1800, "2028-01-15") }
-
-// Piece 1 is a bar, which stay 1 has in the cavern. It's assigned to part 1, a plate.
-fn Lab.assign_bar(self) -> Int {
-  set_clock(march(1))
-  bar = @store("bar", 5000, 0.5, january(1))
-  expect @assign(@add_plate(), bar).json_at("projected_level") == "0.436226"
-  bar
-}
-
-fn with_assigned_bar(scene: fn(Lab, Int)) { in_lab(cobalt_60, lab => scene(lab, lab.assign_bar())) }
-
-// The plate's status and its projected level.
-fn Lab.plate(self, part: Int = 1) -> Text {
-  shown = @crew.get("/parts/{part}")
-  "{shown.text_at("status")} at {shown.json_at("projected_level")}"
-}
-
 test "a crew books a visit, which counts from now on until it's cancelled" {
   with_assigned_bar((lab, bar) => {
     booked = lab.book(bar)
@@ -1418,12 +1205,6 @@ test "a booking's times are kept exactly, from the first that can be written to 
   })
 }
 
-// The pieces whose bookings are listed.
-fn Lab.booked(self, query: Str = "") -> List<Int> {
-  shown = @crew.get("/bookings?{query}")
-  List.filled_by(Size(shown.int_at("items.size")), i => shown.int_at("items.{i}.piece_id"))
-}
-
 test "bookings are listed by piece, a page at a time, and can be filtered by status" {
   in_lab(lab => {
     expect lab.booked().is_empty()
@@ -1495,8 +1276,6 @@ test "a cut gives each new piece a copy of the booking, which is then changed or
     expect lab.booked() == [2, 3] and lab.crew.get("/bookings").json_at("items.0") == copied
   })
 }
-
-fn Lab.booking_status(self) -> Text { @crew.get("/bookings").text_at("items.0.status") }
 
 test "a booking fills no gap, and gives no credit once the piece should be home" {
   with_assigned_bar((lab, bar) => {
@@ -1608,10 +1387,6 @@ test "a booking counts in choosing, naming and changing a part" {
   })
 }
 
-fn Lab.allowance(self, piece: Int, leaves_at: Moment) -> Int {
-  @crew.get("/pieces/{piece}/visit?{as_booked}&leaves_at={leaves_at}").int_at("longest_minutes")
-}
-
 test "a planned visit comes after as much of the booking as is over, and in place of the rest" {
   with_assigned_bar((lab, bar) => {
     times = [moment("2027-06-01T00:00:00Z"), march(1, "12:00")]
@@ -1633,14 +1408,14 @@ test "a planned visit's home is the booking's, overdue or not, unless it names a
   })
 }
 
-// These two are for `race_rows`. The first is home on the 4th, and takes piece 1 to about 0.8.
+// These two are for `saved_bar`. The first is home on the 4th, and takes piece 1 to about 0.8.
 const short_visit = Visit { travel_id: none }
 const long_visit = Visit { travel_id: none, workshop_minutes: 8 * 24 * 60 }
 
 test "when a piece is booked and assigned at once, it isn't left away or over the limit" {
   (visit, code) =
     each((long_visit, "over_limit"), (Visit { ..short_visit, leaves_at: march(12) }, "away"))
-  on_race_rows(lab => {
+  with_saved_bar(lab => {
     (booked, assigned) = race(() => lab.book(1, visit), () => lab.assign(1, 1))
     if assigned.status() == 201 {
       expect is_refused(booked, 409, code) and lab.booked().is_empty()
@@ -1653,7 +1428,7 @@ test "when a piece is booked and assigned at once, it isn't left away or over th
 
 test "when a part is changed as its piece is booked, one of the two is refused" {
   (changed, code) = each((new_part(0.6), "over_limit"), (new_part(9.0, on: "2027-03-04"), "away"))
-  on_race_rows(lab => {
+  with_saved_bar(lab => {
     expect lab.assign(1, 1).status() == 201
     (booked, saved) =
       race(() => lab.book(1, short_visit), () => lab.physicist.put("/parts/1", changed))
@@ -1664,7 +1439,7 @@ test "when a part is changed as its piece is booked, one of the two is refused" 
 }
 
 test "when a piece is booked as it's cut, the new piece has the booking if it was accepted" {
-  on_race_rows(lab => {
+  with_saved_bar(lab => {
     (booked, made) =
       race(() => lab.book(1, short_visit), () => lab.cut(1, february(5), [("rod", 1000.0)]))
     rod = made.int_at("pieces.0.id")
@@ -1677,7 +1452,7 @@ test "when a piece is booked as it's cut, the new piece has the booking if it wa
 }
 
 test "when two crews book one piece at once, both are answered, and one booking is kept" {
-  on_race_rows(lab => {
+  with_saved_bar(lab => {
     (first, second) = race(() => lab.book(1, short_visit), () => lab.book(1, long_visit))
     expect first.status() == 200 and second.status() == 200
     expect lab.booked() == [1]
@@ -1687,32 +1462,11 @@ test "when two crews book one piece at once, both are answered, and one booking 
 
 // ## Pieces that are held up
 
-// A request takes a moment, so a tie with the service's clock needs one that moves in steps.
-type SteppedClock { step: Duration }
-
-SteppedClock is Clock {
-  forward monotonic, monotonic_micros
-
-  fn now(self) -> Moment { Clock.now().round_down(@step) }
-}
-
-fn main_in_steps(step: Duration) -> u8 {
-  with Clock = SteppedClock { step } { main() }
-}
-
-fn with_stepped_server(step: Duration, scene: fn()) {
-  test_db.run(() => main_in_steps(step), database.Migrations.steps, scene)
-}
-
 fn with_bar_on_the_minute(scene: fn(Lab, Int)) {
   with_stepped_server(1m, () => {
     lab = open_lab(cobalt_60)
     scene(lab, lab.assign_bar())
   })
-}
-
-fn is_held_up_by(reply: Reply, stay: Int) -> Bool {
-  is_refused(reply, 400, "in_the_past") and reply.text_at("error").starts_with("Stay {stay} ")
 }
 
 test "a visit that's too long isn't accepted because its paperwork is behind" {
@@ -1816,25 +1570,6 @@ test "a booking goes on counting while its piece is held up somewhere cleaner th
 }
 
 // ## Moving a day
-
-fn move_body(from: Str, to: Str) -> Text { json.object().put("from", from).put("to", to).finish() }
-
-fn Lab.move_day(self, from: Str, to: Str) -> Reply {
-  @physicist.post("/parts/reschedule", move_body(from, to))
-}
-
-// Returns the parts that moved.
-fn Lab.moved(self, from: Str, to: Str) -> List<Int> {
-  reply = @move_day(from, to)
-  expect reply.status() == 200
-  json.decode<List<Int>>(reply.json_at("part_ids"))
-}
-
-// Each part's installation day, in order of id.
-fn Lab.days(self) -> List<Text> {
-  shown = @crew.get("/parts")
-  List.filled_by(Size(shown.int_at("items.size")), i => shown.text_at("items.{i}.installs_on"))
-}
 
 // After the plate come part 2, a ring for the same day, and part 3, a lid. Neither has a piece.
 fn with_assembly(scene: fn(Lab, Int)) {
@@ -1996,9 +1731,9 @@ test "a part that's at risk holds up its own day alone, unless its piece would f
   })
 }
 
-// The rest are on `race_rows`, whose piece is over its limit until the 3rd.
+// The rest are on `saved_bar`, whose piece is over its limit until the 3rd.
 test "when a day is moved as one of its parts is given a piece, one of the two is refused" {
-  on_race_rows(lab => {
+  with_saved_bar(lab => {
     (moved, assigned) = race(() => lab.move_day("2027-03-13", "2027-03-02"), () => lab.assign(2, 1))
     if moved.status() == 200 {
       expect is_refused(assigned, 409, "over_limit") and lab.days() == ["2027-03-02", "2027-03-02"]
@@ -2011,7 +1746,7 @@ test "when a day is moved as one of its parts is given a piece, one of the two i
 
 test "when a day is moved as one of its pieces is booked, one of the two is refused" {
   (to, code) = each(("2027-03-05", "over_limit"), ("2027-03-04", "away"))
-  on_race_rows(lab => {
+  with_saved_bar(lab => {
     expect lab.assign(1, 1).status() == 201
     (moved, booked) = race(() => lab.move_day("2027-03-13", to), () => lab.book(1, short_visit))
     (won, lost) = if moved.status() == 200 { (moved, booked) } else { (booked, moved) }
@@ -2022,7 +1757,7 @@ test "when a day is moved as one of its pieces is booked, one of the two is refu
 }
 
 test "when a day is moved to two others at once, all of its parts go to one of them" {
-  on_race_rows(lab => {
+  with_saved_bar(lab => {
     (first, second) = race(
       () => lab.move_day("2027-03-13", "2027-04-01"),
       () => lab.move_day("2027-03-13", "2027-05-01"),
@@ -2039,7 +1774,7 @@ test "when a day is moved to two others at once, all of its parts go to one of t
 }
 
 test "when two days are moved to each other at once, one move takes the other's parts along" {
-  on_race_rows(lab => {
+  with_saved_bar(lab => {
     _ = lab.add_part(1.0, on: "2027-04-01")
     (first, second) = race(
       () => lab.move_day("2027-03-13", "2027-04-01"),
@@ -2053,7 +1788,7 @@ test "when two days are moved to each other at once, one move takes the other's 
 }
 
 test "when a part is changed to another day as its own is moved, the change stands" {
-  on_race_rows(lab => {
+  with_saved_bar(lab => {
     (moved, changed) = race(
       () => lab.move_day("2027-03-13", "2027-04-01"),
       () => lab.physicist.put("/parts/2", new_part(1.0, on: "2027-05-01")),
@@ -2064,7 +1799,7 @@ test "when a part is changed to another day as its own is moved, the change stan
 }
 
 test "a day is moved whole or not at all, whatever crashes, and a retry gets its list" {
-  on_race_rows(lab => {
+  with_saved_bar(lab => {
     expect lab.assign(1, 1).status() == 201
     retrying = Lab { ..lab, physicist: lab.physicist.with_header("idempotency-key", "k") }
     first =
@@ -2079,10 +1814,6 @@ test "a day is moved whole or not at all, whatever crashes, and a retry gets its
 }
 
 // ## Queries
-
-fn is_unknown(reply: Reply, name: Str) -> Bool {
-  is_refused(reply, 400, "unknown_name") and reply.text_at("field") == name
-}
 
 test "an allowance isn't given for a query with a misspelt name, or an empty value" {
   with_assigned_bar((lab, bar) => {
@@ -2205,7 +1936,7 @@ test "every body takes a label or a place's name exactly when neither end of it 
   name = "{first}{middle}{last}"
   is_fit = not name.is_empty()
     and blanks.all(blank => not name.starts_with(blank) and not name.ends_with(blank))
-  on_race_rows(lab => {
+  with_saved_bar(lab => {
     expect_answer(
       lab.cut(1, february(2), [("rod", 500.0), (name, 500.0)]),
       "pieces[1].label",
@@ -2249,22 +1980,6 @@ test "a piece and a place that were recorded with a stray space can still be fou
 }
 
 // ## The database's own rules
-
-// Sends a statement straight to the database, as another program might. Returns why it's refused.
-fn refusal_of(statement: sql.Statement) -> Text? {
-  with db.Pool = db.new_pool(), db.Db = test_db.of_scene() {
-    _ = db.execute(statement) catch e { return "{e.detail()}" }
-  }
-
-  none
-}
-
-fn is_saved(statement: sql.Statement) -> Bool { refusal_of(statement) is none }
-
-// Naming the rule shows that the statement isn't refused for a slip of its own.
-fn breaks(rule: Str, statement: sql.Statement) -> Bool {
-  refusal_of(statement) is some(reason) and reason.contains(rule)
-}
 
 // Piece 1 is stored by stay 1 from February 1st. On the 5th it's cut to make piece 2, of 900 g,
 // which gets stay 2. Piece 3 is whole, weighs 1000 g and has no stays.
@@ -2582,7 +2297,6 @@ fn Trial.part_with(self, needs: Needs) -> model.Part {
 }
 
 fn date_of(hour: Int) -> Text { "{time.date(on_hour(hour))}" }
-
 fn part_body(part: model.Part) -> Text { new_part(part.limit, part.grams, date_of(part.morning)) }
 
 fn Trial.register(edit self, level: Int, from: Int) {
@@ -2597,26 +2311,6 @@ fn Trial.record(edit self, index: Int, stay: model.Stay) {
     id = reply.int_at("id")
     @model.record(index, model.Stay { ..stay, id, record: id })
   }
-}
-
-// A cut doesn't say what id it gave a new piece's stay, so this looks in the history.
-fn Lab.share_id(self, piece: Int) -> Int {
-  history = @crew.get("/pieces/{piece}/history")
-  entry = List
-      .filled_by(Size(history.int_at("entries.size")), i => "entries.{i}")
-      .first_where(one => history.int_at("{one}.piece_id") == piece)
-    else return newest_share_id(piece)
-  history.int_at("{entry}.stay.id")
-}
-
-// A piece that was cut out at this very moment has no time to show yet.
-fn newest_share_id(piece: Int) -> Int {
-  [[some(id)]] = test_db.rows("""
-    select stay.id from stay join piece on piece.id = stay.piece_id
-    where piece.id = {piece} and piece.exists_from = {Clock.now().round_down(1h)}
-    """)
-    else panic("a history ends with the piece's own time")
-  id.to_int() else panic("an id is a number")
 }
 
 fn Trial.end_stay(edit self, index: Int, stay: Int, at: Int) {

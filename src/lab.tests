@@ -1,5 +1,5 @@
 // What the tests of the whole service share: a laboratory, whose physicist and crew call the
-// routes. main.tests starts the service for them.
+// routes. main.fakes starts the service for them.
 import json
 import sql
 import time

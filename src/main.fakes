@@ -1,6 +1,7 @@
 // Runs the real server beside an empty database, on a simulated network and clock. The clock starts
 // on 2027-03-01, just after 09:00 UTC. A file whose tests do so says `with main`.
 import keys { FakeKeys }
+import sql
 import server/db { Schema }
 import server/scenarios
 import server/test_db

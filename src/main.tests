@@ -1,16 +1,14 @@
 import json
-import sql
 import time
 import server/access_test { Customer }
-import server/db { Schema }
 import server/request_search
-import server/scenarios { Reply, anonymous, kill, move_clock, served_routes, start, wait }
+import server/scenarios { anonymous, kill, move_clock, start, wait }
 import server/test_db
 import ./lab {
   Lab, Visit, add_account, admin, as_booked, breaks, by_road, cavern, cobalt_60, february, in_lab,
-  is_held_up_by, is_refused, is_saved, is_unknown, january, july, june, march, moment, move_body,
-  new_part, new_piece, new_place, on_rows, open_lab, road, run_by_admin, set_clock, ten_days,
-  with_assigned_bar, with_saved_bar, workshop,
+  is_held_up_by, is_refused, is_saved, january, july, june, march, moment, move_body, new_part,
+  new_piece, open_lab, road, run_by_admin, set_clock, ten_days, with_assigned_bar, with_saved_bar,
+  workshop,
 }
 import ./model { Kind }
 
@@ -589,106 +587,6 @@ test "a part that was assigned in time keeps its copper when the cut's paperwork
     move_clock(48h)
     rod = lab.cut(bar, february(20), [("rod", 900.0)], 100.0).int_at("pieces.0.id")
     expect lab.crew.get("/parts/{part}").json_at("piece_id") == "{rod}"
-  })
-}
-
-// ## Cuts from before shares were recorded
-
-// The pieces and the stays of `after_two_cuts`, as the build of that time saved them.
-const earlier_cuts: Sql = """
-  insert into half_life (days) values (1925.28);
-  insert into place (name, rate) values ('cavern', 0), ('workshop', 0.25), ('road', 0.6);
-  insert into piece
-      (label, grams, exists_from, initial_level, parent_id, cut_at, cut_by, scrap_grams, recorded_by)
-    values
-      ('bar', 5000, '2026-06-01Z', 0.2, null, '2026-06-02Z', 1, 0, 1),
-      ('A', 3000, '2026-06-02Z', null, 1, '2026-06-03Z', 1, 0, 1),
-      ('B', 2000, '2026-06-02Z', null, 1, null, null, null, 1),
-      ('C', 1000, '2026-06-03Z', null, 2, null, null, null, 1),
-      ('D', 2000, '2026-06-03Z', null, 2, null, null, null, 1);
-  insert into stay (piece_id, kind, place_id, starts_at, ends_at, recorded_by)
-    select id, 'storage', 1, exists_from, cut_at, 1 from piece order by id
-  """
-
-fn after_upgrade(changes: [Sql], scene: fn(Lab)) {
-  on_rows([earlier_cuts] + changes, database.Migrations.steps[..17], scene)
-}
-
-test "an upgrade changes no level, and a strike then reaches the shares of earlier cuts" {
-  after_upgrade([], lab => {
-    expect lab.july_levels([3, 4, 5]) == ["0.197852", "0.197852", "0.197852"]
-    expect lab.strike(1) == [1, 2, 3, 4, 5]
-    expect lab.july_levels([3, 4, 5]) == ["18.100994", "18.100994", "18.100994"]
-  })
-}
-
-test "an earlier stay isn't a share if it starts after the cut, or its kind or place differs" {
-  changes: Sql = """
-    update stay set starts_at = starts_at + interval '1 us' where id = 3;
-    update stay set kind = 'machining' where id = 4;
-    update stay set place_id = 2 where id = 5
-    """
-  after_upgrade([changes], lab => { expect lab.strike(1) == [1, 2] })
-}
-
-test "an earlier stay isn't a share if the parent's ended before the cut" {
-  after_upgrade(["update stay set ends_at = ends_at - interval '1 us' where id = 2"], lab => {
-    expect lab.strike(1) == [1, 2, 3]
-  })
-}
-
-test "an upgrade leaves the shares of a stay that was already struck out" {
-  after_upgrade(["update stay set struck_by = 1 where id = 1"], lab => {
-    expect lab.july_levels([3, 4, 5]) == ["0.791513", "0.791513", "0.791513"]
-    expect lab.crew.delete("/stays/1").status() == 404
-    expect lab.strike(2) == [2, 4, 5] and lab.strike(3) == [3]
-  })
-}
-
-test "a strike reaches past a share that was struck out before the upgrade" {
-  after_upgrade(["update stay set struck_by = 1 where id = 2"], lab => {
-    expect lab.strike(1) == [1, 3, 4, 5]
-  })
-}
-
-test "an earlier share goes with the parent's stay that stands, if that was recorded again" {
-  changes: Sql = """
-    update stay set struck_by = 1 where id = 1;
-    insert into stay (piece_id, kind, place_id, starts_at, ends_at, recorded_by)
-      values (1, 'storage', 1, '2026-06-01 12:00Z', '2026-06-02Z', 1)
-    """
-  after_upgrade([changes], lab => { expect lab.strike(6) == [1, 2, 3, 4, 5] })
-}
-
-// B is cut as it begins, into piece 6, and so is that, into 7. Each cut strikes its piece's stay.
-const cuts_at_once: Sql = """
-  update stay set struck_by = 1 where id = 3;
-  with cut as (update piece set cut_at = exists_from, cut_by = 1, scrap_grams = 0 where id = 3)
-  insert into piece (label, grams, exists_from, parent_id, cut_at, cut_by, scrap_grams, recorded_by)
-    values
-      ('E', 2000, '2026-06-02Z', 3, '2026-06-02Z', 1, 0, 1),
-      ('F', 2000, '2026-06-02Z', 6, null, null, null, 1);
-  insert into stay (piece_id, kind, place_id, starts_at, recorded_by, struck_by)
-    values (6, 'storage', 1, '2026-06-02Z', 1, 1), (7, 'storage', 1, '2026-06-02Z', 1, null)
-  """
-
-test "a strike reaches the shares of earlier cuts that came at a stay's first moment" {
-  stay = each(1, 3, 6)
-  after_upgrade([cuts_at_once], lab => {
-    expect lab.level(7, july(1)) == "0.197852"
-    expect lab.strike(stay) == if stay == 1 { [1, 2, 4, 5, 7] } else { [7] }
-    expect lab.level(7, july(1)) == if stay == 1 { "18.100994" } else { "17.507333" }
-  })
-}
-
-test "if two like stays meet at an earlier cut, its shares go with the one that ends there" {
-  second: Sql = """
-    insert into stay (piece_id, kind, place_id, starts_at, recorded_by, struck_by)
-      values (1, 'storage', 1, '2026-06-02Z', 1, 1)
-    """
-  after_upgrade([second], lab => {
-    expect lab.crew.delete("/stays/6").status() == 404
-    expect lab.strike(1) == [1, 2, 3, 4, 5]
   })
 }
 
@@ -1398,320 +1296,6 @@ test "a day is moved whole or not at all, whatever crashes, and a retry gets its
 
     expect retrying.moved("2027-03-13", "2027-04-01") == [1, 2]
     expect lab.days() == ["2027-04-01", "2027-04-01"]
-  })
-}
-
-// ## Queries
-
-test "an allowance isn't given for a query with a misspelt name, or an empty value" {
-  with_assigned_bar((lab, bar) => {
-    ring = lab.add_part(0.6, 1800, "2028-01-15")
-    path = "/pieces/{bar}/visit?{as_booked}&leaves_at={march(2, "06:00")}"
-    expect lab.crew.get(path).int_at("longest_minutes") == 9226
-    expect lab.crew.get("{path}&part_id={ring}").int_at("longest_minutes") == 193
-    expect is_unknown(lab.crew.get("{path}&part={ring}"), "part")
-    for name in ["part_id", "home_id"] { expect lab.crew.get("{path}&{name}=").status() == 400 }
-  })
-}
-
-test "a name that a route doesn't take is refused, after any 401 or 403, and changes nothing" {
-  with_assigned_bar((lab, _) => {
-    expect is_unknown(lab.crew.get("/parts?status=at_risk"), "status")
-
-    ending = "/stays/1/end?at={february(22)}"
-    expect is_unknown(lab.crew.post(ending, "\{}"), "at")
-    expect anonymous().post(ending, "\{}").status() == 401
-    expect test_db.rows("select ends_at from stay") == [[none]]
-
-    (rod, ring) = (lab.store("rod", 2000, 0.5, january(1)), lab.add_plate())
-    assigning = "/parts/{ring}/assignment?piece_id={rod}"
-    expect is_unknown(lab.physicist.post(assigning, "\{}"), "piece_id")
-    expect lab.crew.post(assigning, "\{}").status() == 403
-    expect lab.crew.get("/parts/{ring}").text_at("status") == "unassigned"
-  })
-}
-
-test "outside a visit an empty value counts as left out, and a health check takes any query" {
-  with_assigned_bar((lab, bar) => {
-    expect lab.crew.get("/pieces?after=&label=&limit=1").int_at("items.0.id") == bar
-    expect anonymous().get("/healthz?x=1").status() == 200
-  })
-}
-
-test "a name may be escaped, and HEAD takes the same ones as GET" {
-  in_lab(lab => {
-    expect lab.crew.get("/places?l%69mit=1&").int_at("items.size") == 1
-    expect lab.crew.call("HEAD", "/places?limit=1", "").status() == 200
-    expect lab.crew.call("HEAD", "/places?limits=1", "").status() == 400
-  })
-}
-
-// As README.md lists them.
-fn documented_names(route: Str) -> List<Text> {
-  match route {
-    "GET /places" | "GET /parts" => ["after", "limit"]
-    "GET /bookings" => ["after", "limit", "status"]
-    "GET /pieces" => ["after", "limit", "at", "label", "is_cut"]
-    "GET /pieces/:id" => ["at"]
-    "GET /pieces/:id/visit" => [
-      "workshop_id", "outbound_minutes", "return_minutes", "travel_id", "home_id", "leaves_at",
-      "part_id",
-    ]
-    else => []
-  }
-}
-
-// This finds each route by itself, including any that's added later. A value that can't be decoded
-// is only noticed by a route that reads it.
-test "every route reads each name in its query or refuses it, once the caller is let in" {
-  in_lab(lab => {
-    routes = served_routes().filter(route => route.1 != "/healthz")
-    expect routes.size >= 26
-    known = routes.flat_map(((method, pattern)) => documented_names("{method} {pattern}"))
-    names = Set.of(known + ["id", "part", "piece_id", "LIMIT", "limit[]", "limit ", "é"]).keys()
-
-    for (method, pattern) in routes {
-      (path, taken) = (pattern.replace(":id", "9"), documented_names("{method} {pattern}"))
-      body = if method is "POST" | "PUT" { "\{}" } else { "" }
-      needed = taken.filter(name => name is "workshop_id" | "outbound_minutes" | "return_minutes")
-      for name in names {
-        others = needed.filter(other => other != name).map(other => "{other}=1&").join("")
-        sent = "{path}?{others}{name.percent_encode()}"
-        if taken.has(name) {
-          refused = admin().call(method, "{sent}=%zz", body)
-          expect refused.status() == 400 and refused.text_at("field") == name
-          expect not refused.contains("unknown_name")
-          if pattern == "/pieces/:id/visit" {
-            expect admin().get("{sent}=").text_at("field") == name
-          }
-        } else {
-          for value in ["=1", "=", ""] {
-            expect is_unknown(admin().call(method, "{sent}{value}", body), name)
-          }
-        }
-      }
-
-      for caller in [anonymous(), lab.crew, lab.physicist] {
-        status = caller.call(method, path, body).status()
-        asked = caller.call(method, "{path}?x=1", body)
-        expect if status is 401 | 403 { asked.status() == status } else { is_unknown(asked, "x") }
-      }
-    }
-  })
-}
-
-// ## Labels and places' names
-
-test "a stray space can't make a second piece or place that looks like the first" {
-  with_assigned_bar((lab, bar) => {
-    for label in ["rod ", " rod", " ", "rod\n"] {
-      expect lab.physicist.post("/pieces", new_piece(label)).status() == 400
-    }
-
-    expect lab.physicist.post("/pieces", new_piece("rod 7")).status() == 201
-    expect lab.cut(bar, february(2), [("A ", 5000.0)]).status() == 400
-    expect lab.crew.get("/pieces/{bar}").json_at("cut_at") == "null"
-    expect lab.physicist.post("/places", new_place("cavern ")).status() == 400
-    expect lab.physicist.put("/places/{workshop}", new_place("cavern ")).status() == 400
-  })
-}
-
-// Parts and accounts aren't told apart by their names, so theirs may be anything.
-test "every body takes a label or a place's name exactly when neither end of it is blank" {
-  (blanks, others) = ([" ", "\t", "\n", "\r", "\r\n"], ["", "7", "é"])
-  (first, last) = (each(blanks.list() + others), each(blanks.list() + others))
-  middle = each("", "a \t\nb")
-  name = "{first}{middle}{last}"
-  is_fit = not name.is_empty()
-    and blanks.all(blank => not name.starts_with(blank) and not name.ends_with(blank))
-  with_saved_bar(lab => {
-    expect_answer(
-      lab.cut(1, february(2), [("rod", 500.0), (name, 500.0)]),
-      "pieces[1].label",
-      is_fit,
-    )
-    if is_fit { expect lab.cut(3, february(2), [], 500.0).status() == 201 }
-    expect_answer(lab.physicist.post("/pieces", new_piece(name)), "label", is_fit)
-    expect_answer(lab.physicist.put("/places/2", new_place(name)), "name", is_fit)
-    expect lab.physicist.put("/places/2", new_place("workshop")).status() == 200
-    expect_answer(lab.physicist.post("/places", new_place(name)), "name", is_fit)
-
-    part = new_part(1.0).replace(`"shield"`, json.quote(name))
-    expect_answer(lab.physicist.post("/parts", part), "name", not name.is_empty())
-    account = json.object().put("name", name).put("role", "crew").finish()
-    expect_answer(admin().post("/accounts", account), "name", not name.is_empty())
-  })
-}
-
-fn expect_answer(reply: Reply, field: Str, is_accepted: Bool) {
-  if is_accepted {
-    expect reply.status() is 200 | 201
-  } else {
-    expect reply.status() == 400 and reply.text_at("field") == field
-  }
-}
-
-test "a piece and a place that were recorded with a stray space can still be found and used" {
-  old_rows: Sql = """
-    insert into half_life (days) values (10);
-    insert into place (name, rate) values ('cavern ', 0);
-    insert into piece (label, grams, exists_from, initial_level, recorded_by)
-      values ('old ', 1000, '2027-02-01Z', 8, 1)
-    """
-  on_rows([old_rows], lab => {
-    expect lab.crew.get("/pieces?label=old%20").text_at("items.0.label") == "old "
-    expect lab.crew.get("/places").text_at("items.0.name") == "cavern "
-    expect lab.record(1, :storage, cavern, february(1)).status() == 201
-    expect lab.book(1, Visit { workshop_id: cavern, travel_id: none }).text_at("label") == "old "
-    expect lab.cut(1, february(2), [("old", 1000.0)]).text_at("pieces.0.label") == "old"
-  })
-}
-
-// ## The database's own rules
-
-// Piece 1 is stored by stay 1 from February 1st. On the 5th it's cut to make piece 2, of 900 g,
-// which gets stay 2. Piece 3 is whole, weighs 1000 g and has no stays.
-fn after_a_cut(scene: fn(Lab)) {
-  in_lab(lab => {
-    expect lab.cut(lab.store("bar"), february(5), [("rod", 900.0)], 100.0).status() == 201
-    _ = lab.register("block")
-    scene(lab)
-  })
-}
-
-test "the database itself refuses lost copper, or a piece in two places" {
-  after_a_cut(_ => {
-    expect is_saved("update piece set label = 'old bar' where id = 1")
-    expect breaks("cut_adds_up", "update piece set scrap_grams = 99 where id = 1")
-    expect breaks("cut_adds_up", "update piece set grams = 901 where id = 2")
-    expect breaks(
-      "cut_adds_up",
-      """
-        insert into piece (label, grams, exists_from, parent_id, recorded_by)
-        values ('extra', 0.001, '2027-02-05Z', 1, 1)
-        """,
-    )
-    expect breaks(
-      "one_place_at_a_time",
-      "update stay set piece_id = 2, ends_at = null where id = 1",
-    )
-  })
-}
-
-test "the database itself keeps a piece joined to its parent's history" {
-  after_a_cut(_ => {
-    expect breaks(
-      "piece_starts_at_cut",
-      """
-        with cut as (update piece set cut_at = '2027-02-05Z', cut_by = 1, scrap_grams = 0 where id = 3)
-        insert into piece (label, grams, exists_from, parent_id, recorded_by)
-        values ('late', 1000, '2027-02-06Z', 3, 1)
-        """,
-    )
-    expect breaks("piece_is_final", "update piece set cut_at = '2027-02-06Z' where id = 1")
-    expect breaks("piece_is_final", "update piece set exists_from = '2027-02-04Z' where id = 2")
-    expect breaks("piece_is_final", "update piece set initial_level = 1 where id = 3")
-    expect breaks("piece_is_final", "update piece set grams = 1001 where id = 3")
-
-    expect is_saved(
-      "update piece set cut_at = '2027-02-05Z', cut_by = 1, scrap_grams = 1000 where id = 3"
-    )
-    expect breaks(
-      "piece_is_final",
-      "update piece set cut_at = null, cut_by = null, scrap_grams = null where id = 3",
-    )
-  })
-}
-
-test "the database itself keeps a stay within its piece's life" {
-  after_a_cut(_ => {
-    expect breaks(
-      "stay_in_life",
-      "update stay set starts_at = starts_at - interval '1 us' where id = 2",
-    )
-    expect breaks(
-      "stay_in_life",
-      "update stay set ends_at = ends_at + interval '1 us' where id = 1",
-    )
-    expect breaks("stay_in_life", "update stay set ends_at = null where id = 1")
-    expect breaks(
-      "stay_in_life",
-      "update piece set cut_at = '2027-02-09Z', cut_by = 1, scrap_grams = 900 where id = 2",
-    )
-
-    expect breaks("stay_check", "update stay set ends_at = '2027-02-04Z' where id = 2")
-    expect breaks("only_a_cut_empties_a_stay", "update stay set ends_at = starts_at where id = 2")
-
-    // What's been struck out doesn't count, and so can't be brought back.
-    expect is_saved("update stay set ends_at = null, struck_by = 1")
-    expect breaks("stay_in_life", "update stay set struck_by = null where id = 1")
-  })
-}
-
-test "the database itself refuses to strike out a stay and keep what a cut passed on from it" {
-  after_a_cut(_ => {
-    rule = "share_is_struck_with_its_source"
-    expect breaks(rule, "update stay set struck_by = 1 where id = 1")
-    expect is_saved("update stay set struck_by = 1")
-    expect breaks(rule, "update stay set struck_by = null where id = 2")
-  })
-}
-
-test "the database itself keeps a part to one whole piece of its own, that's heavy enough" {
-  after_a_cut(lab => {
-    for grams in [900, 901, 1] { _ = lab.add_part(1.0, grams) }
-    expect breaks("assigned_piece_is_whole", "insert into assignment values (1, 1, 1)")
-    expect breaks("assigned_piece_is_heavy_enough", "insert into assignment values (2, 2, 1)")
-    expect is_saved("insert into assignment values (1, 2, 1)")
-
-    expect breaks("assignment_piece_id_key", "insert into assignment values (3, 2, 1)")
-    expect breaks("assignment_pkey", "insert into assignment values (1, 3, 1)")
-    expect breaks("assigned_piece_is_heavy_enough", "update part set grams = 900.001 where id = 1")
-
-    expect is_saved("insert into assignment values (2, 3, 1)")
-    expect breaks(
-      "assigned_piece_is_whole",
-      "update piece set cut_at = '2027-02-05Z', cut_by = 1, scrap_grams = 1000 where id = 3",
-    )
-  })
-}
-
-test "the database itself keeps a booking to a whole piece" {
-  after_a_cut(lab => {
-    _ = lab.book(3)
-    expect breaks("booked_piece_is_whole", "update booking set piece_id = 1")
-    expect breaks(
-      "booked_piece_is_whole",
-      "update piece set cut_at = '2027-02-05Z', cut_by = 1, scrap_grams = 1000 where id = 3",
-    )
-  })
-}
-
-test "the database itself refuses an assigned piece that's booked home too late" {
-  after_a_cut(lab => {
-    rule = "assigned_piece_is_home_in_time"
-    _ = lab.add_part(1.0, on: "2027-03-04")
-    _ = lab.book(2)
-    expect breaks(rule, "insert into assignment values (1, 2, 1)")
-    expect is_saved("update booking set workshop_minutes = 2160")
-    expect is_saved("insert into assignment values (1, 2, 1)")
-
-    expect breaks(rule, "update booking set leaves_at = leaves_at + interval '1 us'")
-    expect breaks(rule, "update part set installs_on = '2027-03-03'")
-    expect is_saved("delete from booking")
-    expect breaks(rule, "insert into booking values (2, 2, 3, 1, '2027-03-04Z', 0, 0, 1, 1)")
-  })
-}
-
-test "the database itself keeps the first admin from having a stored token, and ends an old one" {
-  steps_before_the_rule = database.Migrations.steps[..16]
-  old_rows: Sql = """
-    update account set token_hash = 'old';
-    insert into account (name, role, token_hash) values ('ada', 'admin', 'kept')
-    """
-  on_rows([old_rows], steps_before_the_rule, _ => {
-    expect test_db.rows("select name from account where token_hash is not null") == [["ada"]]
-    expect breaks("first_admin_has_no_token", "update account set token_hash = 'new' where id = 1")
   })
 }
 

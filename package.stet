@@ -8,7 +8,7 @@ limits src/main.stet
   // One file says which rows a statement can reach. Plain SQL can reach any.
   only src/access may use server/tables
   only src/assignments may use src/access.assignments_for, src/access.assignments_after_cut
-  only src/cutting may use src/access.pieces_to_cut, src/assignments.hand_over
+  only src/routes/cuts may use src/access.pieces_to_cut, src/assignments.hand_over
   nobody may use db.unchecked
 
   // Every route takes one of that file's callers, which refuse a query's unknown names.

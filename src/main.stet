@@ -10,24 +10,26 @@ import server/config
 import server/db { Db }
 import server/http
 import ./access { Role }
-import ./accounts
-import ./bookings
-import ./cutting
 import ./database
-import ./exposure
-import ./parts
-import ./pieces
-import ./planning
-import ./stays
+import ./routes/accounts
+import ./routes/bookings
+import ./routes/cuts
+import ./routes/half_life
+import ./routes/parts
+import ./routes/pieces
+import ./routes/places
+import ./routes/stays
+import ./routes/visits
 
 fn add_routes(edit router: http.Router<Text>) {
   accounts.add_routes(edit router)
-  exposure.add_routes(edit router)
+  half_life.add_routes(edit router)
+  places.add_routes(edit router)
   pieces.add_routes(edit router)
   stays.add_routes(edit router)
-  cutting.add_routes(edit router)
+  cuts.add_routes(edit router)
   parts.add_routes(edit router)
-  planning.add_routes(edit router)
+  visits.add_routes(edit router)
   bookings.add_routes(edit router)
   router.health("/healthz", () => true)
 }

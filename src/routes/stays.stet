@@ -5,11 +5,11 @@ import server/db { Tx }
 import server/http { Created }
 import server/row
 import server/verbs { Verbs }
-import ./access { Crew }
+import ../access { Crew }
+import ../records
+import ../stock { Entry }
+import ../timeline { Kind, Stay }
 import ./bookings
-import ./records
-import ./stock { Entry }
-import ./timeline { Kind, Stay }
 
 pub fn add_routes(edit router: http.Router<Text>) {
   router.change("POST /pieces/:id/stays", record_stay)

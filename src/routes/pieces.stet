@@ -7,10 +7,10 @@ import server/owned
 import server/row
 import server/row_ids { Id }
 import server/verbs { Verbs }
-import ./access { Crew, Physicist, Pieces }
-import ./records
-import ./stock { Piece, Stock }
-import ./units { Grams, Label, Level, StatedLevel, StatedTime, Weight }
+import ../access { Crew, Physicist, Pieces }
+import ../records
+import ../stock { Piece, Stock }
+import ../units { Grams, Label, Level, StatedLevel, StatedTime, Weight }
 
 pub fn add_routes(edit router: http.Router<Text>) {
   router.change("POST /pieces", register_piece)

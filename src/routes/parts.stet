@@ -8,11 +8,11 @@ import server/owned
 import server/row
 import server/row_ids { Id }
 import server/verbs { Verbs }
-import ./access { Crew, Parts, Physicist }
-import ./assignments
-import ./fit { Part }
-import ./records
-import ./units { Level, Name, StatedLevel, Weight }
+import ../access { Crew, Parts, Physicist }
+import ../assignments
+import ../fit { Part }
+import ../records
+import ../units { Level, Name, StatedLevel, Weight }
 
 pub fn add_routes(edit router: http.Router<Text>) {
   router.change("POST /parts", add_part)

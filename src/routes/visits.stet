@@ -4,14 +4,14 @@ import json { Json }
 import server/db { Tx }
 import server/http
 import server/verbs { Verbs }
-import ./access { Crew }
-import ./assignments
-import ./fit { Part }
-import ./physics { Physics }
-import ./records
-import ./timeline
-import ./units { Level, Minutes }
-import ./visit { Visit }
+import ../access { Crew }
+import ../assignments
+import ../fit { Part }
+import ../physics { Physics }
+import ../records
+import ../timeline
+import ../units { Level, Minutes }
+import ../visit { Visit }
 
 pub fn add_routes(edit router: http.Router<Text>) {
   router.query("GET /pieces/:id/visit", plan_visit)

@@ -8,13 +8,13 @@ import server/owned
 import server/row
 import server/row_ids { Id }
 import server/verbs { Verbs }
-import ./access { Bookings, Crew, Pieces }
-import ./assignments
-import ./booking { Booking, Status }
-import ./physics { Physics }
-import ./records
-import ./timeline { Stay }
-import ./units { Minutes, StatedTime }
+import ../access { Bookings, Crew, Pieces }
+import ../assignments
+import ../booking { Booking, Status }
+import ../physics { Physics }
+import ../records
+import ../timeline { Stay }
+import ../units { Minutes, StatedTime }
 
 pub fn add_routes(edit router: http.Router<Text>) {
   router.change("PUT /pieces/:id/booking", book_visit)

@@ -5,14 +5,14 @@ import server/db { Tx }
 import server/http { Created }
 import server/row
 import server/verbs { Verbs }
-import ./access { Crew }
-import ./assignments { Handover }
+import ../access { Crew }
+import ../assignments { Handover }
+import ../cut { Cut, Portion }
+import ../records
+import ../timeline { Stay }
+import ../units { Grams }
 import ./bookings
-import ./cut { Cut, Portion }
 import ./pieces { PieceView }
-import ./records
-import ./timeline { Stay }
-import ./units { Grams }
 
 pub fn add_routes(edit router: http.Router<Text>) {
   // If the piece is assigned, each new one is judged for its part, as in choosing from the stock.

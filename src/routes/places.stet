@@ -1,5 +1,5 @@
-// Physicists supply the half-life, and list the places where copper can be, including ways to
-// travel, with their rates. No level is stored, so a change here applies to every piece at once.
+// Physicists list the places where copper can be, including ways to travel, with their rates. No
+// level is stored, so a change here applies to every piece at once.
 import error
 import json { Json }
 import sql { Row }
@@ -9,30 +9,13 @@ import server/owned
 import server/row
 import server/row_ids { Id }
 import server/verbs { Verbs }
-import ./access { Crew, Physicist, Places }
-import ./records
-import ./units { HalfLife, Label, Rate }
+import ../access { Crew, Physicist, Places }
+import ../units { Label, Rate }
 
 pub fn add_routes(edit router: http.Router<Text>) {
-  router.query("GET /half-life", show_half_life)
-  router.change("PUT /half-life", set_half_life)
   router.read("GET /places", list_places)
   router.change("POST /places", add_place)
   router.change("PUT /places/:id", replace_place)
-}
-
-data Decay is Json { days: HalfLife }
-
-fn show_half_life(_: Crew, edit tx: Tx) -> Decay {
-  Decay { days: error.found(records.find_half_life(edit tx)) }
-}
-
-fn set_half_life(physicist: Physicist, edit tx: Tx, decay: Decay) -> Decay {
-  tx.execute("""
-    insert into {access.half_life_for(physicist)} (days) values ({decay.days})
-    on conflict (is_only_row) do update set days = excluded.days
-    """)
-  decay
 }
 
 data Place is Json, Row { id: Id<Places>, name: Text, rate: Rate }

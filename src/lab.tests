@@ -35,7 +35,7 @@ fn with_token(name: Str, token: Str) -> TestClient {
 
 pub fn admin() -> TestClient { with_token("admin", admin_token) }
 
-pub fn add_account(name: Str, role: Str) -> TestClient {
+pub fn sign_up(name: Str, role: Str) -> TestClient {
   id = admin()
     .post("/accounts", json.object().put("name", name).put("role", role).finish())
     .int_at("id")
@@ -90,7 +90,7 @@ pub fn on_rows(rows: [Sql], steps: [db.Step] = database.Migrations.steps, scene:
 pub fn run_by_admin() -> Lab { Lab { physicist: admin(), crew: admin() } }
 
 pub fn open_lab(physics: Physics) -> Lab {
-  lab = Lab { physicist: add_account("pia", "physicist"), crew: add_account("carl", "crew") }
+  lab = Lab { physicist: sign_up("pia", "physicist"), crew: sign_up("carl", "crew") }
   lab.supply(physics)
   lab
 }

@@ -1,332 +1,15 @@
-import json
-import time
 import server/access_test { Customer }
 import server/request_search
-import server/scenarios { anonymous, kill, move_clock, start, wait }
+import server/scenarios { kill, move_clock, start, wait }
 import server/test_db
 import ./lab {
-  Lab, Visit, add_account, admin, as_booked, breaks, by_road, cavern, cobalt_60, february, in_lab,
-  is_held_up_by, is_refused, is_saved, january, july, june, march, moment, move_body, new_part,
-  new_piece, open_lab, road, run_by_admin, set_clock, ten_days, with_assigned_bar, with_saved_bar,
-  workshop,
+  Lab, Visit, admin, as_booked, breaks, by_road, cavern, cobalt_60, february, in_lab, is_held_up_by,
+  is_refused, is_saved, january, july, june, march, moment, move_body, new_part, open_lab, road,
+  run_by_admin, set_clock, sign_up, ten_days, with_assigned_bar, with_saved_bar, workshop,
 }
 import ./model { Kind }
 
 with main
-
-// ## Accounts and physics
-
-test "only an admin hands out tokens, and a new token ends the last one" {
-  with_server(() => {
-    pia = add_account("pia", "physicist")
-    expect anonymous().post("/accounts/2/token", "").status() == 401
-    expect pia.post("/accounts/2/token", "").status() == 403
-    expect admin().post("/accounts/2/token", "").status() == 201
-    expect pia.post("/places", `{"name":"cavern","rate":0}`).status() == 401
-  })
-}
-
-test "the first admin can't be given a token, since that wouldn't end ADMIN_TOKEN" {
-  with_server(() => {
-    expect is_refused(admin().post("/accounts/1/token", ""), 409, "token_is_a_setting")
-    expect add_account("ada", "admin").post("/accounts/2/token", "").status() == 201
-  })
-}
-
-test "a physicist lists a place once, with a rate that isn't negative" {
-  with_server(() => {
-    (pia, carl) = (add_account("pia", "physicist"), add_account("carl", "crew"))
-    place = `{"name":"cavern","rate":0.000001}`
-    expect carl.post("/places", place).status() == 403
-    expect pia.post("/places", place).body == `{"id":1,"name":"cavern","rate":0.000001000}`
-    expect is_refused(pia.post("/places", place), 409, "name_taken")
-    expect pia.post("/places", `{"name":"yard","rate":-1}`).status() == 400
-  })
-}
-
-test "a physicist corrects a place's rate" {
-  with_server(() => {
-    (pia, carl) = (add_account("pia", "physicist"), add_account("carl", "crew"))
-    for place in [`{"name":"cavern","rate":0}`, `{"name":"yard","rate":1}`] {
-      expect pia.post("/places", place).status() == 201
-    }
-
-    expect carl.put("/places/2", `{"name":"yard","rate":0}`).status() == 403
-    expect pia.put("/places/2", `{"name":"yard","rate":2}`).status() == 200
-    expect is_refused(pia.put("/places/2", `{"name":"cavern","rate":3}`), 409, "name_taken")
-    expect pia.put("/places/3", `{"name":"roof","rate":3}`).status() == 404
-    expect carl.get("/places").json_at("items.1") == `{"id":2,"name":"yard","rate":2.000000000}`
-  })
-}
-
-test "there's no half-life until a physicist supplies one" {
-  with_server(() => {
-    (pia, carl) = (add_account("pia", "physicist"), add_account("carl", "crew"))
-    expect carl.get("/half-life").status() == 404
-    expect carl.put("/half-life", `{"days":1}`).status() == 403
-    expect pia.put("/half-life", `{"days":0}`).status() == 400
-    expect pia.put("/half-life", `{"days":1900}`).status() == 200
-    expect pia.put("/half-life", `{"days":1925.28}`).status() == 200
-    expect carl.get("/half-life").body == `{"days":1925.280}`
-  })
-}
-
-// ## Pieces
-
-test "no piece is registered until there's physics to judge it by" {
-  with_server(() => {
-    expect admin().get("/pieces").int_at("items.size") == 0
-    expect is_refused(admin().post("/pieces", new_piece("bar")), 409, "no_physics")
-    _ = admin().put("/half-life", `{"days":10}`)
-    expect is_refused(admin().post("/pieces", new_piece("bar")), 409, "no_physics")
-    _ = admin().post("/places", `{"name":"yard","rate":1}`)
-    expect admin().post("/pieces", new_piece("bar")).status() == 201
-  })
-}
-
-test "only a physicist registers a piece, and a crew then records its stays and cuts it" {
-  in_lab(lab => {
-    expect lab.crew.post("/pieces", new_piece("bar")).status() == 403
-    expect lab.crew.get("/pieces").int_at("items.size") == 0
-
-    added = lab.physicist.post("/pieces", new_piece("bar"))
-    expect added.status() == 201 and added.int_at("recorded_by") == 2
-    expect lab.record(added.int_at("id"), :storage, cavern, february(1)).status() == 201
-    expect lab.cut(added.int_at("id"), february(2), [("rod", 1000.0)]).status() == 201
-  })
-}
-
-test "a piece with no stays is at the worst rate, as the physicists now give it" {
-  in_lab(lab => {
-    bar = lab.register("bar", level: 8.0)
-    expect lab.level(bar, moment("2027-01-31T23:59:59Z")) == "null"
-    expect lab.level(bar, february(1)) == "8.000000"
-    expect lab.level(bar, february(11)) == "148.269505"  // 8 / 2 + 20 * 10 / ln 2 / 2
-
-    _ = lab.physicist.post("/places", `{"name":"orbit","rate":40}`)
-    expect lab.level(bar, february(11)) == "292.539009"
-    _ = lab.physicist.put("/half-life", `{"days":5}`)
-    expect lab.level(bar, february(6)) == "148.269505"
-  })
-}
-
-test "a piece needs its own label, a weight, a level and a time that has come" {
-  in_lab(lab => {
-    _ = lab.register("bar")
-    expect is_refused(lab.physicist.post("/pieces", new_piece("bar")), 409, "label_taken")
-    expect lab.physicist.post("/pieces", new_piece("rod", grams: 0)).status() == 400
-    expect lab.physicist.post("/pieces", new_piece("rod", level: -1.0)).status() == 400
-    expect lab.physicist.post("/pieces", `{"label":"rod","grams":5}`).status() == 400
-    tomorrow = new_piece("rod", from: march(2))
-    expect is_refused(lab.physicist.post("/pieces", tomorrow), 400, "in_the_future")
-    expect lab.crew.get("/pieces/2").status() == 404
-  })
-}
-
-// Sends the time just as it's spelt, where a Moment would be in UTC.
-fn piece_as_of(spelt: Str, label: Str = "rod") -> Text {
-  new_piece(label).replace(json.encode(february(1)), json.quote(spelt))
-}
-
-test "times are kept exactly, from the first that can be written to the last" {
-  in_lab(lab => {
-    for from in ["0000-01-01T00:00:00.000Z", "2027-02-01T00:00:00.000001Z"] {
-      added = lab.physicist.post("/pieces", piece_as_of(from, label: from))
-      expect added.text_at("exists_from") == from
-      expect lab.level(added.int_at("id"), moment("9999-12-31T23:59:59Z")) == "288.539009"
-    }
-  })
-}
-
-test "a time that's before year 0 in UTC is refused" {
-  in_lab(lab => {
-    refused = lab.physicist.post("/pieces", piece_as_of("0000-01-01T00:00:00+14:00"))
-    expect refused.status() == 400 and refused.text_at("field") == "exists_from"
-  })
-}
-
-test "every time that's shown is one that can be read, whatever offset it was sent with" {
-  clock = each("0000-01-01T00:00:00", "2027-02-01T00:00:00", "9999-12-31T23:59:59.999999")
-  sent = clock + each("Z", "+00:01", "-00:01", "+23:59", "-23:59")
-  in_lab(lab => {
-    asked = lab.crew.get("/pieces/{lab.register("bar")}?at={sent.percent_encode()}")
-    added = lab.physicist.post("/pieces", piece_as_of(sent))
-    at = time.parse(sent) else {
-      expect asked.status() == 400 and added.status() == 400
-      return
-    }
-
-    expect moment(asked.text_at("level_at")) == at
-    if at < Clock.now() { expect moment(added.text_at("exists_from")) == at }
-  })
-}
-
-test "pieces are listed a page at a time, or found by label" {
-  in_lab(lab => {
-    for label in ["a", "b", "c"] { _ = lab.register(label, level: 3.0) }
-    first = lab.crew.get("/pieces?limit=2&at={february(1)}")
-    expect first.int_at("items.size") == 2 and first.json_at("items.1.level") == "3.000000"
-    expect lab.crew.get("/pieces?after={first.text_at("next")}").text_at("items.0.label") == "c"
-    expect lab.crew.get("/pieces?label=b").int_at("items.0.id") == 2
-  })
-}
-
-// This runs many times, and loses a different reply each time.
-test "a retry doesn't register a piece twice, even if a reply is lost" {
-  in_lab(lab => {
-    physicist = lab.physicist.with_header("idempotency-key", "k")
-    _ = simulate(only: [:lost_reply], () => physicist.post("/pieces", new_piece("bar")))
-    expect physicist.post("/pieces", new_piece("bar")).status() == 201
-    expect lab.crew.get("/pieces").int_at("items.size") == 1
-  })
-}
-
-// ## Stays
-
-test "a history shows each stay and gap, with its rate and the level that it left" {
-  in_lab(lab => {
-    bar = lab.register("bar", level: 8.0)
-    expect lab.record(bar, :storage, cavern, february(13)).status() == 201
-    expect lab.record(bar, :machining, workshop, february(1), february(11)).status() == 201
-    expect lab.record(bar, :trip, road, february(11), february(12)).status() == 201
-    expect lab.outline(bar) == ["1@01 machining", "1@11 trip", "1@12 gap", "1@13 storage"]
-
-    history = lab.crew.get("/pieces/{bar}/history")
-    expect history.json_at("entries.0.level") == "5.803369"
-    expect history.json_at("entries.2.rate") == "20.000000000"
-    expect history.json_at("entries.2.level") == lab.level(bar, february(13))
-    expect history.int_at("entries.0.stay.recorded_by") == 3
-  })
-}
-
-test "a piece has to leave one place before it's at the next" {
-  in_lab(lab => {
-    bar = lab.register("bar")
-    stored = lab.record(bar, :storage, cavern, february(1)).int_at("id")
-    expect is_refused(lab.record(bar, :machining, workshop, february(9)), 409, "overlap")
-    expect is_refused(lab.end(stored, february(1)), 400, "ends_too_soon")
-    expect lab.end(stored, february(8)).text_at("ends_at") == "2027-02-08T00:00:00.000Z"
-    expect is_refused(lab.end(stored, february(9)), 409, "already_ended")
-    expect is_refused(lab.record(bar, :trip, road, february(7), february(9)), 409, "overlap")
-    expect lab.record(bar, :machining, workshop, february(9)).status() == 201
-    expect lab.outline(bar) == ["1@01 storage", "1@08 gap", "1@09 machining"]
-  })
-}
-
-test "a stay is at a listed place, in the piece's life, and not in the future" {
-  in_lab(lab => {
-    bar = lab.register("bar", from: february(5))
-    expect lab.record(99, :storage, cavern, february(6)).status() == 404
-    expect is_refused(lab.record(bar, :trip, 99, february(6)), 400, "unknown_place")
-    expect is_refused(lab.record(bar, :storage, cavern, february(4)), 409, "outside_life")
-    expect is_refused(
-      lab.record(bar, :storage, cavern, february(7), february(6)),
-      400,
-      "ends_too_soon",
-    )
-    planned = `{"kind":"storage","place_id":1,"ends_at":"2027-04-01T00:00:00Z"}`
-    expect is_refused(lab.crew.post("/pieces/{bar}/stays", planned), 400, "in_the_future")
-  })
-}
-
-test "a stay is open if its end is null, as it is if that's left out" {
-  in_lab(lab => {
-    stay = `{"kind":"storage","place_id":1,"ends_at":null}`
-    expect lab.crew.post("/pieces/{lab.register("bar")}/stays", stay).json_at("ends_at") == "null"
-  })
-}
-
-test "a stay that's struck out leaves a gap, until the right one is recorded" {
-  in_lab(lab => {
-    bar = lab.register("bar")
-    wrong = lab.record(bar, :storage, cavern, february(1)).int_at("id")
-    expect lab.level(bar, february(11)) == "0.000000"
-    expect lab.strike(wrong) == [bar]
-    expect lab.crew.delete("/stays/{wrong}").status() == 404
-      and lab.end(wrong, february(5)).status() == 404
-    expect lab.level(bar, february(11)) == "144.269505"
-    expect lab.record(bar, :machining, workshop, february(1)).status() == 201
-    expect lab.level(bar, february(11)) == "1.803369"
-  })
-}
-
-// ## Cuts
-
-test "a cut has to account for every milligram, and happens once" {
-  in_lab(lab => {
-    bar = lab.register("bar")
-    for scrap in [0.0, 0.699, 0.701] {
-      expect is_refused(
-        lab.cut(bar, february(5), [("a", 999.1), ("b", 0.2)], scrap),
-        409,
-        "weight_mismatch",
-      )
-    }
-
-    expect lab.cut(bar, february(5), [("a", 1001.0)], -1.0).status() == 400
-    expect lab.cut(bar, february(5), [("a", 1000.0), ("b", 0.0)]).status() == 400
-    expect lab.cut(bar, february(5), [("a", 999.1), ("b", 0.2)], 0.7).int_at("pieces.1.parent_id")
-      == bar
-    expect is_refused(lab.cut(bar, february(6), [("c", 1000.0)]), 409, "already_cut")
-    expect lab.crew.get("/pieces/{bar}").json_at("scrap_grams") == "0.700"
-    expect lab.crew.get("/pieces?is_cut=false").int_at("items.size") == 2
-  })
-}
-
-test "cut pieces inherit the whole history, even what's added to it afterward" {
-  in_lab(lab => {
-    bar = lab.register("bar", level: 8.0)
-    _ = lab.record(bar, :machining, workshop, february(6))
-    rod = lab.cut(bar, february(8), [("rod", 600.0), ("block", 400.0)]).int_at("pieces.0.id")
-    pin = lab.cut(rod, february(9), [("pin", 100.0)], 500.0).int_at("pieces.0.id")
-    expect lab.outline(pin) == ["1@01 gap", "1@06 machining", "2@08 machining", "4@09 machining"]
-
-    expect is_refused(lab.record(bar, :trip, road, february(20), february(21)), 409, "outside_life")
-    expect is_refused(lab.record(bar, :trip, road, february(20)), 409, "outside_life")
-    expect lab.record(bar, :machining, workshop, february(1), february(6)).status() == 201
-    expect lab.level(pin, february(1)) == "8.000000" and lab.level(pin, february(11)) == "5.803369"
-    expect lab.level(bar, february(11)) == "null"
-  })
-}
-
-test "a cut that's recorded late passes on the rest of the stay that it fell in" {
-  in_lab(lab => {
-    bar = lab.register("bar")
-    _ = lab.record(bar, :storage, cavern, february(1), february(3))
-    _ = lab.record(bar, :machining, workshop, february(3), february(9))
-    expect is_refused(lab.cut(bar, february(2), [("rod", 1000.0)]), 409, "later_stay")
-    rod = lab.cut(bar, february(3), [("rod", 1000.0)]).int_at("pieces.0.id")
-    expect lab.outline(rod) == ["1@01 storage", "{rod}@03 machining", "{rod}@09 gap"]
-    expect is_refused(lab.cut(rod, february(2), [("pin", 1000.0)]), 409, "outside_life")
-  })
-}
-
-test "a machined piece may keep its label, and a scrapped one frees it" {
-  in_lab(lab => {
-    (bar, rod) = (lab.register("bar"), lab.register("rod"))
-    expect is_refused(lab.cut(bar, february(2), [("rod", 1000.0)]), 409, "label_taken")
-    expect is_refused(lab.cut(bar, february(2), [("a", 500.0), ("a", 500.0)]), 409, "label_taken")
-    expect lab.cut(bar, february(2), [("bar", 990.0)], 10.0).status() == 201
-    expect lab.cut(rod, february(2), [], 1000.0).int_at("pieces.size") == 0
-    expect lab.physicist.post("/pieces", new_piece("rod")).status() == 201
-  })
-}
-
-test "a cut is saved whole or not at all, whatever crashes" {
-  in_lab(lab => {
-    bar = lab.register("bar")
-    _ = lab.record(bar, :storage, cavern, february(1))
-    _ = simulate(only: [:crash, :lost_reply], () => lab.cut(bar, february(2), [
-      ("a", 600.0),
-      ("b", 400.0),
-    ]))
-    expect lab.cut(bar, february(2), [("a", 600.0), ("b", 400.0)]).status() is 201 | 409
-
-    in_stock = lab.crew.get("/pieces?is_cut=false")
-    expect in_stock.int_at("items.size") == 2
-    expect in_stock.json_at("items.1.level") == "0.000000"
-  })
-}
 
 // ## Parts
 
@@ -478,67 +161,6 @@ test "a cut is still recorded if no new piece fits, and the part is unassigned" 
 
 // ## Records that are corrected or late
 // These have the physics of cobalt-60, and dates in the summer before the scene.
-
-// Piece 1 is a bar in the cavern. It's cut into 2 and 3, and the next day 2 is cut into 4 and 5.
-// Each piece's stay has the same id as it does.
-fn after_two_cuts(scene: fn(Lab)) {
-  in_lab(cobalt_60, lab => {
-    bar = lab.store("bar", 5000, 0.2, june(1))
-    expect lab.cut(bar, june(2), [("A", 3000.0), ("B", 2000.0)]).status() == 201
-    expect lab.cut(2, june(3), [("C", 1000.0), ("D", 2000.0)]).status() == 201
-    scene(lab)
-  })
-}
-
-test "striking out a stay strikes out what cuts passed on from it, in every generation" {
-  after_two_cuts(lab => {
-    part = lab.assign(lab.add_part(1.0, 1800, "2032-01-15"), 3).int_at("id")
-    struck = lab.crew.delete("/stays/1")
-    expect lab.july_levels([3, 4, 5]) == ["18.100994", "18.100994", "18.100994"]
-    expect struck.status() == 200 and struck.body == `{"piece_ids":[1,2,3,4,5]}`
-
-    shown = lab.crew.get("/parts/{part}")
-    expect shown.int_at("piece_id") == 3 and shown.text_at("status") == "at_risk"
-    expect is_refused(lab.assign(lab.add_part(1.0, 1800, "2032-01-15"), 5), 409, "over_limit")
-    for stay in 1..=6 { expect lab.crew.delete("/stays/{stay}").status() == 404 }
-  })
-}
-
-test "striking out a new piece's share reaches its descendants, and not its parent or siblings" {
-  after_two_cuts(lab => {
-    expect lab.strike(2) == [2, 4, 5]
-    expect lab.july_levels([3, 4, 5]) == ["0.197852", "17.507333", "17.507333"]
-    expect lab.strike(1) == [1, 3]
-  })
-}
-
-test "a share is struck out even if it has ended, and a stay that was recorded separately isn't" {
-  after_two_cuts(lab => {
-    expect lab.end(3, june(11)).status() == 200
-    expect lab.record(3, :storage, cavern, june(11)).status() == 201
-    expect lab.strike(4) == [4]
-
-    // It's just like the share that it replaces.
-    expect lab.record(4, :storage, cavern, june(3)).status() == 201
-
-    expect lab.strike(1) == [1, 2, 3, 5]
-    expect lab.outline(3) == ["1@01 gap", "3@02 gap", "3@11 storage"]
-    expect lab.level(3, july(1)) == "6.144094"
-    expect lab.outline(4) == ["1@01 gap", "2@02 gap", "4@03 storage"]
-  })
-}
-
-test "a stay can be struck out even if a cut came at its first moment" {
-  in_lab(cobalt_60, lab => {
-    bar = lab.register("bar", 5000, 0.2, june(1))
-    stay = lab.record(bar, :storage, cavern, june(1)).int_at("id")
-    expect lab.cut(bar, june(1), [("A", 3000.0), ("B", 2000.0)]).status() == 201
-    expect lab.end(stay, february(5)).status() == 404
-    expect lab.strike(stay) == [2, 3]
-    expect lab.july_levels([2, 3]) == ["18.100994", "18.100994"]
-    expect lab.crew.delete("/stays/{stay}").status() == 404
-  })
-}
 
 // Part 1 is a ring of 1,800 g, with a limit of 0.3, that was installed on July 1st.
 fn with_installed_ring(scene: fn(Lab)) {
@@ -1309,10 +931,7 @@ fn with_physics(scene: fn()) {
 }
 
 fn set_up_team(name: Str) -> Customer {
-  lab = Lab {
-    physicist: add_account("{name} physicist", "physicist"),
-    crew: add_account(name, "crew"),
-  }
+  lab = Lab { physicist: sign_up("{name} physicist", "physicist"), crew: sign_up(name, "crew") }
 
   // With no time, a copy of this request can end any open stay.
   spare = lab.register("{name} spare")

@@ -47,7 +47,7 @@ pub fn Booking.is_held_up(self, open: Stay, now: Moment) -> Bool {
       and open.kind is :storage | :machining
       and open.place_id != @workshop_id)
 
-  now > @arrives_at() and open.kind is not :trip and open.place_id != @workshop_id
+  open.place_id != @workshop_id and open.kind is not :trip and now > @arrives_at()
 }
 
 pub type Status = planned | under_way | overdue
@@ -63,15 +63,27 @@ pub fn Booking.status(self, open: Stay?, physics: Physics, now: Moment) -> Statu
   claim (result is :overdue) == (@home_by() < now or is_late_leaving or is_kept_somewhere_worse)
   claim (result is :planned) == (now < @leaves_at)
 
-  // Anywhere cleaner, the piece may have left unrecorded, and the booking is the safer guess.
-  if open is some(stay)
-      and @is_held_up(stay, now)
-      and physics.rate_at(stay.place_id) > physics.rate_at(@workshop_id) {
-    return :overdue
-  }
+  if now < @leaves_at { return :planned }
+  if @is_overdue(open, physics, now) { :overdue } else { :under_way }
+}
 
-  due = if open?.place_id == @workshop_id { @leave_workshop_by() } else { @home_by() }
-  if now > due { :overdue } else if now < @leaves_at { :planned } else { :under_way }
+// `is_overdue` in routes/bookings.stet has the same three reasons in SQL, in this order, so that
+// the database can fill a page of one status. Change both together.
+fn Booking.is_overdue(self, open: Stay?, physics: Physics, now: Moment) -> Bool {
+  @is_late_home(now)
+    or (open is some(stay)
+      and (@is_late_leaving(stay, now) or @is_held_up_somewhere_worse(stay, physics, now)))
+}
+
+fn Booking.is_late_home(self, now: Moment) -> Bool { now > @home_by() }
+
+fn Booking.is_late_leaving(self, open: Stay, now: Moment) -> Bool {
+  open.place_id == @workshop_id and now > @leave_workshop_by()
+}
+
+// Anywhere cleaner, the piece may have left unrecorded, and the booking is the safer guess.
+fn Booking.is_held_up_somewhere_worse(self, open: Stay, physics: Physics, now: Moment) -> Bool {
+  @is_held_up(open, now) and physics.rate_at(open.place_id) > physics.rate_at(@workshop_id)
 }
 
 // What `start` becomes when each leg counts, at its own rate, for as much of it as lies between

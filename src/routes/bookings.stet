@@ -5,7 +5,6 @@ import sql { Row }
 import server/db { Page, Tx }
 import server/http
 import server/owned
-import server/row
 import server/row_ids { Id }
 import server/verbs { Verbs }
 import ../access { Bookings, Crew, Pieces }
@@ -83,7 +82,8 @@ data NewBooking is Json {
 }
 
 fn book_visit(crew: Crew, edit tx: Tx, id: Int, new: NewBooking) -> BookingView {
-  if records.load_piece(edit tx, id).cut_at is not none {
+  piece = records.load_piece(edit tx, id)
+  if piece.cut_at is not none {
     fail error.conflict("That piece has been cut.", code: "already_cut")
   }
 
@@ -110,9 +110,27 @@ fn book_visit(crew: Crew, edit tx: Tx, id: Int, new: NewBooking) -> BookingView 
     "must bring the piece home by the year 9999, in UTC",
   )
 
-  // Only what's left of a booking counts, so the time that has passed would be taken as spent
-  // there.
   open = records.load_open_stays(edit tx, [id]).get(id)
+  physics = records.load_physics(edit tx)
+  check_is_not_behind(wanted, open, physics, now)
+
+  // The piece is judged for its part as it would then stand. A refusal undoes this, so the earlier
+  // booking is kept.
+  tx.execute("delete from {access.bookings_for(crew)} where piece_id = {id}")
+  tx.insert(access.bookings_for(crew), wanted)
+  part_id = assignments.of_piece(edit tx, id)?.part_id
+  if part_id is some(own_id) {
+    part = records.load_part(edit tx, own_id)
+    _ = assignments.check_fit(edit tx, id, part, now)
+  }
+
+  Listed { booking: wanted, label: piece.label, part_id }.view(open, physics, now)
+}
+
+// A booking may have begun already, so long as its piece has kept up with it.
+fn check_is_not_behind(wanted: Booking, open: Stay?, physics: Physics, now: Moment) {
+  // Time that has passed counts as the record has it. So the first part of the visit would be taken
+  // as spent at the open stay's place, such as the cavern, and not at the workshop.
   if open is some(stay) and wanted.is_held_up(stay, now) {
     fail error.bad_request(
       "Stay {stay.id} still has the piece elsewhere, when it should have reached the workshop.",
@@ -120,21 +138,9 @@ fn book_visit(crew: Crew, edit tx: Tx, id: Int, new: NewBooking) -> BookingView 
     )
   }
 
-  // It's judged as it would then stand. A refusal undoes this, so the earlier booking is kept.
-  tx.execute("delete from {access.bookings_for(crew)} where piece_id = {id}")
-  tx.insert(access.bookings_for(crew), wanted)
-  saved = tx.one<Listed>("select * from {listed(access.bookings())} where piece_id = {id}")
-  shown = row.required(saved).view(open, records.load_physics(edit tx), now)
-  if shown.status is :overdue {
+  if wanted.status(open, physics, now) is :overdue {
     fail error.bad_request("That booking would be overdue already.", code: "in_the_past")
   }
-
-  if shown.part_id is some(part_id) {
-    part = records.load_part(edit tx, part_id)
-    _ = assignments.check_fit(edit tx, id, part, now)
-  }
-
-  shown
 }
 
 fn cancel_booking(crew: Crew, edit tx: Tx, id: Int) {
@@ -160,22 +166,6 @@ pub fn pass_on(crew: Crew, edit tx: Tx, parent_id: Int, new_ids: [Int]) {
   _ = tx.insert_all(rows, new_ids.map(id => Booking { ..held, piece_id: id }))
 }
 
-fn is_overdue(now: Moment) -> sql.Where<Bookings> {
-  """
-    {now} > leaves_at + interval '1 minute' * (outbound_minutes + workshop_minutes + return_minutes)
-      or (
-        select case
-          when stay.place_id = booking.workshop_id then {now} > booking.leaves_at
-            + interval '1 minute' * (booking.outbound_minutes + booking.workshop_minutes)
-          else stay.kind <> 'trip'
-            and {now} > booking.leaves_at + interval '1 minute' * booking.outbound_minutes
-            and (select rate from {access.places()} where place.id = stay.place_id)
-              > (select rate from {access.places()} where place.id = booking.workshop_id)
-        end
-        from {access.stays()} where stay.piece_id = booking.piece_id and stay.ends_at is null) is true
-    """
-}
-
 data Filter is http.Query { status: Status? = none }
 
 fn list_bookings(
@@ -186,16 +176,7 @@ fn list_bookings(
 ) -> Page<BookingView> {
   now = Clock.now()
   var rows = access.bookings()
-
-  // This is `Booking.status` again, so that the database can fill a page.
-  if filter.status is some(status) {
-    rows = rows.where(match status {
-      :planned => "{now} < leaves_at"
-      :under_way => "{now} >= leaves_at and not ({is_overdue(now)})"
-      :overdue => "{now} >= leaves_at and ({is_overdue(now)})"
-    })
-  }
-
+  if filter.status is some(status) { rows = rows.where(has_status(status, now)) }
   page = tx.page<Listed>(listed(rows), "piece_id", paging.page())
 
   // There may be no physics yet.
@@ -207,4 +188,35 @@ fn list_bookings(
     items: page.items.map(each => each.view(open.get(each.booking.piece_id), physics, now)),
     next: page.next,
   }
+}
+
+// This is `Booking.status` again, so that the database can fill a page. Change both together.
+fn has_status(status: Status, now: Moment) -> sql.Where<Bookings> {
+  match status {
+    :planned => "{now} < leaves_at"
+    :overdue => "{now} >= leaves_at and ({is_overdue(now)})"
+    :under_way => "{now} >= leaves_at and not ({is_overdue(now)})"
+  }
+}
+
+// This is `Booking.is_overdue` again, with each reason under the name of its method. They're in one
+// piece so that the last two can share a lookup of the open stay.
+fn is_overdue(now: Moment) -> sql.Where<Bookings> {
+  """
+    -- is_late_home
+    {now} > leaves_at + interval '1 minute' * (outbound_minutes + workshop_minutes + return_minutes)
+    or (
+      select
+        -- is_late_leaving
+        (stay.place_id = booking.workshop_id
+          and {now} > booking.leaves_at
+            + interval '1 minute' * (booking.outbound_minutes + booking.workshop_minutes))
+        -- is_held_up_somewhere_worse
+        or (stay.place_id <> booking.workshop_id
+          and stay.kind <> 'trip'
+          and {now} > booking.leaves_at + interval '1 minute' * booking.outbound_minutes
+          and (select rate from {access.places()} where place.id = stay.place_id)
+            > (select rate from {access.places()} where place.id = booking.workshop_id))
+      from {access.stays()} where stay.piece_id = booking.piece_id and stay.ends_at is null) is true
+    """
 }

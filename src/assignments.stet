@@ -5,6 +5,7 @@ import sql { Row }
 import time { Date }
 import server/db { Tx }
 import ./access { Crew, Physicist }
+import ./checks
 import ./fit { Fit, Part, Verdict }
 import ./records
 
@@ -41,15 +42,11 @@ fn accept(verdict: Verdict, piece: error.Sentence = "The piece") -> Fit {
   match verdict {
     :fits(found) => found
     :too_late => fail error.conflict("{piece} began after installation day.", code: "too_late")
-    :already_cut => fail error.conflict("That piece has been cut.", code: "already_cut")
-    :too_light => fail too_light()
+    :already_cut => fail checks.already_cut()
+    :too_light => fail checks.too_light()
     :away => fail error.conflict("{piece} wouldn't be home for installation day.", code: "away")
     :over_limit => fail error.conflict("{piece} would miss the limit.", code: "over_limit")
   }
-}
-
-pub fn too_light() -> error.Error {
-  error.conflict("The piece is lighter than the part.", code: "too_light")
 }
 
 // Once the day is over, what went into the detector can still be recorded, but no longer planned.

@@ -1,4 +1,4 @@
-// Reads what the calculations need from the database, and checks what crews add to it.
+// Reads what the calculations need from the database.
 import error
 import sql { Row }
 import server/db { Tx }
@@ -64,22 +64,4 @@ pub fn load_open_stays(edit tx: Tx, piece_ids: [Int]) -> Map<Int, Stay> {
     "select * from {access.stays()} where piece_id = any({piece_ids}) and ends_at is null"
   )
   Map.of(open, stay => (stay.piece_id, stay))
-}
-
-pub fn check_place_is_listed(edit tx: Tx, id: Int) {
-  if tx.one<Int>("select id from {access.places()} where id = {id}") is none {
-    fail error.bad_request("Place {id} isn't listed.", code: "unknown_place")
-  }
-}
-
-// Returns the time of something that a crew records, which is now unless they say. A record is of
-// what has happened, or a plan could pass for time spent safely underground.
-pub fn time_of_event(stated: Moment?) -> Moment {
-  now = Clock.now()
-  at = stated else return now
-  if at > now {
-    fail error.bad_request("That time hasn't come yet.", code: "in_the_future")
-  }
-
-  at
 }

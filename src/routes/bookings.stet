@@ -10,6 +10,7 @@ import server/verbs { Verbs }
 import ../access { Bookings, Crew, Pieces }
 import ../assignments
 import ../booking { Booking, Status }
+import ../checks
 import ../physics { Physics }
 import ../records
 import ../timeline { Stay }
@@ -83,13 +84,8 @@ data NewBooking is Json {
 
 fn book_visit(crew: Crew, edit tx: Tx, id: Int, new: NewBooking) -> BookingView {
   piece = records.load_piece(edit tx, id)
-  if piece.cut_at is not none {
-    fail error.conflict("That piece has been cut.", code: "already_cut")
-  }
-
-  for stated in [some(new.workshop_id), new.travel_id, some(new.home_id)] {
-    if stated is some(place_id) { records.check_place_is_listed(edit tx, place_id) }
-  }
+  checks.piece_is_uncut(piece)
+  checks.places_are_listed(edit tx, [new.workshop_id, new.travel_id, new.home_id])
 
   now = Clock.now()
   wanted = Booking {

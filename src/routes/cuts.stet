@@ -7,6 +7,7 @@ import server/row
 import server/verbs { Verbs }
 import ../access { Crew }
 import ../assignments { Handover }
+import ../checks
 import ../cut { Cut, Portion }
 import ../records
 import ../timeline { Stay }
@@ -27,14 +28,9 @@ CutView is Json { writes_null = true }
 
 fn cut_piece(crew: Crew, edit tx: Tx, id: Int, new: NewCut) -> Created<CutView> {
   parent = records.load_piece(edit tx, id)
-  at = records.time_of_event(new.at)
-  if parent.cut_at is not none {
-    fail error.conflict("That piece has been cut.", code: "already_cut")
-  }
-
-  if at < parent.exists_from {
-    fail error.conflict("The piece didn't exist yet.", code: "outside_life")
-  }
+  at = checks.time_of_event(new.at)
+  checks.piece_is_uncut(parent)
+  checks.piece_had_begun(parent, at)
 
   balanced = Cut.of(parent, new.pieces, new.scrap_grams) else fail error.conflict(
     "The pieces and the scrap have to weigh exactly what the parent does.",

@@ -8,6 +8,7 @@ import server/row
 import server/row_ids { Id }
 import server/verbs { Verbs }
 import ../access { Crew, Physicist, Pieces }
+import ../checks
 import ../records
 import ../stock { Piece, Stock }
 import ../units { Grams, Label, Level, StatedLevel, StatedTime, Weight }
@@ -58,7 +59,7 @@ data NewPiece is Json {
 }
 
 fn register_piece(physicist: Physicist, edit tx: Tx, new: NewPiece) -> Created<PieceView> {
-  exists_from = records.time_of_event(new.exists_from)
+  exists_from = checks.time_of_event(new.exists_from)
   check_labels_are_free(edit tx, [new.label])
   (rows, by) = (access.pieces_for(physicist), access.account_id(physicist))
   id = row.required(tx.execute_one<Int>("""

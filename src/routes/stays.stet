@@ -6,6 +6,7 @@ import server/http { Created }
 import server/row
 import server/verbs { Verbs }
 import ../access { Crew }
+import ../checks
 import ../records
 import ../stock { Entry }
 import ../timeline { Kind, Stay }
@@ -24,12 +25,10 @@ data NewStay is Json { kind: Kind, place_id: Int, starts_at: Moment?, ends_at: M
 // time at the last place, and not for a gap.
 fn record_stay(crew: Crew, edit tx: Tx, id: Int, new: NewStay) -> Created<Stay> {
   piece = records.load_piece(edit tx, id)
-  records.check_place_is_listed(edit tx, new.place_id)
-  starts_at = records.time_of_event(new.starts_at)
-  if new.ends_at is some(end) { check_order(starts_at, records.time_of_event(end)) }
-  if starts_at < piece.exists_from {
-    fail error.conflict("The piece didn't exist yet.", code: "outside_life")
-  }
+  checks.places_are_listed(edit tx, [new.place_id])
+  starts_at = checks.time_of_event(new.starts_at)
+  if new.ends_at is some(end) { check_order(starts_at, checks.time_of_event(end)) }
+  checks.piece_had_begun(piece, starts_at)
 
   if piece.cut_at is some(cut_at) and (new.ends_at is not some(end) or end > cut_at) {
     fail error.conflict("The stay has to end by the time of the cut.", code: "outside_life")
@@ -68,7 +67,7 @@ fn end_stay(crew: Crew, edit tx: Tx, id: Int, ending: Ending) -> Stay {
     fail error.conflict("That stay has ended.", code: "already_ended")
   }
 
-  ends_at = records.time_of_event(ending.at)
+  ends_at = checks.time_of_event(ending.at)
   check_order(stay.starts_at, ends_at)
   ended = Stay { ..stay, ends_at }
   tx.save(access.stays_for(crew), stay, ended)

@@ -6,9 +6,11 @@ import server/http
 import server/verbs { Verbs }
 import ../access { Crew }
 import ../assignments
+import ../checks
 import ../fit { Part }
 import ../physics { Physics }
 import ../records
+import ../stock { Life, Piece }
 import ../timeline
 import ../units { Level, Minutes }
 import ../visit { Visit }
@@ -46,48 +48,54 @@ Allowance is Json { writes_null = true }
 
 fn plan_visit(_: Crew, edit tx: Tx, id: Int, plan: Plan) -> Allowance {
   piece = records.load_piece(edit tx, id)
-  if piece.cut_at is not none {
-    fail error.conflict("That piece has been cut.", code: "already_cut")
-  }
-
+  checks.piece_is_uncut(piece)
   own_id = assignments.of_piece(edit tx, id)?.part_id
-  part_id = plan.part_id
-    else own_id
-    else fail error.conflict("The piece isn't assigned, so name a part_id.", code: "no_part")
-  part = records.load_part(edit tx, part_id)
-  for stated in [some(plan.workshop_id), plan.travel_id, plan.home_id] {
-    if stated is some(place_id) { records.check_place_is_listed(edit tx, place_id) }
-  }
+  part = plan.load_part(edit tx, own_id)
+  checks.places_are_listed(edit tx, [plan.workshop_id, plan.travel_id, plan.home_id])
 
   asked_at = Clock.now()
   loaded = records.load_stock(edit tx, [id], asked_at)
   life = loaded.life(id)
   now = life.present(asked_at)
-  leaves_at = plan.leaves_at else now
-  if leaves_at < now {
-    fail error.bad_request("That time has passed.", code: "in_the_past")
-  }
+  plan.check_is_possible(piece, part, now)
 
-  if piece.grams < part.grams { fail assignments.too_light() }
-
-  planned = Visit {
-    part,
-    leaves_at,
-    leaves_with: life.activity_at(leaves_at),
-    workshop_id: plan.workshop_id,
-    travel_id: plan.travel_id,
-    home_id: plan.home_id
-      else life.booking?.home_id
-      else timeline.stay_at(life.stays, now)?.place_id,
-    outbound_minutes: plan.outbound_minutes,
-    return_minutes: plan.return_minutes,
-  }
-
-  if own_id is some(other) and other != part_id {
+  planned = plan.visit(life, part, now)
+  if own_id is some(other) and other != part.id {
     return shorter_allowance(loaded.physics, planned, records.load_part(edit tx, other))
   }
 
   allowance(loaded.physics, planned)
+}
+
+// The part that the plan names, or else the piece's own.
+fn Plan.load_part(self, edit tx: Tx, own_id: Int?) -> Part {
+  part_id = @part_id
+    else own_id
+    else fail error.conflict("The piece isn't assigned, so name a part_id.", code: "no_part")
+  records.load_part(edit tx, part_id)
+}
+
+fn Plan.check_is_possible(self, piece: Piece, part: Part, now: Moment) {
+  if @leaves_at is some(at) and at < now {
+    fail error.bad_request("That time has passed.", code: "in_the_past")
+  }
+
+  if piece.grams < part.grams { fail checks.too_light() }
+}
+
+// Fills in what the plan leaves out.
+fn Plan.visit(self, life: Life, part: Part, now: Moment) -> Visit {
+  leaves_at = @leaves_at else now
+  Visit {
+    part,
+    leaves_at,
+    leaves_with: life.activity_at(leaves_at),
+    workshop_id: @workshop_id,
+    travel_id: @travel_id,
+    home_id: @home_id else life.booking?.home_id else timeline.stay_at(life.stays, now)?.place_id,
+    outbound_minutes: @outbound_minutes,
+    return_minutes: @return_minutes,
+  }
 }
 
 // For a piece that's assigned to one part, and planned for another.

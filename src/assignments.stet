@@ -20,17 +20,15 @@ pub fn of_piece(edit tx: Tx, piece_id: Int) -> Assignment? {
 }
 
 // Fails with the reason if the piece doesn't fit the part.
-pub fn check_fit(edit tx: Tx, piece_id: Int, part: Part, now: Moment) -> Fit {
+pub fn check_piece_fits(edit tx: Tx, piece_id: Int, part: Part, now: Moment) -> Fit {
   accept(fit.judge(records.load_stock(edit tx, [piece_id], now), piece_id, part))
 }
 
 // Fails at the first of these parts that has a piece which doesn't fit it, and says which that is.
-pub fn check_pieces_fit(edit tx: Tx, parts: [Part]) {
+pub fn check_assignments_hold(edit tx: Tx, parts: [Part], now: Moment) {
   found = of_parts(edit tx, parts.map(part => part.id))
-  if found.is_empty() { return }  // There may be no physics yet.
-
   piece_ids = Map.of(found, held => (held.part_id, held.piece_id))
-  loaded = records.load_stock(edit tx, piece_ids.values(), Clock.now())
+  loaded = records.load_stock_if_any_pieces(edit tx, piece_ids.values(), now) else return
   for part in parts {
     piece_id = piece_ids.get(part.id) else continue
     _ = accept(fit.judge(loaded, piece_id, part), "Part {part.id}'s piece")
@@ -50,8 +48,8 @@ fn accept(verdict: Verdict, piece: error.Sentence = "The piece") -> Fit {
 }
 
 // Once the day is over, what went into the detector can still be recorded, but no longer planned.
-pub fn check_day_is_not_over(day: Date) {
-  if time.date(Clock.now()) > day {
+pub fn check_day_is_not_over(day: Date, now: Moment) {
+  if time.date(now) > day {
     fail error.conflict("Installation day is over.", code: "too_late")
   }
 }
@@ -77,11 +75,11 @@ fn named(edit tx: Tx, piece_id: Int, part: Part) -> Fit {
     fail error.conflict("That piece is assigned to part {other.part_id}.", code: "piece_assigned")
   }
 
-  check_fit(edit tx, piece_id, part, Clock.now())
+  check_piece_fits(edit tx, piece_id, part, Clock.now())
 }
 
 fn cleanest_free(edit tx: Tx, part: Part) -> Fit {
-  check_day_is_not_over(part.installs_on)
+  check_day_is_not_over(part.installs_on, Clock.now())
 
   free = tx.all<Int>("""
     select id from {access.pieces()}

@@ -32,10 +32,25 @@ pub fn load_part(edit tx: Tx, id: Int) -> Part {
   tx.find<Part>(access.parts(), id) else fail error.not_found("There's no such part.")
 }
 
-// Loads these pieces and their ancestors, to be projected from `now`. A parent's id is lower than
-// its pieces', so it comes first.
+// Loads these pieces and their ancestors, to be projected from `now`.
 pub fn load_stock(edit tx: Tx, ids: [Int], now: Moment) -> Stock {
-  var loaded = Stock(load_physics(edit tx), now)
+  load_lives(edit tx, load_physics(edit tx), ids, now)
+}
+
+// These two return none if there are no ids, as for an empty list. That mustn't be refused with
+// `no_physics`, and until the first piece is registered there may be no physics to load.
+pub fn load_physics_if_any_pieces(edit tx: Tx, ids: [Int]) -> Physics? {
+  if ids.is_empty() { none } else { load_physics(edit tx) }
+}
+
+pub fn load_stock_if_any_pieces(edit tx: Tx, ids: [Int], now: Moment) -> Stock? {
+  physics = try load_physics_if_any_pieces(edit tx, ids)
+  load_lives(edit tx, physics, ids, now)
+}
+
+// A parent's id is lower than its pieces', so it comes first.
+fn load_lives(edit tx: Tx, take physics: Physics, ids: [Int], now: Moment) -> Stock {
+  var loaded = Stock(physics, now)
 
   // As a join, Postgres would scan the whole table for each generation.
   all_ids = tx.all<Int>("""

@@ -117,7 +117,7 @@ fn book_visit(crew: Crew, edit tx: Tx, id: Int, new: NewBooking) -> BookingView 
   part_id = assignments.of_piece(edit tx, id)?.part_id
   if part_id is some(own_id) {
     part = records.load_part(edit tx, own_id)
-    _ = assignments.check_fit(edit tx, id, part, now)
+    _ = assignments.check_piece_fits(edit tx, id, part, now)
   }
 
   Listed { booking: wanted, label: piece.label, part_id }.view(open, physics, now)
@@ -175,11 +175,10 @@ fn list_bookings(
   if filter.status is some(status) { rows = rows.where(has_status(status, now)) }
   page = tx.page<Listed>(listed(rows), "piece_id", paging.page())
 
-  // There may be no physics yet.
-  if page.items.is_empty() { return Page { items: [], next: none } }
-
-  physics = records.load_physics(edit tx)
-  open = records.load_open_stays(edit tx, page.items.map(each => each.booking.piece_id))
+  piece_ids = page.items.map(each => each.booking.piece_id)
+  physics = records.load_physics_if_any_pieces(edit tx, piece_ids)
+    else return Page { items: [], next: none }
+  open = records.load_open_stays(edit tx, piece_ids)
   Page {
     items: page.items.map(each => each.view(open.get(each.booking.piece_id), physics, now)),
     next: page.next,

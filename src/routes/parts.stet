@@ -48,9 +48,9 @@ type Status = unassigned | on_track | at_risk
 
 fn views(edit tx: Tx, shown: [Part]) -> List<PartView> {
   found = assignments.of_parts(edit tx, shown.map(part => part.id))
-  if found.is_empty() { return shown.map(part => unassigned_view(part)) }
-
-  loaded = records.load_stock(edit tx, found.map(assignment => assignment.piece_id), Clock.now())
+  piece_ids = found.map(assignment => assignment.piece_id)
+  loaded = records.load_stock_if_any_pieces(edit tx, piece_ids, Clock.now())
+    else return shown.map(part => unassigned_view(part))
   shown.map(part => {
     assignment =
       found.first_where(each => each.part_id == part.id) else return unassigned_view(part)
@@ -105,8 +105,9 @@ fn replace_part(physicist: Physicist, edit tx: Tx, id: Int, new: NewPart) -> Par
   // Otherwise a piece could be assigned under an easy limit, and kept under a strict one.
   is_only_renamed = after == Part { ..before, name: after.name }
   if not is_only_renamed and assignments.of_parts(edit tx, [id]).first() is some(assignment) {
-    assignments.check_day_is_not_over(after.installs_on)
-    _ = assignments.check_fit(edit tx, assignment.piece_id, after, Clock.now())
+    now = Clock.now()
+    assignments.check_day_is_not_over(after.installs_on, now)
+    _ = assignments.check_piece_fits(edit tx, assignment.piece_id, after, now)
   }
 
   tx.save(access.parts_for(physicist), before, after)
@@ -121,7 +122,7 @@ fn move_day(physicist: Physicist, edit tx: Tx, move: Move) -> Moved {
     fail error.bad_request("Those are the same day.", code: "same_day")
   }
 
-  assignments.check_day_is_not_over(move.to)
+  assignments.check_day_is_not_over(move.to, Clock.now())
 
   var moved = tx.execute_all<Part>("""
     update {access.parts_for(physicist)} set installs_on = {move.to}
@@ -136,7 +137,7 @@ fn move_day(physicist: Physicist, edit tx: Tx, move: Move) -> Moved {
 
   // Otherwise a piece could be assigned for an easy day, and kept for one that it can't meet. A
   // refusal undoes the whole move.
-  assignments.check_pieces_fit(edit tx, moved)
+  assignments.check_assignments_hold(edit tx, moved, Clock.now())
   Moved { part_ids: moved.map(part => part.id) }
 }
 

@@ -103,11 +103,9 @@ fn list_pieces(
   if filter.is_cut is some(is_cut) { rows = rows.where("(cut_at is not null) = {is_cut}") }
   page = tx.page<Piece>(rows, "id", paging.page())
 
-  // There may be no physics yet.
-  if page.items.is_empty() { return Page { items: [], next: none } }
-
   now = Clock.now()
-  loaded = records.load_stock(edit tx, page.items.map(piece => piece.id), now)
+  loaded = records.load_stock_if_any_pieces(edit tx, page.items.map(piece => piece.id), now)
+    else return Page { items: [], next: none }
   at = when.at else now
   Page { items: page.items.map(piece => view(loaded, piece.id, at)), next: page.next }
 }

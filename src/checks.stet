@@ -2,7 +2,7 @@
 import error
 import server/db { Tx }
 import ./access
-import ./stock { Piece }
+import ./piece { Piece }
 
 pub fn already_cut() -> error.Error {
   error.conflict("That piece has been cut.", code: "already_cut")

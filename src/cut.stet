@@ -1,6 +1,6 @@
 // A cut that accounts for all of a piece's copper.
 import json { Json }
-import ./stock { Piece }
+import ./piece { Piece }
 import ./units { Grams, Label, Weight }
 
 pub data Portion { label: Label, grams: Weight }

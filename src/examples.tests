@@ -3,7 +3,7 @@ import time
 import ./booking { Booking }
 import ./fit { Part }
 import ./physics { Physics }
-import ./stock { Piece }
+import ./piece { Piece }
 import ./timeline { Stay }
 import ./units { HalfLife, Rate, StatedLevel, Weight }
 

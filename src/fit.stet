@@ -1,7 +1,8 @@
 // Decides whether a piece may become a detector part, and which of several is the cleanest.
 import sql { Row }
 import time { Date }
-import ./stock { Piece, Stock }
+import ./piece { Piece }
+import ./stock { Stock }
 import ./units { Level, StatedLevel, Weight }
 
 pub data Part is Row {

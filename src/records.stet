@@ -6,7 +6,8 @@ import ./access
 import ./booking { Booking }
 import ./fit { Part }
 import ./physics { Physics }
-import ./stock { Piece, Stock }
+import ./piece { Piece }
+import ./stock { Stock }
 import ./timeline { Stay }
 import ./units { HalfLife, Rate }
 

@@ -2,6 +2,7 @@ import ./examples {
   cavern, day, example_booking, example_physics, example_piece, example_stay, flight, road,
   workshop,
 }
+import ./history
 
 fn stock_of(take stays: List<Stay>) -> Stock {
   var stock = Stock(example_physics(half_life: 10), day(0))
@@ -53,7 +54,7 @@ test "a piece has no level once it's been cut" {
 }
 
 test "a history runs through every ancestor, gaps included" {
-  entries = three_generations().history(3, day(30))
+  entries = history.of_piece(three_generations(), 3, day(30))
   expect entries.map(entry => (entry.piece_id, entry.until, entry.stay?.place_id)) == [
     (1, day(15), workshop),
     (2, day(20), workshop),
@@ -105,7 +106,7 @@ test "a booked piece remains where it is until it leaves, and then follows what'
     expect stock.level_at(1, day(n) + 5h) == stock_of(as_expected).level_at(1, day(n) + 5h)
   }
 
-  expect stock.history(1, day(now)).size == 1
+  expect history.of_piece(stock, 1, day(now)).size == 1
 }
 
 test "an overdue booking gives no credit" {

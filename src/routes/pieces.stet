@@ -9,8 +9,9 @@ import server/row_ids { Id }
 import server/verbs { Verbs }
 import ../access { Crew, Physicist, Pieces }
 import ../checks
+import ../piece { Piece }
 import ../records
-import ../stock { Piece, Stock }
+import ../stock { Stock }
 import ../units { Grams, Label, Level, StatedLevel, StatedTime, Weight }
 
 pub fn add_routes(edit router: http.Router<Text>) {

@@ -7,8 +7,8 @@ import server/row
 import server/verbs { Verbs }
 import ../access { Crew }
 import ../checks
+import ../history { Entry }
 import ../records
-import ../stock { Entry }
 import ../timeline { Kind, Stay }
 import ./bookings
 
@@ -103,5 +103,5 @@ data History is Json { entries: List<Entry> }
 fn show_history(_: Crew, edit tx: Tx, id: Int) -> History {
   _ = records.load_piece(edit tx, id)
   now = Clock.now()
-  History { entries: records.load_stock(edit tx, [id], now).history(id, now) }
+  History { entries: history.of_piece(records.load_stock(edit tx, [id], now), id, now) }
 }

@@ -8,9 +8,10 @@ import ../access { Crew }
 import ../assignments
 import ../checks
 import ../fit { Part }
+import ../life { Life }
 import ../physics { Physics }
+import ../piece { Piece }
 import ../records
-import ../stock { Life, Piece }
 import ../timeline
 import ../units { Level, Minutes }
 import ../visit { Visit }

@@ -35,7 +35,9 @@ pub fn projected_level(stock: Stock, id: Int, part: Part) -> Level {
     any at: Moment { morning <= at <= evening and stock.has_level(id, at, result) }
   }
 
-  stock.peak_level(id, part.day_starts(), stock.life(id).present(part.day_ends()))
+  // For a piece that began after the day, and so never fits, the search runs on to its first
+  // moment.
+  stock.peak_level(id, part.day_starts(), max(part.day_ends(), stock.life(id).piece.exists_from))
 }
 
 // A piece that may be assigned to a part. Saving an assignment takes one of these.

@@ -10,13 +10,13 @@ pub data Entry { piece_id: Int, from: Moment, until: Moment, stay: Stay?, rate: 
 pub Entry is Json { writes_null = true }
 
 // Returns all of a piece's time so far, and its ancestors' before that, oldest first.
-pub fn of_piece(stock: Stock, id: Int, now: Moment) -> List<Entry> {
+pub fn of_piece(stock: Stock, id: Int) -> List<Entry> {
   var lineage: List<Int> = [id]
   while stock.life(lineage[lineage.size - 1]).piece.parent_id is some(parent_id) {
     lineage.push(parent_id)
   }
 
-  lineage.reversed().flat_map(each_id => entries_of(stock.life(each_id), now))
+  lineage.reversed().flat_map(each_id => entries_of(stock.life(each_id)))
 }
 
 spec fn is_last_line(life: Life, entry: Entry, spans: [Span]) -> Bool {
@@ -29,19 +29,18 @@ spec fn is_last_line(life: Life, entry: Entry, spans: [Span]) -> Bool {
     and entry.level == lived_through(life.physics, life.start, spans).level()
 }
 
-fn entries_of(life: Life, now: Moment) -> List<Entry> {
+fn entries_of(life: Life) -> List<Entry> {
   // There's a line for each span, with the rate that it counted at and the level that it left.
   spec lived = timeline.spans(
     life.stays,
     life.piece.exists_from,
-    life.piece.cut_at else max(now, life.piece.exists_from),
+    life.piece.cut_at else max(life.now, life.piece.exists_from),
   )
   claim result.size == lived.size
   claim every i, entry in result { is_last_line(life, entry, lived[..i + 1]) }
 
   var entries = List<Entry>(), activity = life.start
-  spans =
-    timeline.spans(life.stays, life.piece.exists_from, life.piece.cut_at else life.present(now))
+  spans = timeline.spans(life.stays, life.piece.exists_from, life.piece.cut_at else life.present())
   for done, span in spans {
     invariant identical(activity, lived_through(life.physics, life.start, spans[..done]))
     invariant entries.size == done

@@ -205,5 +205,6 @@ pub fn Life.turning_points(self, from: Moment, until: Moment) -> List<Moment> {
   found
 }
 
-// Another copy of the server may have recorded the piece by a clock that's ahead of this one.
-pub fn Life.present(self, now: Moment) -> Moment { max(now, @piece.exists_from) }
+// It's `now`, unless another copy of the server has recorded the piece by a clock that's ahead of
+// this one, so that it seems not to have begun.
+pub fn Life.present(self) -> Moment { max(@now, @piece.exists_from) }

@@ -145,7 +145,7 @@ pub fn Stock.peak_level(self, id: Int, from: Moment, until: Moment) -> Level {
       if life.piece.exists_from <= at < end { identical(@holder(id, at), some(life)) }
     }
 
-    points = life.turning_points(life.present(from), end)
+    points = life.turning_points(max(from, life.piece.exists_from), end)
     spec before = highest
     for done, at in points {
       invariant from <= peak_at <= until and @has_level(id, peak_at, highest)

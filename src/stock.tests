@@ -30,9 +30,9 @@ test "a gap costs what a flight would, in the past and in the future" {
   expect stock_of([first, second]).level_at(1, at) == flown.level_at(1, at)
 }
 
-// Piece 1 is cut on day 15 to make 2, and that on day 25 to make 3.
+// Piece 1 is cut on day 15 to make 2, and that on day 25 to make 3. It's now day 30.
 fn three_generations() -> Stock {
-  var stock = Stock(example_physics(half_life: 10), day(0))
+  var stock = Stock(example_physics(half_life: 10), day(30))
   bar = Piece { ..example_piece(1, from: 10, level: 8), cut_at: day(15) }
   rod = Piece { ..example_piece(2, from: 15), initial_level: none, parent_id: 1, cut_at: day(25) }
   pin = Piece { ..example_piece(3, from: 25), initial_level: none, parent_id: 2 }
@@ -54,7 +54,7 @@ test "a piece has no level once it's been cut" {
 }
 
 test "a history runs through every ancestor, gaps included" {
-  entries = history.of_piece(three_generations(), 3, day(30))
+  entries = history.of_piece(three_generations(), 3)
   expect entries.map(entry => (entry.piece_id, entry.until, entry.stay?.place_id)) == [
     (1, day(15), workshop),
     (2, day(20), workshop),
@@ -106,7 +106,7 @@ test "a booked piece remains where it is until it leaves, and then follows what'
     expect stock.level_at(1, day(n) + 5h) == stock_of(as_expected).level_at(1, day(n) + 5h)
   }
 
-  expect history.of_piece(stock, 1, day(now)).size == 1
+  expect history.of_piece(stock, 1).size == 1
 }
 
 test "an overdue booking gives no credit" {

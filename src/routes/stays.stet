@@ -102,6 +102,5 @@ data History is Json { entries: List<Entry> }
 
 fn show_history(_: Crew, edit tx: Tx, id: Int) -> History {
   _ = records.load_piece(edit tx, id)
-  now = Clock.now()
-  History { entries: history.of_piece(records.load_stock(edit tx, [id], now), id, now) }
+  History { entries: history.of_piece(records.load_stock(edit tx, [id], Clock.now()), id) }
 }

@@ -10,7 +10,6 @@ import ../checks
 import ../fit { Part }
 import ../life { Life }
 import ../physics { Physics }
-import ../piece { Piece }
 import ../records
 import ../timeline
 import ../units { Level, Minutes }
@@ -54,13 +53,10 @@ fn plan_visit(_: Crew, edit tx: Tx, id: Int, plan: Plan) -> Allowance {
   part = plan.load_part(edit tx, own_id)
   checks.places_are_listed(edit tx, [plan.workshop_id, plan.travel_id, plan.home_id])
 
-  asked_at = Clock.now()
-  loaded = records.load_stock(edit tx, [id], asked_at)
-  life = loaded.life(id)
-  now = life.present(asked_at)
-  plan.check_is_possible(piece, part, now)
+  loaded = records.load_stock(edit tx, [id], Clock.now())
+  plan.check_is_possible(loaded.life(id), part)
 
-  planned = plan.visit(life, part, now)
+  planned = plan.visit(loaded.life(id), part)
   if own_id is some(other) and other != part.id {
     return shorter_allowance(loaded.physics, planned, records.load_part(edit tx, other))
   }
@@ -76,16 +72,17 @@ fn Plan.load_part(self, edit tx: Tx, own_id: Int?) -> Part {
   records.load_part(edit tx, part_id)
 }
 
-fn Plan.check_is_possible(self, piece: Piece, part: Part, now: Moment) {
-  if @leaves_at is some(at) and at < now {
+fn Plan.check_is_possible(self, life: Life, part: Part) {
+  if @leaves_at is some(at) and at < life.present() {
     fail error.bad_request("That time has passed.", code: "in_the_past")
   }
 
-  if piece.grams < part.grams { fail checks.too_light() }
+  if life.piece.grams < part.grams { fail checks.too_light() }
 }
 
 // Fills in what the plan leaves out.
-fn Plan.visit(self, life: Life, part: Part, now: Moment) -> Visit {
+fn Plan.visit(self, life: Life, part: Part) -> Visit {
+  now = life.present()
   leaves_at = @leaves_at else now
   Visit {
     part,

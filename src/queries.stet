@@ -1,21 +1,30 @@
 // Which names each route takes in its query. The library ignores any other, and would answer a
 // misspelt question as if it were a different one.
 import error
+import format
 import url
 import server/http
+import server/owned
+import ./routes/bookings
+import ./routes/pieces
+import ./routes/visits
 
-// They're the fields of the handler's `http.Query` records. A route that isn't listed takes none.
+const fields<T: http.Query>: List<Str> = format.names_of<T, http.InQuery>()
+
+const paging = fields<owned.Wanted<100>>
+const booking_list = paging + fields<bookings.Filter>
+const piece_list = paging + fields<pieces.When> + fields<pieces.Filter>
+
+// They're the fields of the handler's `http.Query` records, so a field that's added to one is taken
+// at once. A new record has to be listed here, or its fields are refused.
 fn names_taken(method: Str, pattern: Str) -> [Str] {
   if method is not "GET" | "HEAD" { return [] }
   match pattern {
-    "/places" | "/parts" => ["after", "limit"]
-    "/bookings" => ["after", "limit", "status"]
-    "/pieces" => ["after", "limit", "at", "label", "is_cut"]
-    "/pieces/:id" => ["at"]
-    "/pieces/:id/visit" => [
-      "workshop_id", "outbound_minutes", "return_minutes", "travel_id", "home_id", "leaves_at",
-      "part_id",
-    ]
+    "/places" | "/parts" => paging
+    "/bookings" => booking_list
+    "/pieces" => piece_list
+    "/pieces/:id" => fields<pieces.When>
+    "/pieces/:id/visit" => fields<visits.Plan>
     else => []
   }
 }

@@ -162,7 +162,9 @@ pub fn pass_on(crew: Crew, edit tx: Tx, parent_id: Int, new_ids: [Int]) {
   _ = tx.insert_all(rows, new_ids.map(id => Booking { ..held, piece_id: id }))
 }
 
-data Filter is http.Query { status: Status? = none }
+// queries.stet lets in this record's fields, and would refuse those of one that it doesn't list.
+pub data Filter { status: Status? = none }
+pub Filter is http.Query
 
 fn list_bookings(
   _: Crew,

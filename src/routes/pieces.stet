@@ -83,8 +83,12 @@ pub fn check_labels_are_free(edit tx: Tx, labels: [Text]) {
   }
 }
 
-data When is http.Query { at: StatedTime? = none }
-data Filter is http.Query { label: Text? = none, is_cut: Bool? = none }
+// queries.stet lets in these records' fields, and would refuse those of one that it doesn't list.
+pub data When { at: StatedTime? = none }
+pub When is http.Query
+
+pub data Filter { label: Text? = none, is_cut: Bool? = none }
+pub Filter is http.Query
 
 fn show_piece(_: Crew, edit tx: Tx, id: Int, when: When) -> PieceView {
   _ = records.load_piece(edit tx, id)

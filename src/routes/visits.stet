@@ -19,8 +19,9 @@ pub fn add_routes(edit router: http.Router<Text>) {
   router.query("GET /pieces/:id/visit", plan_visit)
 }
 
+// queries.stet lets in this record's fields, and would refuse those of one that it doesn't list.
 // The travel times have no default, since leaving them out would make the answer too generous.
-data Plan {
+pub data Plan {
   workshop_id: Int,
   outbound_minutes: Minutes,
   return_minutes: Minutes,
@@ -31,7 +32,7 @@ data Plan {
 }
 
 // An empty value is refused, since a script's unset `part_id` would pass for the piece's own part.
-Plan is http.Query { null_is_none = false }
+pub Plan is http.Query { null_is_none = false }
 
 type Bound = level_limit | installation_day
 

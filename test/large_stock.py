@@ -6,12 +6,11 @@ that's booked and one that's held up. A day with hundreds of assigned parts is m
 at once and through a crash. Last, it strikes out the stays that the long line and a wide cut passed
 on."""
 import datetime
-import http.client
-import json
 import os
-import subprocess
 import time
 from concurrent.futures import ThreadPoolExecutor
+
+from service import CAVERN, PORTS, WORKSHOP, call, kill, laboratory, slowest, start
 
 GENERATIONS = int(os.environ.get("GENERATIONS", 300))
 WIDE_CUTS = int(os.environ.get("WIDE_CUTS", 3))
@@ -19,40 +18,6 @@ STAYS = int(os.environ.get("STAYS", 2000))
 STAYS_IN_A_DAY = int(os.environ.get("STAYS_IN_A_DAY", 5000))
 PARTS_IN_A_DAY = int(os.environ.get("PARTS_IN_A_DAY", 500))
 PIECES_PER_CUT = 2000
-TOKEN = "a token for this script alone"
-PORT = int(os.environ["PORT"])
-CAVERN, WORKSHOP = 1, 2
-
-servers = []
-slowest = {}
-
-
-def call(method, path, body=None, port=PORT, statuses=(200, 201)):
-    began = time.monotonic()
-    connection = http.client.HTTPConnection("127.0.0.1", port, timeout=60)
-    sent = None if body is None else json.dumps(body, separators=(",", ":"))
-    headers = {"authorization": f"Bearer {TOKEN}", "content-type": "application/json"}
-    connection.request(method, path, sent, headers)
-    reply = connection.getresponse()
-    text = reply.read()
-    connection.close()
-    assert reply.status in statuses, (method, path, reply.status, text)
-
-    route = method + " " + "/".join(p for p in path.split("?")[0].split("/") if not p.isdigit())
-    slowest[route] = max(slowest.get(route, 0), time.monotonic() - began)
-    return json.loads(text) if text.startswith(b"{") else None
-
-
-def start(port):
-    settings = {**os.environ, "PORT": str(port), "ADMIN_TOKEN": TOKEN}
-    with open(f"server-{port}.log", "a") as log:
-        servers.append(subprocess.Popen([os.environ["PROGRAM"]], env=settings, stderr=log))
-    for _ in range(600):
-        try:
-            return call("GET", "/healthz", port=port)
-        except ConnectionError:
-            time.sleep(0.1)
-    raise AssertionError("the service didn't start")
 
 
 def hour(n):
@@ -198,19 +163,17 @@ def try_moving_a_day():
         return day
 
     with ThreadPoolExecutor(2) as pool:
-        replies = list(pool.map(lambda n: move(days[0], days[1 + n], PORT + n), range(2)))
+        replies = list(pool.map(lambda n: move(days[0], days[1 + n], PORTS[n]), range(2)))
     day = shared_day()
     assert replies.pop(days.index(day) - 1) == {"part_ids": parts}
     assert replies[0]["code"] == "no_parts"
 
     # The second copy is killed as it moves them.
     with ThreadPoolExecutor(1) as pool:
-        pool.submit(move, day, days[3], PORT + 1)
+        pool.submit(move, day, days[3], PORTS[1])
         time.sleep(0.01)
-        crashed = servers.pop()
-        crashed.kill()
-        crashed.wait()
-    again = move(day, days[3], PORT)
+        kill(PORTS[1])
+    again = move(day, days[3], PORTS[0])
     assert again == {"part_ids": parts} or again["code"] == "no_parts"
     assert shared_day() == days[3]
 
@@ -225,17 +188,12 @@ def try_strike(descendant, pieces_lost):
 
 
 def main():
-    start(PORT)
-    call("PUT", "/half-life", {"days": 1925.28})
-    call("POST", "/places", {"name": "cavern", "rate": 0})
-    call("POST", "/places", {"name": "workshop", "rate": 0.25})
     rest, traveler = fill_stock()
 
-    crashed = servers.pop()
-    crashed.kill()
-    crashed.wait()
-    start(PORT)
-    start(PORT + 1)
+    for port in PORTS:
+        kill(port)
+    for port in PORTS:
+        start(port)
 
     assert len(call("GET", f"/pieces/{rest}/history")["entries"]) == GENERATIONS + 1
     assert len(call("GET", f"/pieces/{traveler}/history")["entries"]) == 2 * STAYS
@@ -248,7 +206,7 @@ def main():
     assert call("GET", f"{path}&part_id=1") == call("GET", path)
 
     def assign(part):
-        return call("POST", f"/parts/{part}/assignment", {}, port=PORT + part % 2)
+        return call("POST", f"/parts/{part}/assignment", {}, port=PORTS[part % 2])
 
     with ThreadPoolExecutor(4) as pool:
         given = list(pool.map(assign, [add_part(1) for _ in range(8)]))
@@ -266,9 +224,5 @@ def main():
         print(f"{seconds:6.3f} s  {route}")
 
 
-try:
+with laboratory():
     main()
-finally:
-    for server in servers:
-        server.kill()
-        server.wait()

@@ -1,4 +1,4 @@
-// A plain model of the laboratory, which main.tests compares the service with. It's written from
+// A plain model of the laboratory, which trial.tests compares the service with. It's written from
 // SPEC.md and NOTES.md, and uses none of the service's code. It looks up where a piece is for each
 // hour, and steps through the decay. Hour 0 begins February 1st, and a piece is known by its index.
 

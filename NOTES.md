@@ -67,9 +67,8 @@ None.
   once. Its own piece loses no time by that, and so isn't in `piece_ids`, which may be empty.
 
 ### Parts
-- A piece has to weigh at least what its part does. It doesn't fit if its booking's `home_by` is after
-  installation day begins, overdue or not. That's `away`, which comes after `too_light` and before
-  `over_limit`.
+- A piece that's booked home after installation day begins is `away`, even if the booking is overdue.
+  That refusal comes after `too_light` and before `over_limit`.
 - All of installation day counts, in UTC: its highest level has to be at or under the limit. For a
   piece that's cut that day, that includes its parent's morning.
 - Parts are served in the order that they're asked for. The cleanest piece isn't saved for a

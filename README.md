@@ -1,81 +1,105 @@
 # Copper's Days Above Ground
 
-An HTTP service on Postgres that follows ultrapure copper between the surface and an underground
-laboratory. Physicists register each piece, and crews record its trips, storage, cutting and
-machining. From the physicists' rates and half-life, it works out each piece's level at any time,
-gives each detector part the cleanest stock that will meet its limit, and says how long a workshop
-visit can last. A crew can book that visit, so that the piece is expected home.
+Cosmic rays make copper faintly radioactive, which disturbs the detectors in an underground
+laboratory, and the effect fades only slowly once the copper is back below. This HTTP service keeps
+track of that for each piece of ultrapure copper, and keeps its records in Postgres.
 
-A level is in µBq/kg, and a place's rate is in µBq/kg per day. The level `A` follows
-`dA/dt = rate - A ln 2 / half-life`, and is rounded up to six places. Time that no stay covers is a
-*gap*, and counts at the highest listed rate. NOTES.md has the rules that the spec leaves out.
+Physicists supply the exposure rates and the half-life, register each piece, and list the detector's
+parts with their limits. Crews record each piece's trips, storage, cutting and machining. From those
+records the service answers three questions:
+- How radioactive is a piece, now or at any other time?
+- Which is the cleanest piece that will meet a part's limit on installation day?
+- How long can that piece spend in a workshop on the surface, and still meet the limit?
 
-## Running it
-Build it with `stet build`, which writes tmp/main, or with `stet release` to ship it. It needs
-Postgres 14 or later in `DATABASE_URL`, and creates its own tables. `HOST` and `PORT` default to
-127.0.0.1:8080, and `HOSTS` lists any other names that it's called by. To try it on a development
-database:
+A piece's *level* is how radioactive it is, in µBq/kg. A *stay* is a time that it spent at one place,
+or on one way of traveling, and a place's *rate* is how fast a level rises there, in µBq/kg per day.
+Time that no stay covers is a *gap*, and counts at the highest listed rate. The level `A` follows
+`dA/dt = rate - A ln 2 / half-life`, and is rounded up to six places.
+
+## A first run
+This example chooses a piece for a part, and plans its visit to the workshop. Run it in a new checkout,
+since its ids assume an empty database. It needs Stet, curl, openssl and an installed Postgres.
+
+First build the service, and start it on a development database, which is kept from run to run:
 
 ```sh
+stet build
 export ADMIN_TOKEN=$(openssl rand -hex 16)
-kit/bin/with-database tmp/main &
+kit/bin/with-database tmp/main 2> service.log &
 ```
 
-Once it prints `ready`:
+Once it prints `ready`, define a short way to call it as the admin, who may do everything:
 
 ```sh
 call() { curl -s "127.0.0.1:8080$2" -X "$1" -H "Authorization: Bearer $ADMIN_TOKEN" ${3:+--json "$3"}; echo; }
+```
 
+**Supply the physics.** This is the half-life of cobalt-60, and three places, which get the ids 1, 2
+and 3. Each reply repeats what was saved.
+
+```sh
 call PUT  /half-life '{"days": 1925.28}'
 call POST /places '{"name": "cavern", "rate": 0}'
 call POST /places '{"name": "workshop", "rate": 0.25}'
 call POST /places '{"name": "mountain road", "rate": 0.6}'
-
-call POST /pieces '{"label": "bar 7", "grams": 5000, "initial_level": 0.2, "exists_from": "2026-06-01T08:00:00Z"}'
-call POST /pieces/1/stays '{"kind": "trip", "place_id": 3, "starts_at": "2026-06-01T08:00:00Z", "ends_at": "2026-06-01T11:00:00Z"}'
-call POST /pieces/1/stays '{"kind": "storage", "place_id": 1, "starts_at": "2026-06-01T12:00:00Z"}'
-call POST /pieces/1/cut '{"pieces": [{"label": "7a", "grams": 3000}, {"label": "7b", "grams": 1950}], "scrap_grams": 50}'
-call GET  /pieces/3/history
-
-call POST /parts '{"name": "cold plate", "grams": 1800, "level_limit": 0.3, "installs_on": "2032-01-15"}'
-call POST /parts/1/assignment '{}'
-call GET  '/pieces/3/visit?workshop_id=2&travel_id=3&outbound_minutes=180&return_minutes=180'
-call PUT  /pieces/3/booking '{"workshop_id": 2, "travel_id": 3, "home_id": 1, "outbound_minutes": 180, "workshop_minutes": 60, "return_minutes": 180}'
-call POST /parts/reschedule '{"from": "2032-01-15", "to": "2032-06-01"}'
 ```
 
-### Upgrading from a build that didn't notice pieces that are held up
-The upgrade changes no record, and only adds an index. But a booking whose piece is held up somewhere
-worse than its workshop is `overdue` from then on, so look for parts that have become `at_risk`. Stop
-the older copies, since they would still give such a piece credit.
+**Register two bars, and record where they are.** They're alike, and both are now in the cavern. But
+nobody recorded where piece 1 spent its first day, so that day is a gap, and counts at the road's rate.
 
-### Upgrading from a build that had no bookings
-Stop the older copies first, since they would judge pieces with no regard to their bookings. They
-won't start again on the upgraded database. The upgrade changes no level.
+```sh
+call POST /pieces '{"label": "bar A", "grams": 5000, "initial_level": 0.2, "exists_from": "2026-06-01T00:00:00Z"}'
+call POST /pieces '{"label": "bar B", "grams": 5000, "initial_level": 0.2, "exists_from": "2026-06-01T00:00:00Z"}'
+call POST /pieces/1/stays '{"kind": "storage", "place_id": 1, "starts_at": "2026-06-02T00:00:00Z"}'
+call POST /pieces/2/stays '{"kind": "storage", "place_id": 1, "starts_at": "2026-06-01T00:00:00Z"}'
+```
 
-### Upgrading from a build that didn't strike out shares
-Stop the older copies first, since their cuts don't record which stay they passed on. The upgrade
-strikes nothing out and changes no level. For the cuts that are already recorded, it has limits:
-- A new piece's stay counts as passed on if it starts at the cut, with the kind and place of the
-  parent's stay that ends there. So one like that goes with the parent's even if a crew recorded it
-  separately. If no such stay ends there, one that was cut at its first moment counts instead.
-- If a stay was struck out before the upgrade, its shares still stand, and their pieces still have
-  credit for them. Strike out each by its own id, which the piece's history shows.
+**List a part, and ask for the cleanest piece.**
+
+```sh
+call POST /parts '{"name": "cold plate", "grams": 1800, "level_limit": 0.5, "installs_on": "2032-01-15"}'
+call POST /parts/1/assignment '{}'
+```
+
+The second reply shows that piece 2 was chosen, and that it will be down to 0.095472 by installation
+day. Piece 1 would have been at 0.381938, because of its gap.
+
+```json
+{"id":1,"name":"cold plate","grams":1800.000,"level_limit":0.500000,"installs_on":"2032-01-15","status":"on_track","piece_id":2,"assigned_by":1,"projected_level":0.095472}
+```
+
+**Ask how long it can stay in the workshop,** if it leaves a year before installation, with three
+hours on the road each way.
+
+```sh
+call GET '/pieces/2/visit?workshop_id=2&travel_id=3&outbound_minutes=180&return_minutes=180&leaves_at=2031-01-15T00:00:00Z'
+```
+
+It can stay for 1,792 minutes, or almost 30 hours. One minute more would take it over the limit.
+
+```json
+{"part_id":1,"limited_by":"level_limit","longest_minutes":1792,"leave_workshop_by":"2031-01-16T08:52:00.000Z","projected_level":0.499910}
+```
+
+**Book a visit of one day,** so that the service expects it, and look at the part again.
+
+```sh
+call PUT /pieces/2/booking '{"workshop_id": 2, "travel_id": 3, "home_id": 1, "leaves_at": "2031-01-15T00:00:00Z", "outbound_minutes": 180, "workshop_minutes": 1440, "return_minutes": 180}'
+call GET /parts/1
+```
+
+The part's projected level now includes the visit, and is still within its limit of 0.5.
+
+```json
+{"id":1,"name":"cold plate","grams":1800.000,"level_limit":0.500000,"installs_on":"2032-01-15","status":"on_track","piece_id":2,"assigned_by":1,"projected_level":0.446295}
+```
+
+When you've finished, stop the service with `kill $!`.
 
 ## Routes
-Send a bearer token. The roles are `crew`, `physicist` and `admin`, and each may do all that those
-before it may. Times are RFC 3339, in the years 0 to 9999 once they're in UTC. A field with a `?` may
-be left out, though a JSON body is still needed. A list takes `limit`, and `after` with the last
-page's `next`. A write that's retried within a day with the same `Idempotency-Key` header happens
-once. A refusal has an `error`, and a `code` if it's for one of the service's own rules.
-
-A `GET` takes its fields in the query, and the other methods in the body. A name that a route doesn't
-take there is 400 `unknown_name`, with the name in `field`, after any 401 or 403. Only `/healthz`
-ignores its query. An empty value is 400 in a visit's query and for `limit`, and elsewhere it counts
-as left out.
-
-A piece's label or a place's name that begins or ends with a space, a tab or a line break is 400, in
-any body. Any that's on record already stays as it is, and can still be found and used.
+Every request needs a bearer token, except `GET /healthz`. The roles are `crew`, `physicist` and
+`admin`, and each may do all that those before it may. A field with a `?` may be left out, though a
+JSON body is still needed. NOTES.md has the finer rules that this page leaves out.
 
 | Route | Role | Takes | Does |
 |-|-|-|-|
@@ -102,18 +126,32 @@ any body. Any that's on record already stays as it is, and can still be found an
 | `DELETE /pieces/:id/booking` | crew | | Cancels it |
 | `GET /bookings` | crew | `status?` | Lists bookings, by piece |
 
-A day can be moved earlier or later, from one that's over, and to today. Its parts keep their pieces,
-and stays and bookings don't move. A move is refused, in this order, with 400 `same_day`, 409
-`too_late` if `to` is over, or 409 `no_parts` if no part is on `from`. Then each assigned piece has to
-fit its part on the new day, even if that part is `at_risk` already, or it's 409 `away` or
-`over_limit`. That `error` names the lowest part whose piece doesn't fit. Change the piece's booking
-or release it, and ask again. A refusal moves no part.
+### Requests and replies
+Times are RFC 3339, in the years 0 to 9999 once they're in UTC. A list takes `limit`, and `after` with
+the last page's `next`. A write that's retried within a day with the same `Idempotency-Key` header
+happens once. A refusal has an `error`, and a `code` if it's for one of the service's own rules.
 
-A visit needs `workshop_id`, `outbound_minutes` and `return_minutes`. It may also have `leaves_at`
-(or else now), `travel_id` (or else the travel is a gap), `home_id` (where the piece then waits, or
-else its booking's home, overdue or not, or else where it is now) and `part_id` (or else the part
-that it's assigned to). The reply has `longest_minutes` and `leave_workshop_by`, which are null if
-the travel alone is too much, and says whether it's `limited_by` the `level_limit` or the
+A `GET` takes its fields in the query, and the other methods in the body. A name that a route doesn't
+take there is 400 `unknown_name`, with the name in `field`, after any 401 or 403. Only `/healthz`
+ignores its query. An empty value is 400 in a visit's query and for `limit`, and elsewhere it counts
+as left out.
+
+A piece's label or a place's name that begins or ends with a space, a tab or a line break is 400, in
+any body. Any that's on record already stays as it is, and can still be found and used.
+
+### Planning a visit
+`GET /pieces/:id/visit` needs `workshop_id`, `outbound_minutes` and `return_minutes`. It may also have:
+
+| Field | Meaning | If it's left out |
+|-|-|-|
+| `leaves_at` | When the piece leaves | It leaves now |
+| `travel_id` | The way that it travels | The travel is a gap |
+| `home_id` | Where it waits afterward | It waits at its booking's home, overdue or not, or else where it is now |
+| `part_id` | The part whose limit it has to meet | It's the part that the piece is assigned to |
+
+The reply is the visit's *allowance*: the longest that the piece can stay, and still meet the limit
+and be home before installation day begins. It has `longest_minutes` and `leave_workshop_by`, which
+are null if the travel alone is too much, and says whether it's `limited_by` the `level_limit` or the
 `installation_day`.
 
 A planned visit starts from the piece's projected level as it leaves, and takes the place of whatever
@@ -121,14 +159,26 @@ is then left of its booking. So the allowance for a visit before a booked one le
 booked one.
 
 If an assigned piece is planned for another part, the reply is the shorter of the two allowances,
-with its `part_id`. No allowance is shorter than any, and a tie goes to the piece's own part. Naming a
-part that the piece is too light for is 409 `too_light`.
+with its `part_id`. A null allowance counts as the shortest, and a tie goes to the piece's own part.
+Naming a part that the piece is too light for is 409 `too_light`.
 
+### Booking a visit
 A booking needs `workshop_id`, `home_id`, `outbound_minutes`, `workshop_minutes` and
 `return_minutes`. It may also have `travel_id` (or else the travel is a gap) and `leaves_at` (or else
 now), which may have passed. It's shown with those, and `piece_id`, `label`, `part_id`, `booked_by`,
 `leave_workshop_by`, `home_by` and `status`.
 
+A booking is refused with 409 `already_cut`, 400 `unknown_place`, 400 if `home_by` would be after the
+year 9999, or 400 `in_the_past` if its piece would be held up or it would be overdue already, as the
+next section explains. For a piece that's held up, assigned or not, the `error` names the stay: end
+that, and ask again. An assigned piece has to fit its part with the new booking, or it's 409 `away` or
+`over_limit`.
+
+**A booking is judged only on what's left of it.** Time that has passed counts as the record has it.
+So while a piece's stays are behind, as when its trip out is still open or it isn't yet due at the
+workshop, its level can be too low, and its part may show `at_risk` once they're recorded.
+
+### A booking's status
 A piece is *held up* when `leaves_at` plus `outbound_minutes` has passed, and its open stay is
 `storage` or `machining` anywhere but the booking's workshop. A booking is `overdue`:
 - Once `home_by` has passed.
@@ -139,20 +189,19 @@ A piece is *held up* when `leaves_at` plus `outbound_minutes` has passed, and it
 Otherwise it's `planned` before `leaves_at`, and `under_way` from then. Unless it's overdue, it counts
 in every future level.
 
-A booking is refused with 409 `already_cut`, 400 `unknown_place`, 400 if `home_by` would be after the
-year 9999, or 400 `in_the_past` if its piece would be held up or it would be overdue already. For a
-piece that's held up, assigned or not, the `error` names the stay: end that, and ask again. An assigned
-piece has to fit its part with the new booking, or it's 409 `away` or `over_limit`.
-
-**A booking is judged only on what's left of it.** Time that has passed counts as the record has it.
-So while a piece's stays are behind, as when its trip out is still open or it isn't yet due at the
-workshop, its level can be too low, and its part may show `at_risk` once they're recorded.
+### Moving a day
+A day can be moved earlier or later, from one that's over, and to today. Its parts keep their pieces,
+and stays and bookings don't move. A move is refused, in this order, with 400 `same_day`, 409
+`too_late` if `to` is over, or 409 `no_parts` if no part is on `from`. Then each assigned piece has to
+fit its part on the new day, even if that part is `at_risk` already, or it's 409 `away` or
+`over_limit`. That `error` names the lowest part whose piece doesn't fit. Change the piece's booking
+or release it, and ask again. A refusal moves no part.
 
 ## What's proved, and what isn't
-The proofs cover the calculations, whenever those give an answer. Three things that all the rules
-rely on are only tested: the decay formula itself, reading and saving the right rows, and passing
-values between a request, the calculations and the reply. The numbers below are those of the rules
-in NOTES.md.
+A proof covers every input, and a test covers only those that it tries. The proofs here are of the
+calculations, whenever those give an answer. Three things that all the rules rely on are only tested:
+the decay formula itself, reading and saving the right rows, and passing values between a request,
+the calculations and the reply. The numbers in parentheses are those of the rules in NOTES.md.
 
 ### Proved
 - **Levels (2, 3).** Every moment of a piece's life counts exactly once. It counts at a place's rate
@@ -166,9 +215,9 @@ in NOTES.md.
   is held up, are worked out as described above. A booking never changes a piece's level for now or
   earlier. An overdue one doesn't change it for any time, and that includes one whose piece is held
   up somewhere worse than the workshop. Otherwise, what's left of the trip out, the workshop and the
-  trip back each counts at its own rate, and then home does. Refusing to book a piece that's held up (10),
-  filtering by status, ending a booking, and that a cut leaves the new pieces projected as their
-  parent was (8), are only tested.
+  trip back each counts at its own rate, and then home does. Four things are only tested:
+  refusing to book a piece that's held up (10), filtering by status, ending a booking, and that a cut
+  leaves the new pieces projected as their parent was (8).
 - **Projections (1).** If a piece exists by the end of installation day, its projected level is one
   that its copper has on that day. The copper is no higher as the day starts, as it ends, or at any
   moment that day when it's cut or a stay or a booked leg starts or ends. That it's no higher in
@@ -217,10 +266,61 @@ A test sends plain statements that break each of these.
   the reply that it would for coming second (11). Only serializable transactions keep a piece within
   its limit when a change to that limit, a move of its day, an assignment and a booking race. A day's
   parts move in one statement (12), which is raced and crashed too.
-- **Size.** A piece's history is gone through once as it's loaded, however many levels are needed.
-  In a trial by hand, choosing among 20,000 pieces with 500,000 stays took about a second and
-  220 MB. Sixteen such choices at once took 11 s and 1.6 GB. A page of a list loads all of its
-  pieces' stays, and with about 800,000 it fails for lack of CPU time, so ask for a smaller `limit`.
-  Striking out a stay that was passed on to 50,000 pieces took under 3 s.
-  Filtering 20,000 bookings by status took under 0.1 s. Moving a day took about a second and 200 MB with
-  20,000 assigned parts, and 4 s with 200,000 unassigned ones.
+- **The order of refusals.** Requests that break several rules at once are sent to the routes that
+  cut, assign, plan and book.
+
+## Running it in a laboratory
+Build it with `stet release`. It needs Postgres 14 or later in `DATABASE_URL`, and creates its own
+tables. `ADMIN_TOKEN` is the first admin's token, and has to be at least 16 bytes. Use that to add an
+account for each person. `HOST` and `PORT` default to 127.0.0.1:8080, and `HOSTS` lists any other
+names that it's called by. Any number of copies can share the database.
+
+### Size
+These figures come from trials by hand.
+- Choosing among 20,000 pieces with 500,000 stays took about a second and 220 MB. Sixteen such choices
+  at once took 11 s and 1.6 GB. A piece's history is gone through once as it's loaded, however many
+  levels are needed.
+- A page of a list loads all of its pieces' stays, and with about 800,000 it fails for lack of CPU
+  time, so ask for a smaller `limit`.
+- Striking out a stay that was passed on to 50,000 pieces took under 3 s.
+- Filtering 20,000 bookings by status took under 0.1 s.
+- Moving a day took about a second and 200 MB with 20,000 assigned parts, and 4 s with 200,000
+  unassigned ones.
+
+### Upgrading from a build that didn't notice pieces that are held up
+The upgrade changes no record, and only adds an index. But a booking whose piece is held up somewhere
+worse than its workshop is `overdue` from then on, so look for parts that have become `at_risk`. Stop
+the older copies, since they would still give such a piece credit.
+
+### Upgrading from a build that had no bookings
+Stop the older copies first, since they would judge pieces with no regard to their bookings. They
+won't start again on the upgraded database. The upgrade changes no level.
+
+### Upgrading from a build that didn't strike out shares
+Stop the older copies first, since their cuts don't record which stay they passed on. The upgrade
+strikes nothing out and changes no level. For the cuts that are already recorded, it has limits:
+- A new piece's stay counts as passed on if it starts at the cut, with the kind and place of the
+  parent's stay that ends there. So one like that goes with the parent's even if a crew recorded it
+  separately. If no such stay ends there, one that was cut at its first moment counts instead.
+- If a stay was struck out before the upgrade, its shares still stand, and their pieces still have
+  credit for them. Strike out each by its own id, which the piece's history shows.
+
+## Where things are
+| Path | What it holds |
+|-|-|
+| src/routes/ | Every route, in a file that's named for it |
+| src/piece.stet, timeline.stet, physics.stet, booking.stet | A piece, its stays and gaps, the decay formula and a booked visit |
+| src/life.stet, stock.stet, history.stet | One piece's level, the same through its cuts, and its history |
+| src/fit.stet, visit.stet, cut.stet | Whether a piece fits a part, how long a visit can last, and whether a cut adds up |
+| src/records.stet, assignments.stet, checks.stet | What the routes share: loading records, assigning pieces and refusing requests |
+| src/access.stet, queries.stet, units.stet | Who may change which table, the names that a query may have, and each value's range |
+| src/database.stet | The tables, and the rules that the database keeps |
+| test/ | Scripts that race the built service, and run it on a large stock |
+
+Where two names are alike, as with booking.stet and routes/bookings.stet, the first only calculates,
+and the second reads the request and the database.
+
+Tests are beside the code, in .tests files. Those of the whole service share the helpers in
+src/lab.tests, and those that cross several routes are in races.tests, refusals.tests, labels.tests,
+upgrades.tests and agreement.tests. To run all the proofs and tests, which takes about 20 minutes, use
+`sh .ci/run`.
